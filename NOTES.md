@@ -1,0 +1,39 @@
+# Notes
+
+## Open questions
+The brief leaves these open. Each says what the app does for now.
+
+- **May an owner who is away finish their own task?** No, since they aren't its holder. They can press "I'm back" first.
+- **May a manager choose someone else's deputy?** Yes, since someone has to enter a sick day or close a gap. The absence then says which manager last changed it.
+- **Is an overdue task "falling due with nobody present"?** It's judged by today, and not by the day that it was due. It's on the manager's list for as long as nobody holds it.
+- **Do weekends and public holidays count as absences?** No. People are present on every day that they haven't entered.
+- **Is there only one manager?** There may be several, and each manages the whole team. An admin is a manager who also gives out roles.
+
+## Rules that must always hold
+Who holds a task
+1. On any date, a task's holder is the first present person along its deputy chain, starting with its owner.
+2. If the chain loops, or ends at someone who has no deputy, the task is uncovered.
+3. Work never lands on someone who is away, or who has left the team.
+4. An owner who is present holds all of their own work. Lending never changes who owns it.
+5. Nobody has two absences on one day, so nobody has two deputies at once.
+6. Nobody is their own deputy, and no absence ends before it starts.
+
+What people may do
+
+7. Only today's holder or a manager can mark a task finished, and it's recorded in their own name.
+8. Only its owner, today's holder or a manager can reopen a task, or write a note on it.
+9. Only its owner or a manager can add, edit or delete a task. Only a manager can give it a new owner.
+10. A note is in its writer's name. It's never changed, and it stays for as long as its task does.
+11. Only the person themselves or a manager can enter or change an absence.
+12. Only a manager can invite or disable someone, or set the team's time zone.
+
+What people may see
+
+13. A visitor sees nothing. People join by invitation.
+14. Everyone on the team sees who is away, and who holds their work.
+15. A task and its notes are seen only by its owner, the managers, whoever holds the owner's work today or is due to on a later day, and whoever finished it.
+16. Only managers see the list of uncovered tasks, and people's email addresses.
+
+## Other rules that people will notice
+- An absence is made of whole days, and includes its first and its last.
+- The whole team shares one "today", which changes at midnight in the team's time zone. That's UTC until a manager sets it.
