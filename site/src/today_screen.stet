@@ -1,0 +1,25 @@
+// The first screen, which has the user's tasks.
+import ../../src/work
+import ./layout { Field, Layout }
+
+view TodayScreen() at "/" in Layout {
+  live mine = await Server.work.mine()
+
+  <header>
+    <h1>"Today"</h1>
+    <button on.click={Server.sign_out("/")}>"Sign out"</button>
+  </header>
+  <form
+    on.submit={
+      await Server.work.add(form)
+      form.reset()
+    }
+  >
+    <Field label="Title" name="title" required/>
+    <Field label="Due" name="due" type="date" required/>
+    <button class="primary">"Add task"</button>
+  </form>
+  <ul class="list">
+    for task in @mine { <li>{task.details.title}</li> }
+  </ul>
+}
