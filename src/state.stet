@@ -11,6 +11,12 @@ import ./roles { Role }
 pub type UserName = Text
   where not it.is_blank() and it.char_count() <= 100, "Enter a name of up to 100 characters."
 
+// `has_joined` turns true when they accept their invitation, and `has_left` while they're disabled.
+pub data Person { name: UserName, has_joined: Bool, has_left: Bool = false }
+
+// Only someone who can sign in can be given work.
+pub fn Person.is_active(self) -> Bool { @has_joined and not @has_left }
+
 pub type Title = Text
   where not it.is_blank() and it.char_count() <= 200, "Enter a title of up to 200 characters."
 
@@ -29,8 +35,7 @@ pub TaskIndexes is store.Indexes<Text, Private<Task>> {
 }
 
 pub type State {
-  // By user id. Show these to others, and not email addresses.
-  pub names: store.Table<Text, UserName> = store.Table(),
+  pub people: store.Table<Text, Person> = store.Table(),  // by account id
   pub tasks: store.Table<Text, Private<Task>, store.InMemory, TaskIndexes> = store.Table(),
 }
 
@@ -52,19 +57,17 @@ pub const store_options: saved_state.Options = saved_state.Options {
 pub State is saved_state.Stored {
   keeps_members = true
   keeps_jobs = true
-  staff_role = Role.staff.rank()  // The lowest rank for an export that takes `Staff`.
+  staff_role = Role.manager.rank()  // The lowest rank for an export that takes `Staff`.
 
   // This runs after every change, whichever mutation, job or sign-up made it. If a rule is broken,
   // nothing is saved. To add a rule, copy one of these, and test it in state.tests.
   fn rules(before: State, after: State, edit tx: saved_state.Tx) {
     // A new table won't compile until it's listed here. Give it a rule, or write `name: _`.
-    State { names, tasks } = after
+    State { people, tasks } = after
+    is_manager = roles.is_manager(tx.role)
 
-    only_own_name = names.all_changes(before.names, (member_id, _, _) => member_id == tx.user_id)
-    tx.guard_rule(
-      "only staff can set someone else's name",
-      only_own_name or tx.role >= Role.staff.rank(),
-    )
+    only_themselves = people.all_changes(before.people, (id, _, _) => id == tx.user_id)
+    tx.guard_rule("only a manager can change someone else", only_themselves or is_manager)
 
     only_own_tasks = tasks.all_new_values(before.tasks, row => row.owner, id => id == tx.user_id)
     tx.guard_rule("only its owner can add a task", only_own_tasks)

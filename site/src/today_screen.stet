@@ -1,13 +1,12 @@
 // The first screen, which has the user's tasks.
 import ../../src/work
-import ./layout { Field, Layout }
+import ./layout { Field, Shell }
 
-view TodayScreen() at "/" in Layout {
+view TodayScreen() at "/" in Shell {
   live mine = await Server.work.mine()
 
   <header>
     <h1>"Today"</h1>
-    <button on.click={Server.sign_out("/")}>"Sign out"</button>
   </header>
   <form
     on.submit={
