@@ -9,7 +9,7 @@ pub data Colleague { key id: Text, name: Text, is_active: Bool }
 pub data Leave { first_day: Date, last_day: Date, deputy_id: Text? }
   where first_day <= last_day, "The last day can't be before the first."
 
-pub data Absence { key id: Text, person_id: Text, leave: Leave }
+pub data Absence { key id: Text, person_id: Text, leave: Leave, entered_by: Text }
 
 pub data Roster { colleagues: List<Colleague>, absences: List<Absence> }
 

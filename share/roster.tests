@@ -2,7 +2,7 @@ pub fn march(day: Int) -> Date { Date.of(2027, 3, day) else panic("March has no 
 
 pub fn away(person_id: Str, first: Int, last: Int, deputy_id: Text?) -> Absence {
   leave = Leave { first_day: march(first), last_day: march(last), deputy_id }
-  Absence { id: "{person_id}-{first}", person_id, leave }
+  Absence { id: "{person_id}-{first}", person_id, leave, entered_by: person_id }
 }
 
 pub type Someone = ann | bo | cy | di | gone

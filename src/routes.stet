@@ -1,11 +1,13 @@
 // The server's routes.
 import server/backend
 import server/http
+import ./absences
 import ./account
 import ./account_mail
 import ./people
 import ./reset
 import ./state { database }
+import ./team
 import ./work
 
 // To keep one user from filling the server, add `calls_per_tenant` (`stet doc OVERLOAD`).
@@ -17,9 +19,11 @@ pub fn config() -> http.Config {
 
 // A file's add_routes serves its queries and mutations.
 pub fn add(edit router: backend.Router) {
+  absences.add_routes(edit router)
   account.add_routes(edit router)
   people.add_routes(edit router)
   reset.add_routes(edit router)
+  team.add_routes(edit router)
   work.add_routes(edit router)
   backend.add_sign_out(edit router, database)
   router.background(() => account_mail.send_codes(database))

@@ -1,10 +1,13 @@
-// What the server saves, and the rules that it follows. Rows are held in memory, and each change is
-// synced to a log on disk before the reply is sent.
+// What the server saves. rules.stet says how it may change.
+part rules
+
 import time { Date }
+import tzdata
 import server/members
 import server/private_rows { Private }
-import server/saved_state
+import server/saved_state { Tx }
 import server/store
+import ../share/roster { Absence, Colleague, Leave, Roster }
 import ./roles { Role }
 
 // A form shows the message that follows each `where`.
@@ -16,6 +19,23 @@ pub data Person { name: UserName, has_joined: Bool, has_left: Bool = false }
 
 // Only someone who can sign in can be given work.
 pub fn Person.is_active(self) -> Bool { @has_joined and not @has_left }
+
+// `entered_by` is whoever last changed it, which may be a manager.
+pub data SavedAbsence { person_id: Text, leave: Leave, entered_by: Text }
+  where leave.deputy_id != person_id
+
+pub fn SavedAbsence.shown(self, id: Str) -> Absence {
+  Absence { id, person_id: @person_id, leave: @leave, entered_by: @entered_by }
+}
+
+pub data AbsenceIndexes { person: store.Index<Text>, last_day: store.Index<Date> }
+
+pub AbsenceIndexes is store.Indexes<Text, SavedAbsence> {
+  fn add_keys(edit self, _id: Text, absence: SavedAbsence) {
+    @person.add(absence.person_id)
+    @last_day.add(absence.leave.last_day)
+  }
+}
 
 pub type Title = Text
   where not it.is_blank() and it.char_count() <= 200, "Enter a title of up to 200 characters."
@@ -35,7 +55,9 @@ pub TaskIndexes is store.Indexes<Text, Private<Task>> {
 }
 
 pub type State {
+  pub time_zone: Text = "UTC",
   pub people: store.Table<Text, Person> = store.Table(),  // by account id
+  pub absences: store.Table<Text, SavedAbsence, store.InMemory, AbsenceIndexes> = store.Table(),
   pub tasks: store.Table<Text, Private<Task>, store.InMemory, TaskIndexes> = store.Table(),
 }
 
@@ -54,22 +76,29 @@ pub const store_options: saved_state.Options = saved_state.Options {
   },
 }
 
-pub State is saved_state.Stored {
-  keeps_members = true
-  keeps_jobs = true
-  staff_role = Role.manager.rank()  // The lowest rank for an export that takes `Staff`.
+pub fn State.today(self, now: Moment) -> Date {
+  zone = tzdata.load(@time_zone) else panic("only a known time zone is saved")
+  zone.to_local(now).date
+}
 
-  // This runs after every change, whichever mutation, job or sign-up made it. If a rule is broken,
-  // nothing is saved. To add a rule, copy one of these, and test it in state.tests.
-  fn rules(before: State, after: State, edit tx: saved_state.Tx) {
-    // A new table won't compile until it's listed here. Give it a rule, or write `name: _`.
-    State { people, tasks } = after
-    is_manager = roles.is_manager(tx.role)
-
-    only_themselves = people.all_changes(before.people, (id, _, _) => id == tx.user_id)
-    tx.guard_rule("only a manager can change someone else", only_themselves or is_manager)
-
-    only_own_tasks = tasks.all_new_values(before.tasks, row => row.owner, id => id == tx.user_id)
-    tx.guard_rule("only its owner can add a task", only_own_tasks)
+// The roster for `day` and every later one.
+pub fn State.roster_from(self, day: Date) -> Roster {
+  people = @people.all().to_list()
+  not_over = @absences.all_by(it => it.last_day).from(day).to_list()
+  Roster {
+    colleagues: people.map(((id, person)) => Colleague {
+      id,
+      name: person.name,
+      is_active: person.is_active(),
+    }),
+    absences: not_over.map(((id, absence)) => absence.shown(id)),
   }
+}
+
+// Finds one of a person's absences, other than `id`, that shares a day with `leave`.
+pub fn State.clash(self, id: Str, person_id: Str, leave: Leave) -> Leave? {
+  theirs = @absences.all_with_key(it => it.person, person_id).to_list()
+  (_, found) =
+    try theirs.first_where(((other_id, other)) => other_id != id and other.leave.overlaps(leave))
+  found.leave
 }

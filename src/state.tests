@@ -1,25 +1,54 @@
-// These tests break each rule in `State.rules` on purpose. The mutations never do, so nothing else
-// would notice if a rule were weakened or removed. The same works for a rule that you add.
+// These tests break each rule in rules.stet on purpose. The mutations never do, so nothing else
+// would notice if a rule were weakened or removed.
+import ../share/roster { march }
 
-// Returns whether the rules let `user_id` make this edit.
-fn is_allowed(user_id: Str, role: Int = 0, make_edit: fn(edit State)) -> Bool {
-  before = State {}
-  var after = copy before, tx = saved_state.fake_tx(user_id, Moment.epoch(), role)
-  make_edit(edit after)
-  saved_state.run_rules(before, after, edit tx)
-  tx.broken_rule is none  // It's an Error, whose text() is the rule's message, or else its name.
+fn away(person_id: Str, first: Int, last: Int, deputy_id: Text?) -> SavedAbsence {
+  leave = Leave { first_day: march(first), last_day: march(last), deputy_id }
+  SavedAbsence { person_id, leave, entered_by: person_id }
 }
 
-test "only a manager can change someone else" {
-  ann = Person { name: "Ann", has_joined: true }
-  expect is_allowed("ann", current => current.people.put("ann", ann))
-  expect not is_allowed("bo", current => current.people.put("ann", ann))
-  expect is_allowed("bo", Role.manager.rank(), current => current.people.put("ann", ann))
+// On March 3, Ann's work has gone by way of Bo to Cy. Di has nothing to do with it.
+fn sample() -> State {
+  var db = State {}
+  for id in ["ann", "bo", "cy", "di", "maya"] {
+    db.people.put(id, Person { name: "Someone", has_joined: true })
+  }
+
+  db.absences.put("anns", away("ann", 1, 5, "bo"))
+  db.absences.put("bos", away("bo", 3, 3, "cy"))
+  db
+}
+
+// Returns everyone whom the rules let make this edit on March 3. Maya is the manager.
+fn who_may(make_edit: fn(edit State)) -> Text {
+  ["ann", "bo", "cy", "di", "maya"].filter(id => is_allowed(id, make_edit)).join(" ")
+}
+
+fn is_allowed(user_id: Str, make_edit: fn(edit State)) -> Bool {
+  before = sample()
+  role: Role = if user_id == "maya" { :manager } else { :colleague }
+  var after = copy before, tx = saved_state.fake_tx(user_id, march(3).start_of_day(), role.rank())
+  make_edit(edit after)
+  saved_state.run_rules(before, after, edit tx)
+  tx.broken_rule is none
+}
+
+test "only a manager can change someone else, or set the time zone" {
+  expect who_may(db => db.people.put("ann", Person { name: "Ann", has_joined: true })) == "ann maya"
+  expect who_may(db => { db.time_zone = "Asia/Tokyo" }) == "maya"
+}
+
+test "only a manager can change someone else's absences" {
+  expect who_may(db => db.absences.put(each("anns", "new"), away("ann", 6, 9, "di"))) == "ann maya"
+  expect who_may(db => db.absences.remove("anns")) == "ann maya"
+  expect who_may(db => db.absences.put("anns", away("di", 1, 5, "bo"))) == "maya"
+}
+
+test "nobody has two absences on one day" {
+  expect who_may(db => db.absences.put("new", away("ann", 5, 9, "di"))) == ""
 }
 
 test "only its owner can add a task" {
-  anns =
-    Private("ann", Task { details: Details { title: "Payroll", due: time.date(Moment.epoch()) } })
-  expect is_allowed("ann", current => current.tasks.put("1", anns))
-  expect not is_allowed("bo", current => current.tasks.put("1", anns))
+  anns = Private("ann", Task { details: Details { title: "Payroll", due: march(4) } })
+  expect who_may(db => db.tasks.put("1", anns)) == "ann"
 }
