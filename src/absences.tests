@@ -1,10 +1,12 @@
 import tasks
+import test_tabs { css }
 import server/scenarios { wait }
 import ../share/roster { march }
 import ./account { signed_in }
 import ./main { play }
 import ./office { days, hire }
 import ./people
+import ./team
 
 with scenarios
 
@@ -86,5 +88,79 @@ test "an absence can't be changed from a screen that's behind, or once it's over
     expect ann.refusal(Server.absences.end(Seen.of(latest))) == "That absence is already over."
     expect ann.refusal(Server.absences.add(ann.id, days(2, 2, none)))
       == "Those days have already passed."
+  })
+}
+
+// ## Through the page
+
+test "the form shows where everyone's work would go, before it's saved" with test_tabs {
+  play(() => {
+    (ann, bo, cy) = (hire("Ann"), hire("Bo"), hire("Cy"))
+    bo.goes_away(5, 6, cy)
+    cy.goes_away(6, 7, ann)
+    tab = ann.client.open_tab("/away")
+    expect tab.is_visible("You have no time away planned.")
+    tab.click("Plan time away")
+    tab.type("First day", "2027-03-03")
+    tab.type("Last day", "2027-03-08")
+    tab.type("Deputy", "Bo")
+    own: List<Text> = [
+      "Mar 3 – Mar 4 Ann → Bo",
+      "Mar 5 Ann → Bo → Cy",
+      "Mar 6 Ann → Bo → Cy → Uncovered: loop",
+      "Mar 7 – Mar 8 Ann → Bo",
+    ]
+    others: List<Text> = [
+      "Mar 6 Bo → Cy → Ann → Uncovered: loop",
+      "Mar 6 Cy → Ann → Bo → Uncovered: loop",
+      "Mar 7 Cy → Ann → Bo",
+    ]
+    expect tab.texts(css(".preview li")) == own + others
+    tab.click("Save")
+    expect tab.texts(css("#own-absences li")) == own
+    expect tab.texts(css("#other-absences h3")) == ["Bo, Mar 5 – Mar 6", "Cy, Mar 6 – Mar 7"]
+    expect tab.count(css("#other-absences button")) == 0
+  })
+}
+
+test "an absence that ends before it starts is explained" with test_tabs {
+  play(() => {
+    tab = hire("Ann").client.open_tab("/away")
+    tab.click("Plan time away")
+    tab.type("First day", "2027-03-08")
+    tab.type("Last day", "2027-03-03")
+    tab.click("Save")
+    expect tab.is_visible("The last day can't be before the first.")
+  })
+}
+
+test "someone changes their deputy, and later comes back early" with test_tabs {
+  play(() => {
+    (ann, bo) = (hire("Ann"), hire("Bo"))
+    ann.goes_away(2, 9, bo)
+    wait(48h)
+    tab = ann.client.open_tab("/away")
+    tab.click("Change Mar 2 – Mar 9")
+    tab.type("Deputy", "Nobody")
+    tab.click("Save")
+    expect tab.texts(css("#own-absences li")) == ["Mar 3 – Mar 9 Ann → Uncovered: dead end"]
+    tab.click("I'm back")
+    tab.click("End it")
+    expect ann.client.send(Server.team.current()).roster.holder(ann.id, march(3)) == ann.id
+  })
+}
+
+test "a manager enters a sick day, and the absence says so" with test_tabs {
+  play(() => {
+    ann = hire("Ann")
+    tab = hire("Maya", :manager).client.open_tab("/away")
+    tab.click("Plan time away")
+    tab.type("Who is away", "Ann")
+    tab.type("First day", "2027-03-01")
+    tab.type("Last day", "2027-03-01")
+    tab.type("Deputy", "Maya")
+    tab.click("Save")
+    expect tab.texts(css("#other-absences li")) == ["Mar 1 Ann → Maya"]
+    expect ann.client.open_tab("/away").is_visible("Last changed by Maya")
   })
 }

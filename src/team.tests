@@ -1,3 +1,4 @@
+import test_tabs
 import server/scenarios { anonymous, wait }
 import ../share/roster { march }
 import ./main { play }
@@ -23,5 +24,16 @@ test "today changes at midnight in the zone that a manager has set" {
 test "a visitor can't see who is away" {
   play(() => {
     expect anonymous().send(Server.team.current()) fails e and e.kind is :signed_out
+  })
+}
+
+test "a manager picks the time zone by typing its name" with test_tabs {
+  play(() => {
+    maya = hire("Maya", :manager)
+    tab = maya.client.open_tab("/people")
+    tab.type("Time zone", "new york")
+    tab.click("America/New York")
+    tab.click("Save time zone")
+    expect maya.client.send(Server.team.time_zone()) == "America/New_York"
   })
 }

@@ -2,8 +2,9 @@
 // import that file here.
 import calls { CallError }
 import site
-import ./layout { Lobby }
 import ./account_screen
+import ./away_screen
+import ./layout { Lobby }
 import ./people_screen
 import ./reset_screens
 import ./sign_in { SignInForm }

@@ -37,6 +37,9 @@ pub view Shell(children: view()) in Layout {
       <a class="brand" href="/"><Icon name={icons.luggage}/>"Lent While I Am Away"</a>
       <nav>
         <NavLink section="" href="/"><Icon name={icons.sun}/>"Today"</NavLink>
+        <NavLink section="away" href="/away">
+          <Icon name={icons.calendar_range}/>"Time away"
+        </NavLink>
         if @me.is_manager {
           <NavLink section="people" href="/people"><Icon name={icons.users}/>"People"</NavLink>
         }

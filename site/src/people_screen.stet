@@ -7,11 +7,14 @@ import widgets/toasts
 import ../../src/account
 import ../../src/people { Account }
 import ../../src/roles { Role }
+import ../../src/team
 import ./layout { Field, FormButtons, FormDialog, Shell }
+import ./time_zone_form { TimeZoneForm }
 
 view PeopleScreen() at "/people" in Shell {
   live everyone = await Server.people.list()
   live me = await Server.account.me()
+  live zone = await Server.team.time_zone()
   var is_inviting = false
 
   <title>"People"</title>
@@ -26,6 +29,12 @@ view PeopleScreen() at "/people" in Shell {
     </button>
   </header>
   <AccountTable everyone={@everyone} is_admin={@me.is_admin}/>
+  <section>
+    <hgroup>
+      <h2>"The team's day"</h2><p>"Work changes hands at midnight in this time zone."</p>
+    </hgroup>
+    <TimeZoneForm zone={@zone}/>
+  </section>
   if @is_inviting {
     <InviteDialog is_admin={@me.is_admin} on.close={@is_inviting = false}/>
   }

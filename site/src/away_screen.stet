@@ -1,0 +1,117 @@
+// Everyone's time away, and where their work goes meanwhile.
+import calls
+import icons { Icon }
+import widgets/dialog
+import ../../share/roster { Absence }
+import ../../share/stretches
+import ../../src/absences
+import ../../src/team { Team }
+import ./absence_forms { EditAbsenceDialog, NewAbsenceDialog }
+import ./chains { StretchList }
+import ./dates
+import ./layout { Shell }
+
+view AwayScreen() at "/away" in Shell {
+  live team = await Server.team.current()
+  live soonest_first = @team.roster.absences.sorted_by(it => it.leave.first_day)
+  var is_planning = false
+
+  <title>"Time away"</title>
+  <header>
+    <hgroup>
+      <h1>"Time away"</h1>
+      <p>"If a deputy is away too, the work follows their own choice onward."</p>
+    </hgroup>
+    <button class="primary" on.click={@is_planning = true}>
+      <Icon name={icons.calendar_plus}/>
+      "Plan time away"
+    </button>
+  </header>
+  <div class="columns">
+    <section id="own-absences">
+      <h2>"Your absences"</h2>
+      <AbsenceCards
+        absences={@soonest_first.filter(it => it.person_id == @team.me)}
+        team={@team}
+        empty="You have no time away planned."
+      />
+    </section>
+    <section id="other-absences">
+      <h2>"Your colleagues' absences"</h2>
+      <AbsenceCards
+        absences={@soonest_first.filter(it => it.person_id != @team.me)}
+        team={@team}
+        empty="Nobody else has time away planned."
+      />
+    </section>
+  </div>
+  if @is_planning {
+    <NewAbsenceDialog team={@team} on.close={@is_planning = false}/>
+  }
+}
+
+view AbsenceCards(absences: List<Absence>, team: Team, empty: Str) {
+  if absences.is_empty() { <p class="empty">{empty}</p> }
+  for absence in absences { <AbsenceCard absence={absence} team={team}/> }
+}
+
+view AbsenceCard(absence: Absence, team: Team) {
+  live leave = absence.leave
+  live is_own = absence.person_id == team.me
+  live span = dates.span(@leave.first_day, @leave.last_day, team.today)
+  live title = if @is_own { @span } else { "{team.roster.name_of(absence.person_id)}, {@span}" }
+  live from = max(@leave.first_day, team.today)
+  var is_editing = false
+
+  <article class="card stack absence">
+    <div class="row">
+      <h3>{@title}</h3>
+      if @is_own or team.is_manager {
+        <div class="row end">
+          <button class="ghost small" aria-label="Change {@title}" on.click={@is_editing = true}>
+            "Change"
+          </button>
+          <EndButton absence={absence} team={team} class="ghost small"/>
+        </div>
+      }
+    </div>
+    <StretchList
+      stretches={stretches.between(team.roster, absence.person_id, @from, @leave.last_day)}
+      team={team}
+    />
+    if absence.entered_by != absence.person_id {
+      <small class="muted">"Last changed by {team.roster.name_of(absence.entered_by)}"</small>
+    }
+  </article>
+  if @is_editing {
+    <EditAbsenceDialog absence={absence} team={team} on.close={@is_editing = false}/>
+  }
+}
+
+// Cancels an absence, or ends it early if it has begun.
+pub view EndButton(absence: Absence, team: Team, ...button) {
+  live decision = calls.deciding_on(absence)
+  live has_begun = absence.leave.first_day <= team.today
+
+  fn is_confirmed() -> Bool {
+    if @has_begun {
+      await dialog.confirm(
+        "End this absence now?",
+        detail: "The work that's lent goes back to its owner today.",
+        accept: "End it",
+      )
+    } else {
+      await dialog.confirm("Remove this absence?", accept: "Remove it", is_destructive: true)
+    }
+  }
+
+  <button on.click={if await is_confirmed() { await Server.absences.end(@decision.seen) }} ...>
+    if not @has_begun {
+      "Remove"
+    } else if absence.person_id == team.me {
+      "I'm back"
+    } else {
+      "They're back"
+    }
+  </button>
+}
