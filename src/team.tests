@@ -1,4 +1,4 @@
-import test_tabs
+import test_tabs { css }
 import server/scenarios { anonymous, wait }
 import ../share/roster { march }
 import ./main { play }
@@ -35,5 +35,27 @@ test "a manager picks the time zone by typing its name" with test_tabs {
     tab.click("America/New York")
     tab.click("Save time zone")
     expect maya.client.send(Server.team.time_zone()) == "America/New_York"
+  })
+}
+
+test "the timeline draws each stretch under its days, and counts who is covered" with test_tabs {
+  play(() => {
+    (ann, bo) = (hire("Ann"), hire("Bo"))
+    ann.goes_away(26, 30, bo)
+    bo.goes_away(27, 28, none)
+    tab = ann.client.open_tab("/away")
+    expect tab.texts(css(".bar")) == ["Bo", "Gap", "Gap"]
+    expect tab.count(css(".bar.uncovered")) == 2
+
+    // The names are in the first column, so March 27 is in the 28th.
+    gap = tab.attribute("Mar 27 – Mar 28: Ann → Bo → Uncovered: dead end", "style")
+    expect gap == "grid-column: 28 / 30;"
+    expect tab.texts(css(".day b")) == ["+1"]
+    expect tab.attribute(css(".day b"), "data-tip") == "Covering Ann"
+
+    tab.click("Later")
+    expect tab.texts(css(".timeline h2")) == ["Mar 29 – Apr 25"]
+    expect tab.attribute("Mar 29 – Mar 30: Ann → Bo", "style") == "grid-column: 2 / 4;"
+    expect tab.texts(css(".day b")) == ["+1", "+1"]
   })
 }

@@ -10,6 +10,7 @@ import ./absence_forms { EditAbsenceDialog, NewAbsenceDialog }
 import ./chains { StretchList }
 import ./dates
 import ./layout { Shell }
+import ./timeline { Timeline }
 
 view AwayScreen() at "/away" in Shell {
   live team = await Server.team.current()
@@ -27,6 +28,7 @@ view AwayScreen() at "/away" in Shell {
       "Plan time away"
     </button>
   </header>
+  <Timeline team={@team}/>
   <div class="columns">
     <section id="own-absences">
       <h2>"Your absences"</h2>

@@ -15,7 +15,7 @@ pub view TimeZoneForm(zone: Text) {
     toasts.show("The time zone has been saved.", kind: :success)
   }
 
-  <form class="row" key={zone} on.submit={await save(form)}>
+  <form class="row" style.max-width="22rem" key={zone} on.submit={await save(form)}>
     <div>
       <combobox.SearchableSelect
         name="chosen"
