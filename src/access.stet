@@ -3,8 +3,9 @@
 import calls
 import time { Date }
 import server/backend { Tx, User }
-import server/private_rows
+import server/private_rows { Private }
 import ../share/roster { Roster }
+import ../share/stretches { Stretch }
 import ./roles
 import ./state { SavedAbsence, State, Task }
 
@@ -14,6 +15,7 @@ pub type Viewer {
   pub readonly is_manager: Bool,
   pub readonly today: Date,
   pub readonly roster: Roster,
+  pub readonly loans: List<Stretch>,  // When they hold other people's work, from today on.
 }
 
 // The user of a query.
@@ -24,7 +26,9 @@ pub fn author(db: State, tx: Tx) -> Viewer { Viewer(db, tx.user_id, tx.role, tx.
 
 fn Viewer.new(db: State, id: Str, rank: Int, now: Moment) -> Viewer {
   today = db.today(now)
-  Viewer { id, is_manager: roles.is_manager(rank), today, roster: db.roster_from(today) }
+  roster = db.roster_from(today)
+  loans = stretches.lent_to(roster, id, today)
+  Viewer { id, is_manager: roles.is_manager(rank), today, roster, loans }
 }
 
 pub fn check_acts_for(viewer: Viewer, person_id: Str) {
@@ -40,7 +44,78 @@ pub fn absence_to_change(db: State, viewer: Viewer, id: Str) -> SavedAbsence {
   saved
 }
 
-pub fn own_tasks(db: State, user: User) -> List<(Text, Task)> {
-  rows = db.tasks.all_with_key(it => it.owner, user.id).to_list()
-  rows.filter_map(((id, row)) => (id, copy try row.read(private_rows.read_as(user.id))))
+// ## Seeing tasks
+
+// A task that the viewer may see. Only this module can make one.
+pub type VisibleTask { pub readonly id: Text, pub readonly owner_id: Text, pub readonly task: Task }
+
+pub type Status = open | finished
+
+pub fn visible(viewer: Viewer, id: Str, row: Private<Task>) -> VisibleTask? {
+  claim if result is some(found) {
+    viewer.is_manager
+      or viewer.id == row.owner
+      or (any loan in viewer.loans { loan.owner_id == row.owner })
+      or found.task.finish?.person_id == viewer.id
+  }
+
+  saved = try row.read(private_rows.read_as(row.owner))
+  stands_in = viewer.loans.any(loan => loan.owner_id == row.owner)
+  is_involved = viewer.id == row.owner or stands_in or saved.finish?.person_id == viewer.id
+  if not is_involved and not viewer.is_manager { return none }
+  VisibleTask { id, owner_id: row.owner, task: saved }
+}
+
+// Someone who may not see a task can't tell whether it exists.
+pub fn task(db: State, viewer: Viewer, id: Str) -> VisibleTask {
+  if db.tasks.get(id) is some(row) and visible(viewer, id, row) is some(found) { return found }
+  fail calls.not_found("That task has been deleted, or isn't with you now.")
+}
+
+// Those of someone's tasks that the viewer may see, soonest due first.
+pub fn tasks_of(db: State, viewer: Viewer, owner_id: Str, status: Status) -> List<VisibleTask> {
+  rows = match status {
+    :open => db.tasks.all_with_key(it => it.open, owner_id).to_list()
+    :finished => db.tasks.all_with_key(it => it.finished, owner_id).to_list()
+  }
+
+  rows.filter_map(((id, row)) => visible(viewer, id, row)).sorted_by(it => it.task.details.due)
+}
+
+// ## Changing tasks
+
+pub type TaskAction = finish | reopen | change | delete | reassign
+
+// Returns the task if the viewer may do `action` to it. Otherwise the page shows why they may not.
+pub fn task_for(db: State, viewer: Viewer, id: Str, action: TaskAction) -> VisibleTask {
+  found = task(db, viewer, id)
+  if task_refusal(viewer, found, action) is some(reason) { fail calls.forbidden(reason) }
+  found
+}
+
+// The screens ask this too, so they offer only what the server would allow.
+pub fn task_refusal(viewer: Viewer, found: VisibleTask, action: TaskAction) -> Str? {
+  if status_refusal(action, is_finished: found.task.finish is not none) is some(reason) {
+    return reason
+  }
+
+  if viewer.is_manager { return none }
+  is_holder = viewer.roster.holder(found.owner_id, viewer.today) == viewer.id
+  colleague_refusal(action, is_owner: found.owner_id == viewer.id, is_holder: is_holder)
+}
+
+table status_refusal(action: TaskAction, is_finished: Bool) -> Str? {
+  :finish or :change or :reassign | true  => "That task has already been finished."
+  :reopen                         | false => "That task is already open."
+  _                               | _     => none
+}
+
+table colleague_refusal(action: TaskAction, is_owner: Bool, is_holder: Bool) -> Str? {
+  :finish            | _     | false => "Only today's holder or a manager can mark this finished."
+  :finish            | _     | true  => none
+  :reopen            | false | false => "Only its owner, today's holder or a manager can do that."
+  :reopen            | _     | _     => none
+  :change or :delete | false | _     => "Only its owner or a manager can do that."
+  :change or :delete | true  | _     => none
+  :reassign          | _     | _     => "Only a manager can give a task a new owner."
 }

@@ -1,11 +1,13 @@
 // What the scenes share. Each starts on Monday, March 1, 2027, just after 09:00 UTC.
-import calls { CallError, ExportCall }
+import calls { ExportCall, Seen }
 import server/scenarios { TestClient }
 import ../share/roster { Absence, Leave, march }
 import ./absences
+import ./cards { TaskCard, Version }
 import ./people { invited }
 import ./roles { Role }
 import ./team
+import ./work { Details }
 
 pub data Worker { client: TestClient, id: Text }
 
@@ -26,6 +28,17 @@ pub fn Worker.goes_away(self, first: Int, last: Int, deputy: Worker?) {
 pub fn Worker.absences(self) -> List<Absence> {
   @client.send(Server.team.current()).roster.absences.filter(it => it.person_id == @id)
 }
+
+pub fn due_on(title: Str, day: Int) -> Details { Details { title, due: march(day) } }
+
+// Returns the new task's id.
+pub fn Worker.adds(self, title: Str, due: Int) -> Text {
+  @client.send(Server.work.add(@id, due_on(title, due)))
+}
+
+pub fn Worker.card(self, task_id: Str) -> TaskCard { @client.send(Server.cards.one(task_id)) }
+pub fn Worker.sees(self, task_id: Str) -> Seen<Version> { Seen.of(@card(task_id).version) }
+pub fn Worker.finishes(self, task_id: Str) { _ = @client.send(Server.work.finish(@sees(task_id))) }
 
 // Returns what the person is told, or "" if the call is accepted.
 pub fn Worker.refusal<T: Owned>(self, call: ExportCall<T>) -> Text {

@@ -4,6 +4,7 @@ import server/http
 import ./absences
 import ./account
 import ./account_mail
+import ./cards
 import ./people
 import ./reset
 import ./state { database }
@@ -21,6 +22,7 @@ pub fn config() -> http.Config {
 pub fn add(edit router: backend.Router) {
   absences.add_routes(edit router)
   account.add_routes(edit router)
+  cards.add_routes(edit router)
   people.add_routes(edit router)
   reset.add_routes(edit router)
   team.add_routes(edit router)

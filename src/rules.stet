@@ -13,6 +13,7 @@ pub State is saved_state.Stored {
     team_rules(before, after, edit tx)
     absence_rules(before, after, edit tx)
     task_rules(before, after, edit tx)
+    finishing_rules(before, after, edit tx)
   }
 
   fn invariants(before: State, after: State, edit checks: saved_state.Checks) {
@@ -41,8 +42,55 @@ fn absence_rules(before: State, after: State, edit tx: Tx) {
   tx.guard_rule("only a manager can change someone else's absences", only_their_own)
 }
 
+fn holds_today(db: State, tx: Tx, owner_id: Str) -> Bool {
+  today = db.today(tx.now)
+  db.roster_from(today).holder(owner_id, today) == tx.user_id
+}
+
+fn inside<T>(row: Private<T>) -> read T {
+  row.read(private_rows.read_as(row.owner)) else panic("a row's owner can read it")
+}
+
 fn task_rules(before: State, after: State, edit tx: Tx) {
-  only_their_own =
-    after.tasks.all_new_values(before.tasks, row => row.owner, id => id == tx.user_id)
-  tx.guard_rule("only its owner can add a task", only_their_own)
+  edited_by_owner = after.tasks.all_changes(
+    before.tasks,
+    (_, old_row, new_row) => match (old_row, new_row) {
+      (some(was), some(now)) =>
+        inside(was).details == inside(now).details or acts_for(tx, was.owner)
+      (some(row), none) | (none, some(row)) => acts_for(tx, row.owner)
+      (none, none) => true
+    },
+  )
+  tx.guard_rule("only its owner or a manager can add, edit or delete a task", edited_by_owner)
+
+  owners_stay = after.tasks.all_changes(before.tasks, (_, old_row, new_row) => {
+    old_row is none or new_row is none or old_row?.owner == new_row?.owner
+  })
+
+  tx.guard_rule(
+    "only a manager can give a task a new owner",
+    owners_stay or roles.is_manager(tx.role),
+  )
+}
+
+// The holder is taken from before the change, so a change can't make its own author the holder.
+fn finishing_rules(before: State, after: State, edit tx: Tx) {
+  finished_by_holder = after.tasks.all_changes(before.tasks, (_, old_row, new_row) => {
+    now = new_row else return true
+    finish = inside(now).finish else return true
+    was = old_row else return false
+    if inside(was).finish == finish { return true }
+    finish.person_id == tx.user_id
+      and (roles.is_manager(tx.role) or holds_today(before, tx, was.owner))
+  })
+
+  tx.guard_rule("only today's holder or a manager can finish a task", finished_by_holder)
+
+  reopened_by_insider = after.tasks.all_changes(before.tasks, (_, old_row, new_row) => {
+    (some(was), some(now)) = (old_row, new_row) else return true
+    is_reopened = inside(was).finish is not none and inside(now).finish is none
+    not is_reopened or acts_for(tx, was.owner) or holds_today(before, tx, was.owner)
+  })
+
+  tx.guard_rule("only its owner, its holder or a manager can reopen a task", reopened_by_insider)
 }

@@ -45,13 +45,23 @@ pub type Instructions = Text where it.char_count() <= 4_000, "Keep this to 4,000
 // What an owner says about their task.
 pub data Details { title: Title, due: Date, instructions: Instructions = "" }
 
-// A task's owner is the owner of its Private row.
-pub data Task { details: Details }
+pub data Finish { person_id: Text, day: Date }
 
-pub data TaskIndexes { owner: store.Index<Text> }
+// A task's owner is the owner of its Private row. Its holder isn't saved, but is worked out from
+// the absences, so nothing has to happen at midnight. `revision` goes up with each change.
+pub data Task { details: Details, finish: Finish? = none, revision: Int = 1 }
+
+// Both of these are by owner.
+pub data TaskIndexes { open: store.Index<Text>, finished: store.Index<Text> }
 
 pub TaskIndexes is store.Indexes<Text, Private<Task>> {
-  fn add_keys(edit self, _id: Text, row: Private<Task>) { @owner.add(row.owner) }
+  fn add_keys(edit self, _id: Text, row: Private<Task>) {
+    if row.read_for_index(@open).finish is none {
+      @open.add(row.owner)
+    } else {
+      @finished.add(row.owner)
+    }
+  }
 }
 
 pub type State {

@@ -7,6 +7,11 @@ fn away(person_id: Str, first: Int, last: Int, deputy_id: Text?) -> SavedAbsence
   SavedAbsence { person_id, leave, entered_by: person_id }
 }
 
+fn payroll(owner_id: Str, due: Int = 4, finished_by: Text? = none) -> Private<Task> {
+  finish = finished_by.map(person_id => Finish { person_id, day: march(3) })
+  Private(owner_id, Task { details: Details { title: "Payroll", due: march(due) }, finish })
+}
+
 // On March 3, Ann's work has gone by way of Bo to Cy. Di has nothing to do with it.
 fn sample() -> State {
   var db = State {}
@@ -16,6 +21,8 @@ fn sample() -> State {
 
   db.absences.put("anns", away("ann", 1, 5, "bo"))
   db.absences.put("bos", away("bo", 3, 3, "cy"))
+  db.tasks.put("open", payroll("ann"))
+  db.tasks.put("done", payroll("ann", finished_by: "bo"))
   db
 }
 
@@ -48,7 +55,23 @@ test "nobody has two absences on one day" {
   expect who_may(db => db.absences.put("new", away("ann", 5, 9, "di"))) == ""
 }
 
-test "only its owner can add a task" {
-  anns = Private("ann", Task { details: Details { title: "Payroll", due: march(4) } })
-  expect who_may(db => db.tasks.put("1", anns)) == "ann"
+test "only its owner or a manager can add, edit or delete a task" {
+  expect who_may(db => db.tasks.put(each("new", "open"), payroll("ann", due: 9))) == "ann maya"
+  expect who_may(db => db.tasks.remove("open")) == "ann maya"
+}
+
+test "only a manager can give a task a new owner" {
+  expect who_may(db => db.tasks.put("open", payroll("cy"))) == "maya"
+}
+
+test "only today's holder or a manager can finish a task, in their own name" {
+  expect who_may(db => db.tasks.put("open", payroll("ann", finished_by: "cy"))) == "cy"
+  expect who_may(db => db.tasks.put("open", payroll("ann", finished_by: "maya"))) == "maya"
+
+  (id, other) = (each("open", "new"), each("ann", "bo", "di"))
+  expect who_may(db => db.tasks.put(id, payroll("ann", finished_by: Text(other)))) == ""
+}
+
+test "only its owner, its holder or a manager can reopen a task" {
+  expect who_may(db => db.tasks.put("done", payroll("ann"))) == "ann cy maya"
 }

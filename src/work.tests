@@ -1,15 +1,118 @@
+import tasks
 import test_tabs { css }
-import server/scenarios
-import ./account { joined }
+import server/scenarios { wait }
 import ./main { play }
+import ./office { due_on, hire }
+import ./people
 
-test "a new task is on its owner's list, and nobody else's" with scenarios, test_tabs {
+with scenarios
+
+const not_holder = "Only today's holder or a manager can mark this finished."
+const not_theirs = "That task has been deleted, or isn't with you now."
+
+test "only today's holder or a manager can finish a task" {
   play(() => {
-    tab = joined("ann").open_tab("/")
+    (ann, bo, cy, di) = (hire("Ann"), hire("Bo"), hire("Cy"), hire("Di"))
+    (payroll, audit) = (ann.adds("Payroll", 9), ann.adds("Audit", 9))
+    ann.goes_away(1, 9, bo)
+    bo.goes_away(1, 2, cy)
+    finishing = Server.work.finish(ann.sees(payroll))
+    expect ann.refusal(finishing) == not_holder and bo.refusal(finishing) == not_holder
+    expect di.refusal(finishing) == not_theirs
+
+    cy.finishes(payroll)
+    hire("Maya", :manager).finishes(audit)
+    expect ann.card(payroll).finished?.name == "Cy" and ann.card(audit).finished?.name == "Maya"
+  })
+}
+
+test "a deputy loses the work at midnight, but still sees what they finished" {
+  play(() => {
+    (ann, bo) = (hire("Ann"), hire("Bo"))
+    (payroll, audit) = (ann.adds("Payroll", 9), ann.adds("Audit", 9))
+    ann.goes_away(1, 1, bo)
+    wait(14h + 55m)
+    bo.finishes(audit)
+    finishing = Server.work.finish(bo.sees(payroll))
+    wait(5m)
+    expect bo.refusal(finishing) == not_theirs and ann.refusal(finishing) == ""
+    expect bo.refusal(Server.work.reopen(bo.sees(audit)))
+      == "Only its owner, today's holder or a manager can do that."
+  })
+}
+
+test "a holder can't edit, delete or give away what's lent, or add to it" {
+  play(() => {
+    (ann, bo) = (hire("Ann"), hire("Bo"))
+    payroll = ann.adds("Payroll", 2)
+    ann.goes_away(1, 9, bo)
+    postponing = Server.work.change(payroll, Edit.of(due_on("Payroll", 2), due_on("Payroll", 20)))
+    expect bo.refusal(postponing) == "Only its owner or a manager can do that."
+    expect bo.refusal(Server.work.delete(bo.sees(payroll)))
+      == "Only its owner or a manager can do that."
+    expect bo.refusal(Server.work.add(ann.id, due_on("More", 3)))
+      == "Only a manager can do that for someone else."
+    giving = Server.work.reassign(ann.sees(payroll), bo.id)
+    for worker in [ann, bo] {
+      expect worker.refusal(giving) == "Only a manager can give a task a new owner."
+    }
+  })
+}
+
+test "a task that has changed can't be finished or deleted from a screen that's behind" {
+  play(() => {
+    ann = hire("Ann")
+    payroll = ann.adds("Payroll", 2)
+    stale = ann.sees(payroll)
+    ann.finishes(payroll)
+    ann.client.send(Server.work.reopen(ann.sees(payroll)))
+    expect ann.refusal(Server.work.finish(stale)).contains("changed since you saw it")
+    expect ann.refusal(Server.work.delete(stale)).contains("changed since you saw it")
+  })
+}
+
+test "work can't be given to someone who has left" {
+  play(() => {
+    (ann, maya) = (hire("Ann"), hire("Maya", :manager))
+    maya.client.send(Server.people.set_disabled(ann.id, true))
+    giving = Server.work.reassign(maya.sees(maya.adds("Payroll", 2)), ann.id)
+    expect maya.refusal(giving) == "That person isn't on the team."
+    expect maya.refusal(Server.work.add(ann.id, due_on("More", 3)))
+      == "That person isn't on the team."
+  })
+}
+
+test "if two people finish a task at once, the second is told" {
+  play(() => {
+    workers = [hire("Ann"), hire("Maya", :manager)]
+    finishing = Server.work.finish(workers[0].sees(workers[0].adds("Payroll", 2)))
+    simulate(only: [], () => {
+      told = tasks.map_index(2, i => workers[i].refusal(finishing))
+      expect told.sorted() == ["", "That task has already been finished."]
+    })
+  })
+}
+
+test "a task is added once, even if the server crashes or its disk fails" {
+  play(() => {
+    ann = hire("Ann")
+    same_call = ann.client.with_header("idempotency-key", "first-task")
+    adding = Server.work.add(ann.id, due_on("Payroll", 2))
+    _ = simulate(() => same_call.post_call(adding))
+    _ = same_call.send(adding)
+    expect ann.client.send(Server.cards.mine()).size == 1
+  })
+}
+
+// ## Through the page
+
+test "a new task is on its owner's list, and nobody else's" with test_tabs {
+  play(() => {
+    tab = hire("Ann").client.open_tab("/")
     tab.type("Title", "Run payroll")
     tab.type("Due", "2027-03-05")
     tab.click("Add task")
     expect tab.texts(css("li")) == ["Run payroll"]
-    expect joined("bo").send(Server.work.mine()).is_empty()
+    expect hire("Bo").client.send(Server.cards.mine()).is_empty()
   })
 }

@@ -22,7 +22,12 @@ pub view Timeline(team: Team) {
   <div class="card timeline">
     <div class="row">
       <h2>{dates.span(@first, @last, team.today)}</h2>
-      <button class="ghost icon end" aria-label="Earlier" disabled={@page == 0} on.click={@page -= 1}>
+      <button
+        class="ghost icon end"
+        aria-label="Earlier"
+        disabled={@page == 0}
+        on.click={@page -= 1}
+      >
         <Icon name={icons.chevron_left}/>
       </button>
       <button class="ghost icon" aria-label="Later" on.click={@page += 1}>
@@ -59,11 +64,19 @@ view Lane(person: Colleague, first: Date, last: Date, lent: List<Stretch>, team:
   live held = lent.filter(it => it.chain.holder == person.id)
 
   <div class="lane">
-    <span class="name"><Avatar name={person.name} class="wide-only"/><span>{person.name}</span></span>
+    <span class="name">
+      <Avatar name={person.name} class="wide-only"/><span>{person.name}</span>
+    </span>
     for day in first.through(last) key day {
       owners = @held.filter(it => it.includes(day)).map(it => team.roster.name_of(it.owner_id))
-      <span class="day" class.weekend={day.weekday() > 5} style.grid-column-start="{column(first, day)}">
-        if not owners.is_empty() { <b data-tip="Covering {locale.list(owners)}">"+{owners.size}"</b> }
+      <span
+        class="day"
+        class.weekend={day.weekday() > 5}
+        style.grid-column-start="{column(first, day)}"
+      >
+        if not owners.is_empty() {
+          <b data-tip="Covering {locale.list(owners)}">"+{owners.size}"</b>
+        }
       </span>
     }
     for stretch in lent.filter(it => it.owner_id == person.id) key stretch.first_day {
@@ -75,7 +88,8 @@ view Lane(person: Colleague, first: Date, last: Date, lent: List<Stretch>, team:
 view Bar(stretch: Stretch, first: Date, team: Team) {
   live outcome = chains.outcome(stretch.chain, team.roster)
   live passed = stretch.chain.absent.map(id => team.roster.name_of(id)).join(" → ")
-  live label = "{dates.span(stretch.first_day, stretch.last_day, team.today)}: {@passed} → {@outcome}"
+  live label =
+    "{dates.span(stretch.first_day, stretch.last_day, team.today)}: {@passed} → {@outcome}"
 
   <span
     class="bar"

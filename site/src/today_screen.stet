@@ -1,16 +1,19 @@
 // The first screen, which has the user's tasks.
+import ../../src/cards
+import ../../src/team
 import ../../src/work
 import ./layout { Field, Shell }
 
 view TodayScreen() at "/" in Shell {
-  live mine = await Server.work.mine()
+  live mine = await Server.cards.mine()
+  live team = await Server.team.current()
 
   <header>
     <h1>"Today"</h1>
   </header>
   <form
     on.submit={
-      await Server.work.add(form)
+      _ = await Server.work.add(@team.me, form)
       form.reset()
     }
   >

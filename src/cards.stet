@@ -1,0 +1,52 @@
+// A task, as the screens show it.
+import time { Date }
+import server/backend { Now, User }
+import ../share/roster { Chain }
+import ./access { TaskAction, Viewer, VisibleTask }
+import ./state { Details, State }
+
+// What someone was looking at when they pressed a button. If the task has changed since, the press
+// is refused.
+pub data Version { id: Text, revision: Int }
+
+pub fn Version.new(found: VisibleTask) -> Version {
+  Version { id: found.id, revision: found.task.revision }
+}
+
+pub data Finished { name: Text, day: Date }
+
+pub data TaskCard {
+  key id: Text,
+  version: Version,
+  details: Details,
+  owner_id: Text,
+  today: Chain,
+  when_due: Chain,  // For an overdue task, this is today's chain.
+  finished: Finished?,
+  allowed: List<TaskAction>,
+}
+
+pub fn TaskCard.new(viewer: Viewer, found: VisibleTask) -> TaskCard {
+  roster = viewer.roster
+  task = found.task
+  TaskCard {
+    id: found.id,
+    version: Version(found),
+    details: task.details,
+    owner_id: found.owner_id,
+    today: roster.chain(found.owner_id, viewer.today),
+    when_due: roster.chain(found.owner_id, max(task.details.due, viewer.today)),
+    finished: task.finish.map(it => Finished { name: roster.name_of(it.person_id), day: it.day }),
+    allowed: TaskAction.all.filter(action => access.task_refusal(viewer, found, action) is none),
+  }
+}
+
+export query one(user: User, db: State, now: Now, id: Text) -> TaskCard {
+  viewer = access.viewer(db, user, now)
+  TaskCard(viewer, access.task(db, viewer, id))
+}
+
+export query mine(user: User, db: State, now: Now) -> List<TaskCard> {
+  viewer = access.viewer(db, user, now)
+  access.tasks_of(db, viewer, viewer.id, :open).map(found => TaskCard(viewer, found))
+}
