@@ -7,7 +7,7 @@ import server/private_rows { Private }
 import ../share/roster { Roster }
 import ../share/stretches { Stretch }
 import ./roles
-import ./state { SavedAbsence, State, Task }
+import ./state { Note, SavedAbsence, State, Task }
 
 // Someone who is asking, and how the team stands as they ask. Only this module can make one.
 pub type Viewer {
@@ -82,9 +82,16 @@ pub fn tasks_of(db: State, viewer: Viewer, owner_id: Str, status: Status) -> Lis
   rows.filter_map(((id, row)) => visible(viewer, id, row)).sorted_by(it => it.task.details.due)
 }
 
+// The notes on a task, with their ids.
+pub fn notes(db: State, found: VisibleTask) -> List<(Text, Note)> {
+  reader = private_rows.read_as(found.id)
+  rows = db.notes.all().under(found.id).to_list()
+  rows.filter_map(((key, row)) => (key.1, copy try row.read(reader)))
+}
+
 // ## Changing tasks
 
-pub type TaskAction = finish | reopen | change | delete | reassign
+pub type TaskAction = finish | reopen | note | change | delete | reassign
 
 // Returns the task if the viewer may do `action` to it. Otherwise the page shows why they may not.
 pub fn task_for(db: State, viewer: Viewer, id: Str, action: TaskAction) -> VisibleTask {
@@ -113,8 +120,8 @@ table status_refusal(action: TaskAction, is_finished: Bool) -> Str? {
 table colleague_refusal(action: TaskAction, is_owner: Bool, is_holder: Bool) -> Str? {
   :finish            | _     | false => "Only today's holder or a manager can mark this finished."
   :finish            | _     | true  => none
-  :reopen            | false | false => "Only its owner, today's holder or a manager can do that."
-  :reopen            | _     | _     => none
+  :reopen or :note   | false | false => "Only its owner, today's holder or a manager can do that."
+  :reopen or :note   | _     | _     => none
   :change or :delete | false | _     => "Only its owner or a manager can do that."
   :change or :delete | true  | _     => none
   :reassign          | _     | _     => "Only a manager can give a task a new owner."

@@ -4,6 +4,7 @@ import server/scenarios { TestClient }
 import ../share/roster { Absence, Leave, march }
 import ./absences
 import ./cards { TaskCard, Version }
+import ./notes
 import ./people { invited }
 import ./roles { Role }
 import ./team
@@ -39,6 +40,8 @@ pub fn Worker.adds(self, title: Str, due: Int) -> Text {
 pub fn Worker.card(self, task_id: Str) -> TaskCard { @client.send(Server.cards.one(task_id)) }
 pub fn Worker.sees(self, task_id: Str) -> Seen<Version> { Seen.of(@card(task_id).version) }
 pub fn Worker.finishes(self, task_id: Str) { _ = @client.send(Server.work.finish(@sees(task_id))) }
+
+pub fn Worker.notes(self, task_id: Str, text: Str) { @client.send(Server.notes.add(task_id, text)) }
 
 // Returns what the person is told, or "" if the call is accepted.
 pub fn Worker.refusal<T: Owned>(self, call: ExportCall<T>) -> Text {

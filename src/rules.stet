@@ -9,11 +9,12 @@ pub State is saved_state.Stored {
 
   fn rules(before: State, after: State, edit tx: Tx) {
     // A new table won't compile until it's listed here, so give it a rule too.
-    State { people: _, time_zone: _, absences: _, tasks: _ } = after
+    State { people: _, time_zone: _, absences: _, tasks: _, notes: _ } = after
     team_rules(before, after, edit tx)
     absence_rules(before, after, edit tx)
     task_rules(before, after, edit tx)
     finishing_rules(before, after, edit tx)
+    note_rules(before, after, edit tx)
   }
 
   fn invariants(before: State, after: State, edit checks: saved_state.Checks) {
@@ -93,4 +94,22 @@ fn finishing_rules(before: State, after: State, edit tx: Tx) {
   })
 
   tx.guard_rule("only its owner, its holder or a manager can reopen a task", reopened_by_insider)
+}
+
+fn note_rules(before: State, after: State, edit tx: Tx) {
+  written_by_insider = after.notes.all_changes(before.notes, (key, _, new_row) => {
+    note = new_row else return true
+    task = before.tasks.get(key.0) else return false
+    note.owner == key.0
+      and inside(note).author_id == tx.user_id
+      and (acts_for(tx, task.owner) or holds_today(before, tx, task.owner))
+  })
+
+  tx.guard_rule("only its owner, its holder or a manager can write on a task", written_by_insider)
+
+  notes_stay = after.notes.all_changes(before.notes, (key, old_row, new_row) => {
+    old_row is none or (new_row is none and not after.tasks.has(key.0))
+  })
+
+  tx.guard_rule("a note stays as it is for as long as its task does", notes_stay)
 }

@@ -64,11 +64,20 @@ pub TaskIndexes is store.Indexes<Text, Private<Task>> {
   }
 }
 
+pub type NoteText = Text
+  where not it.is_blank() and it.char_count() <= 2_000, "Write a note of up to 2,000 characters."
+
+pub data Note { author_id: Text, day: Date, text: NoteText }
+
 pub type State {
   pub time_zone: Text = "UTC",
   pub people: store.Table<Text, Person> = store.Table(),  // by account id
   pub absences: store.Table<Text, SavedAbsence, store.InMemory, AbsenceIndexes> = store.Table(),
   pub tasks: store.Table<Text, Private<Task>, store.InMemory, TaskIndexes> = store.Table(),
+
+  // By the task's id, and then the note's. A note's row is owned by its task, and not by a person,
+  // so whoever can see the task can read it.
+  pub notes: store.Table<(Text, Text), Private<Note>> = store.Table(),
 }
 
 pub State is store.Tables

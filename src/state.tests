@@ -12,6 +12,10 @@ fn payroll(owner_id: Str, due: Int = 4, finished_by: Text? = none) -> Private<Ta
   Private(owner_id, Task { details: Details { title: "Payroll", due: march(due) }, finish })
 }
 
+fn note_by(author_id: Str) -> Private<Note> {
+  Private("open", Note { author_id, day: march(3), text: "Half done" })
+}
+
 // On March 3, Ann's work has gone by way of Bo to Cy. Di has nothing to do with it.
 fn sample() -> State {
   var db = State {}
@@ -23,6 +27,7 @@ fn sample() -> State {
   db.absences.put("bos", away("bo", 3, 3, "cy"))
   db.tasks.put("open", payroll("ann"))
   db.tasks.put("done", payroll("ann", finished_by: "bo"))
+  db.notes.put(("open", "old"), note_by("bo"))
   db
 }
 
@@ -74,4 +79,15 @@ test "only today's holder or a manager can finish a task, in their own name" {
 
 test "only its owner, its holder or a manager can reopen a task" {
   expect who_may(db => db.tasks.put("done", payroll("ann"))) == "ann cy maya"
+}
+
+test "only its owner, its holder or a manager can write on a task, in their own name" {
+  author = each("ann", "bo", "cy", "di", "maya")
+  expected = if author is "bo" | "di" { "" } else { author }
+  expect who_may(db => db.notes.put(("open", "new"), note_by(author))) == expected
+}
+
+test "a note stays as it is for as long as its task does" {
+  expect who_may(db => db.notes.put(("open", "old"), note_by("maya"))) == ""
+  expect who_may(db => db.notes.remove(("open", "old"))) == ""
 }

@@ -2,7 +2,7 @@
 import calls { Edit, Seen }
 import server/backend { Tx }
 import server/private_rows { Private }
-import ./access { Viewer, VisibleTask }
+import ./access { Viewer }
 import ./cards { Version }
 import ./state { Finish, State, Task }
 
@@ -54,6 +54,7 @@ export mutation reassign(edit db: State, edit tx: Tx, seen: Seen<Version>, owner
 export mutation delete(edit db: State, edit tx: Tx, seen: Seen<Version>) {
   found = access.task_for(db, access.author(db, tx), seen.value.id, :delete)
   seen.check_unchanged(Version(found))
+  for key in db.notes.all().under(found.id).keys() { db.notes.remove(key) }
   db.tasks.remove(found.id)
 }
 

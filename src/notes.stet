@@ -1,0 +1,33 @@
+// The notes that people leave on a task, for whoever holds it next.
+import time { Date }
+import server/backend { Now, Tx, User }
+import server/private_rows { Private }
+import ./access { Viewer, VisibleTask }
+import ./state { Note, State }
+
+pub type NoteText = state.NoteText
+
+pub data ShownNote { key id: Text, author_id: Text, author: Text, day: Date, text: Text }
+
+// The oldest is first.
+pub fn on_task(db: State, viewer: Viewer, task: VisibleTask) -> List<ShownNote> {
+  access.notes(db, task).map(((id, note)) => ShownNote {
+    id,
+    author_id: note.author_id,
+    author: viewer.roster.name_of(note.author_id),
+    day: note.day,
+    text: note.text,
+  })
+}
+
+export query list(user: User, db: State, now: Now, task_id: Text) -> List<ShownNote> {
+  viewer = access.viewer(db, user, now)
+  on_task(db, viewer, access.task(db, viewer, task_id))
+}
+
+export mutation add(edit db: State, edit tx: Tx, task_id: Text, text: NoteText) {
+  viewer = access.author(db, tx)
+  task = access.task_for(db, viewer, task_id, :note)
+  note = Note { author_id: viewer.id, day: viewer.today, text }
+  db.notes.insert((task.id, tx.new_id()), Private(task.id, note))
+}

@@ -1,0 +1,36 @@
+import server/scenarios
+import ./main { play }
+import ./office { hire }
+import ./work
+
+with scenarios
+
+test "a later deputy can read a task's notes, but can't write one until they hold it" {
+  play(() => {
+    (ann, bo, cy, di) = (hire("Ann"), hire("Bo"), hire("Cy"), hire("Di"))
+    payroll = ann.adds("Payroll", 9)
+    ann.goes_away(1, 2, bo)
+    ann.goes_away(3, 9, cy)
+    ann.notes(payroll, "Ask Finance")
+    bo.notes(payroll, "I've asked")
+    ann.notes(ann.adds("Audit", 9), "This is on another task")
+    expect cy.client.send(Server.notes.list(payroll)).map(it => "{it.author}: {it.text}")
+      == ["Ann: Ask Finance", "Bo: I've asked"]
+    expect cy.refusal(Server.notes.add(payroll, "Hello"))
+      == "Only its owner, today's holder or a manager can do that."
+    expect di.client.send(Server.notes.list(payroll)) fails e and e.kind is :not_found
+  })
+}
+
+test "notes go with a task to its new owner, and are deleted with it" {
+  play(() => {
+    (ann, bo, maya) = (hire("Ann"), hire("Bo"), hire("Maya", :manager))
+    payroll = ann.adds("Payroll", 9)
+    ann.notes(payroll, "Ask Finance")
+    maya.client.send(Server.work.reassign(maya.sees(payroll), bo.id))
+    expect bo.client.send(Server.notes.list(payroll)).size == 1
+    expect ann.client.send(Server.notes.list(payroll)) fails e and e.kind is :not_found
+    bo.client.send(Server.work.delete(bo.sees(payroll)))
+    expect bo.client.send(Server.notes.list(payroll)) fails e and e.kind is :not_found
+  })
+}
