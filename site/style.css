@@ -9,6 +9,9 @@
 .whoami a { display: flex; align-items: center; gap: 0.5rem; min-width: 0; color: inherit; text-decoration: none }
 .columns { align-items: start }
 .form-dialog { width: 34rem }
+.sections { --gap: 2rem }
+.written { white-space: pre-wrap; overflow-wrap: anywhere }
+textarea { width: 100% }
 .pair { display: grid; grid-template-columns: repeat(auto-fit, minmax(8rem, 1fr)); gap: 1rem }
 .person { display: inline-flex; align-items: center; gap: 0.5rem }
 

@@ -106,13 +106,84 @@ test "a task is added once, even if the server crashes or its disk fails" {
 
 // ## Through the page
 
-test "a new task is on its owner's list, and nobody else's" with test_tabs {
+test "an owner adds a task, edits it, finishes it, reopens it and deletes it" with test_tabs {
   play(() => {
     tab = hire("Ann").client.open_tab("/")
+    tab.click("New task")
+    tab.type("Title", "Payroll")
+    tab.type("Due", "2027-02-26")
+    expect tab.is_visible("That day has passed, so the task will be overdue.")
+    tab.click("Add task")
+    tab.click("Payroll")
+    expect tab.is_visible("3 days overdue")
+
+    tab.click("Edit")
+    tab.type("Title", " ")
+    tab.click("Save")
+    expect tab.is_visible("Enter a title of up to 200 characters.")
     tab.type("Title", "Run payroll")
     tab.type("Due", "2027-03-05")
+    tab.click("Save")
+    expect tab.texts(css("h1")) == ["Run payroll"] and tab.is_visible("Due Fri, Mar 5")
+
+    tab.click("Mark finished")
+    expect tab.is_visible("Finished by Ann on Mar 1")
+    tab.click("Reopen")
+    tab.click("Delete")
+    tab.click("Delete it")
+    expect tab.address() == "/" and tab.count(css(".task-title")) == 0
+  })
+}
+
+test "a task shows who will hold it, and offers each person what they may do" with test_tabs {
+  play(() => {
+    (ann, bo, cy) = (hire("Ann"), hire("Bo"), hire("Cy"))
+    address = "/tasks/{ann.adds("Payroll", 8)}"
+    ann.goes_away(1, 5, bo)
+    bo.goes_away(4, 9, cy)
+    buttons = [ann, bo, cy, hire("Maya", :manager)].map(
+      it => it.client.open_tab(address).texts(css("main button")).join(", ")
+    )
+    expect buttons == [
+      "Delete, Edit, Add note",
+      "Mark finished, Add note",
+      "",
+      "Delete, Reassign, Edit, Mark finished, Add note",
+    ]
+    expect cy.client.open_tab(address).texts(css(".stretches li"))
+      == ["Mar 1 – Mar 3 Ann → Bo", "Mar 4 – Mar 5 Ann → Bo → Cy", "Mar 6 – Mar 8 Ann"]
+    expect hire("Di").client.open_tab(address).is_visible(not_theirs)
+  })
+}
+
+test "a note is added once, whatever the network does" with test_tabs {
+  play(() => {
+    ann = hire("Ann")
+    tab = ann.client.open_tab("/tasks/{ann.adds("Payroll", 8)}")
+    tab.type("Your note", "Ask Finance")
+    tab.set_network(each(:lost_request(1), :lost_reply(1), :repeat(5s)))
+    tab.click("Add note")
+    wait(45s)
+    expect tab.texts(css(".note p")) == ["Ask Finance"] and tab.value("Your note") == ""
+  })
+}
+
+test "a manager adds a task for one colleague, and gives it to another" with test_tabs {
+  play(() => {
+    (ann, bo) = (hire("Ann"), hire("Bo"))
+    ann.goes_away(5, 5, bo)
+    tab = hire("Maya", :manager).client.open_tab("/")
+    tab.click("New task")
+    tab.type("Title", "Payroll")
+    tab.type("Due", "2027-03-05")
+    tab.type("Owner", "Ann")
+    expect tab.texts(css(".on-that-day")) == ["On that day: Ann → Bo"]
     tab.click("Add task")
-    expect tab.texts(css("li")) == ["Run payroll"]
-    expect hire("Bo").client.send(Server.cards.mine()).is_empty()
+
+    tab.visit("/tasks/{ann.client.send(Server.cards.mine())[0].id}")
+    tab.click("Reassign")
+    tab.type("New owner", "Bo")
+    tab.click("Give it to them")
+    expect tab.is_visible("Owned by Bo") and not tab.is_visible("New owner")
   })
 }

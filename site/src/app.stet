@@ -8,6 +8,7 @@ import ./layout { Lobby }
 import ./people_screen
 import ./reset_screens
 import ./sign_in { SignInForm }
+import ./task_screen
 import ./today_screen
 
 // The page's settings, which an ordinary app leaves as they are.

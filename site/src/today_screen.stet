@@ -1,27 +1,17 @@
 // The first screen, which has the user's tasks.
 import ../../src/cards
 import ../../src/team
-import ../../src/work
-import ./layout { Field, Shell }
+import ./layout { Shell }
+import ./task_forms { NewTaskButton }
 
 view TodayScreen() at "/" in Shell {
   live mine = await Server.cards.mine()
   live team = await Server.team.current()
 
-  <header>
-    <h1>"Today"</h1>
-  </header>
-  <form
-    on.submit={
-      _ = await Server.work.add(@team.me, form)
-      form.reset()
-    }
-  >
-    <Field label="Title" name="title" required/>
-    <Field label="Due" name="due" type="date" required/>
-    <button class="primary">"Add task"</button>
-  </form>
+  <header><h1>"Today"</h1><NewTaskButton team={@team}/></header>
   <ul class="list">
-    for task in @mine { <li>{task.details.title}</li> }
+    for card in @mine {
+      <li><a class="task-title" href="/tasks/{card.id}">{card.details.title}</a></li>
+    }
   </ul>
 }

@@ -1,0 +1,4 @@
+.due { flex: none }
+.note { display: grid; grid-template-columns: auto minmax(0, 1fr); gap: 0.75rem; align-items: start }
+.note b { color: var(--foreground); font-weight: 600 }
+.note p { margin: 0 }

@@ -1,0 +1,147 @@
+// One task, with its notes and the way that it will go until it's due.
+import calls
+import icons { Icon }
+import router
+import widgets/dialog
+import ../../share/stretches
+import ../../src/cards { TaskCard }
+import ../../src/notes
+import ../../src/team { Team }
+import ../../src/work
+import ./chains { StretchList }
+import ./dates
+import ./layout { Shell }
+import ./task_forms { EditTaskDialog, ReassignDialog }
+import ./task_parts { DueBadge, NoteList }
+
+view TaskScreen(id: Text) at "/tasks/{id}" in Shell {
+  live card = await Server.cards.one(id)
+  live written = await Server.notes.list(id)
+  live team = await Server.team.current()
+
+  <title>{@card.details.title}</title>
+  <header>
+    <hgroup>
+      <h1 class="written">{@card.details.title}</h1>
+      <Byline card={@card} team={@team}/>
+    </hgroup>
+    <TaskButtons card={@card} team={@team}/>
+  </header>
+  <div class="columns">
+    <div class="wide stack sections">
+      if not @card.details.instructions.is_blank() {
+        <section>
+          <h2>"Instructions"</h2><p class="written">{@card.details.instructions}</p>
+        </section>
+      }
+      <section>
+        <h2>"Notes"</h2>
+        if @written.is_empty() { <p class="muted">"Nobody has left a note yet."</p> }
+        <NoteList notes={@written} today={@team.today}/>
+        if @card.allowed.has(:note) { <NoteForm task_id={id}/> }
+      </section>
+    </div>
+    if @card.finished is none { <Holders card={@card} team={@team}/> }
+  </div>
+}
+
+view Byline(card: TaskCard, team: Team) {
+  <p class="row">
+    if card.finished is some(finished) {
+      <span class="badge success">
+        "Finished by {finished.name} on {dates.day(finished.day, team.today)}"
+      </span>
+      <span class="badge">"Was due {dates.day(card.details.due, team.today)}"</span>
+    } else {
+      <DueBadge due={card.details.due} today={team.today}/>
+    }
+    <span>"Owned by {team.roster.name_of(card.owner_id)}"</span>
+  </p>
+}
+
+view TaskButtons(card: TaskCard, team: Team) {
+  live decision = calls.deciding_on(card.version)
+  var is_editing = false
+  var is_reassigning = false
+
+  fn delete() {
+    if await dialog.confirm(
+      "Delete this task?",
+      detail: "Its notes are deleted too.",
+      accept: "Delete it",
+      is_destructive: true,
+    ) {
+      await Server.work.delete(@decision.seen)
+      router.replace("/")
+    }
+  }
+
+  <div class="row task-buttons">
+    if card.allowed.has(:delete) {
+      <button class="ghost" on.click={await delete()}>"Delete"</button>
+    }
+    if card.allowed.has(:reassign) {
+      <button class="ghost" on.click={@is_reassigning = true}>"Reassign"</button>
+    }
+    if card.allowed.has(:change) {
+      <button class="ghost" on.click={@is_editing = true}>"Edit"</button>
+    }
+    if card.allowed.has(:reopen) {
+      <button on.click={await Server.work.reopen(@decision.seen)}>"Reopen"</button>
+    }
+    if card.allowed.has(:finish) {
+      <button class="primary" on.click={_ = await Server.work.finish(@decision.seen)}>
+        <Icon name={icons.check}/>
+        "Mark finished"
+      </button>
+    }
+  </div>
+  if @is_editing {
+    <EditTaskDialog card={card} team={team} on.close={@is_editing = false}/>
+  }
+  if @is_reassigning {
+    <ReassignDialog
+      card={card}
+      team={team}
+      on.choose={await Server.work.reassign(@decision.seen, value)}
+      on.close={@is_reassigning = false}
+    />
+  }
+}
+
+view Holders(card: TaskCard, team: Team) {
+  live through = max(card.details.due, team.today)
+
+  <section>
+    <h2>
+      if @through == team.today { "Who holds it today" } else { "Who holds it until it's due" }
+    </h2>
+    <StretchList
+      stretches={stretches.between(team.roster, card.owner_id, team.today, @through)}
+      team={team}
+    />
+    if not card.allowed.has(:finish) {
+      <small class="muted">"Only today's holder or a manager can mark it finished."</small>
+    }
+  </section>
+}
+
+view NoteForm(task_id: Text) {
+  <form
+    on.submit={
+      await Server.notes.add(task_id, form)
+      form.reset()
+    }
+  >
+    <div>
+      <textarea
+        name="text"
+        rows="3"
+        aria-label="Your note"
+        placeholder="Where does this stand? Whoever holds it next will read this."
+        required
+      ></textarea>
+    </div>
+    <div><button>"Add note"</button></div>
+  </form>
+}
