@@ -37,3 +37,4 @@ What people may see
 ## Other rules that people will notice
 - An absence is made of whole days, and includes its first and its last.
 - The whole team shares one "today", which changes at midnight in the team's time zone. That's UTC until a manager sets it.
+- A deputy holds all of the owner's open tasks, including those that are due after the owner is back.

@@ -12,6 +12,8 @@
 .sections { --gap: 2rem }
 .written { white-space: pre-wrap; overflow-wrap: anywhere }
 textarea { width: 100% }
+.task-title { color: inherit; font-weight: 500; text-decoration: none; overflow-wrap: anywhere }
+.task-title:hover { text-decoration: underline }
 .pair { display: grid; grid-template-columns: repeat(auto-fit, minmax(8rem, 1fr)); gap: 1rem }
 .person { display: inline-flex; align-items: center; gap: 0.5rem }
 

@@ -3,6 +3,7 @@ import time { Date }
 import server/backend { Now, User }
 import ../share/roster { Chain }
 import ./access { TaskAction, Viewer, VisibleTask }
+import ./notes { ShownNote }
 import ./state { Details, State }
 
 // What someone was looking at when they pressed a button. If the task has changed since, the press
@@ -23,10 +24,11 @@ pub data TaskCard {
   today: Chain,
   when_due: Chain,  // For an overdue task, this is today's chain.
   finished: Finished?,
+  latest_note: ShownNote?,
   allowed: List<TaskAction>,
 }
 
-pub fn TaskCard.new(viewer: Viewer, found: VisibleTask) -> TaskCard {
+pub fn TaskCard.new(db: State, viewer: Viewer, found: VisibleTask) -> TaskCard {
   roster = viewer.roster
   task = found.task
   TaskCard {
@@ -37,16 +39,16 @@ pub fn TaskCard.new(viewer: Viewer, found: VisibleTask) -> TaskCard {
     today: roster.chain(found.owner_id, viewer.today),
     when_due: roster.chain(found.owner_id, max(task.details.due, viewer.today)),
     finished: task.finish.map(it => Finished { name: roster.name_of(it.person_id), day: it.day }),
+    latest_note: notes.on_task(db, viewer, found).last(),
     allowed: TaskAction.all.filter(action => access.task_refusal(viewer, found, action) is none),
   }
 }
 
 export query one(user: User, db: State, now: Now, id: Text) -> TaskCard {
   viewer = access.viewer(db, user, now)
-  TaskCard(viewer, access.task(db, viewer, id))
+  TaskCard(db, viewer, access.task(db, viewer, id))
 }
 
-export query mine(user: User, db: State, now: Now) -> List<TaskCard> {
-  viewer = access.viewer(db, user, now)
-  access.tasks_of(db, viewer, viewer.id, :open).map(found => TaskCard(viewer, found))
+pub fn open_of(db: State, viewer: Viewer, owner_id: Str) -> List<TaskCard> {
+  access.tasks_of(db, viewer, owner_id, :open).map(found => TaskCard(db, viewer, found))
 }

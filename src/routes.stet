@@ -5,6 +5,7 @@ import ./absences
 import ./account
 import ./account_mail
 import ./cards
+import ./desk
 import ./notes
 import ./people
 import ./reset
@@ -24,6 +25,7 @@ pub fn add(edit router: backend.Router) {
   absences.add_routes(edit router)
   account.add_routes(edit router)
   cards.add_routes(edit router)
+  desk.add_routes(edit router)
   notes.add_routes(edit router)
   people.add_routes(edit router)
   reset.add_routes(edit router)

@@ -1,6 +1,7 @@
 import tasks
 import test_tabs { css }
 import server/scenarios { wait }
+import ./desk
 import ./main { play }
 import ./office { due_on, hire }
 import ./people
@@ -100,7 +101,7 @@ test "a task is added once, even if the server crashes or its disk fails" {
     adding = Server.work.add(ann.id, due_on("Payroll", 2))
     _ = simulate(() => same_call.post_call(adding))
     _ = same_call.send(adding)
-    expect ann.client.send(Server.cards.mine()).size == 1
+    expect ann.client.send(Server.desk.today()).own.size == 1
   })
 }
 
@@ -180,7 +181,7 @@ test "a manager adds a task for one colleague, and gives it to another" with tes
     expect tab.texts(css(".on-that-day")) == ["On that day: Ann → Bo"]
     tab.click("Add task")
 
-    tab.visit("/tasks/{ann.client.send(Server.cards.mine())[0].id}")
+    tab.visit("/tasks/{ann.client.send(Server.desk.today()).own[0].id}")
     tab.click("Reassign")
     tab.type("New owner", "Bo")
     tab.click("Give it to them")

@@ -1,0 +1,66 @@
+// A list of open tasks, each with a button that finishes it.
+import calls { Seen }
+import icons { Icon }
+import widgets/toasts
+import ../../src/cards { TaskCard, Version }
+import ../../src/team { Team }
+import ../../src/work
+import ./chains { ChainLine }
+import ./task_parts { DueBadge }
+
+pub view TaskRows(tasks: List<TaskCard>, team: Team, empty: Str) {
+  if tasks.is_empty() {
+    <p class="empty">{empty}</p>
+  } else {
+    <ul class="card task-rows">
+      for card in tasks { <TaskRow card={card} team={team}/> }
+    </ul>
+  }
+}
+
+view TaskRow(card: TaskCard, team: Team) {
+  <li>
+    if card.allowed.has(:finish) { <FinishButton card={card}/> }
+    <div class="about">
+      <a class="task-title" href="/tasks/{card.id}">{card.details.title}</a>
+      if card.when_due.holder != card.today.holder {
+        <p class="when-due">
+          <small class="muted">"When due: "</small>
+          <ChainLine chain={card.when_due} roster={team.roster}/>
+        </p>
+      }
+      if card.latest_note is some(note) {
+        <small class="muted latest-note">
+          <Icon name={icons.message_square}/>"{note.author}: {note.text}"
+        </small>
+      }
+    </div>
+    <DueBadge due={card.details.due} today={team.today}/>
+  </li>
+}
+
+view FinishButton(card: TaskCard) {
+  live decision = calls.deciding_on(card.version)
+
+  <button
+    class="plain tick"
+    aria-label="Finish {card.details.title}"
+    data-tip="Mark finished"
+    on.click={
+      title = copy card.details.title
+      finished = await Server.work.finish(@decision.seen)
+      offer_undo(title, finished)
+    }
+  >
+    <Icon name={icons.check}/>
+  </button>
+}
+
+// This is outside the row's view, which goes as soon as its task is finished.
+action offer_undo(title: Text, finished: Version) {
+  overlap if running
+
+  if await toasts.show_with_button("Finished “{title}”", "Undo", kind: :success) {
+    await Server.work.reopen(Seen.of(finished))
+  }
+}

@@ -1,0 +1,101 @@
+import calls { Seen }
+import test_tabs { BrowserTab, css }
+import server/scenarios { becomes_true, kill, start, wait }
+import ./absences
+import ./main { play }
+import ./office { hire }
+
+with scenarios, test_tabs
+
+fn titles(tab: BrowserTab, part: Str) -> List<Text> { tab.texts(css("{part} .task-title")) }
+
+test "a new colleague has nothing yet" {
+  play(() => {
+    tab = hire("Ann").client.open_tab("/")
+    expect tab.is_visible("Monday, March 1, 2027 · You hold 0 tasks")
+    expect tab.is_visible("You have no open tasks.") and tab.is_visible("Everyone is here.")
+  })
+}
+
+test "work moves along the chain day by day, even across a restart" {
+  play(() => {
+    (ann, bo, cy) = (hire("Ann"), hire("Bo"), hire("Cy"))
+    _ = (ann.adds("Audit", 9), ann.adds("Payroll", 2), bo.adds("Backups", 1))
+    ann.finishes(ann.adds("Already done", 2))
+    ann.goes_away(1, 3, bo)
+    bo.goes_away(2, 2, cy)
+
+    monday = bo.client.open_tab("/")
+    expect monday.is_visible("Monday, March 1, 2027 · You hold 3 tasks, and are covering for Ann")
+    expect titles(monday, "#own") == ["Backups"]
+      and titles(monday, ".covering") == ["Payroll", "Audit"]
+    expect monday.texts(css(".due")) == ["Due today", "Due tomorrow", "Due Tue, Mar 9"]
+    expect monday.texts(css("#coming h3")) == ["Ann, Mar 3"]
+      and titles(monday, "#coming").is_empty()
+    expect monday.texts(css("#away-today h3")) == ["Ann, through Mar 3"]
+    monday.close()
+    expect cy.client.send(Server.desk.today()).coming
+        .map(it => it.tasks.map(task => task.details.title).join(" "))
+      == ["Payroll", ""]
+
+    kill()
+    wait(24h)
+    start([])
+    tuesday = cy.client.open_tab("/")
+    expect tuesday.texts(css(".covering h2")) == ["Covering for Ann", "Covering for Bo"]
+    expect titles(tuesday, ".covering") == ["Payroll", "Audit", "Backups"]
+    owner = ann.client.open_tab("/")
+    expect owner.is_visible("Tuesday, March 2, 2027 · You're away through Wed, Mar 3")
+    expect owner.texts(css("#own hgroup .chain")) == ["Ann → Bo → Cy"]
+    expect not owner.is_visible("Finish Payroll")
+  })
+}
+
+test "a screen that's left open gives the work back at midnight" {
+  play(() => {
+    (ann, bo) = (hire("Ann"), hire("Bo"))
+    _ = ann.adds("Payroll", 2)
+    ann.goes_away(1, 1, bo)
+    wait(14h + 59m)
+    tab = bo.client.open_tab("/")
+    expect titles(tab, ".covering") == ["Payroll"]
+    expect becomes_true(70s, () => titles(tab, "main").is_empty())
+  })
+}
+
+test "an owner is warned of a task that nobody will hold when it's due" {
+  play(() => {
+    ann = hire("Ann")
+    _ = (ann.adds("Payroll", 4), ann.adds("Audit", 5))
+    ann.goes_away(3, 4, none)
+    expect ann.client.open_tab("/").texts(css(".when-due"))
+      == ["When due: Ann → Uncovered: dead end"]
+  })
+}
+
+test "a deputy ticks off a task, and can undo that" {
+  play(() => {
+    (ann, bo) = (hire("Ann"), hire("Bo"))
+    payroll = ann.adds("Payroll", 2)
+    ann.goes_away(1, 3, bo)
+    tab = bo.client.open_tab("/")
+    tab.click("Finish Payroll")
+    expect titles(tab, ".covering").is_empty() and ann.card(payroll).finished?.name == "Bo"
+    tab.click("Undo")
+    expect titles(tab, ".covering") == ["Payroll"]
+  })
+}
+
+test "a tick that arrives after the owner has come back is refused, and says why" {
+  play(() => {
+    (ann, bo) = (hire("Ann"), hire("Bo"))
+    payroll = ann.adds("Payroll", 2)
+    ann.goes_away(1, 3, bo)
+    tab = bo.client.open_tab("/")
+    tab.set_network(:late_request(2s))
+    tab.click("Finish Payroll")
+    ann.client.send(Server.absences.end(Seen.of(ann.absences()[0])))
+    expect becomes_true(5s, () => tab.has_text(css("body"), "isn't with you now"))
+    expect ann.card(payroll).finished is none
+  })
+}
