@@ -38,3 +38,4 @@ What people may see
 - An absence is made of whole days, and includes its first and its last.
 - The whole team shares one "today", which changes at midnight in the team's time zone. That's UTC until a manager sets it.
 - A deputy holds all of the owner's open tasks, including those that are due after the owner is back.
+- Whatever others have written on someone's tasks, or finished for them, stays at the top of their Today screen until they press "I've caught up". It's held back while they're away.

@@ -2,6 +2,7 @@
 // test the user themselves.
 import calls
 import time { Date }
+import zone { Zone }
 import server/backend { Tx, User }
 import server/private_rows { Private }
 import ../share/roster { Roster }
@@ -13,6 +14,7 @@ import ./state { Note, SavedAbsence, State, Task }
 pub type Viewer {
   pub readonly id: Text,
   pub readonly is_manager: Bool,
+  zone: Zone,
   pub readonly today: Date,
   pub readonly roster: Roster,
   pub readonly loans: List<Stretch>,  // When they hold other people's work, from today on.
@@ -28,8 +30,10 @@ fn Viewer.new(db: State, id: Str, rank: Int, now: Moment) -> Viewer {
   today = db.today(now)
   roster = db.roster_from(today)
   loans = stretches.lent_to(roster, id, today)
-  Viewer { id, is_manager: roles.is_manager(rank), today, roster, loans }
+  Viewer { id, is_manager: roles.is_manager(rank), zone: db.zone(), today, roster, loans }
 }
+
+pub fn Viewer.day_of(self, moment: Moment) -> Date { @zone.to_local(moment).date }
 
 pub fn check_acts_for(viewer: Viewer, person_id: Str) {
   if viewer.id != person_id and not viewer.is_manager {

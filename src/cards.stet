@@ -14,7 +14,12 @@ pub fn Version.new(found: VisibleTask) -> Version {
   Version { id: found.id, revision: found.task.revision }
 }
 
-pub data Finished { name: Text, day: Date }
+pub data Finished { name: Text, at: Moment, day: Date }
+
+pub fn finished(viewer: Viewer, found: VisibleTask) -> Finished? {
+  done = try found.task.finish
+  Finished { name: viewer.roster.name_of(done.person_id), at: done.at, day: viewer.day_of(done.at) }
+}
 
 pub data TaskCard {
   key id: Text,
@@ -38,7 +43,7 @@ pub fn TaskCard.new(db: State, viewer: Viewer, found: VisibleTask) -> TaskCard {
     owner_id: found.owner_id,
     today: roster.chain(found.owner_id, viewer.today),
     when_due: roster.chain(found.owner_id, max(task.details.due, viewer.today)),
-    finished: task.finish.map(it => Finished { name: roster.name_of(it.person_id), day: it.day }),
+    finished: finished(viewer, found),
     latest_note: notes.on_task(db, viewer, found).last(),
     allowed: TaskAction.all.filter(action => access.task_refusal(viewer, found, action) is none),
   }

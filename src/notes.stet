@@ -7,7 +7,14 @@ import ./state { Note, State }
 
 pub type NoteText = state.NoteText
 
-pub data ShownNote { key id: Text, author_id: Text, author: Text, day: Date, text: Text }
+pub data ShownNote {
+  key id: Text,
+  author_id: Text,
+  author: Text,
+  at: Moment,
+  day: Date,
+  text: Text,
+}
 
 // The oldest is first.
 pub fn on_task(db: State, viewer: Viewer, task: VisibleTask) -> List<ShownNote> {
@@ -15,7 +22,8 @@ pub fn on_task(db: State, viewer: Viewer, task: VisibleTask) -> List<ShownNote> 
     id,
     author_id: note.author_id,
     author: viewer.roster.name_of(note.author_id),
-    day: note.day,
+    at: note.at,
+    day: viewer.day_of(note.at),
     text: note.text,
   })
 }
@@ -28,6 +36,6 @@ export query list(user: User, db: State, now: Now, task_id: Text) -> List<ShownN
 export mutation add(edit db: State, edit tx: Tx, task_id: Text, text: NoteText) {
   viewer = access.author(db, tx)
   task = access.task_for(db, viewer, task_id, :note)
-  note = Note { author_id: viewer.id, day: viewer.today, text }
+  note = Note { author_id: viewer.id, at: tx.now, text }
   db.notes.insert((task.id, tx.new_id()), Private(task.id, note))
 }

@@ -6,6 +6,7 @@ import ./account
 import ./account_mail
 import ./cards
 import ./desk
+import ./news
 import ./notes
 import ./people
 import ./reset
@@ -26,6 +27,7 @@ pub fn add(edit router: backend.Router) {
   account.add_routes(edit router)
   cards.add_routes(edit router)
   desk.add_routes(edit router)
+  news.add_routes(edit router)
   notes.add_routes(edit router)
   people.add_routes(edit router)
   reset.add_routes(edit router)

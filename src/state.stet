@@ -3,6 +3,7 @@ part rules
 
 import time { Date }
 import tzdata
+import zone { Zone }
 import server/members
 import server/private_rows { Private }
 import server/saved_state { Tx }
@@ -15,7 +16,13 @@ pub type UserName = Text
   where not it.is_blank() and it.char_count() <= 100, "Enter a name of up to 100 characters."
 
 // `has_joined` turns true when they accept their invitation, and `has_left` while they're disabled.
-pub data Person { name: UserName, has_joined: Bool, has_left: Bool = false }
+// `caught_up_at` is when they last said that they'd read the news about their tasks.
+pub data Person {
+  name: UserName,
+  has_joined: Bool,
+  has_left: Bool = false,
+  caught_up_at: Moment = Moment.epoch(),
+}
 
 // Only someone who can sign in can be given work.
 pub fn Person.is_active(self) -> Bool { @has_joined and not @has_left }
@@ -45,7 +52,7 @@ pub type Instructions = Text where it.char_count() <= 4_000, "Keep this to 4,000
 // What an owner says about their task.
 pub data Details { title: Title, due: Date, instructions: Instructions = "" }
 
-pub data Finish { person_id: Text, day: Date }
+pub data Finish { person_id: Text, at: Moment }
 
 // A task's owner is the owner of its Private row. Its holder isn't saved, but is worked out from
 // the absences, so nothing has to happen at midnight. `revision` goes up with each change.
@@ -67,7 +74,7 @@ pub TaskIndexes is store.Indexes<Text, Private<Task>> {
 pub type NoteText = Text
   where not it.is_blank() and it.char_count() <= 2_000, "Write a note of up to 2,000 characters."
 
-pub data Note { author_id: Text, day: Date, text: NoteText }
+pub data Note { author_id: Text, at: Moment, text: NoteText }
 
 pub type State {
   pub time_zone: Text = "UTC",
@@ -95,10 +102,11 @@ pub const store_options: saved_state.Options = saved_state.Options {
   },
 }
 
-pub fn State.today(self, now: Moment) -> Date {
-  zone = tzdata.load(@time_zone) else panic("only a known time zone is saved")
-  zone.to_local(now).date
+pub fn State.zone(self) -> Zone {
+  tzdata.load(@time_zone) else panic("only a known time zone is saved")
 }
+
+pub fn State.today(self, now: Moment) -> Date { @zone().to_local(now).date }
 
 // The roster for `day` and every later one.
 pub fn State.roster_from(self, day: Date) -> Roster {

@@ -8,12 +8,12 @@ fn away(person_id: Str, first: Int, last: Int, deputy_id: Text?) -> SavedAbsence
 }
 
 fn payroll(owner_id: Str, due: Int = 4, finished_by: Text? = none) -> Private<Task> {
-  finish = finished_by.map(person_id => Finish { person_id, day: march(3) })
+  finish = finished_by.map(person_id => Finish { person_id, at: Moment.epoch() })
   Private(owner_id, Task { details: Details { title: "Payroll", due: march(due) }, finish })
 }
 
 fn note_by(author_id: Str) -> Private<Note> {
-  Private("open", Note { author_id, day: march(3), text: "Half done" })
+  Private("open", Note { author_id, at: Moment.epoch(), text: "Half done" })
 }
 
 // On March 3, Ann's work has gone by way of Bo to Cy. Di has nothing to do with it.

@@ -32,7 +32,7 @@ export mutation finish(edit db: State, edit tx: Tx, seen: Seen<Version>) -> Vers
   viewer = access.author(db, tx)
   found = access.task_for(db, viewer, seen.value.id, :finish)
   seen.check_unchanged(Version(found))
-  finished = Task { ..found.task, finish: Finish { person_id: viewer.id, day: viewer.today } }
+  finished = Task { ..found.task, finish: Finish { person_id: viewer.id, at: tx.now } }
   save(edit db, found.id, found.owner_id, finished)
 }
 

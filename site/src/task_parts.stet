@@ -1,6 +1,7 @@
 // The pieces of a task that several screens draw.
 import avatar { Avatar }
 import time { Date }
+import ../../src/cards { Finished }
 import ../../src/notes { ShownNote }
 import ./dates
 
@@ -14,6 +15,12 @@ pub view DueBadge(due: Date, today: Date) {
       days if days < 0 => "{days.abs().with_noun("day", "days")} overdue"
       else => "Due {dates.with_weekday(due, today)}"
     }
+  </span>
+}
+
+pub view FinishedBadge(finished: Finished, today: Date) {
+  <span class="badge success">
+    "Finished by {finished.name} on {dates.day(finished.day, today)}"
   </span>
 }
 

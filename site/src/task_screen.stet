@@ -12,7 +12,7 @@ import ./chains { StretchList }
 import ./dates
 import ./layout { Shell }
 import ./task_forms { EditTaskDialog, ReassignDialog }
-import ./task_parts { DueBadge, NoteList }
+import ./task_parts { DueBadge, FinishedBadge, NoteList }
 
 view TaskScreen(id: Text) at "/tasks/{id}" in Shell {
   live card = await Server.cards.one(id)
@@ -48,9 +48,7 @@ view TaskScreen(id: Text) at "/tasks/{id}" in Shell {
 view Byline(card: TaskCard, team: Team) {
   <p class="row">
     if card.finished is some(finished) {
-      <span class="badge success">
-        "Finished by {finished.name} on {dates.day(finished.day, team.today)}"
-      </span>
+      <FinishedBadge finished={finished} today={team.today}/>
       <span class="badge">"Was due {dates.day(card.details.due, team.today)}"</span>
     } else {
       <DueBadge due={card.details.due} today={team.today}/>

@@ -3,17 +3,20 @@ import locale
 import ../../share/stretches
 import ../../src/cards { TaskCard }
 import ../../src/desk { Desk, Loan }
+import ../../src/news
 import ../../src/team { Team }
 import ./away_screen { EndButton }
 import ./chains { ChainLine }
 import ./dates
 import ./layout { Shell }
+import ./news_panel { NewsPanel }
 import ./pickers
 import ./task_forms { NewTaskButton }
 import ./task_rows { TaskRows }
 
 view TodayScreen() at "/" in Shell {
   live desk = await Server.desk.today()
+  live unread = await Server.news.unread()
   live team = await Server.team.current()
 
   <title>"Today"</title>
@@ -24,6 +27,7 @@ view TodayScreen() at "/" in Shell {
     </hgroup>
     <NewTaskButton team={@team}/>
   </header>
+  if @unread is some(unread) { <NewsPanel unread={unread} today={@team.today}/> }
   <div class="columns">
     <div class="wide stack sections">
       <OwnTasks tasks={@desk.own} team={@team}/>

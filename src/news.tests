@@ -1,0 +1,71 @@
+import test_tabs { css }
+import server/scenarios { wait }
+import ./main { play }
+import ./office { hire }
+
+with scenarios, test_tabs
+
+test "an owner returns to their unfinished work, with notes from each holder" {
+  play(() => {
+    (ann, bo, cy) = (hire("Ann"), hire("Bo"), hire("Cy"))
+    (payroll, audit, _) = (ann.adds("Payroll", 2), ann.adds("Audit", 9), ann.adds("Untouched", 10))
+    ann.finishes(ann.adds("Her own doing", 1))
+    ann.goes_away(1, 2, bo)
+    bo.goes_away(2, 2, cy)
+    ann.notes(audit, "Her own note")
+    bo.notes(audit, "I've asked for the files")
+    wait(24h)
+    cy.notes(audit, "They've come")
+    cy.finishes(payroll)
+    expect ann.client.send(Server.news.unread()) is none
+
+    wait(24h)
+    tab = ann.client.open_tab("/")
+    expect tab.is_visible("Welcome back")
+      and tab.is_visible("You have 2 unfinished tasks back on your list.")
+    expect tab.texts(css("#own .task-title")) == ["Audit", "Untouched"]
+    expect tab.texts(css(".news .task-title")) == ["Audit", "Payroll"]
+    expect tab.texts(css(".news .badge")) == ["Due Tue, Mar 9", "Finished by Cy on Mar 2"]
+    expect tab.texts(css(".note small")) == ["Bo · Mon, Mar 1", "Cy · Tue, Mar 2"]
+    expect tab.texts(css(".note p")) == ["I've asked for the files", "They've come"]
+
+    tab.click("I've caught up")
+    tab.reload()
+    expect tab.count(css(".news")) == 0
+    expect tab.texts(css(".latest-note")) == ["Cy: They've come"]
+  })
+}
+
+test "someone who comes back early finds the notes too, even on their first day" {
+  play(() => {
+    (ann, bo) = (hire("Ann"), hire("Bo"))
+    ann.goes_away(1, 9, bo)
+    bo.notes(ann.adds("Payroll", 5), "Half done")
+    (later, heading) = each((1h, "News about your tasks"), (24h, "Welcome back"))
+    wait(later)
+    tab = ann.client.open_tab("/")
+    tab.click("I'm back")
+    tab.click("End it")
+    expect tab.is_visible(heading) and tab.texts(css(".note p")) == ["Half done"]
+    expect tab.is_visible("Finish Payroll")
+  })
+}
+
+test "catching up doesn't hide a note that wasn't on the screen, or repeat one that was" {
+  play(() => {
+    (ann, maya) = (hire("Ann"), hire("Maya", :manager))
+    payroll = ann.adds("Payroll", 5)
+    maya.notes(payroll, "First")
+    stale = ann.client.send(Server.news.unread()) else never
+    wait(1s)
+    maya.notes(payroll, "Second")
+    expect ann.refusal(Server.news.catch_up(Seen.of(stale.newest))).contains("changed")
+
+    wait(1s)
+    tab = ann.client.open_tab("/")
+    tab.click("I've caught up")
+    maya.notes(payroll, "Third")
+    tab.reload()
+    expect tab.texts(css(".note p")) == ["Third"]
+  })
+}
