@@ -3,7 +3,7 @@
 import calls
 import time { Date }
 import zone { Zone }
-import server/backend { Tx, User }
+import server/backend { Staff, Tx, User }
 import server/private_rows { Private }
 import ../share/roster { Roster }
 import ../share/stretches { Stretch }
@@ -22,6 +22,11 @@ pub type Viewer {
 
 // The user of a query.
 pub fn viewer(db: State, user: User, now: Moment) -> Viewer { Viewer(db, user.id, user.role, now) }
+
+// The user of a query that only managers may call.
+pub fn manager(db: State, staff: Staff, now: Moment) -> Viewer {
+  Viewer(db, staff.id, staff.role, now)
+}
 
 // The user of a mutation.
 pub fn author(db: State, tx: Tx) -> Viewer { Viewer(db, tx.user_id, tx.role, tx.now) }

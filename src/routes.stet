@@ -6,6 +6,7 @@ import ./account
 import ./account_mail
 import ./cards
 import ./desk
+import ./gaps
 import ./news
 import ./notes
 import ./people
@@ -27,6 +28,7 @@ pub fn add(edit router: backend.Router) {
   account.add_routes(edit router)
   cards.add_routes(edit router)
   desk.add_routes(edit router)
+  gaps.add_routes(edit router)
   news.add_routes(edit router)
   notes.add_routes(edit router)
   people.add_routes(edit router)

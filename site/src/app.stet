@@ -10,6 +10,7 @@ import ./reset_screens
 import ./sign_in { SignInForm }
 import ./task_screen
 import ./today_screen
+import ./uncovered_screen
 
 // The page's settings, which an ordinary app leaves as they are.
 const config = site.Config {}

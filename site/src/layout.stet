@@ -6,6 +6,7 @@ import widgets/dialog
 import widgets/toasts
 import widgets/tooltips
 import ../../src/account
+import ../../src/gaps
 import ./sign_in { SignInAgain }
 
 // Goes around every screen.
@@ -43,6 +44,7 @@ pub view Shell(children: view()) in Layout {
           <Icon name={icons.calendar_range}/>"Time away"
         </NavLink>
         if @me.is_manager {
+          <UncoveredLink/>
           <NavLink section="people" href="/people"><Icon name={icons.users}/>"People"</NavLink>
         }
       </nav>
@@ -58,6 +60,16 @@ pub view Shell(children: view()) in Layout {
     </header>
     <main class="flow">children()</main>
   </div>
+}
+
+view UncoveredLink() {
+  live gap_count = Server.gaps.count()
+
+  <NavLink section="uncovered" href="/uncovered">
+    <Icon name={icons.triangle_alert}/>
+    "Uncovered"
+    if @gap_count is some(count) and count > 0 { <span class="badge danger end">"{count}"</span> }
+  </NavLink>
 }
 
 // `section` is the first part of the addresses at which this link is the current one.
