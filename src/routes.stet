@@ -11,6 +11,7 @@ import ./news
 import ./notes
 import ./people
 import ./reset
+import ./search
 import ./state { database }
 import ./team
 import ./work
@@ -33,6 +34,7 @@ pub fn add(edit router: backend.Router) {
   notes.add_routes(edit router)
   people.add_routes(edit router)
   reset.add_routes(edit router)
+  search.add_routes(edit router)
   team.add_routes(edit router)
   work.add_routes(edit router)
   backend.add_sign_out(edit router, database)

@@ -9,6 +9,7 @@ import ./people_screen
 import ./reset_screens
 import ./sign_in { SignInForm }
 import ./task_screen
+import ./tasks_screen
 import ./today_screen
 import ./uncovered_screen
 

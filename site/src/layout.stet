@@ -40,6 +40,7 @@ pub view Shell(children: view()) in Layout {
       <a class="brand" href="/"><Icon name={icons.luggage}/>"Lent While I Am Away"</a>
       <nav>
         <NavLink section="" href="/"><Icon name={icons.sun}/>"Today"</NavLink>
+        <NavLink section="tasks" href="/tasks"><Icon name={icons.list_checks}/>"Tasks"</NavLink>
         <NavLink section="away" href="/away">
           <Icon name={icons.calendar_range}/>"Time away"
         </NavLink>
