@@ -7,8 +7,14 @@
 /* The frame */
 .whoami { flex-wrap: nowrap }
 .whoami a { display: flex; align-items: center; gap: 0.5rem; min-width: 0; color: inherit; text-decoration: none }
+.shell nav .badge.danger { background: var(--destructive-fill); color: var(--destructive-foreground) }
+.with-aside { display: grid; grid-template-columns: minmax(0, 1fr); gap: 2.5rem; align-items: start }
+@media (min-width: 68rem) { .with-aside { grid-template-columns: minmax(0, 1fr) 19rem } }
 .columns { align-items: start }
+
+/* What several screens share */
 .form-dialog { width: 34rem }
+.form-dialog p { margin-block: 0 }
 .sections { --gap: 2rem }
 .written { white-space: pre-wrap; overflow-wrap: anywhere }
 textarea { width: 100% }

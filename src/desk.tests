@@ -30,9 +30,8 @@ test "work moves along the chain day by day, even across a restart" {
     expect titles(monday, "#own") == ["Backups"]
       and titles(monday, ".covering") == ["Payroll", "Audit"]
     expect monday.texts(css(".due")) == ["Due today", "Due tomorrow", "Due Tue, Mar 9"]
-    expect monday.texts(css("#coming h3")) == ["Ann, Mar 3"]
-      and titles(monday, "#coming").is_empty()
-    expect monday.texts(css("#away-today h3")) == ["Ann, through Mar 3"]
+    expect monday.texts(css("#coming h3")) == ["Ann Mar 3"] and titles(monday, "#coming").is_empty()
+    expect monday.texts(css("#away-today h3")) == ["Ann through Mar 3"]
     monday.close()
     expect cy.client.send(Server.desk.today()).coming
         .map(it => it.tasks.map(task => task.details.title).join(" "))

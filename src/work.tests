@@ -151,7 +151,7 @@ test "a task shows who will hold it, and offers each person what they may do" wi
       "",
       "Delete, Reassign, Edit, Mark finished, Add note",
     ]
-    expect cy.client.open_tab(address).texts(css(".stretches li"))
+    expect cy.client.open_tab(address).texts(css(".journey li"))
       == ["Mar 1 – Mar 3 Ann → Bo", "Mar 4 – Mar 5 Ann → Bo → Cy", "Mar 6 – Mar 8 Ann"]
     expect hire("Di").client.open_tab(address).is_visible(not_theirs)
   })

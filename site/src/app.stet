@@ -21,7 +21,7 @@ const config = site.Config {}
 view ErrorPage(error: CallError) at else in Lobby {
   // If a session has just ended, the layout is already offering a sign-in.
   if error.kind is :signed_out and not Server.session_ended {
-    <SignInForm/>
+    <main class="flow narrow lobby"><SignInForm/></main>
   } else {
     <h1>{error.message}</h1>
     <a href="/">"Back to today"</a>

@@ -2,6 +2,7 @@
 li { display: flex; align-items: start; gap: 0.75rem; margin: 0; padding: 0.8rem 1rem }
 li + li { border-top: 1px solid var(--border) }
 .about { flex: 1; display: grid; grid-template-columns: minmax(0, 1fr); gap: 0.25rem }
+.headline { display: flex; align-items: start; justify-content: space-between; gap: 0.75rem }
 .about p { margin: 0 }
 .latest-note { overflow: hidden; text-overflow: ellipsis; white-space: nowrap }
 .latest-note :global(svg) { display: inline; margin-right: 0.35rem; vertical-align: -0.2em }

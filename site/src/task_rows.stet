@@ -22,7 +22,10 @@ view TaskRow(card: TaskCard, team: Team) {
   <li>
     if card.allowed.has(:finish) { <FinishButton card={card}/> }
     <div class="about">
-      <a class="task-title" href="/tasks/{card.id}">{card.details.title}</a>
+      <div class="headline">
+        <a class="task-title" href="/tasks/{card.id}">{card.details.title}</a>
+        <DueBadge due={card.details.due} today={team.today}/>
+      </div>
       if card.when_due.holder != card.today.holder {
         <p class="when-due">
           <small class="muted">"When due: "</small>
@@ -35,7 +38,6 @@ view TaskRow(card: TaskCard, team: Team) {
         </small>
       }
     </div>
-    <DueBadge due={card.details.due} today={team.today}/>
   </li>
 }
 

@@ -8,7 +8,7 @@ import ../../src/cards { TaskCard }
 import ../../src/notes
 import ../../src/team { Team }
 import ../../src/work
-import ./chains { StretchList }
+import ./chains { ChainLine }
 import ./dates
 import ./layout { Shell }
 import ./task_forms { EditTaskDialog, ReassignDialog }
@@ -27,8 +27,8 @@ view TaskScreen(id: Text) at "/tasks/{id}" in Shell {
     </hgroup>
     <TaskButtons card={@card} team={@team}/>
   </header>
-  <div class="columns">
-    <div class="wide stack sections">
+  <div class="with-aside">
+    <div class="stack sections">
       if not @card.details.instructions.is_blank() {
         <section>
           <h2>"Instructions"</h2><p class="written">{@card.details.instructions}</p>
@@ -74,7 +74,7 @@ view TaskButtons(card: TaskCard, team: Team) {
     }
   }
 
-  <div class="row task-buttons">
+  <div class="row">
     if card.allowed.has(:delete) {
       <button class="ghost" on.click={await delete()}>"Delete"</button>
     }
@@ -110,18 +110,23 @@ view TaskButtons(card: TaskCard, team: Team) {
 view Holders(card: TaskCard, team: Team) {
   live through = max(card.details.due, team.today)
 
-  <section>
+  <aside class="card stack">
     <h2>
       if @through == team.today { "Who holds it today" } else { "Who holds it until it's due" }
     </h2>
-    <StretchList
-      stretches={stretches.between(team.roster, card.owner_id, team.today, @through)}
-      team={team}
-    />
+    <ol class="journey">
+      for stretch in stretches.between(team.roster, card.owner_id, team.today, @through)
+          key stretch.first_day {
+        <li class.uncovered={stretch.chain.holder is none}>
+          <b>"{dates.span(stretch.first_day, stretch.last_day, team.today)} "</b>
+          <ChainLine chain={stretch.chain} roster={team.roster}/>
+        </li>
+      }
+    </ol>
     if not card.allowed.has(:finish) {
       <small class="muted">"Only today's holder or a manager can mark it finished."</small>
     }
-  </section>
+  </aside>
 }
 
 view NoteForm(task_id: Text) {

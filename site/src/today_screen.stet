@@ -28,8 +28,8 @@ view TodayScreen() at "/" in Shell {
     <NewTaskButton team={@team}/>
   </header>
   if @unread is some(unread) { <NewsPanel unread={unread} today={@team.today}/> }
-  <div class="columns">
-    <div class="wide stack sections">
+  <div class="with-aside">
+    <div class="stack sections">
       <OwnTasks tasks={@desk.own} team={@team}/>
       for loan in @desk.covering key loan.stretch.owner_id { <Covering loan={loan} team={@team}/> }
     </div>
@@ -91,7 +91,8 @@ view Coming(loans: List<Loan>, team: Team) {
       stretch = loan.stretch
       <div class="entry">
         <h3>
-          "{team.roster.name_of(stretch.owner_id)}, {dates.span(stretch.first_day, stretch.last_day, team.today)}"
+          "{team.roster.name_of(stretch.owner_id)} "
+          <small>"{dates.span(stretch.first_day, stretch.last_day, team.today)}"</small>
         </h3>
         if loan.tasks.is_empty() { <small class="muted">"Nothing falls due then."</small> }
         for card in loan.tasks {
@@ -115,7 +116,7 @@ view AwayToday(team: Team) {
     for person in @absent {
       last_day = stretches.away_through(team.roster, person.id, team.today) else continue
       <div class="entry">
-        <h3>"{person.name}, through {dates.day(last_day, team.today)}"</h3>
+        <h3>"{person.name} " <small>"through {dates.day(last_day, team.today)}"</small></h3>
         <ChainLine chain={team.roster.chain(person.id, team.today)} roster={team.roster}/>
       </div>
     }
