@@ -19,8 +19,8 @@ export query time_zone(_: Staff, db: State) -> Text { db.time_zone }
 
 export query time_zones(_: Staff) -> List<Text> { tzdata.names() }
 
-export mutation set_time_zone(_: Staff, edit db: State, zone: Edit<Text>) -> Text {
-  name = zone.over(db.time_zone)
+export mutation set_time_zone(_: Staff, edit db: State, zone: Edit<Text?>) -> Text? {
+  name = zone.over(db.time_zone) else ""
   if tzdata.load(name) is none { fail calls.invalid("Choose a time zone from the list.") }
   db.time_zone = name
   name

@@ -63,6 +63,7 @@ action offer_undo(title: Text, finished: Version) {
   overlap if running
 
   if await toasts.show_with_button("Finished “{title}”", "Undo", kind: :success) {
+    // allow(unchecked-edit): no refresh can change this, since it's the reply to their own tick.
     await Server.work.reopen(Seen.of(finished))
   }
 }
