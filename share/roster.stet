@@ -2,16 +2,16 @@
 // draws its calendar and its previews with them.
 import time { Date }
 
-// Someone who isn't active has left the team, or hasn't accepted their invitation yet.
-pub data Colleague { key id: Text, name: Text, is_active: Bool }
-
 // Some days away, including the first and the last, and who stands in on them.
 pub data Leave { first_day: Date, last_day: Date, deputy_id: Text? }
   where first_day <= last_day, "The last day can't be before the first."
 
 pub data Absence { key id: Text, person_id: Text, leave: Leave, entered_by: Text }
 
-pub data Roster { colleagues: List<Colleague>, absences: List<Absence> }
+// Someone who isn't active has left the team, or hasn't accepted their invitation yet.
+pub data Colleague { key id: Text, name: Text, is_active: Bool, absences: List<Absence> }
+
+pub data Roster { colleagues: Map<Text, Colleague> }  // by id
 
 // A chain ends at someone who is present, at someone whose deputy is already in it, or at someone
 // who has no deputy.
@@ -29,33 +29,43 @@ pub fn Leave.overlaps(self, other: Leave) -> Bool {
   @includes(other.first_day) or other.includes(@first_day)
 }
 
-pub fn Roster.name_of(self, id: Str) -> Text {
-  @colleagues.first_where(it => it.id == id)?.name else "Someone"
-}
+pub fn Roster.ids(self) -> List<Text> { @colleagues.keys() }
+pub fn Roster.name_of(self, id: Str) -> Text { @colleagues.get(id)?.name else "Someone" }
+pub fn Roster.is_active(self, id: Str) -> Bool { @colleagues.get(id)?.is_active == true }
 
-pub fn Roster.is_active(self, id: Str) -> Bool {
-  @colleagues.any(it => it.id == id and it.is_active)
+pub fn Roster.absences(self) -> List<Absence> { @colleagues.values().flat_map(it => it.absences) }
+
+pub fn Roster.absences_of(self, id: Str) -> [Absence] {
+  from self
+
+  if @colleagues.get(id) is some(colleague) { colleague.absences } else { [] }
 }
 
 pub fn Roster.absence_on(self, id: Str, day: Date) -> Absence? {
-  claim if result is some(found) {
-    @absences.has(found)
-      and found.person_id == id
-      and found.leave.first_day <= day <= found.leave.last_day
-  } else {
-    every other in @absences {
-      other.person_id != id or day < other.leave.first_day or other.leave.last_day < day
-    }
-  }
-
-  @absences.first_where(it => it.person_id == id and it.leave.includes(day))
+  @absences_of(id).first_where(it => it.leave.includes(day))
 }
 
 pub fn Roster.is_present(self, id: Str, day: Date) -> Bool {
-  @is_active(id) and @absence_on(id, day) is none
+  claim result
+    == (@colleagues.get(id) is some(person)
+      and person.is_active
+      and every absence in person.absences {
+        day < absence.leave.first_day or absence.leave.last_day < day
+      })
+
+  @is_active(id) and not @absences_of(id).any(it => it.leave.includes(day))
 }
 
 pub fn Roster.deputy_on(self, id: Str, day: Date) -> Text? {
+  // It's the deputy that they chose for that day.
+  claim if @absences_of(id).any(it => it.leave.includes(day)) {
+    any absence in @absences_of(id) {
+      absence.leave.includes(day) and absence.leave.deputy_id == result
+    }
+  } else {
+    result is none
+  }
+
   (try @absence_on(id, day)).leave.deputy_id
 }
 
@@ -74,11 +84,11 @@ pub fn Roster.chain(self, owner_id: Str, day: Date) -> Chain {
 
   var absent = List<Text>(), person = Text(owner_id)
   loop {
-    decreases unused_count(@absences, absent)
+    decreases unpassed_count(@colleagues.keys(), absent)
 
     if @is_present(person, day) { return Chain { absent, holder: person, ending: :held } }
     if absent.has(person) { return Chain { absent, holder: none, ending: :looped } }
-    proof passing_uses_an_absence(@absences, absent, person)
+    proof passing_leaves_fewer(@colleagues.keys(), absent, person)
     absent.push(person)
     person = @deputy_on(person, day) else return Chain { absent, holder: none, ending: :dead_end }
   }
@@ -88,10 +98,9 @@ pub fn Roster.chain(self, owner_id: Str, day: Date) -> Chain {
 pub fn Roster.holder(self, owner_id: Str, day: Date) -> Text? {
   // Work never lands on someone who is away, or who isn't on the team.
   claim if result is some(id) {
-    (any colleague in @colleagues { colleague.id == id and colleague.is_active })
-      and every absence in @absences {
-        absence.person_id != id or day < absence.leave.first_day or absence.leave.last_day < day
-      }
+    @colleagues.get(id) is some(person) and person.is_active and every absence in person.absences {
+      day < absence.leave.first_day or absence.leave.last_day < day
+    }
   }
 
   // Nobody keeps the work of an owner who is back.
@@ -111,18 +120,18 @@ spec fn Roster.passes_by(self, owner_id: Str, day: Date, absent: [Text]) -> Bool
     and every id in absent { not @is_present(id, day) }
 }
 
-spec fn unused_count(absences: [Absence], absent: [Text]) -> Int {
-  absences.count(it => not absent.has(it.person_id))
+spec fn unpassed_count(everyone: [Text], absent: [Text]) -> Int {
+  everyone.count(id => not absent.has(id))
 }
 
-// Each step uses up an absence, which is why every chain ends.
-proof fn passing_uses_an_absence(absences: [Absence], absent: [Text], person: Text) {
-  claim unused_count(absences, absent + [person]) <= unused_count(absences, absent)
-  claim if not absent.has(person) and absences.any(it => it.person_id == person) {
-    unused_count(absences, absent + [person]) < unused_count(absences, absent)
+// Each step leaves fewer people to ask, which is why every chain ends.
+proof fn passing_leaves_fewer(everyone: [Text], absent: [Text], person: Text) {
+  claim unpassed_count(everyone, absent + [person]) <= unpassed_count(everyone, absent)
+  claim if everyone.has(person) and not absent.has(person) {
+    unpassed_count(everyone, absent + [person]) < unpassed_count(everyone, absent)
   }
 
-  if absences.size > 0 {
-    passing_uses_an_absence(absences[..absences.size - 1], absent, person)
+  if everyone.size > 0 {
+    passing_leaves_fewer(everyone[..everyone.size - 1], absent, person)
   }
 }

@@ -9,9 +9,14 @@ pub type Someone = ann | bo | cy | di | gone
 
 // Everyone but "gone" is on the team.
 pub fn team(absences: [Absence]) -> Roster {
-  colleagues =
-    Someone.all.map(it => Colleague { id: it.name, name: it.name, is_active: it is not :gone })
-  Roster { colleagues, absences }
+  everyone = Someone.all.map(person => Colleague {
+    id: person.name,
+    name: person.name,
+    is_active: person is not :gone,
+    absences: absences.filter(it => it.person_id == person.name),
+  })
+
+  Roster { colleagues: Map.of(everyone, it => (it.id, it)) }
 }
 
 test "work is lent from the first day of an absence through the last" {

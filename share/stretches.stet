@@ -12,7 +12,12 @@ pub fn between(roster: Roster, owner_id: Str, from: Date, through: Date) -> List
   var found = List<Stretch>(), day = from
   while day <= through {
     chain = roster.chain(owner_id, day)
-    last_day = unchanged_through(roster, chain, day, through)
+
+    // A chain can only change when someone in it leaves or comes back.
+    var last_day = through
+    for id in chain.absent { last_day = unchanged_through(roster, id, day, last_day) }
+    if chain.holder is some(id) { last_day = unchanged_through(roster, id, day, last_day) }
+
     if found.last()?.chain == chain {
       found[found.size - 1].last_day = last_day
     } else {
@@ -25,11 +30,10 @@ pub fn between(roster: Roster, owner_id: Str, from: Date, through: Date) -> List
   found
 }
 
-// A chain can only change when someone in it leaves or comes back.
-fn unchanged_through(roster: Roster, chain: Chain, day: Date, limit: Date) -> Date {
+// The last day, from `day` through `limit`, before someone next leaves or comes back.
+fn unchanged_through(roster: Roster, person_id: Str, day: Date, limit: Date) -> Date {
   var last_day = limit
-  for absence in roster.absences {
-    if chain.holder != absence.person_id and not chain.absent.has(absence.person_id) { continue }
+  for absence in roster.absences_of(person_id) {
     leave = absence.leave
     if day <= leave.last_day < last_day { last_day = leave.last_day }
     if day < leave.first_day <= last_day {
@@ -43,24 +47,23 @@ fn unchanged_through(roster: Roster, chain: Chain, day: Date, limit: Date) -> Da
 // The stretches from `today` on in which someone's work is out of their hands, through the end of
 // their last absence.
 pub fn lent_by(roster: Roster, owner_id: Str, today: Date) -> List<Stretch> {
-  theirs = roster.absences.filter(it => it.person_id == owner_id)
-  last_day = theirs.map(it => it.leave.last_day).max() else return []
+  last_day = roster.absences_of(owner_id).map(it => it.leave.last_day).max() else return []
   between(roster, owner_id, today, last_day).filter(it => it.chain.holder != owner_id)
 }
 
 // The stretches from `today` on in which someone holds other people's work, soonest first.
 pub fn lent_to(roster: Roster, holder_id: Str, today: Date) -> List<Stretch> {
-  roster.colleagues
-    .flat_map(owner => lent_by(roster, owner.id, today))
+  roster.ids()
+    .flat_map(id => lent_by(roster, id, today))
     .filter(it => it.chain.holder == holder_id)
     .sorted_by(it => it.first_day)
 }
 
 // The stretches in which other people's work would have come to someone, had they been present.
 pub fn passing_by(roster: Roster, absent_id: Str, from: Date, through: Date) -> List<Stretch> {
-  roster.colleagues
-    .filter(owner => owner.id != absent_id)
-    .flat_map(owner => between(roster, owner.id, from, through))
+  roster.ids()
+    .filter(id => id != absent_id)
+    .flat_map(id => between(roster, id, from, through))
     .filter(it => it.chain.absent.has(absent_id))
 }
 

@@ -16,8 +16,8 @@ export query count(manager: Staff, db: State, now: Now) -> Int {
 }
 
 fn find(db: State, viewer: Viewer) -> Gaps {
-  open = viewer.roster.colleagues
-    .flat_map(owner => cards.open_of(db, viewer, owner.id))
+  open = viewer.roster.ids()
+    .flat_map(id => cards.open_of(db, viewer, id))
     .sorted_by(card => card.details.due)
   Gaps {
     when_due: open.filter(card => card.when_due.holder is none),

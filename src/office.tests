@@ -27,7 +27,7 @@ pub fn Worker.goes_away(self, first: Int, last: Int, deputy: Worker?) {
 }
 
 pub fn Worker.absences(self) -> List<Absence> {
-  @client.send(Server.team.current()).roster.absences.filter(it => it.person_id == @id)
+  @client.send(Server.team.current()).roster.absences_of(@id)
 }
 
 pub fn due_on(title: Str, day: Int) -> Details { Details { title, due: march(day) } }

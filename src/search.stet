@@ -30,7 +30,7 @@ export query tasks(
 ) -> ServerPage<TaskLine> {
   viewer = access.viewer(db, user, now)
   words = query.search_words()
-  var lines = viewer.roster.colleagues.flat_map(owner => lines_of(db, viewer, owner.id, status))
+  var lines = viewer.roster.ids().flat_map(id => lines_of(db, viewer, id, status))
   lines.retain(line => words.all(word => line.mentions(word)))
 
   order = query.order(if status is :open { "due" } else { "-finished_on" })

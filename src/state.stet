@@ -35,13 +35,10 @@ pub fn SavedAbsence.shown(self, id: Str) -> Absence {
   Absence { id, person_id: @person_id, leave: @leave, entered_by: @entered_by }
 }
 
-pub data AbsenceIndexes { person: store.Index<Text>, last_day: store.Index<Date> }
+pub data AbsenceIndexes { person: store.Index<Text> }
 
 pub AbsenceIndexes is store.Indexes<Text, SavedAbsence> {
-  fn add_keys(edit self, _id: Text, absence: SavedAbsence) {
-    @person.add(absence.person_id)
-    @last_day.add(absence.leave.last_day)
-  }
+  fn add_keys(edit self, _id: Text, absence: SavedAbsence) { @person.add(absence.person_id) }
 }
 
 pub type Title = Text
@@ -111,15 +108,13 @@ pub fn State.today(self, now: Moment) -> Date { @zone().to_local(now).date }
 // The roster for `day` and every later one.
 pub fn State.roster_from(self, day: Date) -> Roster {
   people = @people.all().to_list()
-  not_over = @absences.all_by(it => it.last_day).from(day).to_list()
-  Roster {
-    colleagues: people.map(((id, person)) => Colleague {
-      id,
-      name: person.name,
-      is_active: person.is_active(),
-    }),
-    absences: not_over.map(((id, absence)) => absence.shown(id)),
-  }
+  Roster { colleagues: Map.of(people, ((id, person)) => (id, @colleague_from(day, id, person))) }
+}
+
+fn State.colleague_from(self, day: Date, id: Str, person: Person) -> Colleague {
+  theirs = @absences.all_with_key(it => it.person, id).to_list()
+  absences = theirs.map(((key, row)) => row.shown(key)).filter(it => it.leave.last_day >= day)
+  Colleague { id, name: person.name, is_active: person.is_active(), absences }
 }
 
 // Finds one of a person's absences, other than `id`, that shares a day with `leave`.

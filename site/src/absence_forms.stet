@@ -94,8 +94,12 @@ view Preview(planned: Absence, team: Team) {
   }
 }
 
-fn with_absence(roster: Roster, planned: Absence) -> Roster {
-  var others = roster.absences.filter(it => it.id != planned.id)
-  others.insert(0, planned)
-  Roster { colleagues: roster.colleagues, absences: others }
+// The planned absence goes first, so that it's the one that counts if it overlaps another.
+fn with_absence(take roster: Roster, planned: Absence) -> Roster {
+  if edit roster.colleagues.get(planned.person_id) is some(person) {
+    person.absences.retain(it => it.id != planned.id)
+    person.absences.insert(0, planned)
+  }
+
+  roster
 }

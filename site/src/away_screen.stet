@@ -14,7 +14,7 @@ import ./timeline { Timeline }
 
 view AwayScreen() at "/away" in Shell {
   live team = await Server.team.current()
-  live soonest_first = @team.roster.absences.sorted_by(it => it.leave.first_day)
+  live soonest_first = @team.roster.absences().sorted_by(it => it.leave.first_day)
   var is_planning = false
 
   <title>"Time away"</title>

@@ -3,7 +3,7 @@ import ../../share/roster { Colleague, Roster }
 
 // Everyone who is on the team, in order of name.
 pub fn active_colleagues(roster: Roster) -> List<Colleague> {
-  var active = roster.colleagues.filter(it => it.is_active)
+  var active = roster.colleagues.values().filter(it => it.is_active)
   locale.sort_by(edit active, it => it.name)
   active
 }

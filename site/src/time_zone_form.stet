@@ -22,7 +22,14 @@ pub view TimeZoneForm(zone: Text) {
     }
   >
     <div>
-      <combobox.SelectField aria-label="Time zone" value={edit @draft} options={@matches} saved={option(zone)} required on.search={@search = value}/>
+      <combobox.SelectField
+        aria-label="Time zone"
+        value={edit @draft}
+        options={@matches}
+        saved={option(zone)}
+        required
+        on.search={@search = value}
+      />
     </div>
     <button>"Save time zone"</button>
   </form>

@@ -126,7 +126,7 @@ fn days_after(day: Date, count: Int) -> Date {
 }
 
 fn lent_between(roster: Roster, first: Date, last: Date) -> List<Stretch> {
-  roster.colleagues
-    .flat_map(owner => stretches.between(roster, owner.id, first, last))
+  roster.ids()
+    .flat_map(id => stretches.between(roster, id, first, last))
     .filter(it => it.chain.holder != it.owner_id)
 }

@@ -61,7 +61,7 @@ view UncoveredScreen() at "/uncovered" in Shell {
       </ul>
     </section>
   }
-  if @team.roster.absences.first_where(it => it.id == @editing_id) is some(absence) {
+  if @team.roster.absences().first_where(it => it.id == @editing_id) is some(absence) {
     <EditAbsenceDialog absence={absence} team={@team} on.close={@editing_id = none}/>
   }
 }
