@@ -12,16 +12,18 @@ export mutation add(edit db: State, edit tx: Tx, person_id: Text, leave: Leave) 
     fail calls.invalid("That person isn't on the team.")
   }
 
-  check_deputy(viewer, person_id, leave)
-  save(edit db, viewer, tx.new_id(), person_id, leave)
+  check_leave(viewer, person_id, leave)
+  id = tx.new_id()
+  check_no_clash(db, id, person_id, leave)
+  db.absences.insert(id, SavedAbsence { person_id, leave, entered_by: viewer.id })
 }
 
 export mutation change(edit db: State, edit tx: Tx, id: Text, edited: Edit<Leave>) -> Leave {
   viewer = access.author(db, tx)
   saved = access.absence_to_change(db, viewer, id)
   leave = edited.over(saved.leave)
-  check_deputy(viewer, saved.person_id, leave)
-  if leave != saved.leave { save(edit db, viewer, id, saved.person_id, leave) }
+  check_leave(viewer, saved.person_id, leave)
+  if leave != saved.leave { replace_leave(edit db, viewer, id, saved.person_id, leave) }
   leave
 }
 
@@ -33,13 +35,14 @@ export mutation end(edit db: State, edit tx: Tx, seen: Seen<Absence>) {
   seen.check_unchanged(saved.shown(id))
   if viewer.today.plus_days(-1) is some(yesterday) and saved.leave.includes(yesterday) {
     leave = Leave { ..saved.leave, last_day: yesterday }
-    db.absences.put(id, SavedAbsence { ..saved, leave, entered_by: viewer.id })
+    replace_leave(edit db, viewer, id, saved.person_id, leave)
   } else {
     db.absences.remove(id)
   }
 }
 
-fn check_deputy(viewer: Viewer, person_id: Str, leave: Leave) {
+fn check_leave(viewer: Viewer, person_id: Str, leave: Leave) {
+  if leave.last_day < viewer.today { fail calls.invalid("Those days have already passed.") }
   deputy_id = leave.deputy_id else return
   if deputy_id == person_id { fail calls.invalid("Nobody can be their own deputy.") }
   if not viewer.roster.is_active(deputy_id) {
@@ -47,11 +50,13 @@ fn check_deputy(viewer: Viewer, person_id: Str, leave: Leave) {
   }
 }
 
-fn save(edit db: State, viewer: Viewer, id: Str, person_id: Str, leave: Leave) {
-  if leave.last_day < viewer.today { fail calls.invalid("Those days have already passed.") }
+fn check_no_clash(db: State, id: Str, person_id: Str, leave: Leave) {
   if db.clash(id, person_id, leave) is some(other) {
     fail calls.invalid("That overlaps the absence from {other.first_day} to {other.last_day}.")
   }
+}
 
+fn replace_leave(edit db: State, viewer: Viewer, id: Str, person_id: Str, leave: Leave) {
+  check_no_clash(db, id, person_id, leave)
   db.absences.put(id, SavedAbsence { person_id, leave, entered_by: viewer.id })
 }

@@ -29,7 +29,11 @@ pub fn manager(db: State, staff: Staff, now: Moment) -> Viewer {
 }
 
 // The user of a mutation.
-pub fn author(db: State, tx: Tx) -> Viewer { Viewer(db, tx.user_id, tx.role, tx.now) }
+pub fn author(db: State, tx: Tx) -> Viewer {
+  claim result.today == db.today(tx.now) and identical(result.roster, db.roster_from(result.today))
+
+  Viewer(db, tx.user_id, tx.role, tx.now)
+}
 
 fn Viewer.new(db: State, id: Str, rank: Int, now: Moment) -> Viewer {
   today = db.today(now)
@@ -104,6 +108,15 @@ pub type TaskAction = finish | reopen | note | change | delete | reassign
 
 // Returns the task if the viewer may do `action` to it. Otherwise the page shows why they may not.
 pub fn task_for(db: State, viewer: Viewer, id: Str, action: TaskAction) -> VisibleTask {
+  claim if succeeds {
+    db.tasks.row(id) is some(row)
+      and result.id == id
+      and result.owner_id == row.owner
+      and (viewer.is_manager
+        or viewer.roster.holder(row.owner, viewer.today) == viewer.id
+        or (row.owner == viewer.id and action is not :finish))
+  }
+
   found = task(db, viewer, id)
   if task_refusal(viewer, found, action) is some(reason) { fail calls.forbidden(reason) }
   found

@@ -12,7 +12,7 @@ export mutation send_link(edit session: Session, email: Text) by anyone {
 
 // A link works once. This signs the member out everywhere, and doesn't sign them in.
 export mutation set_password(edit session: Session, code: Text, password: Password) by anyone {
-  backend_password_reset.finish(session, code, password, database, (draft, member) => {
-    _ = draft.state.people.update(member.id, person => { person.has_joined = true })
+  backend_password_reset.finish(session, code, password, database, (draft, _) => {
+    _ = draft.state.people.update(draft.tx.user_id, person => { person.has_joined = true })
   })
 }

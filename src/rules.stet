@@ -1,5 +1,5 @@
-// The rules that run after every change, whichever mutation made it. If one is broken, nothing is
-// saved. access.stet refuses the same things first, in words that are meant for the user.
+// The rules that run after every change, whichever mutation made it. `stet prove` shows that none
+// can be broken, since each mutation refuses first, in words that are meant for the user.
 part of state
 
 pub State is saved_state.Stored {
@@ -10,11 +10,56 @@ pub State is saved_state.Stored {
   fn rules(before: State, after: State, edit tx: Tx) {
     // A new table won't compile until it's listed here, so give it a rule too.
     State { people: _, time_zone: _, absences: _, tasks: _, notes: _ } = after
-    team_rules(before, after, edit tx)
-    absence_rules(before, after, edit tx)
-    task_rules(before, after, edit tx)
-    finishing_rules(before, after, edit tx)
-    note_rules(before, after, edit tx)
+
+    kept_people = tx.keeps_rule(
+      "only a manager can change someone else",
+      people_change_themselves(before, after, tx),
+    )
+    proved require kept_people
+
+    kept_zone =
+      tx.keeps_rule("only a manager can set the time zone", managers_set_zone(before, after, tx))
+    proved require kept_zone
+
+    kept_absences = tx.keeps_rule(
+      "only a manager can change someone else's absences",
+      absences_are_own(before, after, tx),
+    )
+    proved require kept_absences
+
+    kept_edits = tx.keeps_rule(
+      "only its owner or a manager can add, edit or delete a task",
+      owners_edit(before, after, tx),
+    )
+    proved require kept_edits
+
+    kept_owners = tx.keeps_rule(
+      "only a manager can give a task a new owner",
+      managers_reassign(before, after, tx),
+    )
+    proved require kept_owners
+
+    kept_finishing = tx.keeps_rule(
+      "only today's holder or a manager can finish a task",
+      holders_finish(before, after, tx),
+    )
+    proved require kept_finishing
+
+    kept_reopening = tx.keeps_rule(
+      "only its owner, its holder or a manager can reopen a task",
+      insiders_reopen(before, after, tx),
+    )
+    proved require kept_reopening
+
+    kept_writers = tx.keeps_rule(
+      "only its owner, its holder or a manager can write on a task",
+      insiders_write(before, after, tx),
+    )
+    proved require kept_writers
+
+    kept_notes =
+      tx.keeps_rule("a note stays as it is for as long as its task does", notes_stay(before, after))
+    proved require kept_notes
   }
 
   fn invariants(before: State, after: State, edit checks: saved_state.Checks) {
@@ -23,25 +68,12 @@ pub State is saved_state.Stored {
       after.clash(id, absence.person_id, absence.leave) is none
     })
 
-    checks.guard_rule("nobody has two absences on one day", are_apart)
+    kept_apart = checks.keeps_rule("nobody has two absences on one day", are_apart)
+    proved require kept_apart
   }
 }
 
 fn acts_for(tx: Tx, person_id: Str) -> Bool { person_id == tx.user_id or roles.is_manager(tx.role) }
-
-fn team_rules(before: State, after: State, edit tx: Tx) {
-  only_themselves = after.people.all_changes(before.people, (id, _, _) => acts_for(tx, id))
-  tx.guard_rule("only a manager can change someone else", only_themselves)
-
-  zone_by_manager = after.time_zone == before.time_zone or roles.is_manager(tx.role)
-  tx.guard_rule("only a manager can set the time zone", zone_by_manager)
-}
-
-fn absence_rules(before: State, after: State, edit tx: Tx) {
-  only_their_own = after.absences.all_old_rows(before.absences, row => acts_for(tx, row.person_id))
-    and after.absences.all_new_values(before.absences, row => row.person_id, id => acts_for(tx, id))
-  tx.guard_rule("only a manager can change someone else's absences", only_their_own)
-}
 
 fn holds_today(db: State, tx: Tx, owner_id: Str) -> Bool {
   today = db.today(tx.now)
@@ -52,31 +84,37 @@ fn inside<T>(row: Private<T>) -> read T {
   row.read(private_rows.read_as(row.owner)) else panic("a row's owner can read it")
 }
 
-fn task_rules(before: State, after: State, edit tx: Tx) {
-  edited_by_owner = after.tasks.all_changes(
-    before.tasks,
-    (_, old_row, new_row) => match (old_row, new_row) {
-      (some(was), some(now)) =>
-        inside(was).details == inside(now).details or acts_for(tx, was.owner)
-      (some(row), none) | (none, some(row)) => acts_for(tx, row.owner)
-      (none, none) => true
-    },
-  )
-  tx.guard_rule("only its owner or a manager can add, edit or delete a task", edited_by_owner)
+fn people_change_themselves(before: State, after: State, tx: Tx) -> Bool {
+  after.people.all_changes(before.people, (id, _, _) => acts_for(tx, id))
+}
 
-  owners_stay = after.tasks.all_changes(before.tasks, (_, old_row, new_row) => {
-    old_row is none or new_row is none or old_row?.owner == new_row?.owner
+fn managers_set_zone(before: State, after: State, tx: Tx) -> Bool {
+  after.time_zone == before.time_zone or roles.is_manager(tx.role)
+}
+
+fn absences_are_own(before: State, after: State, tx: Tx) -> Bool {
+  after.absences.all_old_rows(before.absences, row => acts_for(tx, row.person_id))
+    and after.absences.all_new_values(before.absences, row => row.person_id, id => acts_for(tx, id))
+}
+
+fn owners_edit(before: State, after: State, tx: Tx) -> Bool {
+  after.tasks.all_changes(before.tasks, (_, old_row, new_row) => match (old_row, new_row) {
+    (some(was), some(now)) => inside(was).details == inside(now).details or acts_for(tx, was.owner)
+    (some(row), none) | (none, some(row)) => acts_for(tx, row.owner)
+    (none, none) => true
   })
+}
 
-  tx.guard_rule(
-    "only a manager can give a task a new owner",
-    owners_stay or roles.is_manager(tx.role),
-  )
+fn managers_reassign(before: State, after: State, tx: Tx) -> Bool {
+  after.tasks.all_changes(before.tasks, (_, old_row, new_row) => {
+    (some(was), some(now)) = (old_row, new_row) else return true
+    was.owner == now.owner or roles.is_manager(tx.role)
+  })
 }
 
 // The holder is taken from before the change, so a change can't make its own author the holder.
-fn finishing_rules(before: State, after: State, edit tx: Tx) {
-  finished_by_holder = after.tasks.all_changes(before.tasks, (_, old_row, new_row) => {
+fn holders_finish(before: State, after: State, tx: Tx) -> Bool {
+  after.tasks.all_changes(before.tasks, (_, old_row, new_row) => {
     now = new_row else return true
     finish = inside(now).finish else return true
     was = old_row else return false
@@ -84,32 +122,28 @@ fn finishing_rules(before: State, after: State, edit tx: Tx) {
     finish.person_id == tx.user_id
       and (roles.is_manager(tx.role) or holds_today(before, tx, was.owner))
   })
+}
 
-  tx.guard_rule("only today's holder or a manager can finish a task", finished_by_holder)
-
-  reopened_by_insider = after.tasks.all_changes(before.tasks, (_, old_row, new_row) => {
+fn insiders_reopen(before: State, after: State, tx: Tx) -> Bool {
+  after.tasks.all_changes(before.tasks, (_, old_row, new_row) => {
     (some(was), some(now)) = (old_row, new_row) else return true
     is_reopened = inside(was).finish is not none and inside(now).finish is none
     not is_reopened or acts_for(tx, was.owner) or holds_today(before, tx, was.owner)
   })
-
-  tx.guard_rule("only its owner, its holder or a manager can reopen a task", reopened_by_insider)
 }
 
-fn note_rules(before: State, after: State, edit tx: Tx) {
-  written_by_insider = after.notes.all_changes(before.notes, (key, _, new_row) => {
+fn insiders_write(before: State, after: State, tx: Tx) -> Bool {
+  after.notes.all_changes(before.notes, (key, _, new_row) => {
     note = new_row else return true
     task = before.tasks.get(key.0) else return false
     note.owner == key.0
       and inside(note).author_id == tx.user_id
       and (acts_for(tx, task.owner) or holds_today(before, tx, task.owner))
   })
+}
 
-  tx.guard_rule("only its owner, its holder or a manager can write on a task", written_by_insider)
-
-  notes_stay = after.notes.all_changes(before.notes, (key, old_row, new_row) => {
+fn notes_stay(before: State, after: State) -> Bool {
+  after.notes.all_changes(before.notes, (key, old_row, new_row) => {
     old_row is none or (new_row is none and not after.tasks.has(key.0))
   })
-
-  tx.guard_rule("a note stays as it is for as long as its task does", notes_stay)
 }

@@ -119,6 +119,12 @@ fn State.colleague_from(self, day: Date, id: Str, person: Person) -> Colleague {
 
 // Finds one of a person's absences, other than `id`, that shares a day with `leave`.
 pub fn State.clash(self, id: Str, person_id: Str, leave: Leave) -> Leave? {
+  claim (result is none) == every key: Text {
+    if key != id and @absences.row(key) is some(row) and row.person_id == person_id {
+      row.leave.last_day < leave.first_day or leave.last_day < row.leave.first_day
+    }
+  }
+
   theirs = @absences.all_with_key(it => it.person, person_id).to_list()
   (_, found) =
     try theirs.first_where(((other_id, other)) => other_id != id and other.leave.overlaps(leave))

@@ -54,7 +54,7 @@ export mutation reassign(edit db: State, edit tx: Tx, seen: Seen<Version>, owner
 export mutation delete(edit db: State, edit tx: Tx, seen: Seen<Version>) {
   found = access.task_for(db, access.author(db, tx), seen.value.id, :delete)
   seen.check_unchanged(Version(found))
-  for key in db.notes.all().under(found.id).keys() { db.notes.remove(key) }
+  _ = db.notes.remove_range(:under(found.id))
   db.tasks.remove(found.id)
 }
 
