@@ -19,6 +19,9 @@ pub type Viewer {
   pub readonly roster: Roster,
   pub readonly loans: List<Stretch>,  // When they hold other people's work, from today on.
 }
+  claim every loan in @loans {
+    loan.first_day >= @today and @roster.chain(loan.owner_id, loan.first_day).holder == @id
+  }
 
 // The user of a query.
 pub fn viewer(db: State, user: User, now: Moment) -> Viewer { Viewer(db, user.id, user.role, now) }
@@ -124,6 +127,12 @@ pub fn task_for(db: State, viewer: Viewer, id: Str, action: TaskAction) -> Visib
 
 // The screens ask this too, so they offer only what the server would allow.
 pub fn task_refusal(viewer: Viewer, found: VisibleTask, action: TaskAction) -> Str? {
+  // The rules would hold if nobody could finish anything, so this says just who can.
+  claim if action is :finish and found.task.finish is none {
+    (result is none)
+      == (viewer.is_manager or viewer.roster.holder(found.owner_id, viewer.today) == viewer.id)
+  }
+
   if status_refusal(action, is_finished: found.task.finish is not none) is some(reason) {
     return reason
   }

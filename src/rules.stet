@@ -135,7 +135,7 @@ fn insiders_reopen(before: State, after: State, tx: Tx) -> Bool {
 fn insiders_write(before: State, after: State, tx: Tx) -> Bool {
   after.notes.all_changes(before.notes, (key, _, new_row) => {
     note = new_row else return true
-    task = before.tasks.get(key.0) else return false
+    task = before.tasks.get(note.owner) else return false
     note.owner == key.0
       and inside(note).author_id == tx.user_id
       and (acts_for(tx, task.owner) or holds_today(before, tx, task.owner))

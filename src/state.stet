@@ -112,6 +112,13 @@ pub fn State.roster_from(self, day: Date) -> Roster {
 }
 
 fn State.colleague_from(self, day: Date, id: Str, person: Person) -> Colleague {
+  // If an absence were left out, work could land on someone who is away.
+  claim every key: Text {
+    if @absences.row(key) is some(row) and row.person_id == id and row.leave.last_day >= day {
+      any absence in result.absences { absence.leave == row.leave }
+    }
+  }
+
   theirs = @absences.all_with_key(it => it.person, id).to_list()
   absences = theirs.map(((key, row)) => row.shown(key)).filter(it => it.leave.last_day >= day)
   Colleague { id, name: person.name, is_active: person.is_active(), absences }
