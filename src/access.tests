@@ -1,9 +1,16 @@
+import calls { Edit, Seen }
 import server/access_test { Customer }
-import server/scenarios { anonymous }
+import server/scenarios { TestClient, anonymous }
 import server/two_worlds
-import ./account { joined, signed_in }
+import ./absences
+import ./account { signed_in }
 import ./main { play }
+import ./news
+import ./notes
+import ./office { Worker, days, due_on, hire }
 import ./people { invited }
+import ./team
+import ./work
 
 // This fails if a user can see or change what's another's, or use what's only for managers. It
 // finds each export by itself, so only what the team is meant to share is listed here.
@@ -12,6 +19,7 @@ test "each route keeps users apart" with scenarios {
   access_test.run(play, set_up_users, [
     :shared("/_calls/account/join"),
     :shared("/_calls/reset/*"),
+    :shared_input("/_calls/absences/*", "deputy_id"),
     :shared_reply("/_calls/team/current"),
   ])
 }
@@ -29,7 +37,43 @@ test "only a manager can tell what a colleague's email address is" with scenario
       () => admin.post_call(Server.people.invite("Ann", "ann@example.com", :colleague)),
       () => admin.post_call(Server.people.invite("Ann", "amy@example.com", :colleague)),
     )
+    for outsider in [bo, anonymous()] { try_other_writes(outsider) }
   })
+}
+
+test "a deputy who is away throughout sees nothing, unless they come back" with scenarios {
+  play(() => {
+    (ann, bo) = (hire("Ann"), hire("Bo"))
+    payroll = ann.adds("Payroll", 3)
+    ann.goes_away(1, 5, bo)
+    bo.goes_away(1, 5, none)
+    expect bo.card(payroll) fails e and e.kind is :not_found
+    bo.client.send(Server.absences.end(Seen.of(bo.absences()[0])))
+    expect bo.card(payroll).today.holder == bo.id
+  })
+}
+
+// Bo is the deputy of Ann's deputy, but on other days, so her work never reaches him.
+test "someone who never holds a task can't tell what it or its notes say" with scenarios {
+  set_time_limit(5m)
+  two_worlds.run(play, worlds => {
+    (ann, bo, cy) = (hire("Ann"), hire("Bo"), hire("Cy"))
+    ann.goes_away(1, 5, cy)
+    cy.goes_away(6, 9, bo)
+    _ = worlds.secretly_either(
+      owner: ann.client,
+      outsiders: [bo.client, anonymous()],
+      () => ann.client.post_call(Server.notes.add(ann.adds("Merger", 3), "Buy")),
+      () => ann.client.post_call(Server.notes.add(ann.adds("Layoff", 9), "Cut")),
+    )
+    for outsider in [bo.client, anonymous()] { try_other_writes(outsider) }
+  })
+}
+
+// two_worlds can't make up arguments for these.
+fn try_other_writes(outsider: TestClient) {
+  _ = outsider.post_call(Server.news.catch_up(Seen.of(Moment.epoch())))
+  _ = outsider.post_call(Server.team.set_time_zone(Edit.of("UTC", "Asia/Tokyo")))
 }
 
 // List what a lower role may use after `except`, so that a route that's added later is refused too.
@@ -41,19 +85,35 @@ const only_for_admins = """
 // This is called for each of two users, on one server. If the test can't make an export work, it
 // prints a line to add here, and a release waits for that.
 fn set_up_users(name: Str) -> Customer {
-  (user, signed_out, admin) = (joined(name), joined("old-{name}"), signed_in("admin"))
+  (user, signed_out, admin) = (hire(name), hire("old-{name}").client, signed_in("admin"))
   expect signed_out.post("/_calls/sign_out", "").status() == 204
-  ((clerk, _), (leaver, leaver_id)) =
-    (invited("clerk-{name}", :manager), invited("left-{name}", :manager))
+  (manager, leaver) = (hire("manager-{name}", :manager), hire("left-{name}", :manager))
+  use_everything(name, user, manager)
   Customer {
-    people: [user],
-    staff: [copy admin, copy clerk],  // They may see every user's data.
+    people: [user.client],
+    staff: [copy admin, copy manager.client],  // They may see every user's data.
     staff_only: [
       "/_calls/gaps/*",
       "/_calls/people/*",
+      "/_calls/work/reassign",
       "/_calls/team/* except /_calls/team/current",
     ],
-    refused: [(signed_out, "/_calls/account/me"), (clerk, only_for_admins)],
-    leavers: [(leaver, admin.new_call(Server.people.set_disabled(leaver_id, true)))],
+    refused: [(signed_out, "/_calls/account/me"), (manager.client, only_for_admins)],
+    leavers: [(leaver.client, admin.new_call(Server.people.set_disabled(leaver.id, true)))],
   }
+}
+
+// The test can't make up these calls, since their arguments have to match what's saved.
+fn use_everything(name: Str, user: Worker, manager: Worker) {
+  user.goes_away(10, 12, manager)
+  user.goes_away(20, 22, none)
+  (kept, dropped) = (user.absences()[0], user.absences()[1])
+  _ = user.client.send(Server.absences.change(kept.id, Edit.of(kept.leave, days(10, 13, manager))))
+  user.client.send(Server.absences.end(Seen.of(dropped)))
+
+  id = manager.adds("Task for {name}", 11)
+  manager.client.send(Server.work.reassign(manager.sees(id), user.id))
+  manager.notes(id, "Note for {name}")
+  user.finishes(id)
+  user.client.send(Server.work.reopen(user.sees(id)))
 }
