@@ -164,3 +164,18 @@ test "a manager enters a sick day, and the absence says so" with test_tabs {
     expect ann.client.open_tab("/away").is_visible("Last changed by Maya")
   })
 }
+
+test "someone whose deputy has left is asked to choose another" with test_tabs {
+  play(() => {
+    (ann, bo) = (hire("Ann"), hire("Bo"))
+    ann.goes_away(2, 2, bo)
+    signed_in("admin").send(Server.people.set_disabled(bo.id, true))
+    tab = ann.client.open_tab("/away")
+    tab.click("Change Mar 2")
+    tab.click("Save")
+    expect tab.is_visible("That deputy isn't on the team. Choose someone else.")
+    tab.type("Deputy", "Admin")
+    tab.click("Save")
+    expect tab.texts(css("#own-absences li")) == ["Mar 2 Ann → Admin"]
+  })
+}

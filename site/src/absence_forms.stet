@@ -66,6 +66,10 @@ view LeaveFields(edit leave: Draft<Leave>, absence_id: Text, person_id: Text, te
     <select value={edit @leave.deputy_id}>
       <option value="">"Nobody"</option>
       <ColleagueOptions roster={team.roster} except={person_id}/>
+      chosen = @leave.deputy_id.text()
+      if not chosen.is_empty() and not team.roster.is_active(chosen) {
+        <option value={chosen}>"{team.roster.name_of(chosen)} (has left)"</option>
+      }
     </select>
   </label>
   if @leave.value() is some(typed) {
