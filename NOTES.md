@@ -23,7 +23,7 @@ What people may do
 7. Only today's holder or a manager can mark a task finished, and it's recorded in their own name.
 8. Only its owner, today's holder or a manager can reopen a task, or write a note on it.
 9. Only its owner or a manager can add, edit or delete a task. Only a manager can give it a new owner.
-10. A note is in its writer's name. It's never changed, and it stays for as long as its task does.
+10. A note is in its writer's name. It's never changed, and it stays for just as long as its task does.
 11. Only the person themselves or a manager can enter or change an absence.
 12. Only a manager can invite or disable someone, or set the team's time zone.
 

@@ -1,5 +1,5 @@
-// The rules that run after every change, whichever mutation made it. `stet prove` shows that none
-// can be broken, since each mutation refuses first, in words that are meant for the user.
+// The rules that run after every change, whichever mutation made it. If one is broken, nothing is
+// saved. A `proved require` shows that each mutation refuses first, with a message of its own.
 part of state
 
 pub State is saved_state.Stored {
@@ -70,6 +70,12 @@ pub State is saved_state.Stored {
 
     kept_apart = checks.keeps_rule("nobody has two absences on one day", are_apart)
     proved require kept_apart
+
+    no_notes_left = after.tasks.all_changes(
+      before.tasks,
+      (id, _, row) => row is not none or after.notes.count_under(id) == 0,
+    )
+    checks.guard_rule("a deleted task leaves no notes behind", no_notes_left)
   }
 }
 

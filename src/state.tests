@@ -62,7 +62,7 @@ test "nobody has two absences on one day" {
 
 test "only its owner or a manager can add, edit or delete a task" {
   expect who_may(db => db.tasks.put(each("new", "open"), payroll("ann", due: 9))) == "ann maya"
-  expect who_may(db => db.tasks.remove("open")) == "ann maya"
+  expect who_may(db => db.tasks.remove("done")) == "ann maya"
 }
 
 test "only a manager can give a task a new owner" {
@@ -91,3 +91,5 @@ test "a note stays as it is for as long as its task does" {
   expect who_may(db => db.notes.put(("open", "old"), note_by("maya"))) == ""
   expect who_may(db => db.notes.remove(("open", "old"))) == ""
 }
+
+test "a deleted task leaves no notes behind" { expect who_may(db => db.tasks.remove("open")) == "" }
