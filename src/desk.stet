@@ -13,7 +13,7 @@ pub data Desk { own: List<TaskCard>, covering: List<Loan> = [], coming: List<Loa
 export query today(user: User, db: State, now: Now) -> Desk {
   viewer = access.viewer(db, user, now)
   var desk = Desk { own: cards.open_of(db, viewer, viewer.id) }
-  for stretch in viewer.loans {
+  for stretch in joined(viewer.loans) {
     tasks = cards.open_of(db, viewer, stretch.owner_id)
     if stretch.includes(viewer.today) {
       desk.covering.push(Loan { stretch, tasks })
@@ -26,4 +26,18 @@ export query today(user: User, db: State, now: Now) -> Desk {
   }
 
   desk
+}
+
+// If the work stays with the same holder, and only comes to them by another way, that's still one
+// loan. It keeps the chain of its first day.
+fn joined(soonest_first: [Stretch]) -> List<Stretch> {
+  var loans = List<Stretch>()
+  for next in soonest_first {
+    earlier = loans.find_where(
+      it => it.owner_id == next.owner_id and it.last_day.plus_days(1) == next.first_day
+    )
+    if earlier is some(at) { loans[at].last_day = next.last_day } else { loans.push(next) }
+  }
+
+  loans
 }

@@ -50,6 +50,18 @@ test "work moves along the chain day by day, even across a restart" {
   })
 }
 
+test "a loan lasts for as long as the holder stays the same" {
+  play(() => {
+    (ann, bo, cy) = (hire("Ann"), hire("Bo"), hire("Cy"))
+    ann.goes_away(1, 2, bo)
+    bo.goes_away(1, 2, cy)
+    ann.goes_away(3, 5, cy)
+    tab = cy.client.open_tab("/")
+    expect tab.texts(css(".covering header small")) == ["Through Fri, Mar 5", "Through Tue, Mar 2"]
+    expect tab.is_visible("Nobody's work is on its way to you.")
+  })
+}
+
 test "a screen that's left open gives the work back at midnight" {
   play(() => {
     (ann, bo) = (hire("Ann"), hire("Bo"))
