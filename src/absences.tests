@@ -142,6 +142,7 @@ test "someone changes their deputy, and later comes back early" with test_tabs {
     tab = ann.client.open_tab("/away")
     tab.click("Change Mar 2 – Mar 9")
     tab.type("Deputy", "Nobody")
+    expect tab.texts(css(".preview li")) == ["Mar 3 – Mar 9 Ann → Uncovered: dead end"]
     tab.click("Save")
     expect tab.texts(css("#own-absences li")) == ["Mar 3 – Mar 9 Ann → Uncovered: dead end"]
     tab.click("I'm back")

@@ -69,3 +69,17 @@ test "catching up doesn't hide a note that wasn't on the screen, or repeat one t
     expect tab.texts(css(".note p")) == ["Third"]
   })
 }
+
+test "an owner is welcomed after each absence, even if nobody left a note" {
+  play(() => {
+    ann = hire("Ann")
+    for day in [1, 2] {
+      ann.goes_away(day, day, none)
+      wait(24h)
+      tab = ann.client.open_tab("/")
+      expect tab.is_visible("Welcome back")
+      tab.click("I've caught up")
+      tab.close()
+    }
+  })
+}

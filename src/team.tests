@@ -59,3 +59,12 @@ test "the timeline draws each stretch under its days, and counts who is covered"
     expect tab.texts(css(".day b")) == ["+1", "+1"]
   })
 }
+
+test "the timeline counts everyone whose work reaches a holder" with test_tabs {
+  play(() => {
+    (ann, bo, cy) = (hire("Ann"), hire("Bo"), hire("Cy"))
+    ann.goes_away(3, 3, bo)
+    bo.goes_away(2, 4, cy)
+    expect cy.client.open_tab("/away").texts(css(".day b")) == ["+1", "+2", "+1"]
+  })
+}
