@@ -33,6 +33,7 @@ pub fn manager(db: State, staff: Staff, now: Moment) -> Viewer {
 
 // The user of a mutation.
 pub fn author(db: State, tx: Tx) -> Viewer {
+  claim result.id == tx.user_id and result.is_manager == roles.is_manager(tx.role)
   claim result.today == db.today(tx.now) and identical(result.roster, db.roster_from(result.today))
 
   Viewer(db, tx.user_id, tx.role, tx.now)
@@ -109,19 +110,21 @@ pub fn notes(db: State, found: VisibleTask) -> List<(Text, Note)> {
 
 pub type TaskAction = finish | reopen | note | change | delete | reassign
 
-// Returns the task if the viewer may do `action` to it. Otherwise the page shows why they may not.
-pub fn task_for(db: State, viewer: Viewer, id: Str, action: TaskAction) -> VisibleTask {
+// Returns the task if the user may do `action` to it. Otherwise the page shows why they may not.
+pub fn task_for(db: State, tx: Tx, id: Str, action: TaskAction) -> VisibleTask {
   claim if succeeds {
     db.tasks.row(id) is some(row)
       and result.id == id
       and result.owner_id == row.owner
-      and (viewer.is_manager
-        or viewer.roster.holder(row.owner, viewer.today) == viewer.id
-        or (row.owner == viewer.id and action is not :finish))
+      and identical(result.task, state.inside(row))
+      and (roles.is_manager(tx.role)
+        or (action is :finish | :reopen | :note and db.is_held_by(row.owner, tx.user_id, tx.now))
+        or (action is :reopen | :note | :change | :delete and row.owner == tx.user_id))
   }
 
-  found = task(db, viewer, id)
-  if task_refusal(viewer, found, action) is some(reason) { fail calls.forbidden(reason) }
+  asker = author(db, tx)
+  found = task(db, asker, id)
+  if task_refusal(asker, found, action) is some(reason) { fail calls.forbidden(reason) }
   found
 }
 

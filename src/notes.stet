@@ -34,8 +34,7 @@ export query list(user: User, db: State, now: Now, task_id: Text) -> List<ShownN
 }
 
 export mutation add(edit db: State, edit tx: Tx, task_id: Text, text: NoteText) {
-  viewer = access.author(db, tx)
-  _ = access.task_for(db, viewer, task_id, :note)
+  _ = access.task_for(db, tx, task_id, :note)
   note = Note { author_id: tx.user_id, at: tx.now, text }
   db.notes.insert((task_id, tx.new_id()), Private(task_id, note))
 }
