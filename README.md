@@ -26,7 +26,7 @@ Open http://127.0.0.1:8081 and sign in. On the People screen, set the team's tim
 - The one function through which a query can read a task gives it only to its owner, a manager, whoever finished it, or someone who holds the owner's work today or later.
 
 ## What's only tested
-- Working out today's date, and collecting the saved people and absences for the chain. The proofs above rely on both.
+- Working out today's date and who is a manager, and collecting the saved people and absences for the chain. The proofs above rely on these, and on Stet's store.
 - Which tasks each list shows, including the uncovered ones and the welcome back, and where each stretch of days begins and ends.
 - That notes and email addresses reach only the right people, and that visitors see nothing.
 - Accounts, screens that are out of date, people acting at once, lost replies and crashes.
