@@ -21,7 +21,11 @@ pub type Ending = held | looped | dead_end
 // with its owner. If there's a `holder`, they come after those.
 pub data Chain { absent: List<Text>, holder: Text?, ending: Ending }
 
-pub fn Leave.includes(self, day: Date) -> Bool { @first_day <= day <= @last_day }
+pub fn Leave.includes(self, day: Date) -> Bool {
+  claim result == not (day < @first_day or @last_day < day)
+
+  @first_day <= day <= @last_day
+}
 
 pub fn Leave.overlaps(self, other: Leave) -> Bool {
   claim result == any day: Date { @includes(day) and other.includes(day) }
@@ -37,6 +41,12 @@ pub fn Roster.absences(self) -> List<Absence> { @colleagues.values().flat_map(it
 
 pub fn Roster.absences_of(self, id: Str) -> [Absence] {
   from self
+
+  claim if @colleagues.get(id) is some(person) {
+    result == person.absences
+  } else {
+    result.is_empty()
+  }
 
   if @colleagues.get(id) is some(colleague) { colleague.absences } else { [] }
 }
@@ -96,6 +106,18 @@ pub fn Roster.chain(self, owner_id: Str, day: Date) -> Chain {
 
 // Returns none if the work is uncovered.
 pub fn Roster.holder(self, owner_id: Str, day: Date) -> Text? {
+  // It's the first present person along the deputy chain, and none only if there's no such person.
+  claim if result is some(id) {
+    @is_present(id, day) and any steps: Size { @reached(owner_id, day, steps) == id }
+  }
+
+  claim every steps: Size {
+    if @reached(owner_id, day, steps) is some(id) and @is_present(id, day) { result == id }
+  }
+
+  // The permission checks ask this, and the screens draw the chain, so the two have to agree.
+  claim result == @chain(owner_id, day).holder
+
   // Work never lands on someone who is away, or who isn't on the team.
   claim if result is some(id) {
     @colleagues.get(id) is some(person) and person.is_active and every absence in person.absences {
@@ -106,7 +128,22 @@ pub fn Roster.holder(self, owner_id: Str, day: Date) -> Text? {
   // Nobody keeps the work of an owner who is back.
   claim if @is_present(owner_id, day) { result == owner_id }
 
-  @chain(owner_id, day).holder
+  found = @chain(owner_id, day)
+  proof @reaches_in_order(owner_id, day, found.absent, found.absent.size)
+  prove every steps: Size {
+    if @reached(owner_id, day, steps) is some(id) { found.absent.has(id) or found.holder == id }
+  } by {
+    @reaches_no_others(owner_id, day, found.absent, steps)
+  }
+
+  found.holder
+}
+
+// Whom the work reaches after so many steps. Only someone who isn't present passes it on.
+spec fn Roster.reached(self, owner_id: Str, day: Date, steps: Int) -> Text? {
+  if steps <= 0 { return Text(owner_id) }
+  earlier = try @reached(owner_id, day, steps - 1)
+  if @is_present(earlier, day) { none } else { @deputy_on(earlier, day) }
 }
 
 // Who is asked next, once the work has passed by all of `absent`.
@@ -134,4 +171,25 @@ proof fn passing_leaves_fewer(everyone: [Text], absent: [Text], person: Text) {
   if everyone.size > 0 {
     passing_leaves_fewer(everyone[..everyone.size - 1], absent, person)
   }
+}
+
+proof fn Roster.reaches_in_order(self, owner_id: Str, day: Date, absent: [Text], steps: Int) {
+  require @passes_by(owner_id, day, absent), 0 <= steps <= absent.size
+  claim @reached(owner_id, day, steps) == @next_after(owner_id, day, absent[..steps])
+
+  if steps > 0 { @reaches_in_order(owner_id, day, absent, steps - 1) }
+}
+
+// Once a chain has ended, no number of steps leads to anyone new.
+proof fn Roster.reaches_no_others(self, owner_id: Str, day: Date, absent: [Text], steps: Int) {
+  require @passes_by(owner_id, day, absent)
+  require if @next_after(owner_id, day, absent) is some(last) {
+    @is_present(last, day) or absent.has(last)
+  }
+
+  claim if @reached(owner_id, day, steps) is some(id) {
+    absent.has(id) or @next_after(owner_id, day, absent) == id
+  }
+
+  if steps > 0 { @reaches_no_others(owner_id, day, absent, steps - 1) }
 }
