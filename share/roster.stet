@@ -1,5 +1,7 @@
 // Who is away when, and who holds their work. The server decides by these functions, and the page
 // draws its calendar and its previews with them.
+part proofs/roster
+
 import time { Date }
 
 // Some days away, including the first and the last, and who stands in on them.
@@ -106,14 +108,7 @@ pub fn Roster.chain(self, owner_id: Str, day: Date) -> Chain {
 
 // Returns none if the work is uncovered.
 pub fn Roster.holder(self, owner_id: Str, day: Date) -> Text? {
-  // It's the first present person along the deputy chain, and none only if there's no such person.
-  claim if result is some(id) {
-    @is_present(id, day) and any steps: Size { @reached(owner_id, day, steps) == id }
-  }
-
-  claim every steps: Size {
-    if @reached(owner_id, day, steps) is some(id) and @is_present(id, day) { result == id }
-  }
+  claim result == @first_present(owner_id, day)
 
   // The permission checks ask this, and the screens draw the chain, so the two have to agree.
   claim result == @chain(owner_id, day).holder
@@ -129,14 +124,23 @@ pub fn Roster.holder(self, owner_id: Str, day: Date) -> Text? {
   claim if @is_present(owner_id, day) { result == owner_id }
 
   found = @chain(owner_id, day)
-  proof @reaches_in_order(owner_id, day, found.absent, found.absent.size)
-  prove every steps: Size {
-    if @reached(owner_id, day, steps) is some(id) { found.absent.has(id) or found.holder == id }
-  } by {
-    @reaches_no_others(owner_id, day, found.absent, steps)
-  }
-
+  proof @ends_at_first_present(owner_id, day, found)
   found.holder
+}
+
+// Who should hold someone's work. The claims in other files use this for "the holder".
+pub spec fn Roster.first_present(self, owner_id: Str, day: Date) -> Text? {
+  opaque
+
+  // It's the first present person along the deputy chain, and none only if there's no such person.
+  claim if result is some(id) { @stops_at(owner_id, day, id) }
+  claim every id: Text { if @stops_at(owner_id, day, id) { result is not none } }
+
+  @colleagues.keys().first_where(id => @stops_at(owner_id, day, id))
+}
+
+spec fn Roster.stops_at(self, owner_id: Str, day: Date, id: Str) -> Bool {
+  @is_present(id, day) and any steps: Size { @reached(owner_id, day, steps) == id }
 }
 
 // Whom the work reaches after so many steps. Only someone who isn't present passes it on.
@@ -155,41 +159,4 @@ spec fn Roster.passes_by(self, owner_id: Str, day: Date, absent: [Text]) -> Bool
   (absent.is_empty() or absent[0] == owner_id)
     and (every i in 1..absent.size { @deputy_on(absent[i - 1], day) == absent[i] })
     and every id in absent { not @is_present(id, day) }
-}
-
-spec fn unpassed_count(everyone: [Text], absent: [Text]) -> Int {
-  everyone.count(id => not absent.has(id))
-}
-
-// Each step leaves fewer people to ask, which is why every chain ends.
-proof fn passing_leaves_fewer(everyone: [Text], absent: [Text], person: Text) {
-  claim unpassed_count(everyone, absent + [person]) <= unpassed_count(everyone, absent)
-  claim if everyone.has(person) and not absent.has(person) {
-    unpassed_count(everyone, absent + [person]) < unpassed_count(everyone, absent)
-  }
-
-  if everyone.size > 0 {
-    passing_leaves_fewer(everyone[..everyone.size - 1], absent, person)
-  }
-}
-
-proof fn Roster.reaches_in_order(self, owner_id: Str, day: Date, absent: [Text], steps: Int) {
-  require @passes_by(owner_id, day, absent), 0 <= steps <= absent.size
-  claim @reached(owner_id, day, steps) == @next_after(owner_id, day, absent[..steps])
-
-  if steps > 0 { @reaches_in_order(owner_id, day, absent, steps - 1) }
-}
-
-// Once a chain has ended, no number of steps leads to anyone new.
-proof fn Roster.reaches_no_others(self, owner_id: Str, day: Date, absent: [Text], steps: Int) {
-  require @passes_by(owner_id, day, absent)
-  require if @next_after(owner_id, day, absent) is some(last) {
-    @is_present(last, day) or absent.has(last)
-  }
-
-  claim if @reached(owner_id, day, steps) is some(id) {
-    absent.has(id) or @next_after(owner_id, day, absent) == id
-  }
-
-  if steps > 0 { @reaches_no_others(owner_id, day, absent, steps - 1) }
 }

@@ -7,50 +7,108 @@ pub data Stretch { owner_id: Text, first_day: Date, last_day: Date, chain: Chain
 
 pub fn Stretch.includes(self, day: Date) -> Bool { @first_day <= day <= @last_day }
 
-// A stretch lets its holder see the owner's tasks, so it mustn't be made up, or be in the past.
-spec fn Stretch.is_real(self, roster: Roster, today: Date) -> Bool {
-  @first_day >= today and @chain.holder == roster.chain(@owner_id, @first_day).holder
+// A stretch lets its holder see the owner's tasks, so it has to be true of every one of its days,
+// and none of those may be past.
+pub spec fn Stretch.is_real(self, roster: Roster, today: Date) -> Bool {
+  today <= @first_day <= @last_day and every day: Date {
+    if @includes(day) { roster.first_present(@owner_id, day) == @chain.holder }
+  }
+}
+
+pub spec fn have_day(found: [Stretch], owner_id: Str, day: Date) -> Bool {
+  any stretch in found { stretch.owner_id == owner_id and stretch.includes(day) }
 }
 
 // This goes from one change to the next, so a year away costs no more than a week does.
 pub fn between(roster: Roster, owner_id: Str, from: Date, through: Date) -> List<Stretch> {
-  claim every stretch in result { stretch.is_real(roster, from) }
+  claim every stretch in result {
+    stretch.owner_id == owner_id and stretch.is_real(roster, from)
+  }
 
-  var found = List<Stretch>(), day = from
-  while day <= through {
-    invariant day >= from and every stretch in found { stretch.is_real(roster, from) }
+  claim every day: Date {
+    if from <= day <= through { have_day(result, owner_id, day) }
+  }
 
-    chain = roster.chain(owner_id, day)
-
-    // A chain can only change when someone in it leaves or comes back.
-    var last_day = through
-    for id in chain.absent {
-      invariant day <= last_day
-
-      last_day = unchanged_through(roster, id, day, last_day)
+  var found = List<Stretch>(), first_day = from
+  while first_day <= through {
+    invariant first_day >= from
+    invariant every stretch in found {
+      stretch.owner_id == owner_id and stretch.is_real(roster, from)
     }
 
-    if chain.holder is some(id) { last_day = unchanged_through(roster, id, day, last_day) }
+    invariant every day: Date {
+      if from <= day < first_day { have_day(found, owner_id, day) }
+    }
 
-    if found.last()?.chain == chain {
-      found[found.size - 1].last_day = last_day
+    invariant if found.last() is some(last) { last.is_followed_by(first_day) }
+
+    next = starting_on(roster, owner_id, first_day, through)
+    if found.last()?.chain == next.chain {
+      found[found.size - 1].last_day = next.last_day
     } else {
-      found.push(Stretch { owner_id, first_day: day, last_day, chain })
+      found.push(next)
     }
 
-    day = last_day.plus_days(1) else break
+    first_day = day_after(next.last_day) else break
   }
 
   found
 }
 
+spec fn Stretch.is_followed_by(self, next: Date) -> Bool {
+  @last_day < next and every day: Date { day <= @last_day or next <= day }
+}
+
+// The stretch from `first_day` until its chain next changes, or through `limit` at the latest.
+fn starting_on(roster: Roster, owner_id: Str, first_day: Date, limit: Date) -> Stretch {
+  proved require first_day <= limit
+  claim result.owner_id == owner_id and result.first_day == first_day
+  claim result.is_real(roster, first_day)
+
+  chain = roster.chain(owner_id, first_day)
+
+  // A chain can only change when someone in it leaves or comes back.
+  var last_day = limit
+  for at, id in chain.absent {
+    invariant first_day <= last_day
+    invariant every earlier in chain.absent[..at] {
+      is_unchanged(roster, earlier, first_day, last_day)
+    }
+
+    last_day = unchanged_through(roster, id, first_day, last_day)
+  }
+
+  if chain.holder is some(id) {
+    last_day = unchanged_through(roster, id, first_day, last_day)
+  }
+
+  prove every day: Date {
+    if first_day <= day <= last_day { roster.first_present(owner_id, day) == chain.holder }
+  } by {
+    roster.keeps_holder(owner_id, first_day, day, chain)
+  }
+
+  Stretch { owner_id, first_day, last_day, chain }
+}
+
+spec fn is_unchanged(roster: Roster, person_id: Str, first_day: Date, last_day: Date) -> Bool {
+  every day: Date {
+    if first_day <= day <= last_day { roster.has_same_plans(person_id, first_day, day) }
+  }
+}
+
 // The last day, from `day` through `limit`, before someone next leaves or comes back.
 fn unchanged_through(roster: Roster, person_id: Str, day: Date, limit: Date) -> Date {
   claim min(day, limit) <= result <= limit
+  claim is_unchanged(roster, person_id, day, result)
 
   var last_day = limit
-  for absence in roster.absences_of(person_id) {
+  absences = roster.absences_of(person_id)
+  for at, absence in absences {
     invariant min(day, limit) <= last_day <= limit
+    invariant every earlier in absences[..at] {
+      not (day <= earlier.leave.last_day < last_day or day < earlier.leave.first_day <= last_day)
+    }
 
     leave = absence.leave
     if day <= leave.last_day < last_day { last_day = leave.last_day }
@@ -62,25 +120,83 @@ fn unchanged_through(roster: Roster, person_id: Str, day: Date, limit: Date) -> 
   last_day
 }
 
+// Returns none for the calendar's last day.
+pub fn day_after(day: Date) -> Date? {
+  claim if result is some(next) { day < next }
+  claim every other: Date { other <= day or (result is some(next) and next <= other) }
+
+  day.plus_days(1)
+}
+
 // The stretches from `today` on in which someone's work is out of their hands, through the end of
 // their last absence.
 pub fn lent_by(roster: Roster, owner_id: Str, today: Date) -> List<Stretch> {
-  claim every stretch in result { stretch.is_real(roster, today) }
+  claim every stretch in result {
+    stretch.owner_id == owner_id
+      and stretch.is_real(roster, today)
+      and stretch.chain.holder != owner_id
+  }
+
+  claim every day: Date {
+    if day >= today and roster.first_present(owner_id, day) is some(id) and id != owner_id {
+      have_day(result, owner_id, day)
+    }
+  }
+
+  prove every day: Date {
+    if roster.first_present(owner_id, day) is some(id) and id != owner_id {
+      any absence in roster.absences_of(owner_id) { absence.leave.includes(day) }
+    }
+  } by {
+    roster.lends_only_when_away(owner_id, day)
+  }
 
   last_day = roster.absences_of(owner_id).map(it => it.leave.last_day).max() else return []
+  prove every absence in roster.absences_of(owner_id) { absence.leave.last_day <= last_day }
   between(roster, owner_id, today, last_day).filter(it => it.chain.holder != owner_id)
+}
+
+// `loans` has just the days, from `today` on, on which someone holds other people's work.
+pub spec fn are_lent_to(loans: [Stretch], roster: Roster, holder_id: Str, today: Date) -> Bool {
+  (every loan in loans {
+    loan.is_real(roster, today) and loan.chain.holder == holder_id and loan.owner_id != holder_id
+  })
+    and every owner_id: Text {
+      every day: Date {
+        if day >= today
+            and owner_id != holder_id
+            and roster.first_present(owner_id, day) == holder_id {
+          have_day(loans, owner_id, day)
+        }
+      }
+    }
 }
 
 // The stretches from `today` on in which someone holds other people's work, soonest first.
 pub fn lent_to(roster: Roster, holder_id: Str, today: Date) -> List<Stretch> {
-  claim every stretch in result {
-    stretch.is_real(roster, today) and stretch.chain.holder == holder_id
+  claim are_lent_to(result, roster, holder_id, today)
+
+  lent = roster.ids().flat_map(id => lent_by(roster, id, today))
+  prove every owner_id: Text {
+    every day: Date {
+      if day >= today
+          and owner_id != holder_id
+          and roster.first_present(owner_id, day) == holder_id {
+        have_day(lent, owner_id, day)
+      }
+    }
+  } by {
+    roster.lends_only_when_away(owner_id, day)
+    prove roster.ids().has(owner_id)
   }
 
-  roster.ids()
-    .flat_map(id => lent_by(roster, id, today))
-    .filter(it => it.chain.holder == holder_id)
-    .sorted_by(it => it.first_day)
+  prove every loan in lent {
+    loan.is_real(roster, today) and loan.chain.holder != loan.owner_id
+  }
+
+  loans = lent.filter(it => it.chain.holder == holder_id)
+  prove are_lent_to(loans, roster, holder_id, today)
+  loans.sorted_by(it => it.first_day)
 }
 
 // The stretches in which other people's work would have come to someone, had they been present.

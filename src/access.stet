@@ -19,9 +19,7 @@ pub type Viewer {
   pub readonly roster: Roster,
   pub readonly loans: List<Stretch>,  // When they hold other people's work, from today on.
 }
-  claim every loan in @loans {
-    loan.first_day >= @today and @roster.chain(loan.owner_id, loan.first_day).holder == @id
-  }
+  claim stretches.are_lent_to(@loans, @roster, @id, @today)
 
 // The user of a query.
 pub fn viewer(db: State, user: User, now: Moment) -> Viewer { Viewer(db, user.id, user.role, now) }
