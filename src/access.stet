@@ -21,18 +21,31 @@ pub type Viewer {
 }
   claim stretches.are_lent_to(@loans, @roster, @id, @today)
 
+// It's that person's view, of what's saved, on the team's date.
+pub spec fn Viewer.is_for(self, db: State, id: Str, rank: Int, now: Moment) -> Bool {
+  @id == id
+    and @is_manager == roles.is_manager(rank)
+    and @today == db.today(now)
+    and identical(@roster, db.roster_from(@today))
+}
+
 // The user of a query.
-pub fn viewer(db: State, user: User, now: Moment) -> Viewer { Viewer(db, user.id, user.role, now) }
+pub fn viewer(db: State, user: User, now: Moment) -> Viewer {
+  claim result.is_for(db, user.id, user.role, now)
+
+  Viewer(db, user.id, user.role, now)
+}
 
 // The user of a query that only managers may call.
 pub fn manager(db: State, staff: Staff, now: Moment) -> Viewer {
+  claim result.is_for(db, staff.id, staff.role, now)
+
   Viewer(db, staff.id, staff.role, now)
 }
 
 // The user of a mutation.
 pub fn author(db: State, tx: Tx) -> Viewer {
-  claim result.id == tx.user_id and result.is_manager == roles.is_manager(tx.role)
-  claim result.today == db.today(tx.now) and identical(result.roster, db.roster_from(result.today))
+  claim result.is_for(db, tx.user_id, tx.role, tx.now)
 
   Viewer(db, tx.user_id, tx.role, tx.now)
 }
@@ -66,13 +79,21 @@ pub type VisibleTask { pub readonly id: Text, pub readonly owner_id: Text, pub r
 
 pub type Status = open | finished
 
+// This doesn't mention `loans`, so that a mistake in those can't change the rule too.
+pub spec fn Viewer.may_see(self, row: Private<Task>) -> Bool {
+  @is_manager
+    or @id == row.owner
+    or state.inside(row).finish?.person_id == @id
+    or any day: Date { day >= @today and @roster.first_present(row.owner, day) == @id }
+}
+
+pub spec fn VisibleTask.is_from(self, id: Str, row: Private<Task>) -> Bool {
+  @id == id and @owner_id == row.owner and identical(@task, state.inside(row))
+}
+
 pub fn visible(viewer: Viewer, id: Str, row: Private<Task>) -> VisibleTask? {
-  claim if result is some(found) {
-    viewer.is_manager
-      or viewer.id == row.owner
-      or (any loan in viewer.loans { loan.owner_id == row.owner })
-      or found.task.finish?.person_id == viewer.id
-  }
+  claim (result is not none) == viewer.may_see(row)
+  claim if result is some(found) { found.is_from(id, row) }
 
   saved = try row.read(private_rows.read_as(row.owner))
   stands_in = viewer.loans.any(loan => loan.owner_id == row.owner)
@@ -83,6 +104,9 @@ pub fn visible(viewer: Viewer, id: Str, row: Private<Task>) -> VisibleTask? {
 
 // Someone who may not see a task can't tell whether it exists.
 pub fn task(db: State, viewer: Viewer, id: Str) -> VisibleTask {
+  claim succeeds == (db.tasks.row(id) is some(row) and viewer.may_see(row))
+  claim if succeeds { db.tasks.row(id) is some(row) and result.is_from(id, row) }
+
   if db.tasks.get(id) is some(row) and visible(viewer, id, row) is some(found) { return found }
   fail calls.not_found("That task has been deleted, or isn't with you now.")
 }

@@ -21,3 +21,6 @@ pub fn check_at_least(rank: Int, least: Role) {
 
 // An admin is a manager too.
 pub fn is_manager(rank: Int) -> Bool { rank >= Role.manager.rank() }
+
+// The rules and the permission checks all ask `is_manager`, so they'd share a mistake in it.
+claim every role: Role { is_manager(role.rank()) == (role is :manager | :admin) }
