@@ -139,15 +139,32 @@ pub fn task_for(db: State, tx: Tx, id: Str, action: TaskAction) -> VisibleTask {
       and result.id == id
       and result.owner_id == row.owner
       and identical(result.task, state.inside(row))
-      and (roles.is_manager(tx.role)
-        or (action is :finish | :reopen | :note and db.is_held_by(row.owner, tx.user_id, tx.now))
-        or (action is :reopen | :note | :change | :delete and row.owner == tx.user_id))
+      and is_entitled(db, tx, row.owner, action)
+  }
+
+  // The rules would hold if everyone were refused, so this says who never is.
+  claim if db.tasks.row(id) is some(row) and is_entitled(db, tx, row.owner, action) {
+    succeeds == suits(action, state.inside(row))
   }
 
   asker = author(db, tx)
   found = task(db, asker, id)
   if task_refusal(asker, found, action) is some(reason) { fail calls.forbidden(reason) }
   found
+}
+
+spec fn is_entitled(db: State, tx: Tx, owner_id: Str, action: TaskAction) -> Bool {
+  roles.is_manager(tx.role)
+    or (action is :finish | :reopen | :note and db.is_held_by(owner_id, tx.user_id, tx.now))
+    or (action is :reopen | :note | :change | :delete and owner_id == tx.user_id)
+}
+
+spec fn suits(action: TaskAction, saved: Task) -> Bool {
+  match action {
+    :finish | :change | :reassign => saved.finish is none
+    :reopen => saved.finish is not none
+    :note | :delete => true
+  }
 }
 
 // The screens ask this too, so they offer only what the server would allow.

@@ -4,6 +4,7 @@ import server/backend { Tx }
 import server/private_rows { Private }
 import ./access
 import ./cards { Version }
+import ./roles
 import ./state { Finish, State, Task }
 
 pub type Details = state.Details
@@ -28,6 +29,16 @@ export mutation change(edit db: State, edit tx: Tx, id: Text, edited: Edit<Detai
 
 // Returns the new version, with which the page can undo this.
 export mutation finish(edit db: State, edit tx: Tx, seen: Seen<Version>) -> Version {
+  // Today's holder or a manager can always finish an open task, if their screen is up to date.
+  claim if (old db).tasks.row(seen.value.id) is some(row)
+      and state.inside(row).finish is none
+      and state.inside(row).revision == seen.value.revision
+      and (roles.is_manager(tx.role) or (old db).is_held_by(row.owner, tx.user_id, tx.now)) {
+    succeeds
+      and db.tasks.row(seen.value.id) is some(saved)
+      and state.inside(saved).finish?.person_id == tx.user_id
+  }
+
   found = access.task_for(db, tx, seen.value.id, :finish)
   seen.check_unchanged(Version(found))
   finished = Task { ..found.task, finish: Finish { person_id: tx.user_id, at: tx.now } }
