@@ -94,6 +94,11 @@ pub fn Roster.chain(self, owner_id: Str, day: Date) -> Chain {
     some(next) => result.ending is :looped and result.holder is none and result.absent.has(next)
   }
 
+  // So the screens, which draw a chain, agree with the permission checks, which ask `holder`.
+  claim result.holder == @first_present(owner_id, day) by {
+    @ends_at_first_present(owner_id, day, result)
+  }
+
   var absent = List<Text>(), person = Text(owner_id)
   loop {
     decreases unpassed_count(@colleagues.keys(), absent)
@@ -110,9 +115,6 @@ pub fn Roster.chain(self, owner_id: Str, day: Date) -> Chain {
 pub fn Roster.holder(self, owner_id: Str, day: Date) -> Text? {
   claim result == @first_present(owner_id, day)
 
-  // The permission checks ask this, and the screens draw the chain, so the two have to agree.
-  claim result == @chain(owner_id, day).holder
-
   // Work never lands on someone who is away, or who isn't on the team.
   claim if result is some(id) {
     @colleagues.get(id) is some(person) and person.is_active and every absence in person.absences {
@@ -123,9 +125,7 @@ pub fn Roster.holder(self, owner_id: Str, day: Date) -> Text? {
   // Nobody keeps the work of an owner who is back.
   claim if @is_present(owner_id, day) { result == owner_id }
 
-  found = @chain(owner_id, day)
-  proof @ends_at_first_present(owner_id, day, found)
-  found.holder
+  @chain(owner_id, day).holder
 }
 
 // Who should hold someone's work. The claims in other files use this for "the holder".

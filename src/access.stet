@@ -27,6 +27,7 @@ pub spec fn Viewer.is_for(self, db: State, id: Str, rank: Int, now: Moment) -> B
     and @is_manager == roles.is_manager(rank)
     and @today == db.today(now)
     and identical(@roster, db.roster_from(@today))
+    and db.has_roster(@today, @roster)
 }
 
 // The user of a query.
@@ -79,8 +80,14 @@ pub type VisibleTask { pub readonly id: Text, pub readonly owner_id: Text, pub r
 
 pub type Status = open | finished
 
+pub spec fn status_of(row: Private<Task>) -> Status {
+  if state.inside(row).finish is none { :open } else { :finished }
+}
+
 // This doesn't mention `loans`, so that a mistake in those can't change the rule too.
 pub spec fn Viewer.may_see(self, row: Private<Task>) -> Bool {
+  opaque
+
   @is_manager
     or @id == row.owner
     or state.inside(row).finish?.person_id == @id
@@ -113,12 +120,35 @@ pub fn task(db: State, viewer: Viewer, id: Str) -> VisibleTask {
 
 // Those of someone's tasks that the viewer may see, soonest due first.
 pub fn tasks_of(db: State, viewer: Viewer, owner_id: Str, status: Status) -> List<VisibleTask> {
+  claim every found in result {
+    db.tasks.row(found.id) is some(row)
+      and found.is_from(found.id, row)
+      and row.owner == owner_id
+      and status_of(row) == status
+      and viewer.may_see(row)
+  }
+  claim every id: Text {
+    if db.tasks.row(id) is some(row) and row.owner == owner_id and status_of(row) == status and viewer.may_see(row) {
+      any found in result { found.id == id }
+    }
+  }
+
   rows = match status {
     :open => db.tasks.all_with_key(it => it.open, owner_id).to_list()
     :finished => db.tasks.all_with_key(it => it.finished, owner_id).to_list()
   }
 
-  rows.filter_map(((id, row)) => visible(viewer, id, row)).sorted_by(it => it.task.details.due)
+  prove every (id, row) in rows { identical(db.tasks.row(id), some(row)) }
+  prove every (_, row) in rows { row.owner == owner_id and status_of(row) == status }
+  prove every id: Text {
+    if db.tasks.row(id) is some(row) and row.owner == owner_id and status_of(row) == status {
+      any (key, _) in rows { key == id }
+    }
+  }
+  shown = rows.filter_map(((id, row)) => visible(viewer, id, row))
+  prove every found in shown { any (id, row) in rows { found.is_from(id, row) and viewer.may_see(row) } }
+  prove every (id, row) in rows { if viewer.may_see(row) { any found in shown { found.id == id } } }
+  shown.sorted_by(it => it.task.details.due)
 }
 
 // The notes on a task, with their ids.

@@ -33,7 +33,15 @@ pub data TaskCard {
   allowed: List<TaskAction>,
 }
 
+pub spec fn TaskCard.has_true_holders(self, viewer: Viewer) -> Bool {
+  @today.holder == viewer.roster.first_present(@owner_id, viewer.today)
+    and @when_due.holder == viewer.roster.first_present(@owner_id, max(@details.due, viewer.today))
+}
+
 pub fn TaskCard.new(db: State, viewer: Viewer, found: VisibleTask) -> TaskCard {
+  claim result.id == found.id and result.owner_id == found.owner_id
+  claim result.details == found.task.details and result.has_true_holders(viewer)
+
   roster = viewer.roster
   task = found.task
   TaskCard {
@@ -54,6 +62,25 @@ export query one(user: User, db: State, now: Now, id: Text) -> TaskCard {
   TaskCard(db, viewer, access.task(db, viewer, id))
 }
 
+// It shows a saved task that isn't finished.
+pub spec fn TaskCard.is_open_in(self, db: State) -> Bool {
+  db.tasks.row(@id) is some(row)
+    and access.status_of(row) is :open
+    and row.owner == @owner_id
+    and state.inside(row).details == @details
+}
+
+pub spec fn include(shown: [TaskCard], id: Str) -> Bool { any card in shown { card.id == id } }
+
 pub fn open_of(db: State, viewer: Viewer, owner_id: Str) -> List<TaskCard> {
+  claim every card in result {
+    card.is_open_in(db) and card.owner_id == owner_id and card.has_true_holders(viewer)
+  }
+  claim every id: Text {
+    if db.tasks.row(id) is some(row) and row.owner == owner_id and access.status_of(row) is :open and viewer.may_see(row) {
+      include(result, id)
+    }
+  }
+
   access.tasks_of(db, viewer, owner_id, :open).map(found => TaskCard(db, viewer, found))
 }
