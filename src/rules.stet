@@ -76,6 +76,20 @@ pub State is saved_state.Stored {
       (id, _, row) => row is not none or after.notes.count_under(id) == 0,
     )
     checks.guard_rule("a deleted task leaves no notes behind", no_notes_left)
+
+    // The managers' lists go person by person, so they'd miss a task whose owner isn't saved.
+    are_owners_known =
+      after.tasks.all_new_values(before.tasks, row => row.owner, id => after.people.has(id))
+    kept_known = checks.keeps_rule("a task's owner is one of the people", are_owners_known)
+    proved require kept_known
+
+    no_tasks_left = after.people.all_changes(before.people, (id, _, person) => {
+      person is not none
+        or after.tasks.count_by(it => it.open, id) + after.tasks.count_by(it => it.finished, id)
+          == 0
+    })
+
+    checks.guard_rule("someone who owns a task isn't removed", no_tasks_left)
   }
 }
 

@@ -93,3 +93,8 @@ test "a note stays as it is for as long as its task does" {
 }
 
 test "a deleted task leaves no notes behind" { expect who_may(db => db.tasks.remove("open")) == "" }
+
+test "every task has an owner who is one of the people" {
+  expect who_may(db => db.tasks.put(each("new", "open"), payroll("nobody"))) == ""
+  expect who_may(db => db.people.remove("ann")) == ""
+}
