@@ -1,43 +1,116 @@
 // What someone holds today, and what's coming their way.
+import time { Date }
 import server/backend { Now, User }
+import ../share/roster { Roster }
 import ../share/stretches { Stretch }
-import ./access
+import ./access { Viewer }
 import ./cards { TaskCard }
 import ./state { State }
 
 pub data Loan { stretch: Stretch, tasks: List<TaskCard> }
 
 // `covering` has all of each owner's open tasks, and `coming` only those that fall due in the loan.
-pub data Desk { own: List<TaskCard>, covering: List<Loan> = [], coming: List<Loan> = [] }
+pub data Desk { own: List<TaskCard>, covering: List<Loan>, coming: List<Loan> }
 
-export query today(user: User, db: State, now: Now) -> Desk {
-  viewer = access.viewer(db, user, now)
-  var desk = Desk { own: cards.open_of(db, viewer, viewer.id) }
-  for stretch in joined(viewer.loans) {
-    tasks = cards.open_of(db, viewer, stretch.owner_id)
-    if stretch.includes(viewer.today) {
-      desk.covering.push(Loan { stretch, tasks })
-    } else {
-      desk.coming.push(Loan {
-        stretch,
-        tasks: tasks.filter(it => stretch.includes(it.details.due)),
-      })
+// `own` has just someone's own open tasks, which the page shows as lent while they're away.
+// `covering` has just the people whose work they hold today, each with just their open tasks.
+spec fn Desk.is_right(self, db: State, roster: Roster, user_id: Str, day: Date) -> Bool {
+  are_open_of(@own, db, user_id)
+    and (every loan in @covering { are_open_of(loan.tasks, db, loan.stretch.owner_id) })
+    and every owner_id: Text {
+      (any loan in @covering { loan.stretch.owner_id == owner_id })
+        == (owner_id != user_id and roster.first_present(owner_id, day) == user_id)
+    }
+}
+
+spec fn are_open_of(shown: [TaskCard], db: State, owner_id: Str) -> Bool {
+  (every card in shown { card.is_open_in(db) and card.owner_id == owner_id }) and every id: Text {
+    if db.tasks.row(id) is some(row) and row.owner == owner_id and access.status_of(row) is :open {
+      cards.include(shown, id)
     }
   }
+}
 
-  desk
+export query today(user: User, db: State, now: Now) -> Desk {
+  claim succeeds and result.is_right(db, db.roster_from(db.today(now)), user.id, db.today(now))
+
+  viewer = access.viewer(db, user, now)
+  loans = joined(viewer.loans)
+  current = loans.filter(it => it.includes(viewer.today))
+  prove every owner_id: Text {
+    (any stretch in current { stretch.owner_id == owner_id })
+      == stretches.have_day(viewer.loans, owner_id, viewer.today)
+  }
+
+  prove every owner_id: Text {
+    (any stretch in current { stretch.owner_id == owner_id })
+      == (owner_id != user.id and viewer.roster.first_present(owner_id, viewer.today) == user.id)
+  }
+
+  prove every stretch in current {
+    viewer.roster.first_present(stretch.owner_id, viewer.today) == user.id
+  }
+
+  own = cards.open_of(db, viewer, viewer.id)
+  prove are_open_of(own, db, user.id)
+  covering = current.map(stretch => current_loan(db, viewer, stretch))
+  prove every i, loan in covering {
+    loan.stretch.owner_id == current[i].owner_id
+      and are_open_of(loan.tasks, db, loan.stretch.owner_id)
+  }
+
+  coming = loans
+    .filter(it => not it.includes(viewer.today))
+    .map(stretch => coming_loan(db, viewer, stretch))
+  Desk { own, covering, coming }
+}
+
+fn current_loan(db: State, viewer: Viewer, stretch: Stretch) -> Loan {
+  claim result.stretch.owner_id == stretch.owner_id
+  claim if viewer.roster.first_present(stretch.owner_id, viewer.today) == viewer.id {
+    are_open_of(result.tasks, db, stretch.owner_id)
+  }
+
+  Loan { stretch, tasks: cards.open_of(db, viewer, stretch.owner_id) }
+}
+
+fn coming_loan(db: State, viewer: Viewer, stretch: Stretch) -> Loan {
+  tasks = cards.open_of(db, viewer, stretch.owner_id)
+  Loan { stretch, tasks: tasks.filter(it => stretch.includes(it.details.due)) }
 }
 
 // If the work stays with the same holder, and only comes to them by another way, that's still one
 // loan. It keeps the chain of its first day.
 fn joined(soonest_first: [Stretch]) -> List<Stretch> {
+  proved require every stretch in soonest_first { stretch.first_day <= stretch.last_day }
+  claim have_same_days(result, soonest_first)
+
   var loans = List<Stretch>()
-  for next in soonest_first {
+  for done, next in soonest_first {
+    invariant every loan in loans { loan.first_day <= loan.last_day }
+    invariant have_same_days(loans, soonest_first[..done])
+
     earlier = loans.find_where(
-      it => it.owner_id == next.owner_id and it.last_day.plus_days(1) == next.first_day
+      it => it.owner_id == next.owner_id and stretches.day_after(it.last_day) == next.first_day
     )
+    spec before = loans
     if earlier is some(at) { loans[at].last_day = next.last_day } else { loans.push(next) }
+    prove every owner_id: Text {
+      every day: Date {
+        stretches.have_day(loans, owner_id, day)
+          == (stretches.have_day(before, owner_id, day)
+            or (next.owner_id == owner_id and next.includes(day)))
+      }
+    }
   }
 
   loans
+}
+
+spec fn have_same_days(these: [Stretch], those: [Stretch]) -> Bool {
+  every owner_id: Text {
+    every day: Date {
+      stretches.have_day(these, owner_id, day) == stretches.have_day(those, owner_id, day)
+    }
+  }
 }
