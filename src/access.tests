@@ -72,7 +72,7 @@ test "someone who never holds a task can't tell what it or its notes say" with s
 
 // two_worlds can't make up arguments for these.
 fn try_other_writes(outsider: TestClient) {
-  _ = outsider.post_call(Server.news.catch_up(Seen.of(Moment.epoch())))
+  _ = outsider.post_call(Server.news.catch_up(Seen.of(news.Contents {})))
   _ = outsider.post_call(Server.team.set_time_zone(Edit.of("UTC", "Asia/Tokyo")))
 }
 

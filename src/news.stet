@@ -9,8 +9,11 @@ import ./state { Details, State }
 
 pub data Report { key id: Text, details: Details, finished: Finished?, notes: List<ShownNote> }
 
-// `newest` is the time of the latest thing in it.
-pub data News { has_returned: Bool, open_count: Int, reports: List<Report>, newest: Moment }
+// What catching up would put away: notes by their ids, and finished tasks by theirs and the time.
+// The latest time alone wouldn't do, since a task that's reassigned brings older notes with it.
+pub data Contents { note_ids: List<Text> = [], finishes: List<(Text, Moment)> = [] }
+
+pub data News { has_returned: Bool, open_count: Int, reports: List<Report>, contents: Contents }
 
 // Someone who is away gets none, so that it's all there when they're back.
 export query unread(user: User, db: State, now: Now) -> News? {
@@ -20,9 +23,9 @@ export query unread(user: User, db: State, now: Now) -> News? {
   if news.has_returned or not news.reports.is_empty() { news } else { none }
 }
 
-export mutation catch_up(edit db: State, edit tx: Tx, newest: Seen<Moment>) {
+export mutation catch_up(edit db: State, edit tx: Tx, seen: Seen<Contents>) {
   viewer = access.author(db, tx)
-  newest.check_unchanged(gather(db, viewer).newest)
+  seen.check_unchanged(gather(db, viewer).contents)
   _ = db.people.update(viewer.id, person => { person.caught_up_at = tx.now })
 }
 
@@ -34,7 +37,7 @@ fn gather(db: State, viewer: Viewer) -> News {
   News {
     has_returned: absences.any(it => since_day <= it.leave.last_day < viewer.today),
     open_count: db.tasks.count_by(it => it.open, viewer.id),
-    newest: reports.map(it => it.newest()).max() else Moment.epoch(),
+    contents: Contents(reports),
     reports,
   }
 }
@@ -54,6 +57,9 @@ fn reports_since(db: State, viewer: Viewer, status: Status, since: Moment) -> Li
   reports
 }
 
-fn Report.newest(self) -> Moment {
-  max(@finished?.at else Moment.epoch(), @notes.last()?.at else Moment.epoch())
+fn Contents.new(reports: [Report]) -> Contents {
+  Contents {
+    note_ids: reports.flat_map(it => it.notes).map(note => note.id),
+    finishes: reports.filter_map(it => (it.id, try it.finished?.at)),
+  }
 }

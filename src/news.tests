@@ -2,6 +2,7 @@ import test_tabs { css }
 import server/scenarios { wait }
 import ./main { play }
 import ./office { hire }
+import ./work
 
 with scenarios, test_tabs
 
@@ -59,7 +60,7 @@ test "catching up doesn't hide a note that wasn't on the screen, or repeat one t
     stale = ann.client.send(Server.news.unread()) else never
     wait(1s)
     maya.notes(payroll, "Second")
-    expect ann.refusal(Server.news.catch_up(Seen.of(stale.newest))).contains("changed")
+    expect ann.refusal(Server.news.catch_up(Seen.of(stale.contents))).contains("changed")
 
     wait(1s)
     tab = ann.client.open_tab("/")
@@ -67,6 +68,25 @@ test "catching up doesn't hide a note that wasn't on the screen, or repeat one t
     maya.notes(payroll, "Third")
     tab.reload()
     expect tab.texts(css(".note p")) == ["Third"]
+  })
+}
+
+test "catching up doesn't hide an older note on a task that has only just become theirs" {
+  play(() => {
+    (ann, maya) = (hire("Ann"), hire("Maya", :manager))
+    audit = maya.adds("Audit", 9)
+    maya.notes(audit, "Older")
+    wait(1s)
+    maya.notes(ann.adds("Payroll", 5), "Newer")
+    tab = ann.client.open_tab("/")
+    expect tab.texts(css(".note p")) == ["Newer"]
+    tab.set_network(:late_request(2s))
+    tab.click("I've caught up")
+    maya.client.send(Server.work.reassign(maya.sees(audit), ann.id))
+    wait(5s)
+    tab.set_network(:ok)
+    tab.reload()
+    expect tab.texts(css(".note p")) == ["Newer", "Older"]
   })
 }
 

@@ -5,7 +5,7 @@ import ../../src/news { News }
 import ./task_parts { DueBadge, FinishedBadge, NoteList }
 
 pub view NewsPanel(unread: News, today: Date) {
-  live decision = calls.deciding_on(unread.newest)
+  live decision = calls.deciding_on(unread.contents)
 
   <div class="card stack news">
     <div class="row">
