@@ -153,8 +153,17 @@ pub fn tasks_of(db: State, viewer: Viewer, owner_id: Str, status: Status) -> Lis
 
 // The notes on a task, with their ids.
 pub fn notes(db: State, found: VisibleTask) -> List<(Text, Note)> {
+  claim every (id, note) in result { db.note_on(found.id, id) == note }
+  claim every id: Text {
+    if db.note_on(found.id, id) is not none { any (key, _) in result { key == id } }
+  }
+
   reader = private_rows.read_as(found.id)
   rows = db.notes.all().under(found.id).to_list()
+  prove every (key, row) in rows { key.0 == found.id and identical(db.notes.row((found.id, key.1)), some(row)) }
+  prove every id: Text {
+    if db.notes.row((found.id, id)) is not none { any (key, _) in rows { key.1 == id } }
+  }
   rows.filter_map(((key, row)) => (key.1, copy try row.read(reader)))
 }
 

@@ -2,7 +2,7 @@
 // finds on returning.
 import calls { Seen }
 import server/backend { Now, Tx, User }
-import ./access { Status, Viewer }
+import ./access { Status, Viewer, VisibleTask }
 import ./cards { Finished }
 import ./notes { ShownNote }
 import ./state { Details, State }
@@ -15,9 +15,46 @@ pub data Contents { note_ids: List<Text> = [], finishes: List<(Text, Moment)> = 
 
 pub data News { has_returned: Bool, open_count: Int, reports: List<Report>, contents: Contents }
 
+// Someone else has written it on a task of the owner's, since they last caught up.
+spec fn is_unread(db: State, owner_id: Text, task_id: Text, note_id: Text) -> Bool {
+  db.people.row(owner_id) is some(owner)
+    and db.tasks.row(task_id)?.owner == owner_id
+    and is_news(db, owner_id, task_id, note_id, owner.caught_up_at)
+}
+
+spec fn is_news(db: State, owner_id: Text, task_id: Text, note_id: Text, since: Moment) -> Bool {
+  db.note_on(task_id, note_id) is some(note) and note.author_id != owner_id and note.at >= since
+}
+
+spec fn Report.shows(self, db: State, note_id: Text) -> Bool {
+  any shown in @notes { shown.id == note_id and shown.is_on(db, @id) }
+}
+
+spec fn show(reports: [Report], db: State, task_id: Text, note_id: Text) -> Bool {
+  any report in reports { report.id == task_id and report.shows(db, note_id) }
+}
+
+spec fn News.has_every_note(self, db: State, owner_id: Text) -> Bool {
+  every task_id: Text {
+    every note_id: Text {
+      if is_unread(db, owner_id, task_id, note_id) { show(@reports, db, task_id, note_id) }
+    }
+  }
+}
+
 // Someone who is away gets none, so that it's all there when they're back.
 export query unread(user: User, db: State, now: Now) -> News? {
+  // An owner who is back is shown every note that others have left, even on a finished task.
+  claim succeeds and every task_id: Text {
+    every note_id: Text {
+      if db.is_at_work(user.id, db.today(now)) and is_unread(db, user.id, task_id, note_id) {
+        result is some(news) and show(news.reports, db, task_id, note_id)
+      }
+    }
+  }
+
   viewer = access.viewer(db, user, now)
+  proof state.present_means_at_work(db, viewer.today, viewer.roster, viewer.id, viewer.today)
   if not viewer.roster.is_present(viewer.id, viewer.today) { return none }
   news = gather(db, viewer)
   if news.has_returned or not news.reports.is_empty() { news } else { none }
@@ -30,10 +67,12 @@ export mutation catch_up(edit db: State, edit tx: Tx, seen: Seen<Contents>) {
 }
 
 fn gather(db: State, viewer: Viewer) -> News {
+  claim result.has_every_note(db, viewer.id)
+
   since = db.people.get(viewer.id)?.caught_up_at else Moment.epoch()
   since_day = viewer.day_of(since)
   absences = db.absences.all_with_key(it => it.person, viewer.id).values()
-  reports = Status.all.flat_map(status => reports_since(db, viewer, status, since))
+  reports = reports_since(db, viewer, :open, since) + reports_since(db, viewer, :finished, since)
   News {
     has_returned: absences.any(it => since_day <= it.leave.last_day < viewer.today),
     open_count: db.tasks.count_by(it => it.open, viewer.id),
@@ -43,18 +82,44 @@ fn gather(db: State, viewer: Viewer) -> News {
 }
 
 fn reports_since(db: State, viewer: Viewer, status: Status, since: Moment) -> List<Report> {
-  var reports = List<Report>()
-  for found in access.tasks_of(db, viewer, viewer.id, status) {
-    written =
-      notes.on_task(db, viewer, found).filter(it => it.author_id != viewer.id and it.at >= since)
-    finished_by_other =
-      found.task.finish is some(done) and done.person_id != viewer.id and done.at >= since
-    if written.is_empty() and not finished_by_other { continue }
-    finished = cards.finished(viewer, found)
-    reports.push(Report { id: found.id, details: found.task.details, finished, notes: written })
+  claim every task_id: Text {
+    every note_id: Text {
+      if db.tasks.row(task_id) is some(row)
+          and row.owner == viewer.id
+          and access.status_of(row) == status
+          and is_news(db, viewer.id, task_id, note_id, since) {
+        show(result, db, task_id, note_id)
+      }
+    }
   }
 
-  reports
+  own = access.tasks_of(db, viewer, viewer.id, status)
+  prove every task_id: Text {
+    if db.tasks.row(task_id) is some(row)
+        and row.owner == viewer.id
+        and access.status_of(row) == status {
+      viewer.may_see(row) and any found in own { found.id == task_id }
+    }
+  }
+
+  own.filter_map(found => report_since(db, viewer, found, since))
+}
+
+// Returns none if nobody else has written on the task or finished it.
+fn report_since(db: State, viewer: Viewer, found: VisibleTask, since: Moment) -> Report? {
+  claim every note_id: Text {
+    if is_news(db, viewer.id, found.id, note_id, since) {
+      result is some(report) and report.id == found.id and report.shows(db, note_id)
+    }
+  }
+
+  written =
+    notes.on_task(db, viewer, found).filter(it => it.author_id != viewer.id and it.at >= since)
+  finished_by_other =
+    found.task.finish is some(done) and done.person_id != viewer.id and done.at >= since
+  if written.is_empty() and not finished_by_other { return none }
+  finished = cards.finished(viewer, found)
+  Report { id: found.id, details: found.task.details, finished, notes: written }
 }
 
 fn Contents.new(reports: [Report]) -> Contents {

@@ -16,8 +16,20 @@ pub data ShownNote {
   text: Text,
 }
 
+pub spec fn ShownNote.is_on(self, db: State, task_id: Text) -> Bool {
+  db.note_on(task_id, @id) is some(note)
+    and @author_id == note.author_id
+    and @at == note.at
+    and @text == note.text
+}
+
 // The oldest is first.
 pub fn on_task(db: State, viewer: Viewer, task: VisibleTask) -> List<ShownNote> {
+  claim every shown in result { shown.is_on(db, task.id) }
+  claim every id: Text {
+    if db.note_on(task.id, id) is not none { any shown in result { shown.id == id } }
+  }
+
   access.notes(db, task).map(((id, note)) => ShownNote {
     id,
     author_id: note.author_id,

@@ -99,6 +99,12 @@ pub const store_options: saved_state.Options = saved_state.Options {
   },
 }
 
+// The rules only let a note be saved under the task that owns its row.
+pub spec fn State.note_on(self, task_id: Text, note_id: Text) -> Note? {
+  row = try @notes.row((task_id, note_id))
+  if row.owner == task_id { inside(row) } else { none }
+}
+
 pub fn State.zone(self) -> Zone {
   tzdata.load(@time_zone) else panic("only a known time zone is saved")
 }
