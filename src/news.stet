@@ -61,6 +61,13 @@ export query unread(user: User, db: State, now: Now) -> News? {
 }
 
 export mutation catch_up(edit db: State, edit tx: Tx, seen: Seen<Contents>) {
+  // No note is put away that wasn't on their screen.
+  claim every task_id: Text {
+    every note_id: Text {
+      if succeeds and is_unread(old db, tx.user_id, task_id, note_id) { seen.value.note_ids.has(note_id) }
+    }
+  }
+
   viewer = access.author(db, tx)
   seen.check_unchanged(gather(db, viewer).contents)
   _ = db.people.update(viewer.id, person => { person.caught_up_at = tx.now })
@@ -68,6 +75,9 @@ export mutation catch_up(edit db: State, edit tx: Tx, seen: Seen<Contents>) {
 
 fn gather(db: State, viewer: Viewer) -> News {
   claim result.has_every_note(db, viewer.id)
+  claim every id: Text {
+    result.contents.note_ids.has(id) == any report in result.reports { any note in report.notes { note.id == id } }
+  }
 
   since = db.people.get(viewer.id)?.caught_up_at else Moment.epoch()
   since_day = viewer.day_of(since)

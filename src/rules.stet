@@ -17,6 +17,12 @@ pub State is saved_state.Stored {
     )
     proved require kept_people
 
+    kept_news = tx.keeps_rule(
+      "only the person themselves can catch up, and only until now",
+      people_catch_up_themselves(before, after, tx),
+    )
+    proved require kept_news
+
     kept_zone =
       tx.keeps_rule("only a manager can set the time zone", managers_set_zone(before, after, tx))
     proved require kept_zone
@@ -118,6 +124,13 @@ fn people_change_themselves(before: State, after: State, tx: Tx) -> Bool {
   after.people.all_changes(before.people, (id, _, _) => acts_for(tx, id))
 }
 
+fn people_catch_up_themselves(before: State, after: State, tx: Tx) -> Bool {
+  after.people.all_changes(before.people, (id, old_person, new_person) => {
+    at = new_person?.caught_up_at else return true
+    at == Moment.epoch() or old_person?.caught_up_at == at or (id == tx.user_id and at == tx.now)
+  })
+}
+
 fn managers_set_zone(before: State, after: State, tx: Tx) -> Bool {
   after.time_zone == before.time_zone or roles.is_manager(tx.role)
 }
@@ -150,6 +163,7 @@ fn holders_finish(before: State, after: State, tx: Tx) -> Bool {
     was = old_row else return false
     if inside(was).finish == finish { return true }
     finish.person_id == tx.user_id
+      and finish.at == tx.now
       and (roles.is_manager(tx.role) or holds_today(before, tx, was.owner))
   })
 }
@@ -168,6 +182,7 @@ fn insiders_write(before: State, after: State, tx: Tx) -> Bool {
     task = before.tasks.get(note.owner) else return false
     note.owner == key.0
       and inside(note).author_id == tx.user_id
+      and inside(note).at == tx.now
       and (acts_for(tx, task.owner) or holds_today(before, tx, task.owner))
   })
 }

@@ -2,18 +2,25 @@
 // would notice if a rule were weakened or removed.
 import ../share/roster { march }
 
+const time_of_edit = march(3).start_of_day()
+
 fn away(person_id: Str, first: Int, last: Int, deputy_id: Text?) -> SavedAbsence {
   leave = Leave { first_day: march(first), last_day: march(last), deputy_id }
   SavedAbsence { person_id, leave, entered_by: person_id }
 }
 
-fn payroll(owner_id: Str, due: Int = 4, finished_by: Text? = none) -> Private<Task> {
-  finish = finished_by.map(person_id => Finish { person_id, at: Moment.epoch() })
+fn payroll(
+  owner_id: Str,
+  due: Int = 4,
+  finished_by: Text? = none,
+  at: Moment = time_of_edit,
+) -> Private<Task> {
+  finish = finished_by.map(person_id => Finish { person_id, at })
   Private(owner_id, Task { details: Details { title: "Payroll", due: march(due) }, finish })
 }
 
-fn note_by(author_id: Str) -> Private<Note> {
-  Private("open", Note { author_id, at: Moment.epoch(), text: "Half done" })
+fn note_by(author_id: Str, at: Moment = time_of_edit) -> Private<Note> {
+  Private("open", Note { author_id, at, text: "Half done" })
 }
 
 // On March 3, Ann's work has gone by way of Bo to Cy. Di has nothing to do with it.
@@ -39,7 +46,7 @@ fn who_may(make_edit: fn(edit State)) -> Text {
 fn is_allowed(user_id: Str, make_edit: fn(edit State)) -> Bool {
   before = sample()
   role: Role = if user_id == "maya" { :manager } else { :colleague }
-  var after = copy before, tx = saved_state.fake_tx(user_id, march(3).start_of_day(), role.rank())
+  var after = copy before, tx = saved_state.fake_tx(user_id, time_of_edit, role.rank())
   make_edit(edit after)
   saved_state.run_rules(before, after, edit tx)
   tx.broken_rule is none
@@ -97,4 +104,21 @@ test "a deleted task leaves no notes behind" { expect who_may(db => db.tasks.rem
 test "every task has an owner who is one of the people" {
   expect who_may(db => db.tasks.put(each("new", "open"), payroll("nobody"))) == ""
   expect who_may(db => db.people.remove("ann")) == ""
+}
+
+test "a note is saved under the task that it's about" {
+  expect who_may(db => db.notes.put(("done", "new"), note_by("ann"))) == ""
+}
+
+// An earlier time could keep it out of the owner's news.
+test "a note or a finish has the time at which it was made" {
+  at = time_of_edit + each(-1s, 1s)
+  expect who_may(db => db.notes.put(("open", "new"), note_by("cy", at: at))) == ""
+  expect who_may(db => db.tasks.put("open", payroll("ann", finished_by: "cy", at: at))) == ""
+}
+
+test "only the person themselves can catch up, and only until now" {
+  (caught_up_at, expected) = each((time_of_edit, "ann"), (time_of_edit + 1s, ""))
+  ann = Person { name: "Someone", has_joined: true, caught_up_at }
+  expect who_may(db => db.people.put("ann", ann)) == expected
 }
