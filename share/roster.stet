@@ -134,7 +134,9 @@ pub spec fn Roster.first_present(self, owner_id: Str, day: Date) -> Text? {
 
   // It's the first present person along the deputy chain, and none only if there's no such person.
   claim if result is some(id) { @stops_at(owner_id, day, id) }
-  claim every id: Text { if @stops_at(owner_id, day, id) { result is not none } }
+  claim every id: Text {
+    if @stops_at(owner_id, day, id) { result is not none }
+  }
 
   @colleagues.keys().first_where(id => @stops_at(owner_id, day, id))
 }

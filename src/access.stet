@@ -88,10 +88,9 @@ pub spec fn status_of(row: Private<Task>) -> Status {
 pub spec fn Viewer.may_see(self, row: Private<Task>) -> Bool {
   opaque
 
-  @is_manager
-    or @id == row.owner
-    or state.inside(row).finish?.person_id == @id
-    or any day: Date { day >= @today and @roster.first_present(row.owner, day) == @id }
+  @is_manager or @id == row.owner or state.inside(row).finish?.person_id == @id or any day: Date {
+    day >= @today and @roster.first_present(row.owner, day) == @id
+  }
 }
 
 pub spec fn VisibleTask.is_from(self, id: Str, row: Private<Task>) -> Bool {
@@ -127,8 +126,12 @@ pub fn tasks_of(db: State, viewer: Viewer, owner_id: Str, status: Status) -> Lis
       and status_of(row) == status
       and viewer.may_see(row)
   }
+
   claim every id: Text {
-    if db.tasks.row(id) is some(row) and row.owner == owner_id and status_of(row) == status and viewer.may_see(row) {
+    if db.tasks.row(id) is some(row)
+        and row.owner == owner_id
+        and status_of(row) == status
+        and viewer.may_see(row) {
       any found in result { found.id == id }
     }
   }
@@ -145,9 +148,18 @@ pub fn tasks_of(db: State, viewer: Viewer, owner_id: Str, status: Status) -> Lis
       any (key, _) in rows { key == id }
     }
   }
+
   shown = rows.filter_map(((id, row)) => visible(viewer, id, row))
-  prove every found in shown { any (id, row) in rows { found.is_from(id, row) and viewer.may_see(row) } }
-  prove every (id, row) in rows { if viewer.may_see(row) { any found in shown { found.id == id } } }
+  prove every found in shown {
+    any (id, row) in rows { found.is_from(id, row) and viewer.may_see(row) }
+  }
+
+  prove every (id, row) in rows {
+    if viewer.may_see(row) {
+      any found in shown { found.id == id }
+    }
+  }
+
   shown.sorted_by(it => it.task.details.due)
 }
 
@@ -155,15 +167,23 @@ pub fn tasks_of(db: State, viewer: Viewer, owner_id: Str, status: Status) -> Lis
 pub fn notes(db: State, found: VisibleTask) -> List<(Text, Note)> {
   claim every (id, note) in result { db.note_on(found.id, id) == note }
   claim every id: Text {
-    if db.note_on(found.id, id) is not none { any (key, _) in result { key == id } }
+    if db.note_on(found.id, id) is not none {
+      any (key, _) in result { key == id }
+    }
   }
 
   reader = private_rows.read_as(found.id)
   rows = db.notes.all().under(found.id).to_list()
-  prove every (key, row) in rows { key.0 == found.id and identical(db.notes.row((found.id, key.1)), some(row)) }
-  prove every id: Text {
-    if db.notes.row((found.id, id)) is not none { any (key, _) in rows { key.1 == id } }
+  prove every (key, row) in rows {
+    key.0 == found.id and identical(db.notes.row((found.id, key.1)), some(row))
   }
+
+  prove every id: Text {
+    if db.notes.row((found.id, id)) is not none {
+      any (key, _) in rows { key.1 == id }
+    }
+  }
+
   rows.filter_map(((key, row)) => (key.1, copy try row.read(reader)))
 }
 

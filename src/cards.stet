@@ -70,14 +70,20 @@ pub spec fn TaskCard.is_open_in(self, db: State) -> Bool {
     and state.inside(row).details == @details
 }
 
-pub spec fn include(shown: [TaskCard], id: Str) -> Bool { any card in shown { card.id == id } }
+pub spec fn include(shown: [TaskCard], id: Str) -> Bool {
+  any card in shown { card.id == id }
+}
 
 pub fn open_of(db: State, viewer: Viewer, owner_id: Str) -> List<TaskCard> {
   claim every card in result {
     card.is_open_in(db) and card.owner_id == owner_id and card.has_true_holders(viewer)
   }
+
   claim every id: Text {
-    if db.tasks.row(id) is some(row) and row.owner == owner_id and access.status_of(row) is :open and viewer.may_see(row) {
+    if db.tasks.row(id) is some(row)
+        and row.owner == owner_id
+        and access.status_of(row) is :open
+        and viewer.may_see(row) {
       include(result, id)
     }
   }

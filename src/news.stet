@@ -64,7 +64,9 @@ export mutation catch_up(edit db: State, edit tx: Tx, seen: Seen<Contents>) {
   // No note is put away that wasn't on their screen.
   claim every task_id: Text {
     every note_id: Text {
-      if succeeds and is_unread(old db, tx.user_id, task_id, note_id) { seen.value.note_ids.has(note_id) }
+      if succeeds and is_unread(old db, tx.user_id, task_id, note_id) {
+        seen.value.note_ids.has(note_id)
+      }
     }
   }
 
@@ -76,7 +78,9 @@ export mutation catch_up(edit db: State, edit tx: Tx, seen: Seen<Contents>) {
 fn gather(db: State, viewer: Viewer) -> News {
   claim result.has_every_note(db, viewer.id)
   claim every id: Text {
-    result.contents.note_ids.has(id) == any report in result.reports { any note in report.notes { note.id == id } }
+    result.contents.note_ids.has(id) == any report in result.reports {
+      any note in report.notes { note.id == id }
+    }
   }
 
   since = db.people.get(viewer.id)?.caught_up_at else Moment.epoch()

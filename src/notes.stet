@@ -27,7 +27,9 @@ pub spec fn ShownNote.is_on(self, db: State, task_id: Text) -> Bool {
 pub fn on_task(db: State, viewer: Viewer, task: VisibleTask) -> List<ShownNote> {
   claim every shown in result { shown.is_on(db, task.id) }
   claim every id: Text {
-    if db.note_on(task.id, id) is not none { any shown in result { shown.id == id } }
+    if db.note_on(task.id, id) is not none {
+      any shown in result { shown.id == id }
+    }
   }
 
   access.notes(db, task).map(((id, note)) => ShownNote {

@@ -55,7 +55,9 @@ pub proof fn Roster.ends_at_first_present(self, owner_id: Str, day: Date, found:
   prove if found.holder is some(id) { @stops_at(owner_id, day, id) }
   prove every steps: Size {
     if @reached(owner_id, day, steps) is some(id) { found.absent.has(id) or found.holder == id }
-  } by { @reaches_no_others(owner_id, day, found.absent, steps) }
+  } by {
+    @reaches_no_others(owner_id, day, found.absent, steps)
+  }
 }
 
 // They neither leave nor come back from one of these days to the other.
@@ -72,7 +74,10 @@ pub proof fn Roster.keeps_holder(self, owner_id: Str, day: Date, other: Date, fo
 
   prove every id in found.absent {
     not @is_present(id, other) and @deputy_on(id, day) == @deputy_on(id, other)
-  } by { @keeps_deputy(id, day, other) }
+  } by {
+    @keeps_deputy(id, day, other)
+  }
+
   if found.holder is some(id) { @keeps_deputy(id, day, other) }
   @ends_at_first_present(owner_id, other, found)
 }
