@@ -1,7 +1,7 @@
 import calls { Edit, Seen }
 import server/access_test { Customer }
-import server/scenarios { TestClient, anonymous }
-import server/two_worlds
+import server/scenarios { Reply, TestClient, anonymous, wait }
+import server/two_worlds { Worlds }
 import ./absences
 import ./account { signed_in }
 import ./main { play }
@@ -10,7 +10,7 @@ import ./notes
 import ./office { Worker, days, due_on, hire }
 import ./people { invited }
 import ./team
-import ./work
+import ./work { Details }
 
 // This fails if a user can see or change what's another's, or use what's only for managers. It
 // finds each export by itself, so only what the team is meant to share is listed here.
@@ -68,6 +68,73 @@ test "someone who never holds a task can't tell what it or its notes say" with s
     )
     for outsider in [bo.client, anonymous()] { try_other_writes(outsider) }
   })
+}
+
+type Loss = midnight | early_return | new_deputy | own_absence
+
+test "a deputy whose loan has ended can't tell what a task or its notes say" with scenarios {
+  set_time_limit(5m)
+  loss = each(Loss.all)
+
+  // He's still the deputy, so if he moves or ends his own absence, he rightly gets the work back.
+  ways_back: List<Str> = ["POST /_calls/absences/change", "POST /_calls/absences/end"]
+  two_worlds.run(play, except: if loss is :own_absence { ways_back } else { [] }, worlds => {
+    (ann, bo, cy) = (hire("Ann"), hire("Bo"), hire("Cy"))
+    (task_id, finished_id) = (ann.adds("Payroll", 3), ann.adds("Audit", 3))
+    ann.goes_away(1, 1, bo)
+
+    // Neither writing on this task nor finishing another lets him keep it.
+    bo.notes(task_id, "Half done")
+    bo.finishes(finished_id)
+    lent = ann.absences()[0]
+    match loss {
+      :midnight => wait(15h)
+      :early_return => ann.client.send(Server.absences.end(Seen.of(lent)))
+      :new_deputy => {
+        _ = ann.client.send(Server.absences.change(lent.id, Edit.of(lent.leave, days(1, 1, cy))))
+      }
+      :own_absence => bo.goes_away(1, 1, cy)
+    }
+
+    change_in_secret(edit worlds, task_id, owner: ann, outsider: bo)
+  })
+}
+
+test "a former owner, or their deputy, can't tell what a reassigned task says" with scenarios {
+  set_time_limit(5m)
+  is_deputy = each(false, true)
+  two_worlds.run(play, worlds => {
+    (ann, bo, cy, maya) = (hire("Ann"), hire("Bo"), hire("Cy"), hire("Maya", :manager))
+    task_id = bo.adds("Payroll", 3)
+    bo.notes(task_id, "Half done")
+    maya.notes(task_id, "This was news for Bo")
+    bo.goes_away(2, 9, cy)
+    maya.client.send(Server.work.reassign(maya.sees(task_id), ann.id))
+    change_in_secret(edit worlds, task_id, owner: ann, outsider: if is_deputy { cy } else { bo })
+  })
+}
+
+// The outsider knows the task's id, so they also try each write with a guess at what it now says.
+fn change_in_secret(edit worlds: Worlds, task_id: Str, owner: Worker, outsider: Worker) {
+  _ = worlds.secretly_either(
+    owner: owner.client,
+    outsiders: [outsider.client],
+    () => rewrite(owner, task_id, due_on("Merger", 3), "Buy"),
+    () => rewrite(owner, task_id, due_on("Layoff", 9), "Cut"),
+  )
+
+  (client, seen) = (outsider.client, owner.sees(task_id))
+  _ = client.post_call(Server.work.change(task_id, Edit.of(due_on("Merger", 3), due_on("Mine", 3))))
+  _ = client.post_call(Server.work.finish(seen))
+  _ = client.post_call(Server.work.reopen(seen))
+  _ = client.post_call(Server.work.reassign(seen, outsider.id))
+  _ = client.post_call(Server.work.delete(seen))
+  try_other_writes(client)
+}
+
+fn rewrite(owner: Worker, task_id: Str, details: Details, note: Str) -> Reply {
+  _ = owner.client.send(Server.work.change(task_id, Edit.of(owner.card(task_id).details, details)))
+  owner.client.post_call(Server.notes.add(task_id, note))
 }
 
 // two_worlds can't make up arguments for these.
