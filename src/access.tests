@@ -157,7 +157,7 @@ fn set_up_users(name: Str) -> Customer {
   (manager, leaver) = (hire("manager-{name}", :manager), hire("left-{name}", :manager))
   use_everything(name, user, manager)
   Customer {
-    people: [user.client],
+    people: [with_password_changed(user.client)],
     staff: [copy admin, copy manager.client],  // They may see every user's data.
     staff_only: [
       "/_calls/gaps/*",
@@ -183,4 +183,9 @@ fn use_everything(name: Str, user: Worker, manager: Worker) {
   manager.notes(id, "Note for {name}")
   user.finishes(id)
   user.client.send(Server.work.reopen(user.sees(id)))
+}
+
+// The password stays the same, so that the test can send this again. The session is a new one.
+fn with_password_changed(client: TestClient) -> TestClient {
+  client.with_login(client.post_call(Server.account.change_password("a-password", "a-password")))
 }

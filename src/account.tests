@@ -70,6 +70,31 @@ test "signing in takes the right password, which its owner can change" with scen
   })
 }
 
+test "a new password takes the old one, is only the caller's, and signs out their other browsers"
+    with scenarios {
+  play(() => {
+    (ann, bo) = (joined("ann"), joined("bo"))
+    phone = signed_in("ann")
+    expect ann.send(Server.account.change_password("a-wrong-one", "another-password")) fails _
+    changing = Server.account.change_password("a-password", "another-password")
+    expect anonymous().send(changing) fails e and e.kind is :signed_out
+    expect working_passwords("ann") == ["a-password"]
+
+    laptop = ann.with_login(ann.post_call(changing))
+    expect working_passwords("ann") == ["another-password"]
+      and working_passwords("bo") == ["a-password"]
+    expect phone.send(Server.account.me()) fails e and e.kind is :signed_out
+    expect laptop.send(Server.account.me()).name == "ann"
+      and bo.send(Server.account.me()).name == "bo"
+  })
+}
+
+fn working_passwords(name: Str) -> List<Str> {
+  ["a-password", "another-password"].filter(password => {
+    anonymous().post_call(Server.account.sign_in("{name}@example.com", password)).status() == 200
+  })
+}
+
 test "nobody joins without the code that was mailed to their address" with scenarios {
   play(() => {
     since = checkpoint()
