@@ -1,10 +1,11 @@
 import test_tabs { open_tab }
-import server/scenarios { TestClient, anonymous, checkpoint }
+import server/scenarios { TestClient, anonymous, checkpoint, wait }
 import ./account { mailed_code, signed_in }
 import ./main { play }
 import ./people
 import ./reset
 import ./roles { Role }
+import ./team
 
 // Returns someone whom the admin has invited, and their account's id.
 pub fn invited(name: Str, role: Role = :colleague) -> (TestClient, Text) {
@@ -60,5 +61,39 @@ test "an admin can disable another, even the first, but not themselves" with sce
     ann.send(Server.people.set_disabled(id_of(ann, "admin"), true))
     expect first.send(Server.people.list()) fails e and e.kind is :signed_out
     expect ann.send(Server.people.set_disabled(ann_id, true)) fails e and e.kind is :forbidden
+  })
+}
+
+fn is_active(admin: TestClient, id: Str) -> Bool {
+  admin.send(Server.team.current()).roster.is_active(id)
+}
+
+type AccountStep = invite | accept | disable | enable | withdraw
+type AccountSteps = List<AccountStep> where it.size <= 10
+
+// The proofs go by a person's row, and signing in goes by their account, so the two have to agree.
+test "someone is active just when they've accepted and aren't disabled" (steps: AccountSteps)
+    with scenarios {
+  play(() => {
+    (admin, since) = (signed_in("admin"), checkpoint())
+    inviting = Server.people.invite("ann", "ann@example.com", :colleague)
+    admin.send(inviting)
+    var id = id_of(admin, "ann")
+    for step in steps {
+      wait(10m)  // so that the limit on mail doesn't hold a new link back
+      _ = match step {
+        :invite => admin.post_call(inviting)
+        :accept =>
+          anonymous().post_call(Server.reset.set_password(mailed_code("ann", since), "a-password"))
+        :disable => admin.post_call(Server.people.set_disabled(id, true))
+        :enable => admin.post_call(Server.people.set_disabled(id, false))
+        :withdraw => admin.post_call(Server.people.withdraw(id))
+      }
+
+      listed = admin.send(Server.people.list()).first_where(it => it.email == "ann@example.com")
+      if listed is some(ann) { id = ann.id }
+      expect is_active(admin, id)
+        == (listed is some(ann) and not ann.is_invited and not ann.is_disabled)
+    }
   })
 }
