@@ -1,0 +1,220 @@
+// Takes generated steps on both the server and a plain model of NOTES.md, and compares what each
+// person is then shown. The model has days as numbers, and uses none of the server's code.
+import calls { Seen }
+import random
+import extra/data_table { Query }
+import server/scenarios { wait }
+import ./absences
+import ./access { Status }
+import ./cards { TaskCard }
+import ./desk
+import ./gaps
+import ./main { play }
+import ./news
+import ./notes
+import ./office { Worker, days, due_on, hire }
+import ./search
+import ./work
+
+// People go by their positions here, and a task's title is its position in `Model.tasks`.
+const names: [Str] = ["Ann", "Bo", "Cy", "Maya"]
+const manager = 3
+
+data Away { person: Int, first: Int, last: Int, deputy: Int? }
+
+data Job {
+  title: Text,
+  id: Text,
+  owner: Int,
+  due: Int,
+  finish: Deed? = none,
+  notes: List<Deed> = [],
+}
+
+// Who did something, and in which step. A note's text is its step.
+data Deed { person: Int, step: Int }
+
+type Model {
+  today: Int = 1,
+  step: Int = 0,
+  absences: List<Away> = [],
+  tasks: List<Job> = [],
+  caught_up_in: List<Int> = [0, 0, 0, 0],
+}
+
+fn Model.absence_on(self, person: Int, day: Int) -> Away? {
+  @absences.first_where(it => it.person == person and it.first <= day <= it.last)
+}
+
+fn Model.holder(self, owner: Int, day: Int) -> Int? {
+  var person = owner
+  for _ in names {
+    away = @absence_on(person, day) else return person
+    person = try away.deputy
+  }
+
+  none
+}
+
+fn Model.may_see(self, person: Int, job: Job) -> Bool {
+  for day in @today..=31 {
+    if @holder(job.owner, day) == person { return true }
+  }
+
+  person == manager or person == job.owner or job.finish?.person == person
+}
+
+fn Model.is_news(self, person: Int, deed: Deed) -> Bool {
+  deed.person != person and deed.step > @caught_up_in[person]
+}
+
+fn Model.open_titles(self, belongs: fn(Job) -> Bool) -> List<Text> {
+  @tasks.filter(it => it.finish is none and belongs(it)).map(it => it.title).sorted()
+}
+
+// ## Taking a step
+
+type Step = go_away | come_back | next_day | catch_up | finish | reopen | note | reassign
+
+// Absences and notes come up most, so that chains get long and there's news to lose.
+const steps: List<Step> = Step.all + [:go_away, :go_away, :go_away, :note, :note, :note, :finish]
+
+fn take_step(edit model: Model, team: [Worker], edit dice: random.Rng) {
+  model.step += 1
+  (person, at) = (dice.below(team.size), dice.below(model.tasks.size))
+  (worker, job, deed) = (team[person], copy model.tasks[at], Deed { person, step: model.step })
+  seen = team[manager].sees(job.id)
+  may_finish = person == manager or model.holder(job.owner, model.today) == person
+  may_write = may_finish or person == job.owner
+  match steps[dice.below(steps.size)] {
+    :go_away => {
+      (first, other) = (model.today + dice.below(3), dice.below(team.size))
+      deputy = if other == person { none } else { some(other) }
+      go_away(edit model, team, Away { person, first, last: first + dice.below(3), deputy })
+    }
+    :come_back => come_back(edit model, worker, person)
+    :next_day => {
+      wait(24h)
+      model.today += 1
+    }
+    :catch_up => if worker.client.send(Server.news.unread()) is some(shown) {
+      worker.client.send(Server.news.catch_up(Seen.of(shown.contents)))
+      model.caught_up_in[person] = model.step
+    }
+    :finish => {
+      is_accepted = worker.refusal(Server.work.finish(seen)) == ""
+      expect is_accepted == (may_finish and job.finish is none)
+      if is_accepted { model.tasks[at].finish = deed }
+    }
+    :reopen => {
+      is_accepted = worker.refusal(Server.work.reopen(seen)) == ""
+      expect is_accepted == (may_write and job.finish is not none)
+      if is_accepted { model.tasks[at].finish = none }
+    }
+    :note => {
+      expect (worker.refusal(Server.notes.add(job.id, "{model.step}")) == "") == may_write
+      if may_write { model.tasks[at].notes.push(deed) }
+    }
+    :reassign => if job.finish is none {
+      team[manager].client.send(Server.work.reassign(seen, worker.id))
+      model.tasks[at].owner = person
+    }
+  }
+}
+
+fn go_away(edit model: Model, team: [Worker], away: Away) {
+  (worker, leave) = (team[away.person], days(away.first, away.last, away.deputy.map(i => team[i])))
+  is_free = model.absences.all(
+    it => it.person != away.person or it.last < away.first or away.last < it.first
+  )
+  expect (worker.refusal(Server.absences.add(worker.id, leave)) == "") == is_free
+  if is_free { model.absences.push(away) }
+}
+
+// Ends the first that they entered of the absences that aren't over.
+fn come_back(edit model: Model, worker: Worker, person: Int) {
+  at = model.absences.find_where(it => it.person == person and it.last >= model.today) else return
+  worker.client.send(Server.absences.end(Seen.of(worker.absences()[0])))
+  model.absences.remove(at)
+}
+
+// ## Comparing
+
+fn titles(shown: [TaskCard]) -> List<Text> { shown.map(it => Text(it.details.title)).sorted() }
+
+fn check_desk(model: Model, worker: Worker, person: Int) {
+  shown = worker.client.send(Server.desk.today())
+  expect titles(shown.own) == model.open_titles(it => it.owner == person)
+  expect titles(shown.covering.flat_map(it => it.tasks))
+    == model.open_titles(it => it.owner != person and model.holder(it.owner, model.today) == person)
+  expect titles(shown.coming.flat_map(it => it.tasks))
+    == model.open_titles(it => model.is_coming(person, it))
+}
+
+// It falls due in a loan that hasn't begun.
+fn Model.is_coming(self, person: Int, job: Job) -> Bool {
+  if job.owner == person or @holder(job.owner, job.due) != person { return false }
+  for day in @today..job.due {
+    if @holder(job.owner, day) != person { return true }
+  }
+
+  false
+}
+
+fn check_search(model: Model, worker: Worker, person: Int) {
+  for status in Status.all {
+    shown = worker.client.send(Server.search.tasks(status, Query {}))
+    expected = model.tasks.filter(
+      it => model.may_see(person, it) and (it.finish is none) == (status is :open)
+    )
+    expect shown.rows.map(it => it.title).sorted() == expected.map(it => it.title)
+  }
+}
+
+fn check_news(model: Model, worker: Worker, person: Int) {
+  var expected = List<(Text, List<Text>)>()
+  for job in model.tasks {
+    if job.owner != person or model.absence_on(person, model.today) is not none { continue }
+    written = job.notes.filter(it => model.is_news(person, it)).map(it => "{it.step}")
+    if not written.is_empty() or (job.finish is some(deed) and model.is_news(person, deed)) {
+      expected.push((job.title, written))
+    }
+  }
+
+  reports = worker.client.send(Server.news.unread())?.reports else []
+  expect reports.map(it => (Text(it.details.title), it.notes.map(note => note.text))).sorted()
+    == expected
+}
+
+fn check_gaps(model: Model, worker: Worker) {
+  shown = worker.client.send(Server.gaps.list())
+  when_due = model.open_titles(it => model.holder(it.owner, max(it.due, model.today)) is none)
+  expect titles(shown.when_due) == when_due
+    and worker.client.send(Server.gaps.count()) == when_due.size
+  expect titles(shown.for_now) == model.open_titles(
+    it => model.holder(it.owner, model.today) is none and not when_due.has(it.title)
+  )
+}
+
+test "the server agrees with a plain model" (seed: Int) with scenarios {
+  set_time_limit(2m)
+  play(() => {
+    team = names.map(name => hire(name, if name == names[manager] { :manager } else { :colleague }))
+    var model = Model {}, dice = random.new(seed)
+    for number in 0..6 {
+      (owner, due) = (dice.below(team.size), 1 + dice.below(6))
+      title: Text = "{number}"
+      model.tasks.push(Job { id: team[owner].adds(title, due), title, owner, due })
+    }
+
+    for _ in 0..24 {
+      take_step(edit model, team, edit dice)
+      check_gaps(model, team[manager])
+      for person, worker in team {
+        check_desk(model, worker, person)
+        check_search(model, worker, person)
+        check_news(model, worker, person)
+      }
+    }
+  })
+}
