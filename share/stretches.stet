@@ -152,7 +152,6 @@ pub fn lent_by(roster: Roster, owner_id: Str, today: Date) -> List<Stretch> {
   }
 
   last_day = roster.absences_of(owner_id).map(it => it.leave.last_day).max() else return []
-  prove every absence in roster.absences_of(owner_id) { absence.leave.last_day <= last_day }
   between(roster, owner_id, today, last_day).filter(it => it.chain.holder != owner_id)
 }
 

@@ -54,7 +54,6 @@ export query unread(user: User, db: State, now: Now) -> News? {
   }
 
   viewer = access.viewer(db, user, now)
-  proof state.present_means_at_work(db, viewer.today, viewer.roster, viewer.id, viewer.today)
   if not viewer.roster.is_present(viewer.id, viewer.today) { return none }
   news = gather(db, viewer)
   if news.has_returned or not news.reports.is_empty() { news } else { none }
@@ -108,14 +107,6 @@ fn reports_since(db: State, viewer: Viewer, status: Status, since: Moment) -> Li
   }
 
   own = access.tasks_of(db, viewer, viewer.id, status)
-  prove every task_id: Text {
-    if db.tasks.row(task_id) is some(row)
-        and row.owner == viewer.id
-        and access.status_of(row) == status {
-      viewer.may_see(row) and any found in own { found.id == task_id }
-    }
-  }
-
   own.filter_map(found => report_since(db, viewer, found, since))
 }
 

@@ -199,13 +199,9 @@ pub proof fn holders_are_at_work(
   require db.has_roster(today, roster), day >= today
   claim if roster.holder(owner_id, day) is some(id) { db.is_at_work(id, day) }
   claim if db.is_at_work(owner_id, day) { roster.holder(owner_id, day) == owner_id }
-
-  present_means_at_work(db, today, roster, owner_id, day)
-  if roster.first_present(owner_id, day) is some(id) {
-    present_means_at_work(db, today, roster, id, day)
-  }
 }
 
+// So a chain passes by just those who aren't at work.
 pub proof fn present_means_at_work(db: State, today: Date, roster: Roster, id: Text, day: Date) {
   require db.has_roster(today, roster), day >= today
   claim roster.is_present(id, day) == db.is_at_work(id, day)

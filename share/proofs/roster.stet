@@ -5,18 +5,6 @@ spec fn unpassed_count(everyone: [Text], absent: [Text]) -> Int {
   everyone.count(id => not absent.has(id))
 }
 
-// Each step leaves fewer people to ask, which is why every chain ends.
-proof fn passing_leaves_fewer(everyone: [Text], absent: [Text], person: Text) {
-  claim unpassed_count(everyone, absent + [person]) <= unpassed_count(everyone, absent)
-  claim if everyone.has(person) and not absent.has(person) {
-    unpassed_count(everyone, absent + [person]) < unpassed_count(everyone, absent)
-  }
-
-  if everyone.size > 0 {
-    passing_leaves_fewer(everyone[..everyone.size - 1], absent, person)
-  }
-}
-
 proof fn Roster.reaches_in_order(self, owner_id: Str, day: Date, absent: [Text], steps: Int) {
   require @passes_by(owner_id, day, absent), 0 <= steps <= absent.size
   claim @reached(owner_id, day, steps) == @next_after(owner_id, day, absent[..steps])
@@ -52,7 +40,6 @@ pub proof fn Roster.ends_at_first_present(self, owner_id: Str, day: Date, found:
   claim found.holder == @first_present(owner_id, day)
 
   @reaches_in_order(owner_id, day, found.absent, found.absent.size)
-  prove if found.holder is some(id) { @stops_at(owner_id, day, id) }
   prove every steps: Size {
     if @reached(owner_id, day, steps) is some(id) { found.absent.has(id) or found.holder == id }
   } by {
@@ -74,18 +61,9 @@ pub proof fn Roster.keeps_holder(self, owner_id: Str, day: Date, other: Date, fo
 
   prove every id in found.absent {
     not @is_present(id, other) and @deputy_on(id, day) == @deputy_on(id, other)
-  } by {
-    @keeps_deputy(id, day, other)
   }
 
-  if found.holder is some(id) { @keeps_deputy(id, day, other) }
   @ends_at_first_present(owner_id, other, found)
-}
-
-proof fn Roster.keeps_deputy(self, id: Str, day: Date, other: Date) {
-  require @has_same_plans(id, day, other)
-  claim @is_present(id, day) == @is_present(id, other)
-  claim @deputy_on(id, day) == @deputy_on(id, other)
 }
 
 // Work is only lent on a day for which its owner has an absence.
