@@ -73,6 +73,30 @@ test "only a manager can enter, change or end someone else's absence" {
   })
 }
 
+test "an absence says who last changed it" {
+  play(() => {
+    (ann, maya) = (hire("Ann"), hire("Maya", :manager))
+    ann.goes_away(1, 3, none)
+    for (editor, leave) in [(maya, days(1, 3, maya)), (ann, days(1, 4, maya))] {
+      saved = ann.absences()[0]
+      _ = editor.client.send(Server.absences.change(saved.id, Edit.of(saved.leave, leave)))
+      expect ann.absences().map(it => (it.leave, it.entered_by)) == [(leave, editor.id)]
+    }
+  })
+}
+
+test "an invitee can't be away, and leaves the roster if their invitation is withdrawn" {
+  play(() => {
+    maya = hire("Maya", :manager)
+    maya.client.send(Server.people.invite("Cy", "cy@example.com", :colleague))
+    invitee = maya.client.send(Server.people.list()).first_where(it => it.is_invited) else never
+    expect maya.refusal(Server.absences.add(invitee.id, days(2, 3, none)))
+      == "That person isn't on the team."
+    maya.client.send(Server.people.withdraw(invitee.id))
+    expect not maya.client.send(Server.team.current()).roster.ids().has(invitee.id)
+  })
+}
+
 test "an absence can't be changed from a screen that's behind, or once it's over" {
   play(() => {
     ann = hire("Ann")

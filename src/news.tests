@@ -1,7 +1,9 @@
+import calls { Edit }
 import test_tabs { css }
 import server/scenarios { wait }
 import ./main { play }
 import ./office { hire }
+import ./team
 import ./work
 
 with scenarios, test_tabs
@@ -101,5 +103,32 @@ test "an owner is welcomed after each absence, even if nobody left a note" {
       tab.click("I've caught up")
       tab.close()
     }
+  })
+}
+
+test "nobody is welcomed back from an absence that's still to come" {
+  play(() => {
+    ann = hire("Ann")
+    ann.goes_away(2, 3, none)
+    expect ann.client.send(Server.news.unread()) is none
+  })
+}
+
+test "the welcome and the days in it go by the team's time zone" {
+  play(() => {
+    (ann, maya) = (hire("Ann"), hire("Maya", :manager))
+    _ = maya.client.send(Server.team.set_time_zone(Edit.of("UTC", "Asia/Tokyo")))
+    payroll = ann.adds("Payroll", 5)
+    ann.goes_away(2, 2, maya)
+    wait(7h)  // It's March 2 in Tokyo, and still March 1 in UTC.
+    maya.notes(payroll, "Sent")
+    maya.finishes(payroll)
+
+    wait(24h)
+    tab = ann.client.open_tab("/")
+    expect tab.is_visible("Welcome back") and tab.is_visible("Finished by Maya on Mar 2")
+    expect tab.texts(css(".note small")) == ["Maya · Tue, Mar 2"]
+    tab.click("I've caught up")
+    expect tab.count(css(".news")) == 0
   })
 }

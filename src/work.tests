@@ -72,6 +72,21 @@ test "a task that has changed can't be finished or deleted from a screen that's 
   })
 }
 
+test "an edit makes every decision from an earlier screen out of date" {
+  play(() => {
+    (ann, maya) = (hire("Ann"), hire("Maya", :manager))
+    payroll = ann.adds("Payroll", 2)
+    stale = maya.sees(payroll)
+    _ = ann.client.send(
+      Server.work.change(payroll, Edit.of(due_on("Payroll", 2), due_on("Bonuses", 2)))
+    )
+    expect maya.refusal(Server.work.finish(stale)).contains("changed since you saw it")
+    expect maya.refusal(Server.work.reassign(stale, maya.id)).contains("changed since you saw it")
+    ann.finishes(payroll)
+    expect maya.refusal(Server.work.reopen(stale)).contains("changed since you saw it")
+  })
+}
+
 test "work can't be given to someone who has left" {
   play(() => {
     (ann, maya) = (hire("Ann"), hire("Maya", :manager))
