@@ -7,6 +7,7 @@ The brief leaves these open. Each says what the app does for now.
 - **May a manager choose someone else's deputy?** Yes, since someone has to enter a sick day or close a gap. The absence then says which manager last changed it.
 - **Is an overdue task "falling due with nobody present"?** It's judged by today, and not by the day that it was due. It's on the manager's list for as long as nobody holds it.
 - **Do weekends and public holidays count as absences?** No. People are present on every day that they haven't entered.
+- **Are a reassigned task's notes news to its new owner?** Only those written since the new owner last caught up. The rest are on the task's own screen.
 - **Is there only one manager?** There may be several, and each manages the whole team. An admin is a manager who also gives out roles.
 
 ## Rules that must always hold
@@ -23,7 +24,7 @@ What people may do
 7. Only today's holder or a manager can mark a task finished, and it's recorded in their own name.
 8. Only its owner, today's holder or a manager can reopen a task, or write a note on it.
 9. Only its owner or a manager can add, edit or delete a task. Only a manager can give it a new owner.
-10. A note is in its writer's name. It's never changed, and it stays for just as long as its task does.
+10. A note is in its writer's name, and has the time at which it was written. It's never changed, and it stays for just as long as its task does.
 11. Only the person themselves or a manager can enter or change an absence.
 12. Only a manager can invite or disable someone, or set the team's time zone.
 
@@ -33,6 +34,12 @@ What people may see
 14. Everyone on the team sees who is away, and who holds their work.
 15. A task and its notes are seen only by its owner, the managers, whoever holds the owner's work today or is due to on a later day, and whoever finished it.
 16. Only managers see the list of uncovered tasks, and people's email addresses.
+
+What people are shown
+
+17. Today lists just someone's own open tasks, and those of each person whose work they hold today.
+18. The managers' list has just the open tasks that fall due with nobody present. So that it misses none, nobody who owns a task is ever removed.
+19. An owner who is present is shown every note that others have written on their tasks since they last caught up. Only they can catch up, and only on what was on their screen.
 
 ## Other rules that people will notice
 - An absence is made of whole days, and includes its first and its last.

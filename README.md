@@ -19,23 +19,48 @@ Open http://127.0.0.1:8081 and sign in. On the People screen, set the team's tim
     stet test --thorough --scripts    # needs Node 22.15 or later, Python 3 and Chromium
 
 ## What's proved
-- Given the team's people and absences, a holder is the first present person along the deputy chain. Work is uncovered only at a loop or a dead end, and following a chain always ends. A holder is never away or off the team, and an owner who is present holds their own work.
-- No mutation lets anyone but today's holder or a manager finish a task, or finish one in another's name. The permission check never refuses those two an open task.
-- No mutation breaks the rules on who may add, edit, delete, reassign, reopen or write on a task, change an absence, or set the time zone.
-- No mutation saves an absence that overlaps another of the same person's, edits a note, or removes one while its task remains.
-- The one function through which a query can read a task gives it only to its owner, a manager, whoever finished it, or someone who holds the owner's work today or later.
+Who holds a task
+- On today or any later date, the holder is the first present person along the deputy chain. Work is uncovered only at a loop or a dead end, and following a chain always ends.
+- Chains go by just the people and absences that are saved. So work never lands on someone who is away, has left or hasn't joined, and an owner who is present holds their own.
+
+What the server sends
+- Today has just your own open tasks, and just the people whose work you hold today, each with just their open tasks. Your own are still sent while you're away, and the page shows them as lent.
+- A manager's list has just the open tasks that nobody holds when they're due, or today if they're overdue. The second list has just the others that nobody holds today.
+- An owner who is present is sent every note that others have written on their tasks since they last caught up. Catching up is refused unless the screen had every one of those.
+- The one function through which a query can read a task gives it to just these people: its owner, a manager, whoever finished it, and whoever holds the owner's work today or later. It's asked for the person who is signed in, and a note can only be read by way of its task.
+
+What people may do
+- No mutation lets anyone but today's holder or a manager finish a task, or finish one in another's name. Either of them can always finish an open task, if their screen is up to date.
+- No mutation breaks the rules on who may add, edit, delete, reassign, reopen or write on a task, change an absence, or set the time zone. The permission check on a saved task refuses someone whom those rules allow only because it's already finished, or already open.
+- No mutation saves an absence that overlaps another of the same person's, or gives a task to an unknown owner.
+- No mutation edits a note, removes one while its task remains, gives a note or a finish a false time, or catches up for someone else.
+
+### Where the proofs stop
+- They rely on Stet's store, and on its sign-in for who is calling and in what role. They say nothing of a call that panics.
+- They take today's date as given, and go by a person's saved row for whether they've joined or left.
+- They end at the server's reply. They don't cover a list's order, or that nothing is in it twice.
+- "Since they last caught up" goes by the server's clock. If that's set back by over a minute, a note may seem older than it is, and then it shows only on its task.
+
+## What's checked as it runs
+Each change is checked for these, and isn't saved if it breaks one.
+- Nobody is their own deputy, and no absence ends before it starts.
+- A deleted task leaves no notes behind.
+- Someone who owns a task isn't removed. The proof of the manager's lists relies on that.
 
 ## What's only tested
-- Working out today's date and who is a manager, and collecting the saved people and absences for the chain. The proofs above rely on these, and on Stet's store.
-- Which tasks each list shows, including the uncovered ones and the welcome back, and where each stretch of days begins and ends.
-- That notes and email addresses reach only the right people, and that visitors see nothing.
+- Working out today's date, and that a person's row keeps step with their account.
+- What's coming to you, the Tasks screen, the count of uncovered tasks, the finished tasks in the news, and that the news has nothing extra. src/model.tests compares these with a plain model, on generated steps.
+- The order of each list, when the news says "Welcome back", and the chain that's drawn for a stretch of days.
+- That a mutation saves what was asked for, apart from who finished a task.
+- That no reply or refusal gives away a task or its notes to an outsider, a deputy whose loan has ended or a former owner.
+- That only managers see email addresses and uncovered tasks, or invite and disable people, and that visitors see nothing.
 - Accounts, screens that are out of date, people acting at once, lost replies and crashes.
 - Everything on the page.
 
-That a deleted task leaves no notes behind is checked on every change. The largest team that's been tried has 60 people, 480 absences and 5,000 tasks.
+The largest team that's been tried has 60 people, 480 absences and 5,000 tasks.
 
 ## Reading the code
-Start with share/roster.stet, which follows a chain for both the server and the page. In src/, state.stet has what's saved, rules.stet how it may change, and access.stet who may see and do what. The screens are in site/src/. Run `stet accept` after changing a saved type.
+Start with share/roster.stet, which follows a chain for both the server and the page. Its lemmas are in share/proofs/. In src/, state.stet has what's saved, rules.stet how it may change, and access.stet who may see and do what. The screens are in site/src/. Run `stet accept` after changing a saved type.
 
 The page uses Stet's look, data table, dialogs, toasts, tabs, menus, tooltips, combobox, avatars and icons. The timeline isn't a data table, since its bars span columns. Colleagues are picked with a plain select and not the combobox, since a team is short enough to scroll through.
 
