@@ -1,6 +1,6 @@
 import calls { Edit }
 import test_tabs { css }
-import server/scenarios { wait }
+import server/scenarios { move_clock, wait }
 import ./main { play }
 import ./office { hire }
 import ./team
@@ -89,6 +89,29 @@ test "catching up doesn't hide an older note on a task that has only just become
     tab.set_network(:ok)
     tab.reload()
     expect tab.texts(css(".note p")) == ["Newer", "Older"]
+  })
+}
+
+test "the news isn't lost or stuck when the server's clock is set back" {
+  play(() => {
+    (ann, bo) = (hire("Ann"), hire("Bo"))
+    (payroll, audit) = (ann.adds("Payroll", 5), ann.adds("Audit", 9))
+    move_clock(72h)
+    ann.client.send(Server.news.catch_up(Seen.of(Contents {})))
+    move_clock(-72h)
+    ann.goes_away(1, 1, bo)
+    bo.notes(payroll, "Half done")
+    bo.finishes(audit)
+    wait(24h)
+    move_clock(1h)
+    hire("Maya", :manager).notes(payroll, "Thanks")
+    move_clock(-1h)
+
+    tab = ann.client.open_tab("/")
+    expect tab.texts(css(".news .task-title")) == ["Payroll", "Audit"]
+    expect tab.texts(css(".note p")) == ["Half done", "Thanks"]
+    tab.click("I've caught up")
+    expect tab.count(css(".news")) == 0
   })
 }
 
