@@ -3,7 +3,7 @@
 import calls { Seen }
 import random
 import extra/data_table { Query }
-import server/scenarios { wait }
+import server/scenarios { move_clock, wait }
 import ./absences
 import ./access { Status }
 import ./cards { TaskCard }
@@ -36,6 +36,7 @@ data Deed { person: Int, step: Int }
 
 type Model {
   today: Int = 1,
+  hour: Int = 9,
   step: Int = 0,
   absences: List<Away> = [],
   tasks: List<Job> = [],
@@ -74,7 +75,16 @@ fn Model.open_titles(self, belongs: fn(Job) -> Bool) -> List<Text> {
 
 // ## Taking a step
 
-type Step = go_away | come_back | next_day | catch_up | finish | reopen | note | reassign
+type Step =
+  | go_away
+  | come_back
+  | next_day
+  | set_clock
+  | catch_up
+  | finish
+  | reopen
+  | note
+  | reassign
 
 // Absences and notes come up most, so that chains get long and there's news to lose.
 const steps: List<Step> = Step.all + [:go_away, :go_away, :go_away, :note, :note, :note, :finish]
@@ -96,6 +106,11 @@ fn take_step(edit model: Model, team: [Worker], edit dice: random.Rng) {
     :next_day => {
       wait(24h)
       model.today += 1
+    }
+    :set_clock => {
+      hour = dice.below(24)
+      move_clock(1h * (hour - model.hour))
+      model.hour = hour
     }
     :catch_up => if worker.client.send(Server.news.unread()) is some(shown) {
       worker.client.send(Server.news.catch_up(Seen.of(shown.contents)))
