@@ -39,7 +39,7 @@ What people are shown
 
 17. Today lists just someone's own open tasks, and those of each person whose work they hold today.
 18. The managers' list has just the open tasks that fall due with nobody present. So that it misses none, nobody who owns a task is ever removed.
-19. An owner who is present is shown every note that others have written on their tasks since they last caught up. Only they can catch up, and only on what was on their screen.
+19. An owner who is present is shown every note that others have written on their tasks since they last caught up, even if the server's clock has been set back. Only they can catch up, and only on what was on their screen.
 
 ## Other rules that people will notice
 - An absence is made of whole days, and includes its first and its last.

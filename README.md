@@ -39,12 +39,13 @@ What people may do
 - They rely on Stet's store, and on its sign-in for who is calling and in what role. They say nothing of a call that panics.
 - They take today's date as given, and go by a person's saved row for whether they've joined or left.
 - They end at the server's reply. They don't cover a list's order, or that nothing is in it twice.
-- "Since they last caught up" goes by the server's clock. If that's set back by over a minute, a note may seem older than it is, and then it shows only on its task.
+- "Since they last caught up" goes by the order of the store's ids. For someone whose last catch-up was saved with no id, by an earlier release, it goes by the clock.
 
 ## What's checked as it runs
 Each change is checked for these, and isn't saved if it breaks one.
 - Nobody is their own deputy, and no absence ends before it starts.
 - A deleted task leaves no notes behind.
+- The id of a new note or finish comes after that of the owner's last catch-up.
 - Someone who owns a task isn't removed. The proof of the manager's lists relies on that.
 
 ## What's only tested

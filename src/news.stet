@@ -5,7 +5,7 @@ import server/backend { Now, Tx, User }
 import ./access { Status, Viewer, VisibleTask }
 import ./cards { Finished }
 import ./notes { ShownNote }
-import ./state { Details, State }
+import ./state { Details, Person, State }
 
 pub data Report { key id: Text, details: Details, finished: Finished?, notes: List<ShownNote> }
 
@@ -19,11 +19,17 @@ pub data News { has_returned: Bool, open_count: Int, reports: List<Report>, cont
 spec fn is_unread(db: State, owner_id: Text, task_id: Text, note_id: Text) -> Bool {
   db.people.row(owner_id) is some(owner)
     and db.tasks.row(task_id)?.owner == owner_id
-    and is_news(db, owner_id, task_id, note_id, owner.caught_up_at)
+    and is_news(db, owner_id, task_id, note_id, owner)
 }
 
-spec fn is_news(db: State, owner_id: Text, task_id: Text, note_id: Text, since: Moment) -> Bool {
-  db.note_on(task_id, note_id) is some(note) and note.author_id != owner_id and note.at >= since
+spec fn is_news(db: State, owner_id: Text, task_id: Text, note_id: Text, owner: Person) -> Bool {
+  db.note_on(task_id, note_id) is some(note)
+    and note.author_id != owner_id
+    and if owner.caught_up_id is some(mark) {
+      note_id > mark
+    } else {
+      note.at >= owner.caught_up_at
+    }
 }
 
 spec fn Report.shows(self, db: State, note_id: Text) -> Bool {
@@ -71,7 +77,11 @@ export mutation catch_up(edit db: State, edit tx: Tx, seen: Seen<Contents>) {
 
   viewer = access.author(db, tx)
   seen.check_unchanged(gather(db, viewer).contents)
-  _ = db.people.update(viewer.id, person => { person.caught_up_at = tx.now })
+  mark = tx.new_id()
+  _ = db.people.update(viewer.id, person => {
+    person.caught_up_at = tx.now
+    person.caught_up_id = mark
+  })
 }
 
 fn gather(db: State, viewer: Viewer) -> News {
@@ -82,10 +92,10 @@ fn gather(db: State, viewer: Viewer) -> News {
     }
   }
 
-  since = db.people.get(viewer.id)?.caught_up_at else Moment.epoch()
-  since_day = viewer.day_of(since)
+  owner = db.people.get(viewer.id) else panic("every account is saved with a person")
+  since_day = viewer.day_of(owner.caught_up_at)
   absences = db.absences.all_with_key(it => it.person, viewer.id).values()
-  reports = reports_since(db, viewer, :open, since) + reports_since(db, viewer, :finished, since)
+  reports = reports_since(db, viewer, :open, owner) + reports_since(db, viewer, :finished, owner)
   News {
     has_returned: absences.any(it => since_day <= it.leave.last_day < viewer.today),
     open_count: db.tasks.count_by(it => it.open, viewer.id),
@@ -94,34 +104,35 @@ fn gather(db: State, viewer: Viewer) -> News {
   }
 }
 
-fn reports_since(db: State, viewer: Viewer, status: Status, since: Moment) -> List<Report> {
+fn reports_since(db: State, viewer: Viewer, status: Status, owner: Person) -> List<Report> {
   claim every task_id: Text {
     every note_id: Text {
       if db.tasks.row(task_id) is some(row)
           and row.owner == viewer.id
           and access.status_of(row) == status
-          and is_news(db, viewer.id, task_id, note_id, since) {
+          and is_news(db, viewer.id, task_id, note_id, owner) {
         show(result, db, task_id, note_id)
       }
     }
   }
 
   own = access.tasks_of(db, viewer, viewer.id, status)
-  own.filter_map(found => report_since(db, viewer, found, since))
+  own.filter_map(found => report_since(db, viewer, found, owner))
 }
 
 // Returns none if nobody else has written on the task or finished it.
-fn report_since(db: State, viewer: Viewer, found: VisibleTask, since: Moment) -> Report? {
+fn report_since(db: State, viewer: Viewer, found: VisibleTask, owner: Person) -> Report? {
   claim every note_id: Text {
-    if is_news(db, viewer.id, found.id, note_id, since) {
+    if is_news(db, viewer.id, found.id, note_id, owner) {
       result is some(report) and report.id == found.id and report.shows(db, note_id)
     }
   }
 
-  written =
-    notes.on_task(db, viewer, found).filter(it => it.author_id != viewer.id and it.at >= since)
-  finished_by_other =
-    found.task.finish is some(done) and done.person_id != viewer.id and done.at >= since
+  written = notes.on_task(db, viewer, found)
+    .filter(it => it.author_id != viewer.id and owner.caught_up_before(it.id, it.at))
+  finished_by_other = found.task.finish is some(done)
+    and done.person_id != viewer.id
+    and owner.caught_up_before(done.id, done.at)
   if written.is_empty() and not finished_by_other { return none }
   finished = cards.finished(viewer, found)
   Report { id: found.id, details: found.task.details, finished, notes: written }

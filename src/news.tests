@@ -1,6 +1,6 @@
 import calls { Edit }
 import test_tabs { css }
-import server/scenarios { move_clock, wait }
+import server/scenarios { kill, move_clock, start, wait }
 import ./main { play }
 import ./office { hire }
 import ./team
@@ -98,7 +98,9 @@ test "the news isn't lost or stuck when the server's clock is set back" {
     (payroll, audit) = (ann.adds("Payroll", 5), ann.adds("Audit", 9))
     move_clock(72h)
     ann.client.send(Server.news.catch_up(Seen.of(Contents {})))
+    kill()
     move_clock(-72h)
+    start([])
     ann.goes_away(1, 1, bo)
     bo.notes(payroll, "Half done")
     bo.finishes(audit)

@@ -66,6 +66,8 @@ pub State is saved_state.Stored {
     kept_notes =
       tx.keeps_rule("a note stays as it is for as long as its task does", notes_stay(before, after))
     proved require kept_notes
+
+    tx.guard_rule("no note or finish is caught up on before it's made", news_is_new(before, after))
   }
 
   fn invariants(before: State, after: State, edit checks: saved_state.Checks) {
@@ -126,8 +128,11 @@ fn people_change_themselves(before: State, after: State, tx: Tx) -> Bool {
 
 fn people_catch_up_themselves(before: State, after: State, tx: Tx) -> Bool {
   after.people.all_changes(before.people, (id, old_person, new_person) => {
-    at = new_person?.caught_up_at else return true
-    at == Moment.epoch() or old_person?.caught_up_at == at or (id == tx.user_id and at == tx.now)
+    person = new_person else return true
+    (at, mark) = (person.caught_up_at, person.caught_up_id)
+    has_never = at == Moment.epoch() and mark is none
+    is_same = old_person is some(was) and was.caught_up_at == at and was.caught_up_id == mark
+    has_never or is_same or (id == tx.user_id and at == tx.now)
   })
 }
 
@@ -191,4 +196,22 @@ fn notes_stay(before: State, after: State) -> Bool {
   after.notes.all_changes(before.notes, (key, old_row, new_row) => {
     old_row is none or (new_row is none and not after.tasks.has(key.0))
   })
+}
+
+fn news_is_new(before: State, after: State) -> Bool {
+  are_notes_new = after.notes.all_changes(before.notes, (key, _, new_row) => {
+    (some(_), some(task)) = (new_row, after.tasks.get(key.0)) else return true
+    is_after_catching_up(after, task.owner, key.1)
+  })
+
+  are_notes_new and after.tasks.all_changes(before.tasks, (_, old_row, new_row) => {
+    (some(was), some(now)) = (old_row, new_row) else return true
+    finish = inside(now).finish else return true
+    inside(was).finish == finish or is_after_catching_up(after, now.owner, finish.id)
+  })
+}
+
+fn is_after_catching_up(db: State, owner_id: Str, id: Str) -> Bool {
+  mark = db.people.get(owner_id)?.caught_up_id else return true
+  id > mark
 }

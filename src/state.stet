@@ -16,12 +16,20 @@ pub type UserName = Text
   where not it.is_blank() and it.char_count() <= 100, "Enter a name of up to 100 characters."
 
 // `has_joined` turns true when they accept their invitation, and `has_left` while they're disabled.
-// `caught_up_at` is when they last said that they'd read the news about their tasks.
+// `caught_up_at` is when they last said that they'd read the news about their tasks, and
+// `caught_up_id` is an id that was made then.
 pub data Person {
   name: UserName,
   has_joined: Bool,
   has_left: Bool = false,
   caught_up_at: Moment = Moment.epoch(),
+  caught_up_id: Text? = none,
+}
+
+// Whether a note or a finish was saved after they last caught up. Ids keep their order even if the
+// clock is set back. An earlier release saved only the time.
+pub fn Person.caught_up_before(self, id: Str, at: Moment) -> Bool {
+  if @caught_up_id is some(mark) { mark < id } else { @caught_up_at <= at }
 }
 
 // Only someone who can sign in can be given work.
@@ -49,7 +57,7 @@ pub type Instructions = Text where it.char_count() <= 4_000, "Keep this to 4,000
 // What an owner says about their task.
 pub data Details { title: Title, due: Date, instructions: Instructions = "" }
 
-pub data Finish { person_id: Text, at: Moment }
+pub data Finish { person_id: Text, at: Moment, id: Text = "" }
 
 // A task's owner is the owner of its Private row. Its holder isn't saved, but is worked out from
 // the absences, so nothing has to happen at midnight. `revision` goes up with each change.

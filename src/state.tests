@@ -40,11 +40,10 @@ fn sample() -> State {
 
 // Returns everyone whom the rules let make this edit on March 3. Maya is the manager.
 fn who_may(make_edit: fn(edit State)) -> Text {
-  ["ann", "bo", "cy", "di", "maya"].filter(id => is_allowed(id, make_edit)).join(" ")
+  ["ann", "bo", "cy", "di", "maya"].filter(id => is_allowed(sample(), id, make_edit)).join(" ")
 }
 
-fn is_allowed(user_id: Str, make_edit: fn(edit State)) -> Bool {
-  before = sample()
+fn is_allowed(before: State, user_id: Str, make_edit: fn(edit State)) -> Bool {
   role: Role = if user_id == "maya" { :manager } else { :colleague }
   var after = copy before, tx = saved_state.fake_tx(user_id, time_of_edit, role.rank())
   make_edit(edit after)
@@ -121,4 +120,30 @@ test "only the person themselves can catch up, and only until now" {
   (caught_up_at, expected) = each((time_of_edit, "ann"), (time_of_edit + 1s, ""))
   ann = Person { name: "Someone", has_joined: true, caught_up_at }
   expect who_may(db => db.people.put("ann", ann)) == expected
+}
+
+fn catch_up_through(edit db: State, mark: Text) {
+  _ = db.people.update("ann", ann => {
+    ann.caught_up_at = time_of_edit
+    ann.caught_up_id = mark
+  })
+}
+
+test "nobody else can move the point that someone has caught up to" {
+  expect who_may(db => catch_up_through(edit db, "5")) == "ann"
+}
+
+test "no note or finish is caught up on before it's made" {
+  (id, expected) = each(("4", false), ("5", false), ("6", true))
+  var before = sample()
+  catch_up_through(edit before, "5")
+  finish = Finish { person_id: "cy", at: time_of_edit, id }
+  finished = Private("ann", Task { details: Details { title: "Payroll", due: march(4) }, finish })
+  expect is_allowed(before, "cy", db => db.notes.put(("open", id), note_by("cy"))) == expected
+  expect is_allowed(before, "cy", db => db.tasks.put("open", finished)) == expected
+}
+
+test "someone who last caught up under an earlier release goes by the time" {
+  ann = Person { name: "Ann", has_joined: true, caught_up_at: time_of_edit }
+  expect ann.caught_up_before("", time_of_edit) and not ann.caught_up_before("9", time_of_edit - 1s)
 }

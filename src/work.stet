@@ -41,8 +41,8 @@ export mutation finish(edit db: State, edit tx: Tx, seen: Seen<Version>) -> Vers
 
   found = access.task_for(db, tx, seen.value.id, :finish)
   seen.check_unchanged(Version(found))
-  finished = Task { ..found.task, finish: Finish { person_id: tx.user_id, at: tx.now } }
-  save(edit db, found.id, found.owner_id, finished)
+  done = Finish { id: tx.new_id(), person_id: tx.user_id, at: tx.now }
+  save(edit db, found.id, found.owner_id, Task { ..found.task, finish: done })
 }
 
 export mutation reopen(edit db: State, edit tx: Tx, seen: Seen<Version>) {
