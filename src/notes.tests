@@ -1,4 +1,5 @@
-import server/scenarios
+import test_tabs { css }
+import server/scenarios { wait }
 import ./main { play }
 import ./office { hire }
 import ./work
@@ -32,5 +33,23 @@ test "notes go with a task to its new owner, and are deleted with it" {
     expect ann.client.send(Server.notes.list(payroll)) fails e and e.kind is :not_found
     bo.client.send(Server.work.delete(bo.sees(payroll)))
     expect bo.client.send(Server.notes.list(payroll)) fails e and e.kind is :not_found
+  })
+}
+
+test "a note that's written while Delete is being confirmed isn't lost" with test_tabs {
+  play(() => {
+    (ann, bo) = (hire("Ann"), hire("Bo"))
+    payroll = ann.adds("Payroll", 9)
+    ann.goes_away(1, 2, bo)
+    tab = ann.client.open_tab("/tasks/{payroll}")
+    tab.click("Delete")
+    bo.notes(payroll, "Keep this, the bank needs it")
+    wait(each(0s, 5s))
+    tab.click("Delete it")
+    expect tab.texts(css(".note p")) == ["Keep this, the bank needs it"]
+
+    tab.click("Delete")
+    tab.click("Delete it")
+    expect ann.card(payroll) fails e and e.kind is :not_found
   })
 }
