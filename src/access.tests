@@ -128,7 +128,7 @@ fn change_in_secret(edit worlds: Worlds, task_id: Str, owner: Worker, outsider: 
   _ = client.post_call(Server.work.finish(seen))
   _ = client.post_call(Server.work.reopen(seen))
   _ = client.post_call(Server.work.reassign(seen, outsider.id))
-  _ = client.post_call(Server.work.delete(seen))
+  _ = client.post_call(owner.deleting(task_id))
   try_other_writes(client)
 }
 

@@ -31,7 +31,7 @@ test "notes go with a task to its new owner, and are deleted with it" {
     maya.client.send(Server.work.reassign(maya.sees(payroll), bo.id))
     expect bo.client.send(Server.notes.list(payroll)).size == 1
     expect ann.client.send(Server.notes.list(payroll)) fails e and e.kind is :not_found
-    bo.client.send(Server.work.delete(bo.sees(payroll)))
+    bo.client.send(bo.deleting(payroll))
     expect bo.client.send(Server.notes.list(payroll)) fails e and e.kind is :not_found
   })
 }

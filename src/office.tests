@@ -41,6 +41,9 @@ pub fn Worker.card(self, task_id: Str) -> TaskCard { @client.send(Server.cards.o
 pub fn Worker.sees(self, task_id: Str) -> Seen<Version> { Seen.of(@card(task_id).version) }
 pub fn Worker.finishes(self, task_id: Str) { _ = @client.send(Server.work.finish(@sees(task_id))) }
 
+// The call that Delete would make, from their screen as it is now.
+pub fn Worker.deleting(self, task_id: Str) -> ExportCall<()> { Server.work.delete(@sees(task_id)) }
+
 pub fn Worker.notes(self, task_id: Str, text: Str) { @client.send(Server.notes.add(task_id, text)) }
 
 // Returns what the person is told, or "" if the call is accepted.

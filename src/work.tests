@@ -3,7 +3,8 @@ import test_tabs { css }
 import server/scenarios { wait }
 import ./desk
 import ./main { play }
-import ./office { due_on, hire }
+import ./notes
+import ./office { Worker, due_on, hire }
 import ./people
 
 with scenarios
@@ -49,8 +50,7 @@ test "a holder can't edit, delete or give away what's lent, or add to it" {
     ann.goes_away(1, 9, bo)
     postponing = Server.work.change(payroll, Edit.of(due_on("Payroll", 2), due_on("Payroll", 20)))
     expect bo.refusal(postponing) == "Only its owner or a manager can do that."
-    expect bo.refusal(Server.work.delete(bo.sees(payroll)))
-      == "Only its owner or a manager can do that."
+    expect bo.refusal(bo.deleting(payroll)) == "Only its owner or a manager can do that."
     expect bo.refusal(Server.work.add(ann.id, due_on("More", 3)))
       == "Only a manager can do that for someone else."
     giving = Server.work.reassign(ann.sees(payroll), bo.id)
@@ -64,11 +64,11 @@ test "a task that has changed can't be finished or deleted from a screen that's 
   play(() => {
     ann = hire("Ann")
     payroll = ann.adds("Payroll", 2)
-    stale = ann.sees(payroll)
+    (stale, deleting) = (ann.sees(payroll), ann.deleting(payroll))
     ann.finishes(payroll)
     ann.client.send(Server.work.reopen(ann.sees(payroll)))
     expect ann.refusal(Server.work.finish(stale)).contains("changed since you saw it")
-    expect ann.refusal(Server.work.delete(stale)).contains("changed since you saw it")
+    expect ann.refusal(deleting).contains("changed since you saw it")
   })
 }
 
@@ -84,6 +84,36 @@ test "an edit makes every decision from an earlier screen out of date" {
     expect maya.refusal(Server.work.reassign(stale, maya.id)).contains("changed since you saw it")
     ann.finishes(payroll)
     expect maya.refusal(Server.work.reopen(stale)).contains("changed since you saw it")
+  })
+}
+
+type Deed = note | rename | finish_or_reopen | reassign
+
+// Returns whether it was accepted.
+fn tries(manager: Worker, deed: Deed, id: Str) -> Bool {
+  (card, seen) = (manager.card(id), manager.sees(id))
+  renaming = Edit.of(card.details, due_on("{card.details.title}!", 2))
+  told = match deed {
+    :note => manager.refusal(Server.notes.add(id, "Half done"))
+    :rename => manager.refusal(Server.work.change(id, renaming))
+    :finish_or_reopen if card.finished is none => manager.refusal(Server.work.finish(seen))
+    :finish_or_reopen => manager.refusal(Server.work.reopen(seen))
+    :reassign => manager.refusal(Server.work.reassign(seen, manager.id))
+  }
+
+  told == ""
+}
+
+test "a task is deleted just if nothing has happened to it since it was shown" {
+  (earlier, later, is_same_task) = (each(Deed.all), each(Deed.all), each(true, false))
+  play(() => {
+    (ann, maya) = (hire("Ann"), hire("Maya", :manager))
+    (payroll, audit) = (ann.adds("Payroll", 2), ann.adds("Audit", 2))
+    expect tries(maya, earlier, payroll)
+    deleting = maya.deleting(payroll)
+    has_changed = tries(maya, later, if is_same_task { payroll } else { audit }) and is_same_task
+    expect maya.refusal(deleting).contains("changed since you saw it") == has_changed
+    expect (maya.refusal(Server.notes.list(payroll)) == "") == has_changed
   })
 }
 
