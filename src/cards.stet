@@ -14,6 +14,13 @@ pub fn Version.new(found: VisibleTask) -> Version {
   Version { id: found.id, revision: found.task.revision }
 }
 
+// Deleting a task also destroys its notes. They're only ever added to, so a count will do.
+pub data WholeTask { version: Version, note_count: Int }
+
+pub fn WholeTask.new(db: State, found: VisibleTask) -> WholeTask {
+  WholeTask { version: Version(found), note_count: db.notes.count_under(found.id) }
+}
+
 pub data Finished { name: Text, at: Moment, day: Date }
 
 pub fn finished(viewer: Viewer, found: VisibleTask) -> Finished? {
@@ -24,6 +31,7 @@ pub fn finished(viewer: Viewer, found: VisibleTask) -> Finished? {
 pub data TaskCard {
   key id: Text,
   version: Version,
+  whole: WholeTask,
   details: Details,
   owner_id: Text,
   today: Chain,
@@ -47,6 +55,7 @@ pub fn TaskCard.new(db: State, viewer: Viewer, found: VisibleTask) -> TaskCard {
   TaskCard {
     id: found.id,
     version: Version(found),
+    whole: WholeTask(db, found),
     details: task.details,
     owner_id: found.owner_id,
     today: roster.chain(found.owner_id, viewer.today),

@@ -42,7 +42,9 @@ pub fn Worker.sees(self, task_id: Str) -> Seen<Version> { Seen.of(@card(task_id)
 pub fn Worker.finishes(self, task_id: Str) { _ = @client.send(Server.work.finish(@sees(task_id))) }
 
 // The call that Delete would make, from their screen as it is now.
-pub fn Worker.deleting(self, task_id: Str) -> ExportCall<()> { Server.work.delete(@sees(task_id)) }
+pub fn Worker.deleting(self, task_id: Str) -> ExportCall<()> {
+  Server.work.delete(Seen.of(@card(task_id).whole))
+}
 
 pub fn Worker.notes(self, task_id: Str, text: Str) { @client.send(Server.notes.add(task_id, text)) }
 

@@ -3,7 +3,7 @@ import calls { Edit, Seen }
 import server/backend { Tx }
 import server/private_rows { Private }
 import ./access
-import ./cards { Version }
+import ./cards { Version, WholeTask }
 import ./roles
 import ./state { Finish, State, Task }
 
@@ -59,9 +59,9 @@ export mutation reassign(edit db: State, edit tx: Tx, seen: Seen<Version>, owner
   _ = save(edit db, found.id, owner_id, found.task)
 }
 
-export mutation delete(edit db: State, edit tx: Tx, seen: Seen<Version>) {
-  found = access.task_for(db, tx, seen.value.id, :delete)
-  seen.check_unchanged(Version(found))
+export mutation delete(edit db: State, edit tx: Tx, seen: Seen<WholeTask>) {
+  found = access.task_for(db, tx, seen.value.version.id, :delete)
+  seen.check_unchanged(WholeTask(db, found))
   _ = db.notes.remove_range(:under(found.id))
   db.tasks.remove(found.id)
 }

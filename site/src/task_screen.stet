@@ -59,6 +59,7 @@ view Byline(card: TaskCard, team: Team) {
 
 view TaskButtons(card: TaskCard, team: Team) {
   live decision = calls.deciding_on(card.version)
+  live deletion = calls.deciding_on(card.whole)
   var is_editing = false
   var is_reassigning = false
 
@@ -69,7 +70,7 @@ view TaskButtons(card: TaskCard, team: Team) {
       accept: "Delete it",
       is_destructive: true,
     ) {
-      await Server.work.delete(@decision.seen)
+      await Server.work.delete(@deletion.seen)
       router.replace("/")
     }
   }
