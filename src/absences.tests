@@ -190,6 +190,18 @@ test "a manager enters a sick day, and the absence says so" with test_tabs {
   })
 }
 
+test "a deputy is dropped if the manager then picks them as the one who is away" with test_tabs {
+  play(() => {
+    _ = hire("Bo")
+    tab = hire("Maya", :manager).client.open_tab("/away")
+    tab.click("Plan time away")
+    for field in ["First day", "Last day"] { tab.type(field, "2027-03-02") }
+    tab.type("Deputy", "Bo")
+    tab.type("Who is away", "Bo")
+    expect tab.texts(css(".preview li")) == ["Mar 2 Bo → Uncovered: dead end"]
+  })
+}
+
 test "someone whose deputy has left is asked to choose another" with test_tabs {
   play(() => {
     (ann, bo) = (hire("Ann"), hire("Bo"))
