@@ -202,6 +202,27 @@ test "a deputy is dropped if the manager then picks them as the one who is away"
   })
 }
 
+test "the form saves just what it shows, however the manager changes their mind" with test_tabs {
+  (first, deputy, person) = (each("Ann", "Maya"), each("Nobody", "Bo"), each("Ann", "Bo", "Maya"))
+  play(() => {
+    (_, _, maya) = (hire("Ann"), hire("Bo"), hire("Maya", :manager))
+    tab = maya.client.open_tab("/away")
+    tab.click("Plan time away")
+    for field in ["First day", "Last day"] { tab.type(field, "2027-03-02") }
+    tab.type("Who is away", first)
+    tab.type("Deputy", deputy)
+    tab.type("Who is away", person)
+    shown = (tab.value("Who is away"), tab.value("Deputy"))
+    preview = tab.texts(css(".preview li"))
+    expect shown.1.is_empty() == (deputy == "Nobody" or deputy == person)
+
+    tab.click("Save")
+    saved = maya.client.send(Server.team.current()).roster.absences()
+    expect saved.map(it => (it.person_id, Text(it.leave.deputy_id else ""))) == [shown]
+    expect tab.texts(css(".absence li")) == preview
+  })
+}
+
 test "someone whose deputy has left is asked to choose another" with test_tabs {
   play(() => {
     (ann, bo) = (hire("Ann"), hire("Bo"))
