@@ -24,7 +24,12 @@ pub view NewAbsenceDialog(team: Team, on.close) {
       if team.is_manager {
         <label>
           "Who is away"
-          <select value={edit @person_id}><ColleagueOptions roster={team.roster}/></select>
+          <select
+            value={edit @person_id}
+            on.change={if @draft.deputy_id.text() == @person_id { @draft.deputy_id.set(none) }}
+          >
+            <ColleagueOptions roster={team.roster}/>
+          </select>
         </label>
       }
       <LeaveFields leave={edit @draft} absence_id="" person_id={@person_id} team={team}/>
