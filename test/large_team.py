@@ -1,9 +1,13 @@
 #!/usr/bin/env python3
-"""Runs the built server with a large team, and checks the manager's list against a plain model."""
+"""Runs the built server with a large team, and checks the manager's list against a plain model.
+Then it gives all of the work to one person, and checks that the server is still quick."""
 import contextlib, datetime, http.client, json, os, random, re, socket, subprocess, tempfile, time
 
 PEOPLE, ABSENCES_EACH, TASKS = 60, 8, 5000
 PASSWORD = "a-long-password"
+TODAY = datetime.date.today()
+MANY_ABSENCES = 366
+SLOWEST_SECONDS = 1.5  # Each query needs under a tenth of this, which leaves room for a busy machine.
 
 
 class Server:
@@ -53,11 +57,11 @@ def running_server():
             process.wait()
 
 
-def hire_everyone(server):
-    for number in range(PEOPLE):
+def hire(server, count):
+    for number in range(count):
         server.call("people/invite", name=f"Person {number}", email=f"p{number}@example.com",
                     role="colleague")
-    wait_until(lambda: len(server.mailed_codes()) == PEOPLE)
+    wait_until(lambda: len(server.mailed_codes()) == count)
     for code in server.mailed_codes():
         server.call("reset/set_password", code=code, password=PASSWORD)
     return [person["id"] for person in server.call("people/list")]
@@ -74,17 +78,20 @@ def is_uncovered(deputies, person, day):
 def timed(server, export, **arguments):
     began = time.monotonic()
     result = server.call(export, **arguments)
-    print(f"{export}: {(time.monotonic() - began) * 1000:.0f} ms")
+    seconds = time.monotonic() - began
+    print(f"{export}: {seconds * 1000:.0f} ms")
+    assert seconds < SLOWEST_SECONDS, f"{export} took {seconds:.1f} s"
     return result
 
 
-def check(server):
-    server.call("account/sign_in", email="admin@example.com", password=PASSWORD)
-    people, dice = hire_everyone(server), random.Random(1)
+# Everything is a few days off, so that a run at midnight gets the same answer.
+def date(day):
+    return str(TODAY + datetime.timedelta(day + 3))
 
-    # Everything is a few days off, so that a run at midnight gets the same answer.
-    def date(day):
-        return str(datetime.date.today() + datetime.timedelta(day + 3))
+
+def check_whole_team(server):
+    server.call("account/sign_in", email="admin@example.com", password=PASSWORD)
+    people, dice = hire(server, PEOPLE), random.Random(1)
 
     deputies = {}
     for person in people:
@@ -110,5 +117,28 @@ def check(server):
     timed(server, "team/current")
 
 
-with running_server() as started:
-    check(started)
+def signed_in(server, email):
+    client = Server(server.port, server.log_path)
+    client.call("account/sign_in", email=email, password=PASSWORD)
+    return client, client.call("account/me")["id"]
+
+
+def check_one_busy_owner(server):
+    server.call("account/sign_in", email="admin@example.com", password=PASSWORD)
+    hire(server, 2)
+    (owner, owner_id), (deputy, deputy_id) = (signed_in(server, f"p{n}@example.com") for n in (0, 1))
+    for number in range(TASKS):
+        details = {"title": f"Task {number}", "due": date(number % (2 * MANY_ABSENCES)),
+                   "instructions": "Words. " * 40}
+        owner.call("work/add", owner_id=owner_id, details=details)
+    for day in range(0, 2 * MANY_ABSENCES, 2):
+        leave = {"first_day": date(day), "last_day": date(day), "deputy_id": deputy_id}
+        owner.call("absences/add", person_id=owner_id, leave=leave)
+
+    coming = timed(deputy, "desk/today")["coming"]
+    assert len(coming) == MANY_ABSENCES and sum(len(loan["tasks"]) for loan in coming) == TASKS // 2
+
+
+for check in check_whole_team, check_one_busy_owner:
+    with running_server() as started:
+        check(started)
