@@ -1,12 +1,13 @@
 #!/usr/bin/env python3
 """Runs the built server with a large team, and checks the manager's list against a plain model.
 Then it gives all of the work to one person, and checks that the server is still quick."""
-import contextlib, datetime, http.client, json, os, random, re, socket, subprocess, tempfile, time
+import contextlib, datetime, http.client, json, os, pathlib, random, re, socket, subprocess
+import tempfile, time
 
 PEOPLE, ABSENCES_EACH, TASKS = 60, 8, 5000
 PASSWORD = "a-long-password"
 TODAY = datetime.date.today()
-MANY_ABSENCES = 366
+MANY_ABSENCES, MANY_NOTES = 366, 500
 SLOWEST_SECONDS = 1.5  # Each query needs under a tenth of this, which leaves room for a busy machine.
 
 
@@ -123,6 +124,15 @@ def signed_in(server, email):
     return client, client.call("account/me")["id"]
 
 
+# These come from the source, so that a query that's added later is timed too.
+def every_query():
+    found = [(f"{path.stem}/{name}", "Staff" in parameters)
+             for path in sorted(pathlib.Path(__file__).resolve().parents[1].glob("src/*.stet"))
+             for name, parameters in re.findall(r"export query (\w+)\(([^)]*)", path.read_text())]
+    assert ("desk/today", False) in found
+    return found
+
+
 def check_one_busy_owner(server):
     server.call("account/sign_in", email="admin@example.com", password=PASSWORD)
     hire(server, 2)
@@ -130,12 +140,20 @@ def check_one_busy_owner(server):
     for number in range(TASKS):
         details = {"title": f"Task {number}", "due": date(number % (2 * MANY_ABSENCES)),
                    "instructions": "Words. " * 40}
-        owner.call("work/add", owner_id=owner_id, details=details)
+        task_id = owner.call("work/add", owner_id=owner_id, details=details)
+    for _ in range(MANY_NOTES):
+        server.call("notes/add", task_id=task_id, text="Words. " * 40)
     for day in range(0, 2 * MANY_ABSENCES, 2):
         leave = {"first_day": date(day), "last_day": date(day), "deputy_id": deputy_id}
         owner.call("absences/add", person_id=owner_id, leave=leave)
 
-    coming = timed(deputy, "desk/today")["coming"]
+    arguments = {"cards/one": {"id": task_id}, "notes/list": {"task_id": task_id},
+                 "search/tasks": {"status": "open", "query": {}}}
+    for export, is_for_managers in every_query():
+        for client in [server] if is_for_managers else [server, owner, deputy]:
+            timed(client, export, **arguments.get(export, {}))
+
+    coming = deputy.call("desk/today")["coming"]
     assert len(coming) == MANY_ABSENCES and sum(len(loan["tasks"]) for loan in coming) == TASKS // 2
 
 
