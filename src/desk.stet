@@ -59,9 +59,7 @@ export query today(user: User, db: State, now: Now) -> Desk {
       and are_open_of(loan.tasks, db, loan.stretch.owner_id)
   }
 
-  coming = loans
-    .filter(it => not it.includes(viewer.today))
-    .map(stretch => coming_loan(db, viewer, stretch))
+  coming = coming_loans(db, viewer, loans.filter(it => not it.includes(viewer.today)))
   Desk { own, covering, coming }
 }
 
@@ -74,9 +72,17 @@ fn current_loan(db: State, viewer: Viewer, stretch: Stretch) -> Loan {
   Loan { stretch, tasks: cards.open_of(db, viewer, stretch.owner_id) }
 }
 
-fn coming_loan(db: State, viewer: Viewer, stretch: Stretch) -> Loan {
-  tasks = cards.open_of(db, viewer, stretch.owner_id)
-  Loan { stretch, tasks: tasks.filter(it => stretch.includes(it.details.due)) }
+// An owner may lend their work hundreds of times, so their tasks are only read once.
+fn coming_loans(db: State, viewer: Viewer, later: [Stretch]) -> List<Loan> {
+  var open = Map<Text, List<TaskCard>>(), loans = List<Loan>()
+  for stretch in later {
+    owner_id = stretch.owner_id
+    if not open.has(owner_id) { open[owner_id] = cards.open_of(db, viewer, owner_id) }
+    tasks = open[owner_id].filter(it => stretch.includes(it.details.due))
+    loans.push(Loan { stretch, tasks })
+  }
+
+  loans
 }
 
 // If the work stays with the same holder, and only comes to them by another way, that's still one
