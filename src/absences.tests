@@ -115,6 +115,31 @@ test "an absence can't be changed from a screen that's behind, or once it's over
   })
 }
 
+fn one_day_after(day_count: Int) -> Leave {
+  day = march(1).plus_days(day_count) else panic("that's within the calendar")
+  Leave { first_day: day, last_day: day, deputy_id: none }
+}
+
+test "someone can plan an absence for each day of a year, but no more" {
+  set_time_limit(5m)
+  play(() => {
+    (ann, bo) = (hire("Ann"), hire("Bo"))
+    for day in 0..366 {
+      ann.client.send(Server.absences.add(ann.id, one_day_after(day)))
+    }
+
+    one_more = Server.absences.add(ann.id, one_day_after(366))
+    expect ann.refusal(one_more) == "Nobody can have more than 366 absences planned."
+    bo.goes_away(1, 1, none)
+
+    // Those that she has can still be changed, and one that's over no longer counts.
+    first = ann.absences()[0]
+    expect ann.refusal(Server.absences.change(first.id, Edit.of(first.leave, days(1, 1, bo)))) == ""
+    wait(24h)
+    expect ann.refusal(one_more) == ""
+  })
+}
+
 // ## Through the page
 
 test "the form shows where everyone's work would go, before it's saved" with test_tabs {
