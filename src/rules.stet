@@ -33,6 +33,10 @@ pub State is saved_state.Stored {
     )
     proved require kept_absences
 
+    kept_limit =
+      tx.keeps_rule("nobody plans too many absences", absences_are_few(before, after, tx))
+    proved require kept_limit
+
     kept_edits = tx.keeps_rule(
       "only its owner or a manager can add, edit or delete a task",
       owners_edit(before, after, tx),
@@ -143,6 +147,14 @@ fn managers_set_zone(before: State, after: State, tx: Tx) -> Bool {
 fn absences_are_own(before: State, after: State, tx: Tx) -> Bool {
   after.absences.all_old_rows(before.absences, row => acts_for(tx, row.person_id))
     and after.absences.all_new_values(before.absences, row => row.person_id, id => acts_for(tx, id))
+}
+
+fn absences_are_few(before: State, after: State, tx: Tx) -> Bool {
+  after.absences.all_new_values(
+    before.absences,
+    row => row.person_id,
+    id => not after.has_too_many_absences(id, before.today(tx.now)),
+  )
 }
 
 fn owners_edit(before: State, after: State, tx: Tx) -> Bool {

@@ -215,6 +215,16 @@ pub proof fn present_means_at_work(db: State, today: Date, roster: Roster, id: T
   claim roster.is_present(id, day) == db.is_at_work(id, day)
 }
 
+// Nearly every call follows everyone's chains, at a cost that grows with the square of one person's
+// absences. This is enough for a different deputy on each day of a year.
+pub const max_planned_absences = 366
+
+// Those that are over don't count, since no chain goes by them.
+pub fn State.has_too_many_absences(self, person_id: Str, today: Date) -> Bool {
+  theirs = @absences.all_with_key(it => it.person, person_id).values()
+  theirs.count(it => it.leave.last_day >= today) > max_planned_absences
+}
+
 // Finds one of a person's absences, other than `id`, that shares a day with `leave`.
 pub fn State.clash(self, id: Str, person_id: Str, leave: Leave) -> Leave? {
   claim (result is none) == every key: Text {

@@ -66,6 +66,19 @@ test "nobody has two absences on one day" {
   expect who_may(db => db.absences.put("new", away("ann", 5, 9, "di"))) == ""
 }
 
+test "nobody plans too many absences" {
+  (count, expected) = each((366, true), (367, false))
+  is_kept = is_allowed(sample(), "di", db => {
+    for number in 0..count {
+      day = march(3).plus_days(number) else never
+      leave = Leave { first_day: day, last_day: day, deputy_id: none }
+      db.absences.put("{number}", SavedAbsence { person_id: "di", leave, entered_by: "di" })
+    }
+  })
+
+  expect is_kept == expected
+}
+
 test "only its owner or a manager can add, edit or delete a task" {
   expect who_may(db => db.tasks.put(each("new", "open"), payroll("ann", due: 9))) == "ann maya"
   expect who_may(db => db.tasks.remove("done")) == "ann maya"
