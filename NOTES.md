@@ -16,7 +16,7 @@ Who holds a task
 2. If the chain loops, or ends at someone who has no deputy, the task is uncovered.
 3. Work never lands on someone who is away, or who has left the team.
 4. An owner who is present holds all of their own work. Lending never changes who owns it.
-5. Nobody has two absences on one day, so nobody has two deputies at once.
+5. Nobody has two absences on one day, so nobody has two deputies at once. Nobody can plan more than 366, not counting those that are over.
 6. Nobody is their own deputy, and no absence ends before it starts.
 
 What people may do

@@ -32,7 +32,7 @@ What the server sends
 What people may do
 - No mutation lets anyone but today's holder or a manager finish a task, or finish one in another's name. Either of them can always finish an open task, if their screen is up to date.
 - No mutation breaks the rules on who may add, edit, delete, reassign, reopen or write on a task, change an absence, or set the time zone. The permission check on a saved task refuses someone whom those rules allow only because it's already finished, or already open.
-- No mutation saves an absence that overlaps another of the same person's, or gives a task to an unknown owner.
+- No mutation saves an absence that overlaps another of the same person's, adds one beyond the 366 that they may have planned, or gives a task to an unknown owner.
 - No mutation edits a note, removes one while its task remains, gives a note or a finish a false time, or catches up for someone else.
 
 ### Where the proofs stop

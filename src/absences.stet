@@ -16,6 +16,9 @@ export mutation add(edit db: State, edit tx: Tx, person_id: Text, leave: Leave) 
   id = tx.new_id()
   check_no_clash(db, id, person_id, leave)
   db.absences.insert(id, SavedAbsence { person_id, leave, entered_by: viewer.id })
+  if db.has_too_many_absences(person_id, viewer.today) {
+    fail calls.invalid("Nobody can have more than {state.max_planned_absences} absences planned.")
+  }
 }
 
 export mutation change(edit db: State, edit tx: Tx, id: Text, edited: Edit<Leave>) -> Leave {
