@@ -8,6 +8,7 @@ PEOPLE, ABSENCES_EACH, TASKS = 60, 8, 5000
 PASSWORD = "a-long-password"
 TODAY = datetime.date.today()
 MANY_ABSENCES, MANY_NOTES = 366, 500
+LONG_TITLE = "".join(random.Random(1).choices("abcdefghijklmnopqrstuvwxyzé", k=200))
 SLOWEST_SECONDS = 1.5  # Each query needs under a tenth of this, which leaves room for a busy machine.
 
 
@@ -15,14 +16,14 @@ class Server:
     def __init__(self, port, log_path):
         self.port, self.log_path, self.cookie = port, log_path, ""
 
-    def call(self, export, **arguments):
+    def call(self, export, expected_status=200, **arguments):
         with contextlib.closing(http.client.HTTPConnection("127.0.0.1", self.port, timeout=30)) as link:
             headers = {"content-type": "application/json", "cookie": self.cookie,
                        "origin": f"http://127.0.0.1:{self.port}"}
             link.request("POST", f"/_calls/{export}", json.dumps(arguments), headers)
             reply = link.getresponse()
             body = reply.read()
-        assert reply.status == 200, (export, reply.status, body)
+        assert reply.status == expected_status, (export, reply.status, body)
         self.cookie = reply.getheader("set-cookie", self.cookie).split(";")[0]
         return json.loads(body)
 
@@ -138,7 +139,7 @@ def check_one_busy_owner(server):
     hire(server, 2)
     (owner, owner_id), (deputy, deputy_id) = (signed_in(server, f"p{n}@example.com") for n in (0, 1))
     for number in range(TASKS):
-        details = {"title": f"Task {number}", "due": date(number % (2 * MANY_ABSENCES)),
+        details = {"title": LONG_TITLE, "due": date(number % (2 * MANY_ABSENCES)),
                    "instructions": "Words. " * 40}
         task_id = owner.call("work/add", owner_id=owner_id, details=details)
     for _ in range(MANY_NOTES):
@@ -155,6 +156,12 @@ def check_one_busy_owner(server):
 
     coming = deputy.call("desk/today")["coming"]
     assert len(coming) == MANY_ABSENCES and sum(len(loan["tasks"]) for loan in coming) == TASKS // 2
+
+    # Every word is in every title, so none of them cuts the search short.
+    words = sorted({LONG_TITLE[at:at + size] for size in range(3, 30) for at in range(170)})
+    found = timed(owner, "search/tasks", status="open", query={"search": " ".join(words[:100])})
+    assert found["total"] == TASKS
+    timed(owner, "search/tasks", expected_status=400, status="open", query={"search": " ".join(words)})
 
 
 for check in check_whole_team, check_one_busy_owner:
