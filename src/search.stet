@@ -21,6 +21,9 @@ pub data TaskLine {
 
 pub TaskLine is fields.Fields
 
+// Each word is looked for in each task. No title has room for more than this.
+const max_words = 100
+
 export query tasks(
   user: User,
   db: State,
@@ -31,7 +34,7 @@ export query tasks(
   viewer = access.viewer(db, user, now)
   words = query.search_words()
   var lines = viewer.roster.ids().flat_map(id => lines_of(db, viewer, id, status))
-  lines.retain(line => words.all(word => line.mentions(word)))
+  keep_matching(edit lines, words)
 
   order = query.order(if status is :open { "due" } else { "-finished_on" })
   match order.field {
@@ -60,6 +63,12 @@ fn lines_of(db: State, viewer: Viewer, owner_id: Str, status: Status) -> List<Ta
       finished_on: finished?.day,
     }
   })
+}
+
+fn keep_matching(edit lines: List<TaskLine>, words: [Text]) {
+  proved require words.size <= max_words
+
+  lines.retain(line => words.all(word => line.mentions(word)))
 }
 
 fn TaskLine.mentions(self, word: Str) -> Bool {
