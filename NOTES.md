@@ -47,3 +47,4 @@ What people are shown
 - A deputy holds all of the owner's open tasks, including those that are due after the owner is back.
 - Delete is refused if a note has been added since the task was shown, and works when it's pressed again. A new note doesn't stop anyone finishing a task.
 - Whatever others have written on someone's tasks, or finished for them, stays at the top of their Today screen until they press "I've caught up". It's held back while they're away.
+- A search can be up to 200 characters long, and finds the tasks that have all of its words.

@@ -1,10 +1,12 @@
 // All of the tasks that someone may see, a page at a time.
+import calls
 import fields
 import text_search
 import time { Date }
 import extra/data_table { Query, ServerPage }
 import extra/text_order
 import server/backend { Now, User }
+import ../share/searching { max_search_length }
 import ./access { Status, Viewer }
 import ./cards
 import ./state { State }
@@ -21,9 +23,6 @@ pub data TaskLine {
 
 pub TaskLine is fields.Fields
 
-// Each word is looked for in each task. No title has room for more than this.
-const max_words = 100
-
 export query tasks(
   user: User,
   db: State,
@@ -31,10 +30,13 @@ export query tasks(
   status: Status,
   query: Query,
 ) -> ServerPage<TaskLine> {
+  if query.search.char_count() > max_search_length {
+    fail calls.invalid("Keep a search to {max_search_length} characters.")
+  }
+
   viewer = access.viewer(db, user, now)
-  words = query.search_words()
   var lines = viewer.roster.ids().flat_map(id => lines_of(db, viewer, id, status))
-  keep_matching(edit lines, words)
+  keep_matching(edit lines, query)
 
   order = query.order(if status is :open { "due" } else { "-finished_on" })
   match order.field {
@@ -65,12 +67,12 @@ fn lines_of(db: State, viewer: Viewer, owner_id: Str, status: Status) -> List<Ta
   })
 }
 
-fn keep_matching(edit lines: List<TaskLine>, words: [Text]) {
-  proved require words.size <= max_words
+fn keep_matching(edit lines: List<TaskLine>, query: Query) {
+  proved require query.search.char_count() <= max_search_length
 
-  lines.retain(line => words.all(word => line.mentions(word)))
-}
-
-fn TaskLine.mentions(self, word: Str) -> Bool {
-  text_search.contains("{@title} {@owner} {@holder else "Uncovered"}", word)
+  words = query.search_words()
+  lines.retain(line => {
+    text = text_search.fold("{line.title} {line.owner} {line.holder else "Uncovered"}")
+    words.all(word => text.contains(word))
+  })
 }

@@ -37,3 +37,16 @@ test "finished tasks are listed by themselves, latest first" {
       == "Audit|Ann|Maya|Tue, Mar 2|Payroll|Ann|Ann|Mon, Mar 1"
   })
 }
+
+test "a search needs each of its words, whatever their case and accents" {
+  play(() => {
+    ann = hire("Ann")
+    _ = (ann.adds("Café audit", 2), ann.adds("CAFE rota", 3), ann.adds("Tax audit", 4))
+    found = ["cafe", "AUDIT café", "ann róta", "tax rota"].map(
+      search => ann.client.send(Server.search.tasks(:open, Query { search })).rows
+        .map(it => it.title)
+        .join(", ")
+    )
+    expect found == ["Café audit, CAFE rota", "Café audit", "CAFE rota", ""]
+  })
+}

@@ -9,7 +9,7 @@ PASSWORD = "a-long-password"
 TODAY = datetime.date.today()
 MANY_ABSENCES, MANY_NOTES = 366, 500
 LONG_TITLE = "".join(random.Random(1).choices("abcdefghijklmnopqrstuvwxyzé", k=200))
-SLOWEST_SECONDS = 1.5  # Each query needs under a tenth of this, which leaves room for a busy machine.
+SLOWEST_SECONDS = 1.5  # The slowest query needs a tenth of this, but the machine may be busy.
 
 
 class Server:
@@ -158,10 +158,11 @@ def check_one_busy_owner(server):
     assert len(coming) == MANY_ABSENCES and sum(len(loan["tasks"]) for loan in coming) == TASKS // 2
 
     # Every word is in every title, so none of them cuts the search short.
-    words = sorted({LONG_TITLE[at:at + size] for size in range(3, 30) for at in range(170)})
-    found = timed(owner, "search/tasks", status="open", query={"search": " ".join(words[:100])})
-    assert found["total"] == TASKS
-    timed(owner, "search/tasks", expected_status=400, status="open", query={"search": " ".join(words)})
+    words = [LONG_TITLE[at:at + size] for size in range(3, 30) for at in range(170)]
+    for search in LONG_TITLE, " ".join(words[:50]):
+        assert timed(owner, "search/tasks", status="open", query={"search": search})["total"] == TASKS
+    for search in LONG_TITLE + "s", " ".join(words), " ".join(map(str, range(250_000))):
+        timed(owner, "search/tasks", expected_status=400, status="open", query={"search": search})
 
 
 for check in check_whole_team, check_one_busy_owner:

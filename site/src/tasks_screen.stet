@@ -2,6 +2,7 @@
 import time { Date }
 import extra/data_table { Column, Query }
 import widgets/tabs
+import ../../share/searching { max_search_length }
 import ../../src/access { Status }
 import ../../src/search { TaskLine }
 import ../../src/team
@@ -72,7 +73,7 @@ view TasksScreen(
     }
   </tabs.Tabs>
   <tabs.Panel id="status" class="stack">
-    <data_table.Search table={@table}/>
+    <data_table.Search table={@table} maxlength={max_search_length}/>
     <data_table.Table table={@table} label="Tasks" empty="There are no {@status.name} tasks.">
       view cell(line, field) { <Cell line={line} field={field} today={@team.today}/> }
     </data_table.Table>
