@@ -3,11 +3,17 @@
 ## Open questions
 The brief leaves these open. Each says what the app does for now.
 
+- **Should someone who finished a task still read what's written on it after their loan has ended?** For now they do, for good, even a manager's remarks on their work. The alternative is that it goes with the loan, like the rest. Please settle this and the next two before a release.
+- **May a deputy read and reopen tasks that were finished before their loan?** Yes, all of the owner's. If they then finish one again, their name replaces the first finisher's, and they keep sight of it. The alternative is to lend only open tasks, and let a deputy undo only their own finish.
+- **Should there be a limit on one person's tasks and notes?** There's none, so a colleague with a script can fill the server. Beyond some 57,000 unread notes, "I've caught up" is refused as too large, until their task is deleted. The alternative is a quota for each person and each task.
+- **Should "I'm back" end all of the absences that follow each other without a break?** It ends only today's, so if a vacation was split between two deputies, the work is lent again when the second part begins.
+- **Must people's names differ?** No, and anyone can rename themselves. So a note can seem to be a colleague's, and two people can look alike in the list of deputies. The alternative is to refuse a name that's taken.
+- **Should an owner be told if a manager edits, deletes or reassigns their task?** They aren't, and a task that's gone takes its unread notes with it. The alternative is a line in their news.
 - **May an owner who is away finish their own task?** No, since they aren't its holder. They can press "I'm back" first.
 - **May a manager choose someone else's deputy?** Yes, since someone has to enter a sick day or close a gap. The absence then says which manager last changed it.
 - **Is an overdue task "falling due with nobody present"?** It's judged by today, and not by the day that it was due. It's on the manager's list for as long as nobody holds it.
 - **Do weekends and public holidays count as absences?** No. People are present on every day that they haven't entered.
-- **Are a reassigned task's notes news to its new owner?** Only those written since the new owner last caught up. The rest are on the task's own screen.
+- **Are a reassigned task's notes news to its new owner?** Only those written since the new owner last caught up. The rest are on the task's own screen, so a task can arrive with no news at all. The alternative is to count them all as news.
 - **Is there only one manager?** There may be several, and each manages the whole team. An admin is a manager who also gives out roles.
 
 ## Rules that must always hold
@@ -45,6 +51,7 @@ What people are shown
 - An absence is made of whole days, and includes its first and its last.
 - The whole team shares one "today", which changes at midnight in the team's time zone. That's UTC until a manager sets it.
 - A deputy holds all of the owner's open tasks, including those that are due after the owner is back.
+- Someone who has left still passes work to their deputy on the days of an absence. On other days they're a dead end.
 - Delete is refused if a note has been added since the task was shown, and works when it's pressed again. A new note doesn't stop anyone finishing a task.
 - Whatever others have written on someone's tasks, or finished for them, stays at the top of their Today screen until they press "I've caught up". It's held back while they're away.
 - A search can be up to 200 characters long, and finds the tasks that have all of its words.

@@ -52,13 +52,14 @@ Each change is checked for these, and isn't saved if it breaks one.
 - Working out today's date, and that a person's row keeps step with their account.
 - What's coming to you, the Tasks screen, the count of uncovered tasks, the finished tasks in the news, and that the news has nothing extra. src/model.tests compares these with a plain model, on generated steps.
 - The order of each list, when the news says "Welcome back", and the chain that's drawn for a stretch of days.
-- That a mutation saves what was asked for, apart from who finished a task.
-- That no reply or refusal gives away a task or its notes to an outsider, a deputy whose loan has ended or a former owner.
+- That a mutation saves what was asked for, apart from who finished a task. That includes who last changed an absence, and that catching up clears the news.
+- That Delete is refused if the task has a note that wasn't shown.
+- That no reply or refusal gives away a task or its notes to an outsider, a deputy whose loan has ended or a former owner. That leaves out a task that they finished themselves, which they can go on reading.
 - That only managers see email addresses and uncovered tasks, or invite and disable people, and that visitors see nothing.
 - Accounts, screens that are out of date, people acting at once, lost replies and crashes.
 - Everything on the page.
 
-The largest team that's been tried has 60 people, 480 absences and 5,000 tasks.
+The tests time a team of 60 people with 480 absences and 5,000 tasks, and one owner with 366 absences and 5,000 tasks.
 
 ## Reading the code
 Start with share/roster.stet, which follows a chain for both the server and the page. Its lemmas are in share/proofs/. In src/, state.stet has what's saved, rules.stet how it may change, and access.stet who may see and do what. The screens are in site/src/. Run `stet accept` after changing a saved type.
