@@ -1,14 +1,18 @@
 import calls { Edit, Seen }
+import test_tabs { css }
+import extra/data_table { Query }
 import server/access_test { Customer }
 import server/scenarios { Reply, TestClient, anonymous, wait }
 import server/two_worlds { Worlds }
 import ./absences
 import ./account { signed_in }
+import ./cards
 import ./main { play }
 import ./news
 import ./notes
 import ./office { Worker, days, due_on, hire }
 import ./people { invited }
+import ./search
 import ./team
 import ./work { Details }
 
@@ -50,6 +54,98 @@ test "a deputy who is away throughout sees nothing, unless they come back" with 
     expect bo.card(payroll) fails e and e.kind is :not_found
     bo.client.send(Server.absences.end(Seen.of(bo.absences()[0])))
     expect bo.card(payroll).today.holder == bo.id
+  })
+}
+
+// The titles on their Tasks screen, which counts no others.
+fn listed(worker: Worker, status: Status) -> List<Text> {
+  found = worker.client.send(Server.search.tasks(status, Query {}))
+  expect found.total == found.rows.size
+  found.rows.map(it => it.title)
+}
+
+// Whatever the outsider asks of the task, they get the reply that a deleted task would give.
+fn expect_hidden(task_id: Str, owner: Worker, outsider: Worker) {
+  deleted_id = owner.adds("Deleted", 1)
+  owner.client.send(owner.deleting(deleted_id))
+  (client, seen, details) = (outsider.client, owner.sees(task_id), owner.card(task_id).details)
+  missing = client.post_call(Server.cards.one(deleted_id))
+  replies = [
+    client.post_call(Server.cards.one(task_id)),
+    client.post_call(Server.notes.list(task_id)),
+    client.post_call(Server.notes.add(task_id, "Hello")),
+    client.post_call(Server.work.reopen(seen)),
+    client.post_call(Server.work.finish(seen)),
+    client.post_call(Server.work.change(task_id, Edit.of(details, due_on("Mine", 3)))),
+    client.post_call(Server.work.reassign(seen, outsider.id)),
+    client.post_call(owner.deleting(task_id)),
+  ]
+  for reply in replies { expect reply.status() == 404 and reply.body == missing.body }
+}
+
+test "what was finished before a loan isn't lent" with scenarios {
+  play(() => {
+    (ann, bo) = (hire("Ann"), hire("Bo"))
+    (grievance, _) = (ann.adds("Grievance", 3), ann.adds("Payroll", 3))
+    ann.finishes(grievance)
+    ann.goes_away(2, 5, bo)
+    wait(each(0h, 24h))
+    expect listed(bo, :open) == ["Payroll"] and listed(bo, :finished).is_empty()
+    expect_hidden(grievance, owner: ann, outsider: bo)
+    expect ann.card(grievance).finished?.name == "Ann"
+  })
+}
+
+test "a deputy's finish is hidden from the next deputy, and is news to its owner" with scenarios {
+  play(() => {
+    (ann, bo, cy) = (hire("Ann"), hire("Bo"), hire("Cy"))
+    payroll = ann.adds("Payroll", 9)
+    ann.goes_away(2, 5, bo)
+    ann.goes_away(6, 12, cy)
+    wait(48h)
+    bo.finishes(payroll)
+    expect_hidden(payroll, owner: ann, outsider: cy)
+    bo.client.send(Server.work.reopen(bo.sees(payroll)))
+    expect listed(cy, :open) == ["Payroll"]
+    bo.finishes(payroll)
+    bo.notes(payroll, "Sent")
+
+    wait(72h)
+    for deputy in [bo, cy] {
+      expect listed(deputy, :finished).is_empty()
+      expect_hidden(payroll, owner: ann, outsider: deputy)
+    }
+
+    wait(24h * 7)
+    [report] = (ann.client.send(Server.news.unread()) else never).reports else never
+    expect report.finished?.name == "Bo" and report.notes.map(it => it.text) == ["Sent"]
+  })
+}
+
+test "a deputy sees what they finished themselves, but only during a loan"
+    with scenarios, test_tabs {
+  play(() => {
+    (ann, bo, maya) = (hire("Ann"), hire("Bo"), hire("Maya", :manager))
+    (payroll, rent) = (ann.adds("Payroll", 4), ann.adds("Rent", 4))
+    ann.goes_away(2, 5, bo)
+    ann.goes_away(15, 19, bo)
+    wait(48h)
+    bo.finishes(payroll)
+    maya.finishes(rent)
+    expect listed(bo, :finished) == ["Payroll"]
+
+    wait(24h * 5)
+    maya.notes(payroll, "Bo got this wrong")
+    expect listed(bo, :finished).is_empty()
+    expect_hidden(payroll, owner: ann, outsider: bo)
+
+    wait(24h * 7)
+    expect_hidden(rent, owner: ann, outsider: bo)
+    tab = bo.client.open_tab("/tasks")
+    tab.click("Finished")
+    expect tab.texts(css(".task-title")) == ["Payroll"]
+    tab.click("Payroll")
+    expect tab.texts(css("main button")) == ["Reopen", "Add note"]
   })
 }
 
