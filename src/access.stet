@@ -88,8 +88,11 @@ pub spec fn status_of(row: Private<Task>) -> Status {
 pub spec fn Viewer.may_see(self, row: Private<Task>) -> Bool {
   opaque
 
-  @is_manager or @id == row.owner or state.inside(row).finish?.person_id == @id or any day: Date {
-    day >= @today and @roster.first_present(row.owner, day) == @id
+  @is_manager or @id == row.owner or match state.inside(row).finish {
+    none => any day: Date {
+      day >= @today and @roster.first_present(row.owner, day) == @id
+    }
+    some(finish) => finish.person_id == @id and @roster.first_present(row.owner, @today) == @id
   }
 }
 
@@ -198,11 +201,11 @@ pub fn task_for(db: State, tx: Tx, id: Str, action: TaskAction) -> VisibleTask {
       and result.id == id
       and result.owner_id == row.owner
       and identical(result.task, state.inside(row))
-      and is_entitled(db, tx, row.owner, action)
+      and is_entitled(db, tx, row, action)
   }
 
   // The rules would hold if everyone were refused, so this says who never is.
-  claim if db.tasks.row(id) is some(row) and is_entitled(db, tx, row.owner, action) {
+  claim if db.tasks.row(id) is some(row) and is_entitled(db, tx, row, action) {
     succeeds == suits(action, state.inside(row))
   }
 
@@ -212,10 +215,13 @@ pub fn task_for(db: State, tx: Tx, id: Str, action: TaskAction) -> VisibleTask {
   found
 }
 
-spec fn is_entitled(db: State, tx: Tx, owner_id: Str, action: TaskAction) -> Bool {
+spec fn is_entitled(db: State, tx: Tx, row: Private<Task>, action: TaskAction) -> Bool {
+  finish = state.inside(row).finish
+  is_with_them = db.is_held_by(row.owner, tx.user_id, tx.now)
+    and (finish is none or finish?.person_id == tx.user_id)
   roles.is_manager(tx.role)
-    or (action is :finish | :reopen | :note and db.is_held_by(owner_id, tx.user_id, tx.now))
-    or (action is :reopen | :note | :change | :delete and owner_id == tx.user_id)
+    or (action is :finish | :reopen | :note and is_with_them)
+    or (action is :reopen | :note | :change | :delete and row.owner == tx.user_id)
 }
 
 spec fn suits(action: TaskAction, saved: Task) -> Bool {

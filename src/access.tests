@@ -196,6 +196,25 @@ test "a deputy whose loan has ended can't tell what a task or its notes say" wit
   })
 }
 
+// Bo finished it yesterday and will hold her work again tomorrow. Cy holds it today.
+test "neither a former finisher nor today's deputy can tell what's written on a finished task"
+    with scenarios {
+  set_time_limit(5m)
+  two_worlds.run(play, worlds => {
+    (ann, bo, cy) = (hire("Ann"), hire("Bo"), hire("Cy"))
+    task_id = ann.adds("Payroll", 3)
+    for (day, deputy) in [(1, bo), (2, cy), (3, bo)] { ann.goes_away(day, day, deputy) }
+    bo.finishes(task_id)
+    wait(24h)
+    _ = worlds.secretly(
+      owner: ann.client,
+      outsiders: [bo.client, cy.client],
+      () => ann.client.post_call(Server.notes.add(task_id, "Bo got this wrong")),
+    )
+    for outsider in [bo, cy] { try_other_writes(outsider.client) }
+  })
+}
+
 test "a former owner, or their deputy, can't tell what a reassigned task says" with scenarios {
   set_time_limit(5m)
   is_deputy = each(false, true)

@@ -58,11 +58,16 @@ fn Model.holder(self, owner: Int, day: Int) -> Int? {
 }
 
 fn Model.may_see(self, person: Int, job: Job) -> Bool {
+  if person == manager or person == job.owner { return true }
+  if job.finish is some(deed) {
+    return deed.person == person and @holder(job.owner, @today) == person
+  }
+
   for day in @today..=31 {
     if @holder(job.owner, day) == person { return true }
   }
 
-  person == manager or person == job.owner or job.finish?.person == person
+  false
 }
 
 fn Model.is_news(self, person: Int, deed: Deed) -> Bool {
@@ -95,7 +100,7 @@ fn take_step(edit model: Model, team: [Worker], edit dice: random.Rng) {
   (worker, job, deed) = (team[person], copy model.tasks[at], Deed { person, step: model.step })
   seen = team[manager].sees(job.id)
   may_finish = person == manager or model.holder(job.owner, model.today) == person
-  may_write = may_finish or person == job.owner
+  may_write = (may_finish or person == job.owner) and model.may_see(person, job)
   match steps[dice.below(steps.size)] {
     :go_away => {
       (first, other) = (model.today + dice.below(3), dice.below(team.size))

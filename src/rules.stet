@@ -67,6 +67,12 @@ pub State is saved_state.Stored {
     )
     proved require kept_writers
 
+    kept_finished = tx.keeps_rule(
+      "a deputy can only change a finished task, or write on it, if it's their own finish",
+      finished_work_isnt_lent(before, after, tx),
+    )
+    proved require kept_finished
+
     kept_notes =
       tx.keeps_rule("a note stays as it is for as long as its task does", notes_stay(before, after))
     proved require kept_notes
@@ -202,6 +208,20 @@ fn insiders_write(before: State, after: State, tx: Tx) -> Bool {
       and inside(note).at == tx.now
       and (acts_for(tx, task.owner) or holds_today(before, tx, task.owner))
   })
+}
+
+fn finished_work_isnt_lent(before: State, after: State, tx: Tx) -> Bool {
+  after.tasks.all_old_rows(before.tasks, row => not is_closed_to(before, tx, row))
+    and after.notes.all_changes(before.notes, (key, _, _) => {
+      row = before.tasks.get(key.0) else return true
+      not is_closed_to(before, tx, row)
+    })
+}
+
+fn is_closed_to(db: State, tx: Tx, row: Private<Task>) -> Bool {
+  finish = inside(row).finish else return false
+  if acts_for(tx, row.owner) { return false }
+  finish.person_id != tx.user_id or not holds_today(db, tx, row.owner)
 }
 
 fn notes_stay(before: State, after: State) -> Bool {

@@ -33,7 +33,8 @@ fn sample() -> State {
   db.absences.put("anns", away("ann", 1, 5, "bo"))
   db.absences.put("bos", away("bo", 3, 3, "cy"))
   db.tasks.put("open", payroll("ann"))
-  db.tasks.put("done", payroll("ann", finished_by: "bo"))
+  db.tasks.put("done", payroll("ann", finished_by: "cy"))
+  db.tasks.put("bos", payroll("ann", finished_by: "bo"))
   db.notes.put(("open", "old"), note_by("bo"))
   db
 }
@@ -104,6 +105,17 @@ test "only its owner, its holder or a manager can write on a task, in their own 
   author = each("ann", "bo", "cy", "di", "maya")
   expected = if author is "bo" | "di" { "" } else { author }
   expect who_may(db => db.notes.put(("open", "new"), note_by(author))) == expected
+}
+
+// Bo finished it but doesn't hold her work today, and Cy holds her work but didn't finish it.
+test "a deputy can only change a finished task, or write on it, if it's their own finish" {
+  expect who_may(db => db.tasks.put("bos", payroll("ann"))) == "ann maya"
+  expect who_may(db => db.tasks.put("bos", payroll("ann", finished_by: "cy"))) == ""
+
+  (id, author_id) = (each("bos", "done"), each("ann", "bo", "cy", "di", "maya"))
+  note = Private(id, Note { author_id, at: time_of_edit, text: "Sent" })
+  expect is_allowed(sample(), author_id, db => db.notes.put((id, "new"), note))
+    == (author_id is "ann" | "maya" or (author_id == "cy" and id == "done"))
 }
 
 test "a note stays as it is for as long as its task does" {
