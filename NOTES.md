@@ -3,8 +3,6 @@
 ## Open questions
 The brief leaves these open. Each says what the app does for now.
 
-- **Should someone who finished a task still read what's written on it after their loan has ended?** For now they do, for good, even a manager's remarks on their work. The alternative is that it goes with the loan, like the rest. Please settle this and the next two before a release.
-- **May a deputy read and reopen tasks that were finished before their loan?** Yes, all of the owner's. If they then finish one again, their name replaces the first finisher's, and they keep sight of it. The alternative is to lend only open tasks, and let a deputy undo only their own finish.
 - **Should there be a limit on one person's tasks and notes?** There's none, so a colleague with a script can fill the server. Beyond some 57,000 unread notes, "I've caught up" is refused as too large, until their task is deleted. The alternative is a quota for each person and each task.
 - **Should "I'm back" end all of the absences that follow each other without a break?** It ends only today's, so if a vacation was split between two deputies, the work is lent again when the second part begins.
 - **Must people's names differ?** No, and anyone can rename themselves. So a note can seem to be a colleague's, and two people can look alike in the list of deputies. The alternative is to refuse a name that's taken.
@@ -28,7 +26,7 @@ Who holds a task
 What people may do
 
 7. Only today's holder or a manager can mark a task finished, and it's recorded in their own name.
-8. Only its owner, today's holder or a manager can reopen a task, or write a note on it.
+8. Only its owner, today's holder or a manager can reopen a task, or write a note on it. Once it's finished, a holder who is neither its owner nor a manager can do so only if they finished it.
 9. Only its owner or a manager can add, edit or delete a task. Only a manager can give it a new owner.
 10. A note is in its writer's name, and has the time at which it was written. It's never changed, and it stays for just as long as its task does.
 11. Only the person themselves or a manager can enter or change an absence.
@@ -38,7 +36,7 @@ What people may see
 
 13. A visitor sees nothing. People join by invitation.
 14. Everyone on the team sees who is away, and who holds their work.
-15. A task and its notes are seen only by its owner, the managers, whoever holds the owner's work today or is due to on a later day, and whoever finished it.
+15. A task and its notes are seen by its owner and the managers. While it's open, they're also seen by whoever holds the owner's work today or is due to on a later day. Once it's finished, they're also seen by its finisher, on any day when that person holds the owner's work. To anyone else it's as if it didn't exist, in every list, search, count and refusal.
 16. Only managers see the list of uncovered tasks, and people's email addresses.
 
 What people are shown

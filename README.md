@@ -27,11 +27,12 @@ What the server sends
 - Today has just your own open tasks, and just the people whose work you hold today, each with just their open tasks. Your own are still sent while you're away, and the page shows them as lent.
 - A manager's list has just the open tasks that nobody holds when they're due, or today if they're overdue. The second list has just the others that nobody holds today.
 - An owner who is present is sent every note that others have written on their tasks since they last caught up. Catching up is refused unless the screen had every one of those.
-- The one function through which a query can read a task gives it to just these people: its owner, a manager, whoever finished it, and whoever holds the owner's work today or later. It's asked for the person who is signed in, and a note can only be read by way of its task.
+- The one function through which a query can read a task gives it to just these people: its owner, a manager, whoever holds the owner's work today or later if it's open, and its finisher if they hold the owner's work today. It's asked for the person who is signed in, and a note can only be read by way of its task.
 
 What people may do
 - No mutation lets anyone but today's holder or a manager finish a task, or finish one in another's name. Either of them can always finish an open task, if their screen is up to date.
 - No mutation breaks the rules on who may add, edit, delete, reassign, reopen or write on a task, change an absence, or set the time zone. The permission check on a saved task refuses someone whom those rules allow only because it's already finished, or already open.
+- No mutation lets anyone but its owner or a manager change a finished task or write on it, except its finisher on a day when they hold the owner's work.
 - No mutation saves an absence that overlaps another of the same person's, adds one beyond the 366 that they may have planned, or gives a task to an unknown owner.
 - No mutation edits a note, removes one while its task remains, gives a note or a finish a false time, or catches up for someone else.
 
@@ -54,7 +55,7 @@ Each change is checked for these, and isn't saved if it breaks one.
 - The order of each list, when the news says "Welcome back", and the chain that's drawn for a stretch of days.
 - That a mutation saves what was asked for, apart from who finished a task. That includes who last changed an absence, and that catching up clears the news.
 - That Delete is refused if the task has a note that wasn't shown.
-- That no reply or refusal gives away a task or its notes to an outsider, a deputy whose loan has ended or a former owner. That leaves out a task that they finished themselves, which they can go on reading.
+- That no reply or refusal gives away a task or its notes to an outsider, a deputy whose loan has ended, a deputy who didn't finish it or a former owner.
 - That only managers see email addresses and uncovered tasks, or invite and disable people, and that visitors see nothing.
 - Accounts, screens that are out of date, people acting at once, lost replies and crashes.
 - Everything on the page.

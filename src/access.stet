@@ -105,9 +105,13 @@ pub fn visible(viewer: Viewer, id: Str, row: Private<Task>) -> VisibleTask? {
   claim if result is some(found) { found.is_from(id, row) }
 
   saved = try row.read(private_rows.read_as(row.owner))
-  stands_in = viewer.loans.any(loan => loan.owner_id == row.owner)
-  is_involved = viewer.id == row.owner or stands_in or saved.finish?.person_id == viewer.id
-  if not is_involved and not viewer.is_manager { return none }
+  is_lent = match saved.finish {
+    none => viewer.loans.any(loan => loan.owner_id == row.owner)
+    some(finish) => finish.person_id == viewer.id
+      and viewer.loans.any(loan => loan.owner_id == row.owner and loan.includes(viewer.today))
+  }
+
+  if not is_lent and viewer.id != row.owner and not viewer.is_manager { return none }
   VisibleTask { id, owner_id: row.owner, task: saved }
 }
 

@@ -28,7 +28,7 @@ test "only today's holder or a manager can finish a task" {
   })
 }
 
-test "a deputy loses the work at midnight, but still sees what they finished" {
+test "a deputy loses the work at midnight, along with what they finished" {
   play(() => {
     (ann, bo) = (hire("Ann"), hire("Bo"))
     (payroll, audit) = (ann.adds("Payroll", 9), ann.adds("Audit", 9))
@@ -38,8 +38,7 @@ test "a deputy loses the work at midnight, but still sees what they finished" {
     finishing = Server.work.finish(bo.sees(payroll))
     wait(5m)
     expect bo.refusal(finishing) == not_theirs and ann.refusal(finishing) == ""
-    expect bo.refusal(Server.work.reopen(bo.sees(audit)))
-      == "Only its owner, today's holder or a manager can do that."
+    expect bo.refusal(Server.work.reopen(ann.sees(audit))) == not_theirs
   })
 }
 
