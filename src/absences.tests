@@ -3,8 +3,10 @@ import test_tabs { css }
 import server/scenarios { wait }
 import ../share/roster { march }
 import ./account { signed_in }
+import ./desk
+import ./gaps
 import ./main { play }
-import ./office { days, hire }
+import ./office { Worker, days, hire }
 import ./people
 import ./team
 
@@ -260,5 +262,31 @@ test "someone whose deputy has left is asked to choose another" with test_tabs {
     tab.type("Deputy", "Admin")
     tab.click("Save")
     expect tab.texts(css("#own-absences li")) == ["Mar 2 Ann → Admin"]
+  })
+}
+
+// ## Coming back
+
+// Three absences in a row, and another after one free day.
+fn plan_split_vacation(ann: Worker, bo: Worker, cy: Worker) {
+  ann.goes_away(2, 5, bo)
+  ann.goes_away(6, 9, cy)
+  ann.goes_away(10, 12, none)
+  ann.goes_away(14, 16, bo)
+}
+
+test "coming back ends every absence that follows without a free day" with test_tabs {
+  play(() => {
+    (ann, bo, cy, maya) = (hire("Ann"), hire("Bo"), hire("Cy"), hire("Maya", :manager))
+    plan_split_vacation(ann, bo, cy)
+    _ = ann.adds("Payroll", 11)
+    wait(72h)
+    expect maya.client.send(Server.gaps.count()) == 1
+    tab = ann.client.open_tab("/")
+    tab.click("I'm back")
+    tab.click("End it")
+    expect ann.absences().map(it => it.leave) == [days(14, 16, bo)]
+    expect maya.client.send(Server.gaps.list()).when_due.is_empty()
+    expect cy.client.send(Server.desk.today()).coming.is_empty()
   })
 }
