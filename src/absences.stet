@@ -1,5 +1,6 @@
 // Entering an absence, changing it, and coming back early.
 import calls { Edit, Seen }
+import time { Date }
 import server/backend { Tx }
 import ../share/roster { Absence, Leave }
 import ./access { Viewer }
@@ -30,17 +31,92 @@ export mutation change(edit db: State, edit tx: Tx, id: Text, edited: Edit<Leave
   leave
 }
 
-// Gives up the days from today on. That cancels an absence that hasn't begun, and brings the person
-// back from one that has.
+// Removes one absence alone, apart from any of its days that are past.
 export mutation end(edit db: State, edit tx: Tx, seen: Seen<Absence>) {
   (viewer, id) = (access.author(db, tx), seen.value.id)
   saved = access.absence_to_change(db, viewer, id)
   seen.check_unchanged(saved.shown(id))
-  if viewer.today.plus_days(-1) is some(yesterday) and saved.leave.includes(yesterday) {
-    leave = Leave { ..saved.leave, last_day: yesterday }
-    replace_leave(edit db, viewer, id, saved.person_id, leave)
+  give_up(edit db, viewer, saved.shown(id))
+}
+
+// This is "I'm back", or a manager's "They're back".
+export mutation come_back(edit db: State, edit tx: Tx, person_id: Text, seen: Seen<Absence?>) {
+  claim if succeeds { has_come_back(old db, db, person_id, (old db).today(tx.now)) }
+
+  viewer = access.author(db, tx)
+  access.check_acts_for(viewer, person_id)
+  current = viewer.roster.absence_on(person_id, viewer.today)
+  seen.check_unchanged(current)
+  give_up(edit db, viewer, current else fail calls.invalid("That person isn't away today."))
+}
+
+// Of their unbroken time away, only the past is left, and no other absence has changed.
+spec fn has_come_back(before: State, after: State, person_id: Text, today: Date) -> Bool {
+  every id: Text {
+    if is_in_time_away(before, person_id, today, id) {
+      before.absences.row(id) is some(was)
+        and is_past_of(after.absences.row(id), person_id, was.leave, today)
+    } else {
+      identical(after.absences.row(id), before.absences.row(id))
+    }
+  }
+}
+
+// So they aren't away on any day that was left of it.
+pub proof fn no_day_is_left(before: State, after: State, person_id: Text, today: Date, day: Date) {
+  require has_come_back(before, after, person_id, today),
+    is_away_until(before, person_id, today, day)
+  claim not is_away(after, person_id, day)
+
+  prove every id: Text {
+    if before.absences.row(id) is some(row)
+        and row.person_id == person_id
+        and row.leave.includes(day) {
+      is_in_time_away(before, person_id, today, id)
+    }
+  }
+}
+
+// It has just those days of `leave` that are before today, with the same deputy.
+spec fn is_past_of(kept: SavedAbsence?, person_id: Text, leave: Leave, today: Date) -> Bool {
+  row = kept else return today <= leave.first_day
+  row.person_id == person_id and row.leave.deputy_id == leave.deputy_id and every day: Date {
+    row.leave.includes(day) == (leave.includes(day) and day < today)
+  }
+}
+
+spec fn is_away(db: State, person_id: Text, day: Date) -> Bool {
+  any id: Text {
+    db.absences.row(id) is some(row) and row.person_id == person_id and row.leave.includes(day)
+  }
+}
+
+spec fn is_in_time_away(db: State, person_id: Text, today: Date, id: Text) -> Bool {
+  db.absences.row(id) is some(row)
+    and row.person_id == person_id
+    and is_away_until(db, person_id, today, row.leave.last_day)
+}
+
+// They have no free day from today through `last_day`.
+spec fn is_away_until(db: State, person_id: Text, today: Date, last_day: Date) -> Bool {
+  today <= last_day and every day: Date {
+    if today <= day <= last_day { is_away(db, person_id, day) }
+  }
+}
+
+// The days that are already past stay recorded.
+fn give_up(edit db: State, viewer: Viewer, absence: Absence) {
+  claim db.absences.differs_only_at(old db.absences, absence.id)
+  claim if succeeds and absence.leave.last_day >= viewer.today {
+    is_past_of(db.absences.row(absence.id), absence.person_id, absence.leave, viewer.today)
+  }
+
+  if viewer.today.plus_days(-1) is some(yesterday) and absence.leave.includes(yesterday) {
+    prove every day: Date { (day <= yesterday) == (day < viewer.today) }
+    leave = Leave { ..absence.leave, last_day: yesterday }
+    replace_leave(edit db, viewer, absence.id, absence.person_id, leave)
   } else {
-    db.absences.remove(id)
+    db.absences.remove(absence.id)
   }
 }
 

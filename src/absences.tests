@@ -1,6 +1,7 @@
+import json { Json }
 import tasks
 import test_tabs { css }
-import server/scenarios { wait }
+import server/scenarios { stored_rows, wait }
 import ../share/roster { march }
 import ./account { signed_in }
 import ./desk
@@ -275,6 +276,22 @@ fn plan_split_vacation(ann: Worker, bo: Worker, cy: Worker) {
   ann.goes_away(14, 16, bo)
 }
 
+data StoredDays { first_day: Int, last_day: Int }
+data StoredAbsence { person_id: Text, leave: StoredDays }
+
+StoredDays is Json
+StoredAbsence is Json
+
+// No query shows an absence that's over, so this reads their days in March from the disk.
+fn recorded(worker: Worker) -> List<(Int, Int)> {
+  end_of_february = 20_877  // in days since 1970
+  stored_rows("absences")
+    .map(row => json.decode<StoredAbsence>(row.value))
+    .filter(it => it.person_id == worker.id)
+    .map(it => (it.leave.first_day - end_of_february, it.leave.last_day - end_of_february))
+    .sorted()
+}
+
 test "coming back ends every absence that follows without a free day" with test_tabs {
   play(() => {
     (ann, bo, cy, maya) = (hire("Ann"), hire("Bo"), hire("Cy"), hire("Maya", :manager))
@@ -282,11 +299,39 @@ test "coming back ends every absence that follows without a free day" with test_
     _ = ann.adds("Payroll", 11)
     wait(72h)
     expect maya.client.send(Server.gaps.count()) == 1
-    tab = ann.client.open_tab("/")
+    tab = ann.client.open_tab(each("/", "/away"))
     tab.click("I'm back")
     tab.click("End it")
+    expect recorded(ann) == [(2, 3), (14, 16)]
     expect ann.absences().map(it => it.leave) == [days(14, 16, bo)]
     expect maya.client.send(Server.gaps.list()).when_due.is_empty()
     expect cy.client.send(Server.desk.today()).coming.is_empty()
+  })
+}
+
+// Each absence begins after a free day, or straight after the one before.
+data Part { is_after_free_day: Bool, extra_days: ExtraDays }
+type ExtraDays = Int where 0 <= it <= 2
+type Parts = List<Part> where it.size <= 5
+
+test "coming back frees just the days from today until the first free one" (parts: Parts) {
+  today = each(1, 2, 4)
+  play(() => {
+    var planned: List<(Int, Int)> = [(1, 2)], last = 2
+    for part in parts {
+      first = last + if part.is_after_free_day { 2 } else { 1 }
+      last = first + part.extra_days
+      planned.push((first, last))
+    }
+
+    // They're entered last first, so that their order on the server is no help.
+    ann = hire("Ann")
+    for span in reverse planned { ann.goes_away(span.0, span.1, none) }
+    wait(24h * (today - 1))
+    var free_day = today
+    while planned.any(it => it.0 <= free_day <= it.1) { free_day += 1 }
+    expect (ann.refusal(ann.coming_back()) == "") == (free_day > today)
+    past = planned.filter(it => it.0 < today).map(it => (it.0, min(it.1, today - 1)))
+    expect recorded(ann) == past + planned.filter(it => it.0 > free_day)
   })
 }

@@ -52,7 +52,7 @@ test "a deputy who is away throughout sees nothing, unless they come back" with 
     ann.goes_away(1, 5, bo)
     bo.goes_away(1, 5, none)
     expect bo.card(payroll) fails e and e.kind is :not_found
-    bo.client.send(Server.absences.end(Seen.of(bo.absences()[0])))
+    bo.client.send(bo.coming_back())
     expect bo.card(payroll).today.holder == bo.id
   })
 }
@@ -173,7 +173,11 @@ test "a deputy whose loan has ended can't tell what a task or its notes say" wit
   loss = each(Loss.all)
 
   // He's still the deputy, so if he moves or ends his own absence, he rightly gets the work back.
-  ways_back: List<Str> = ["POST /_calls/absences/change", "POST /_calls/absences/end"]
+  ways_back: List<Str> = [
+    "POST /_calls/absences/change",
+    "POST /_calls/absences/end",
+    "POST /_calls/absences/come_back",
+  ]
   two_worlds.run(play, except: if loss is :own_absence { ways_back } else { [] }, worlds => {
     (ann, bo, cy) = (hire("Ann"), hire("Bo"), hire("Cy"))
     (task_id, finished_id) = (ann.adds("Payroll", 3), ann.adds("Audit", 3))
@@ -185,7 +189,7 @@ test "a deputy whose loan has ended can't tell what a task or its notes say" wit
     lent = ann.absences()[0]
     match loss {
       :midnight => wait(15h)
-      :early_return => ann.client.send(Server.absences.end(Seen.of(lent)))
+      :early_return => ann.client.send(ann.coming_back())
       :new_deputy => {
         _ = ann.client.send(Server.absences.change(lent.id, Edit.of(lent.leave, days(1, 1, cy))))
       }
@@ -292,6 +296,8 @@ fn use_everything(name: Str, user: Worker, manager: Worker) {
   (kept, dropped) = (user.absences()[0], user.absences()[1])
   _ = user.client.send(Server.absences.change(kept.id, Edit.of(kept.leave, days(10, 13, manager))))
   user.client.send(Server.absences.end(Seen.of(dropped)))
+  user.goes_away(1, 2, none)
+  user.client.send(user.coming_back())
 
   id = manager.adds("Task for {name}", 11)
   manager.client.send(Server.work.reassign(manager.sees(id), user.id))

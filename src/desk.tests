@@ -1,7 +1,5 @@
-import calls { Seen }
 import test_tabs { BrowserTab, css }
 import server/scenarios { becomes_true, kill, start, wait }
-import ./absences
 import ./main { play }
 import ./office { hire }
 
@@ -105,7 +103,7 @@ test "a tick that arrives after the owner has come back is refused, and says why
     tab = bo.client.open_tab("/")
     tab.set_network(:late_request(2s))
     tab.click("Finish Payroll")
-    ann.client.send(Server.absences.end(Seen.of(ann.absences()[0])))
+    ann.client.send(ann.coming_back())
     expect becomes_true(5s, () => tab.has_text(css("body"), "isn't with you now"))
     expect ann.card(payroll).finished is none
   })

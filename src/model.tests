@@ -82,6 +82,7 @@ fn Model.open_titles(self, belongs: fn(Job) -> Bool) -> List<Text> {
 
 type Step =
   | go_away
+  | remove_absence
   | come_back
   | next_day
   | set_clock
@@ -107,6 +108,7 @@ fn take_step(edit model: Model, team: [Worker], edit dice: random.Rng) {
       deputy = if other == person { none } else { some(other) }
       go_away(edit model, team, Away { person, first, last: first + dice.below(3), deputy })
     }
+    :remove_absence => remove_absence(edit model, worker, person)
     :come_back => come_back(edit model, worker, person)
     :next_day => {
       wait(24h)
@@ -152,10 +154,20 @@ fn go_away(edit model: Model, team: [Worker], away: Away) {
 }
 
 // Ends the first that they entered of the absences that aren't over.
-fn come_back(edit model: Model, worker: Worker, person: Int) {
+fn remove_absence(edit model: Model, worker: Worker, person: Int) {
   at = model.absences.find_where(it => it.person == person and it.last >= model.today) else return
   worker.client.send(Server.absences.end(Seen.of(worker.absences()[0])))
   model.absences.remove(at)
+}
+
+// Goes a day at a time until one is free. The model doesn't look at days that are past.
+fn come_back(edit model: Model, worker: Worker, person: Int) {
+  var day = model.today
+  expect (worker.refusal(worker.coming_back()) == "") == (model.absence_on(person, day) is not none)
+  while model.absence_on(person, day) is not none {
+    model.absences.retain(it => it.person != person or it.last != day)
+    day += 1
+  }
 }
 
 // ## Comparing

@@ -30,6 +30,12 @@ pub fn Worker.absences(self) -> List<Absence> {
   @client.send(Server.team.current()).roster.absences_of(@id)
 }
 
+// The call that "I'm back" or "They're back" would make, from their screen as it is now.
+pub fn Worker.coming_back(self) -> ExportCall<()> {
+  shown = @client.send(Server.team.current())
+  Server.absences.come_back(@id, Seen.of(shown.roster.absence_on(@id, shown.today)))
+}
+
 pub fn due_on(title: Str, day: Int) -> Details { Details { title, due: march(day) } }
 
 // Returns the new task's id.

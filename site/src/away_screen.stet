@@ -73,7 +73,11 @@ view AbsenceCard(absence: Absence, team: Team) {
           <button class="ghost small" aria-label="Change {@title}" on.click={@is_editing = true}>
             "Change"
           </button>
-          <EndButton absence={absence} team={team} class="ghost small"/>
+          if @leave.includes(team.today) {
+            <BackButton person_id={absence.person_id} team={team} class="ghost small"/>
+          } else {
+            <RemoveButton absence={absence} class="ghost small"/>
+          }
         </div>
       }
     </div>
@@ -90,30 +94,32 @@ view AbsenceCard(absence: Absence, team: Team) {
   }
 }
 
-// Cancels an absence, or ends it early if it has begun.
-pub view EndButton(absence: Absence, team: Team, ...button) {
+view RemoveButton(absence: Absence, ...button) {
   live decision = calls.deciding_on(absence)
-  live has_begun = absence.leave.first_day <= team.today
 
-  fn is_confirmed() -> Bool {
-    if @has_begun {
-      await dialog.confirm(
-        "End this absence now?",
-        detail: "The work that's lent goes back to its owner today.",
-        accept: "End it",
-      )
-    } else {
-      await dialog.confirm("Remove this absence?", accept: "Remove it", is_destructive: true)
+  fn remove() {
+    if await dialog.confirm("Remove this absence?", accept: "Remove it", is_destructive: true) {
+      await Server.absences.end(@decision.seen)
     }
   }
 
-  <button on.click={if await is_confirmed() { await Server.absences.end(@decision.seen) }} ...>
-    if not @has_begun {
-      "Remove"
-    } else if absence.person_id == team.me {
-      "I'm back"
-    } else {
-      "They're back"
+  <button on.click={await remove()} ...>"Remove"</button>
+}
+
+pub view BackButton(person_id: Text, team: Team, ...button) {
+  live decision = calls.deciding_on(team.roster.absence_on(person_id, team.today))
+
+  fn come_back() {
+    if await dialog.confirm(
+      "End this absence now?",
+      detail: "The work that's lent goes back to its owner today.",
+      accept: "End it",
+    ) {
+      await Server.absences.come_back(person_id, @decision.seen)
     }
+  }
+
+  <button on.click={await come_back()} ...>
+    if person_id == team.me { "I'm back" } else { "They're back" }
   </button>
 }

@@ -5,7 +5,7 @@ import ../../src/cards { TaskCard }
 import ../../src/desk { Desk, Loan }
 import ../../src/news
 import ../../src/team { Team }
-import ./away_screen { EndButton }
+import ./away_screen { BackButton }
 import ./chains { ChainLine }
 import ./dates
 import ./layout { Shell }
@@ -53,13 +53,13 @@ fn summary(desk: Desk, team: Team) -> Text {
 
 view OwnTasks(tasks: List<TaskCard>, team: Team) {
   <section id="own">
-    if team.roster.absence_on(team.me, team.today) is some(absence) {
+    if team.roster.absence_on(team.me, team.today) is not none {
       <header>
         <hgroup>
           <h2>"Lent while you're away"</h2>
           <p><ChainLine chain={team.roster.chain(team.me, team.today)} roster={team.roster}/></p>
         </hgroup>
-        <EndButton absence={absence} team={team}/>
+        <BackButton person_id={team.me} team={team}/>
       </header>
     } else {
       <h2>"Your own tasks"</h2>
