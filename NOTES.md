@@ -4,7 +4,6 @@
 The brief leaves these open. Each says what the app does for now.
 
 - **Should there be a limit on one person's tasks and notes?** There's none, so a colleague with a script can fill the server. Beyond some 57,000 unread notes, "I've caught up" is refused as too large, until their task is deleted. The alternative is a quota for each person and each task.
-- **Should "I'm back" end all of the absences that follow each other without a break?** It ends only today's, so if a vacation was split between two deputies, the work is lent again when the second part begins.
 - **Must people's names differ?** No, and anyone can rename themselves. So a note can seem to be a colleague's, and two people can look alike in the list of deputies. The alternative is to refuse a name that's taken.
 - **Should an owner be told if a manager edits, deletes or reassigns their task?** They aren't, and a task that's gone takes its unread notes with it. The alternative is a line in their news.
 - **May an owner who is away finish their own task?** No, since they aren't its holder. They can press "I'm back" first.
@@ -45,11 +44,16 @@ What people are shown
 18. The managers' list has just the open tasks that fall due with nobody present. So that it misses none, nobody who owns a task is ever removed.
 19. An owner who is present is shown every note that others have written on their tasks since they last caught up, even if the server's clock has been set back. Only they can catch up, and only on what was on their screen.
 
+Coming back
+
+20. After "I'm back" or "They're back", the person has no absence from today through the last day of that unbroken time away. Its days that are past stay recorded, and no other absence changes.
+
 ## Other rules that people will notice
 - An absence is made of whole days, and includes its first and its last.
 - The whole team shares one "today", which changes at midnight in the team's time zone. That's UTC until a manager sets it.
 - A deputy holds all of the owner's open tasks, including those that are due after the owner is back.
 - Someone who has left still passes work to their deputy on the days of an absence. On other days they're a dead end.
+- The confirmation of "I'm back" gives the last day that's being given up. It's refused if any of those absences has changed since it was shown, or another has joined them, and works when it's pressed again. "Remove" and editing affect one absence alone.
 - Delete is refused if a note has been added since the task was shown, and works when it's pressed again. A new note doesn't stop anyone finishing a task.
 - Whatever others have written on someone's tasks, or finished for them, stays at the top of their Today screen until they press "I've caught up". It's held back while they're away.
 - A search can be up to 200 characters long, and finds the tasks that have all of its words.

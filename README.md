@@ -36,6 +36,9 @@ What people may do
 - No mutation saves an absence that overlaps another of the same person's, adds one beyond the 366 that they may have planned, or gives a task to an unknown owner.
 - No mutation edits a note, removes one while its task remains, gives a note or a finish a false time, or catches up for someone else.
 
+Coming back
+- Once "I'm back" is accepted, the person has no absence from today through the last day of their unbroken time away. Its past days are kept with their deputy, and no other absence has changed.
+
 ### Where the proofs stop
 - They rely on Stet's store, and on its sign-in for who is calling and in what role. They say nothing of a call that panics.
 - They take today's date as given, and go by a person's saved row for whether they've joined or left.
@@ -54,6 +57,7 @@ Each change is checked for these, and isn't saved if it breaks one.
 - What's coming to you, the Tasks screen, the count of uncovered tasks, the finished tasks in the news, and that the news has nothing extra. src/model.tests compares these with a plain model, on generated steps.
 - The order of each list, when the news says "Welcome back", and the chain that's drawn for a stretch of days.
 - That a mutation saves what was asked for, apart from who finished a task. That includes who last changed an absence, and that catching up clears the news.
+- That "I'm back" is accepted unless that time away has changed since it was shown, and the day that its confirmation gives.
 - That Delete is refused if the task has a note that wasn't shown.
 - That no reply or refusal gives away a task or its notes to an outsider, a deputy whose loan has ended, a deputy who didn't finish it or a former owner.
 - That only managers see email addresses and uncovered tasks, or invite and disable people, and that visitors see nothing.
@@ -63,7 +67,7 @@ Each change is checked for these, and isn't saved if it breaks one.
 The tests time a team of 60 people with 480 absences and 5,000 tasks, and one owner with 366 absences and 5,000 tasks.
 
 ## Reading the code
-Start with share/roster.stet, which follows a chain for both the server and the page. Its lemmas are in share/proofs/. In src/, state.stet has what's saved, rules.stet how it may change, and access.stet who may see and do what. The screens are in site/src/. Run `stet accept` after changing a saved type.
+Start with share/roster.stet, which follows a chain for both the server and the page. Lemmas are in share/proofs/ and src/proofs/. In src/, state.stet has what's saved, rules.stet how it may change, and access.stet who may see and do what. The screens are in site/src/. Run `stet accept` after changing a saved type.
 
 The page uses Stet's look, data table, dialogs, toasts, tabs, menus, tooltips, combobox, avatars and icons. The timeline isn't a data table, since its bars span columns. Colleagues are picked with a plain select and not the combobox, since a team is short enough to scroll through.
 

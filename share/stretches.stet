@@ -1,6 +1,6 @@
 // Deputy chains over many days, in stretches during which nothing changes.
 import time { Date }
-import ./roster { Chain, Roster }
+import ./roster { Absence, Chain, Roster }
 
 // On each of these days, the owner's work goes the same way.
 pub data Stretch { owner_id: Text, first_day: Date, last_day: Date, chain: Chain }
@@ -208,10 +208,41 @@ pub fn passing_by(roster: Roster, absent_id: Str, from: Date, through: Date) -> 
 
 // The last day of the time away that includes `day`, which may be several absences in a row.
 pub fn away_through(roster: Roster, person_id: Str, day: Date) -> Date? {
+  claim if result is some(last_day) { day <= last_day }
+  claim every other: Date {
+    if day <= other {
+      is_away_throughout(roster, person_id, day, other)
+        == (result is some(last_day) and other <= last_day)
+    }
+  }
+
   var last_day = (try roster.absence_on(person_id, day)).leave.last_day
-  while last_day.plus_days(1) is some(next) and roster.absence_on(person_id, next) is some(later) {
+  while day_after(last_day) is some(next) and roster.absence_on(person_id, next) is some(later) {
+    invariant day <= last_day and is_away_throughout(roster, person_id, day, last_day)
+
     last_day = later.leave.last_day
   }
 
   last_day
+}
+
+pub spec fn is_away_throughout(roster: Roster, person_id: Str, from: Date, through: Date) -> Bool {
+  every day: Date {
+    if from <= day <= through {
+      any absence in roster.absences_of(person_id) { absence.leave.includes(day) }
+    }
+  }
+}
+
+// The absence that includes `day`, and each that follows on without a free day.
+pub fn absences_in_a_row(roster: Roster, person_id: Str, day: Date) -> List<Absence> {
+  claim every absence: Absence {
+    result.has(absence)
+      == (roster.absences_of(person_id).has(absence)
+        and day <= absence.leave.last_day
+        and is_away_throughout(roster, person_id, day, absence.leave.last_day))
+  }
+
+  last_day = away_through(roster, person_id, day) else return []
+  roster.absences_of(person_id).filter(it => day <= it.leave.last_day <= last_day)
 }

@@ -1,9 +1,13 @@
 // Entering an absence, changing it, and coming back early.
+part proofs/absences
+
 import calls { Edit, Seen }
 import time { Date }
 import server/backend { Tx }
-import ../share/roster { Absence, Leave }
+import ../share/roster { Absence, Leave, Roster }
+import ../share/stretches
 import ./access { Viewer }
+import ./roles
 import ./state { SavedAbsence, State }
 
 export mutation add(edit db: State, edit tx: Tx, person_id: Text, leave: Leave) {
@@ -39,15 +43,29 @@ export mutation end(edit db: State, edit tx: Tx, seen: Seen<Absence>) {
   give_up(edit db, viewer, saved.shown(id))
 }
 
-// This is "I'm back", or a manager's "They're back".
-export mutation come_back(edit db: State, edit tx: Tx, person_id: Text, seen: Seen<Absence?>) {
+// Ends today's absence, and removes each that follows on without a free day.
+export mutation come_back(edit db: State, edit tx: Tx, person_id: Text, seen: Seen<List<Absence>>) {
   claim if succeeds { has_come_back(old db, db, person_id, (old db).today(tx.now)) }
+
+  // The proofs of the rules can't see into the loop, so they go by these.
+  claim if succeeds { person_id == tx.user_id or roles.is_manager(tx.role) }
+  claim every id: Text {
+    if succeeds {
+      identical(db.absences.row(id), (old db).absences.row(id)) or is_apart(db, id)
+    }
+  }
 
   viewer = access.author(db, tx)
   access.check_acts_for(viewer, person_id)
-  current = viewer.roster.absence_on(person_id, viewer.today)
-  seen.check_unchanged(current)
-  give_up(edit db, viewer, current else fail calls.invalid("That person isn't away today."))
+  time_away = stretches.absences_in_a_row(viewer.roster, person_id, viewer.today)
+  seen.check_unchanged(time_away)
+  if time_away.is_empty() { fail calls.invalid("That person isn't away today.") }
+  proof roster_has_time_away(db, viewer.roster, person_id, viewer.today, time_away)
+  for done, absence in time_away {
+    invariant are_given_up(old db, db, person_id, viewer.today, time_away[..done])
+
+    give_up(edit db, viewer, absence)
+  }
 }
 
 // Of their unbroken time away, only the past is left, and no other absence has changed.
@@ -107,6 +125,7 @@ spec fn is_away_until(db: State, person_id: Text, today: Date, last_day: Date) -
 // The days that are already past stay recorded.
 fn give_up(edit db: State, viewer: Viewer, absence: Absence) {
   claim db.absences.differs_only_at(old db.absences, absence.id)
+  claim if succeeds { is_apart(db, absence.id) }
   claim if succeeds and absence.leave.last_day >= viewer.today {
     is_past_of(db.absences.row(absence.id), absence.person_id, absence.leave, viewer.today)
   }

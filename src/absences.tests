@@ -301,6 +301,7 @@ test "coming back ends every absence that follows without a free day" with test_
     expect maya.client.send(Server.gaps.count()) == 1
     tab = ann.client.open_tab(each("/", "/away"))
     tab.click("I'm back")
+    expect tab.has_text(css("dialog"), "every day through Fri, Mar 12.")
     tab.click("End it")
     expect recorded(ann) == [(2, 3), (14, 16)]
     expect ann.absences().map(it => it.leave) == [days(14, 16, bo)]
@@ -333,5 +334,114 @@ test "coming back frees just the days from today until the first free one" (part
     expect (ann.refusal(ann.coming_back()) == "") == (free_day > today)
     past = planned.filter(it => it.0 < today).map(it => (it.0, min(it.1, today - 1)))
     expect recorded(ann) == past + planned.filter(it => it.0 > free_day)
+  })
+}
+
+test "Remove takes one absence alone, and a manager can bring someone back" with test_tabs {
+  play(() => {
+    (ann, maya) = (hire("Ann"), hire("Maya", :manager))
+    plan_split_vacation(ann, hire("Bo"), hire("Cy"))
+    wait(72h)
+    own = ann.client.open_tab("/away")
+    own.click(css("#own-absences article:nth-of-type(2) button", text: "Remove"))
+    own.click("Remove it")
+    expect recorded(ann) == [(2, 5), (10, 12), (14, 16)]
+
+    office = maya.client.open_tab("/away")
+    office.click("They're back")
+    expect office.has_text(css("dialog"), "every day through Fri, Mar 5.")
+    office.click("End it")
+    expect recorded(ann) == [(2, 3), (10, 12), (14, 16)]
+  })
+}
+
+test "coming back is refused if an absence joins the rest while it's being confirmed"
+    with test_tabs {
+  play(() => {
+    (ann, maya) = (hire("Ann"), hire("Maya", :manager))
+    ann.goes_away(2, 5, none)
+    wait(72h)
+    tab = ann.client.open_tab(each("/", "/away"))
+    tab.click("I'm back")
+    maya.client.send(Server.absences.add(ann.id, days(6, 9, none)))
+    wait(each(0s, 5s, 15m))
+    expect tab.has_text(css("dialog"), "every day through Fri, Mar 5.")
+    tab.click("End it")
+    expect tab.has_text(css("body"), "changed") and recorded(ann) == [(2, 5), (6, 9)]
+
+    tab.click("I'm back")
+    expect tab.has_text(css("dialog"), "every day through Tue, Mar 9.")
+    tab.click("End it")
+    expect recorded(ann) == [(2, 3)]
+  })
+}
+
+test "Remove's question goes if the absence begins, and doesn't turn into coming back"
+    with test_tabs {
+  play(() => {
+    ann = hire("Ann")
+    ann.goes_away(2, 5, none)
+    ann.goes_away(6, 9, none)
+    wait(14h + 59m)
+    tab = ann.client.open_tab("/away")
+    tab.click(css("#own-absences article:nth-of-type(1) button", text: "Remove"))
+    wait(3m)
+    expect not tab.is_visible("Remove it") and tab.is_visible("I'm back")
+    expect recorded(ann) == [(2, 5), (6, 9)]
+  })
+}
+
+type Meanwhile = new_deputy | shorten | remove | fill_free_day | change_later | colleague_leaves
+
+test "coming back is refused just if that time away has changed since it was shown" {
+  meanwhile = each(Meanwhile.all)
+  play(() => {
+    (ann, bo, cy) = (hire("Ann"), hire("Bo"), hire("Cy"))
+    plan_split_vacation(ann, bo, cy)
+    wait(72h)
+    (stale, shown) = (ann.coming_back(), ann.absences())
+    match meanwhile {
+      :new_deputy => changes(ann, shown[1], days(6, 9, bo))
+      :shorten => changes(ann, shown[2], days(10, 11, none))
+      :remove => ann.client.send(Server.absences.end(Seen.of(shown[1])))
+      :fill_free_day => ann.goes_away(13, 13, none)
+      :change_later => changes(ann, shown[3], days(14, 20, bo))
+      :colleague_leaves => bo.goes_away(13, 13, none)
+    }
+
+    before = recorded(ann)
+    if meanwhile is :change_later | :colleague_leaves {
+      expect ann.refusal(stale) == "" and recorded(ann) == [(2, 3), before[3]]
+    } else {
+      expect ann.refusal(stale).contains("changed since you saw it") and recorded(ann) == before
+    }
+  })
+}
+
+fn changes(worker: Worker, absence: Absence, leave: Leave) {
+  _ = worker.client.send(Server.absences.change(absence.id, Edit.of(absence.leave, leave)))
+}
+
+test "only a manager can bring someone else back, and only if they're away" {
+  play(() => {
+    (ann, bo, maya) = (hire("Ann"), hire("Bo"), hire("Maya", :manager))
+    ann.goes_away(2, 3, bo)
+    expect maya.refusal(ann.coming_back()) == "That person isn't away today."
+    ann.goes_away(1, 1, bo)
+    expect bo.refusal(ann.coming_back()) == "Only a manager can do that for someone else."
+    expect maya.refusal(ann.coming_back()) == "" and recorded(ann).is_empty()
+  })
+}
+
+test "an absence that's entered just as someone comes back is never given up unseen" {
+  play(() => {
+    (ann, maya) = (hire("Ann"), hire("Maya", :manager))
+    ann.goes_away(1, 2, none)
+    ann.goes_away(3, 5, none)
+    sent = [(ann, ann.coming_back()), (maya, Server.absences.add(ann.id, days(6, 9, none)))]
+    simulate(only: [], () => {
+      told = tasks.map_index(2, i => sent[i].0.refusal(sent[i].1))
+      expect recorded(ann) == if told[0] == "" { [(6, 9)] } else { [(1, 2), (3, 5), (6, 9)] }
+    })
   })
 }

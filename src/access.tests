@@ -34,13 +34,14 @@ test "each route keeps users apart" with scenarios {
 test "only a manager can tell what a colleague's email address is" with scenarios {
   set_time_limit(5m)
   two_worlds.run(play, worlds => {
-    (admin, (bo, _)) = (signed_in("admin"), invited("bo"))
+    (admin, (bo, bo_id)) = (signed_in("admin"), invited("bo"))
     _ = worlds.secretly_either(
       owner: admin,
       outsiders: [bo, anonymous()],
       () => admin.post_call(Server.people.invite("Ann", "ann@example.com", :colleague)),
       () => admin.post_call(Server.people.invite("Ann", "amy@example.com", :colleague)),
     )
+    _ = bo.post_call(Server.work.add(bo_id, due_on("Mine", 3)))
     for outsider in [bo, anonymous()] { try_other_writes(outsider) }
   })
 }
@@ -260,6 +261,12 @@ fn rewrite(owner: Worker, task_id: Str, details: Details, note: Str) -> Reply {
 fn try_other_writes(outsider: TestClient) {
   _ = outsider.post_call(Server.news.catch_up(Seen.of(news.Contents {})))
   _ = outsider.post_call(Server.team.set_time_zone(Edit.of("UTC", "Asia/Tokyo")))
+
+  // Only someone who is away can come back, so a colleague first takes the day off.
+  shown = outsider.send(Server.team.current()) catch _ { return }
+  day_off = Server.absences.add(shown.me, days(shown.today.day, shown.today.day, none))
+  colleague = Worker { client: outsider, id: shown.me }
+  if colleague.refusal(day_off) == "" { outsider.send(colleague.coming_back()) }
 }
 
 // List what a lower role may use after `except`, so that a route that's added later is refused too.

@@ -2,6 +2,7 @@
 import calls { ExportCall, Seen }
 import server/scenarios { TestClient }
 import ../share/roster { Absence, Leave, march }
+import ../share/stretches
 import ./absences
 import ./cards { TaskCard, Version }
 import ./notes
@@ -33,7 +34,10 @@ pub fn Worker.absences(self) -> List<Absence> {
 // The call that "I'm back" or "They're back" would make, from their screen as it is now.
 pub fn Worker.coming_back(self) -> ExportCall<()> {
   shown = @client.send(Server.team.current())
-  Server.absences.come_back(@id, Seen.of(shown.roster.absence_on(@id, shown.today)))
+  Server.absences.come_back(
+    @id,
+    Seen.of(stretches.absences_in_a_row(shown.roster, @id, shown.today)),
+  )
 }
 
 pub fn due_on(title: Str, day: Int) -> Details { Details { title, due: march(day) } }

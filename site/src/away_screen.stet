@@ -106,13 +106,17 @@ view RemoveButton(absence: Absence, ...button) {
   <button on.click={await remove()} ...>"Remove"</button>
 }
 
+// Ends the time away of someone who is away today, however many absences that is.
 pub view BackButton(person_id: Text, team: Team, ...button) {
-  live decision = calls.deciding_on(team.roster.absence_on(person_id, team.today))
+  live decision = calls.deciding_on(stretches.absences_in_a_row(team.roster, person_id, team.today))
 
   fn come_back() {
+    last_day = stretches.away_through(team.roster, person_id, team.today)
+      else panic("this is only drawn for someone who is away")
+    through = dates.with_weekday(last_day, team.today)
     if await dialog.confirm(
-      "End this absence now?",
-      detail: "The work that's lent goes back to its owner today.",
+      "End this time away now?",
+      detail: "This gives up every day through {through}. The work that's lent goes back to its owner today.",
       accept: "End it",
     ) {
       await Server.absences.come_back(person_id, @decision.seen)
