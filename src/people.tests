@@ -1,7 +1,9 @@
+import calls { Edit }
 import test_tabs { open_tab }
 import server/scenarios { TestClient, anonymous, checkpoint, wait }
 import ./account { mailed_code, signed_in }
 import ./main { play }
+import ./office { Worker, hire }
 import ./people
 import ./reset
 import ./roles { Role }
@@ -95,5 +97,39 @@ test "someone is active just when they've accepted and aren't disabled" (steps: 
       expect is_active(admin, id)
         == (listed is some(ann) and not ann.is_invited and not ann.is_disabled)
     }
+  })
+}
+
+// ## Names
+
+const taken = "Someone already has that name."
+
+// Returns what they're told, or "" if it's accepted.
+fn renames(worker: Worker, name: Str) -> Text {
+  old_name = worker.client.send(Server.account.me()).name
+  worker.refusal(Server.account.rename(Edit.of(old_name, name)))
+}
+
+test "nobody can take a name that someone else has, or be invited by it" with scenarios {
+  play(() => {
+    (bo, cy, maya) = (hire("Bo"), hire("Cy"), hire("Maya", :manager))
+    expect renames(bo, "Maya") == taken and renames(bo, " maya ") == taken
+    expect renames(bo, "BO") == ""
+
+    maya.client.send(Server.people.set_disabled(cy.id, true))
+    (since, accounts) = (checkpoint(), maya.client.send(Server.people.list()))
+    expect maya.refusal(Server.people.invite("cy", "new@example.com", :colleague)) == taken
+    wait(10m)
+    expect since.outgoing_calls("MAIL").is_empty()
+    expect maya.client.send(Server.people.list()) == accounts
+
+    for _ in 0..2 {
+      maya.client.send(Server.people.invite("Di Park", "di@example.com", :colleague))
+      wait(10m)
+    }
+
+    expect since.outgoing_calls("MAIL").size == 2 and renames(bo, "di  park") == taken
+    maya.client.send(Server.people.withdraw(id_of(maya.client, "di")))
+    expect renames(bo, "di  park") == ""
   })
 }
