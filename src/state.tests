@@ -57,6 +57,37 @@ test "only a manager can change someone else, or set the time zone" {
   expect who_may(db => { db.time_zone = "Asia/Tokyo" }) == "maya"
 }
 
+fn give_name(edit db: State, id: Str, name: UserName) {
+  db.people.put(id, Person { name, has_joined: true })
+}
+
+// Everyone in the sample is already called "Someone".
+test "nobody is given a name that someone else has" {
+  expect who_may(db => give_name(edit db, "new", " SOMEONE")) == ""
+  expect who_may(db => give_name(edit db, "ann", " SOMEONE")) == "ann maya"
+  expect who_may(db => {
+    for id in ["ann", "bo"] { give_name(edit db, id, "Twin") }
+  }) == ""
+}
+
+test "an admin is let off that rule only as the server's settings add them" {
+  (user_id, id, expected) =
+    each(("new", "new", true), ("maya", "new", false), ("maya", "maya", false))
+  var before = sample()
+  give_name(edit before, "ann", "Admin")
+  var after = copy before, tx = saved_state.fake_tx(user_id, time_of_edit, Role.admin.rank())
+  give_name(edit after, id, "Admin")
+  saved_state.run_rules(before, after, edit tx)
+  expect (tx.broken_rule is none) == expected
+}
+
+test "names are compared without regard to case or extra spaces, but letter for letter" {
+  same = each("ZOË PARK", " zoë   park ", "Zoë\u{a0}Park\t", "Zoe\u{308} Park")
+  expect name_key(same) == name_key("Zoë Park")
+  different = each("Zoe Park", "ZoëPark", "Zoë P\u{430}rk")
+  expect name_key(different) != name_key("Zoë Park")
+}
+
 test "only a manager can change someone else's absences" {
   expect who_may(db => db.absences.put(each("anns", "new"), away("ann", 6, 9, "di"))) == "ann maya"
   expect who_may(db => db.absences.remove("anns")) == "ann maya"
