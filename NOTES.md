@@ -4,7 +4,6 @@
 The brief leaves these open. Each says what the app does for now.
 
 - **Should there be a limit on one person's tasks and notes?** There's none, so a colleague with a script can fill the server. Beyond some 57,000 unread notes, "I've caught up" is refused as too large, until their task is deleted. The alternative is a quota for each person and each task.
-- **Must people's names differ?** No, and anyone can rename themselves. So a note can seem to be a colleague's, and two people can look alike in the list of deputies. The alternative is to refuse a name that's taken.
 - **Should an owner be told if a manager edits, deletes or reassigns their task?** They aren't, and a task that's gone takes its unread notes with it. The alternative is a line in their news.
 - **May an owner who is away finish their own task?** No, since they aren't its holder. They can press "I'm back" first.
 - **May a manager choose someone else's deputy?** Yes, since someone has to enter a sick day or close a gap. The absence then says which manager last changed it.
@@ -48,6 +47,10 @@ Coming back
 
 20. After "I'm back" or "They're back", the person has no absence from today through the last day of that unbroken time away. Its days that are past stay recorded, and no other absence changes.
 
+Names
+
+21. No rename or invitation makes two people share a name who didn't before, counting those who are invited or disabled. Case and spaces at the ends are ignored, and a run of spaces counts as one.
+
 ## Other rules that people will notice
 - An absence is made of whole days, and includes its first and its last.
 - The whole team shares one "today", which changes at midnight in the team's time zone. That's UTC until a manager sets it.
@@ -56,4 +59,6 @@ Coming back
 - The confirmation of "I'm back" gives the last day that's being given up. It's refused if any of those absences has changed since it was shown, or another has joined them, and works when it's pressed again. "Remove" and editing affect one absence alone.
 - Delete is refused if a note has been added since the task was shown, and works when it's pressed again. A new note doesn't stop anyone finishing a task.
 - Whatever others have written on someone's tasks, or finished for them, stays at the top of their Today screen until they press "I've caught up". It's held back while they're away.
+- A name that's taken is refused with "Someone already has that name." People can change the capitals in their own name, an invitation can be sent again, and withdrawing one frees its name.
+- People who already share a name keep it, and can do all that anyone can. An admin who is added through the server's settings is never refused for their name.
 - A search can be up to 200 characters long, and finds the tasks that have all of its words.

@@ -9,6 +9,9 @@ A team's task list that follows each person's chosen deputies through overlappin
 
 NOTES.md has the rules, and what was decided where SPEC.md is silent.
 
+## Limits
+- A name that someone else has is refused, whatever its case or extra spaces. Letters that only look alike aren't caught, so "Maya" with a Cyrillic "а", or with an invisible character in it, counts as another name.
+
 ## Starting it
 
     ADMIN_EMAIL=you@example.com ADMIN_PASSWORD=a-long-password stet run --watch
@@ -39,6 +42,9 @@ What people may do
 Coming back
 - Once "I'm back" is accepted, the person has no absence from today through the last day of their unbroken time away. Its past days are kept with their deputy, and no other absence has changed.
 
+Names
+- No rename or invitation gives someone a name that anyone else has, unless it was already theirs.
+
 ### Where the proofs stop
 - They rely on Stet's store, and on its sign-in for who is calling and in what role. They say nothing of a call that panics.
 - They take today's date as given, and go by a person's saved row for whether they've joined or left.
@@ -58,6 +64,7 @@ Each change is checked for these, and isn't saved if it breaks one.
 - The order of each list, when the news says "Welcome back", and the chain that's drawn for a stretch of days.
 - That a mutation saves what was asked for, apart from who finished a task. That includes who last changed an absence, and that catching up clears the news.
 - That "I'm back" is accepted unless that time away has changed since it was shown, and the day that its confirmation gives.
+- Which spellings count as the same name, that a name that's free or already one's own is accepted, and that a refused invitation sends no mail.
 - That Delete is refused if the task has a note that wasn't shown.
 - That no reply or refusal gives away a task or its notes to an outsider, a deputy whose loan has ended, a deputy who didn't finish it or a former owner.
 - That only managers see email addresses and uncovered tasks, or invite and disable people, and that visitors see nothing.

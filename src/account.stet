@@ -1,10 +1,11 @@
 // Joining, signing in, and a user's own account.
 import calls { Edit }
+import error
 import server/backend { Password, Session, User }
 import ../share/joining { anyone_may_join }
 import ./account_mail
 import ./roles { Role }
-import ./state { database, Person, State }
+import ./state { database, name_key, Person, State }
 
 pub type UserName = state.UserName
 
@@ -28,9 +29,18 @@ export query me(user: User, db: State) -> Me {
 // A new server has nobody who could send an invitation, so its sign-in form says what to do.
 export query has_accounts(db: State) -> Bool by anyone { db.people.size() > 0 }
 
+// Anyone may keep the name that they have, even if they share it.
+pub fn check_name(db: State, id: Str, name: Str) {
+  if db.people.get(id) is some(person) and name_key(person.name) == name_key(name) { return }
+  if db.has_namesake(id, name) {
+    fail calls.invalid("Someone already has that name.", field: "name")
+  }
+}
+
 export mutation rename(user: User, edit db: State, name: Edit<UserName>) -> UserName {
   var person = own_row(db, user)
   person.name = name.over(person.name)
+  check_name(db, user.id, person.name)
   db.people.put(user.id, person)
   person.name
 }
@@ -51,6 +61,7 @@ export mutation join(
   if not anyone_may_join { fail calls.forbidden("You need an invitation to join.") }
   account_mail.check_can_send()
   backend.sign_up_with_code(edit session, email, password, code, database, (draft, user) => {
+    error.check(not draft.state.has_namesake(user.id, name), "Someone already has that name.")
     draft.state.people.insert(user.id, Person { name, has_joined: true })
   })
 }

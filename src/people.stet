@@ -22,6 +22,11 @@ pub fn add_first_admin() {
     database,
     Role.admin.rank(),
     (draft, admin) => {
+      // This is how the rule on names knows to let them in, even if someone else is called "Admin".
+      if draft.tx.user_id != admin.id or draft.tx.role != Role.admin.rank() {
+        panic("an admin from the settings is added by a change of their own")
+      }
+
       draft.state.people.insert(admin.id, Person { name: "Admin", has_joined: true })
     },
   )
@@ -67,6 +72,7 @@ Invitation is backend.Change {
     if @role is not :colleague { roles.check_at_least(staff.role, :admin) }
     member = password_reset.invite(edit tx, @email, members.as_staff(staff), database)
     members.set_role(edit tx, member.id, @role.rank(), members.as_staff(staff), database)
+    account.check_name(db, member.id, @name)
     db.people.put(member.id, Person { name: @name, has_joined: false })
   }
 }

@@ -1,8 +1,11 @@
-import calls { Edit }
+import calls { Edit, Seen }
+import tasks
 import test_tabs { open_tab }
-import server/scenarios { TestClient, anonymous, checkpoint, wait }
+import server/saved_state
+import server/scenarios { TestClient, anonymous, checkpoint, kill, run_command, start, wait }
 import ./account { mailed_code, signed_in }
 import ./main { play }
+import ./news
 import ./office { Worker, hire }
 import ./people
 import ./reset
@@ -132,4 +135,110 @@ test "nobody can take a name that someone else has, or be invited by it" with sc
     maya.client.send(Server.people.withdraw(id_of(maya.client, "di")))
     expect renames(bo, "di  park") == ""
   })
+}
+
+test "an invitation can't be sent again under a taken name, and its first link still works"
+    with scenarios {
+  play(() => {
+    maya = hire("Maya", :manager)
+    since = checkpoint()
+    maya.client.send(Server.people.invite("Di", "di@example.com", :colleague))
+    code = mailed_code("di", since)
+    expect maya.refusal(Server.people.invite("MAYA", "di@example.com", :colleague)) == taken
+    anonymous().send(Server.reset.set_password(code, "a-password"))
+    expect signed_in("di").send(Server.account.me()).name == "Di"
+  })
+}
+
+test "of several people who ask for one name at once, one gets it" with scenarios {
+  play(() => {
+    workers = [hire("Maya", :manager), hire("Ann"), hire("Bo")]
+    inviting = Server.people.invite("di", "di@example.com", :colleague)
+    simulate(only: [], () => {
+      told = tasks.map_index(3, i => if i == 0 {
+        workers[i].refusal(inviting)
+      } else {
+        renames(workers[i], "Di")
+      })
+
+      expect told.sorted() == ["", taken, taken]
+    })
+  })
+}
+
+test "both forms say that a name is taken" with scenarios, test_tabs {
+  play(() => {
+    _ = hire("Ann")
+    tab = hire("Maya", :manager).client.open_tab("/account")
+    tab.type("Your name", "ann")
+    tab.click("Save name")
+    expect tab.is_visible(taken)
+    tab.type("Your name", "Maya O")
+    tab.click("Save name")
+    expect tab.is_visible("Your name has been saved.") and not tab.is_visible(taken)
+
+    tab.click("People")
+    tab.click("Invite someone")
+    tab.type("Their name", "Ann")
+    tab.type("Their email", "other@example.com")
+    tab.click("Invite")
+    expect tab.is_visible(taken)
+  })
+}
+
+test "an admin from the server's settings is never refused for their name" with scenarios {
+  play(() => {
+    start(["ADMIN_EMAIL=second@example.com"])
+    expect signed_in("second").send(Server.people.list()).map(it => it.name) == ["Admin", "Admin"]
+  })
+}
+
+// Saves another "Ann", as an earlier release could. The rules now allow that only for a new admin.
+fn add_an_ann() {
+  with saved_state.Store = database.open(state.store_options) {
+    members.add_admin_from_env_with(
+      "ADMIN_EMAIL",
+      "ADMIN_PASSWORD",
+      database,
+      Role.admin.rank(),
+      (draft, ann) => {
+        draft.state.people.insert(ann.id, Person { name: "Ann", has_joined: true })
+      },
+    )
+  }
+}
+
+test "people who already share a name keep it, and can do all that they could" with scenarios {
+  settings: [Str] = ["ADMIN_EMAIL=admin@example.com", "ADMIN_PASSWORD=a-password"]
+  scenarios.run(
+    main.main,
+    settings: settings,
+    other_programs: _ => {
+      add_an_ann()
+      0
+    },
+    () => {
+      kill()
+      for name in ["first", "second"] {
+        variables: Text = "ADMIN_EMAIL={name}@example.com ADMIN_PASSWORD=a-password"
+        expect run_command(variables, program: "add-an-ann").exit_code == 0
+      }
+
+      start([])
+      admin = signed_in("admin")
+      anns = ["first", "second"].map(name => {
+        id = id_of(admin, name)
+        admin.send(Server.people.set_role(id, :colleague))
+        for is_disabled in [true, false] { admin.send(Server.people.set_disabled(id, is_disabled)) }
+        Worker { client: signed_in(name), id }
+      })
+
+      for ann in anns {
+        ann.client.send(Server.news.catch_up(Seen.of(news.Contents {})))
+      }
+
+      expect renames(anns[0], "Ann") == "" and renames(anns[0], "ANN") == ""
+      expect renames(anns[0], "Ann B") == "" and renames(anns[0], "Ann") == taken
+    },
+  )
 }
