@@ -71,7 +71,7 @@ Each change is checked for these, and isn't saved if it breaks one.
 - Accounts, screens that are out of date, people acting at once, lost replies and crashes.
 - Everything on the page.
 
-The tests time a team of 60 people with 480 absences and 5,000 tasks, and one owner with 366 absences and 5,000 tasks.
+The tests time a team of 60 people with 480 absences and 5,000 tasks, one owner with 366 absences and 5,000 tasks, and coming back from 366 absences in a row.
 
 ## Reading the code
 Start with share/roster.stet, which follows a chain for both the server and the page. Lemmas are in share/proofs/ and src/proofs/. In src/, state.stet has what's saved, rules.stet how it may change, and access.stet who may see and do what. The screens are in site/src/. Run `stet accept` after changing a saved type.

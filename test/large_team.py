@@ -1,13 +1,14 @@
 #!/usr/bin/env python3
 """Runs the built server with a large team, and checks the manager's list against a plain model.
-Then it gives all of the work to one person, and checks that the server is still quick."""
+Then it gives all of the work to one person, and checks that the server is still quick.
+Last, it brings someone back from as many absences in a row as they can plan."""
 import contextlib, datetime, http.client, json, os, pathlib, random, re, socket, subprocess
 import tempfile, time
 
 PEOPLE, ABSENCES_EACH, TASKS = 60, 8, 5000
 PASSWORD = "a-long-password"
 TODAY = datetime.date.today()
-MANY_ABSENCES, MANY_NOTES = 366, 500
+MANY_ABSENCES, MANY_NOTES, MANY_FINISHES = 366, 500, 500
 LONG_TITLE = "".join(random.Random(1).choices("abcdefghijklmnopqrstuvwxyzé", k=200))
 SLOWEST_SECONDS = 1.5  # The slowest query needs a tenth of this, but the machine may be busy.
 
@@ -117,6 +118,8 @@ def check_whole_team(server):
     assert timed(server, "search/tasks", status="open", query={})["total"] == TASKS
     timed(server, "desk/today")
     timed(server, "team/current")
+    timed(server, "people/invite", expected_status=400, name=f"person  {PEOPLE - 1}",
+          email="other@example.com", role="colleague")
 
 
 def signed_in(server, email):
@@ -165,6 +168,33 @@ def check_one_busy_owner(server):
         timed(owner, "search/tasks", expected_status=400, status="open", query={"search": search})
 
 
-for check in check_whole_team, check_one_busy_owner:
+def check_coming_back(server):
+    server.call("account/sign_in", email="admin@example.com", password=PASSWORD)
+    hire(server, 1)
+    owner_id = server.call("account/me")["id"]
+    deputy, deputy_id = signed_in(server, "p0@example.com")
+
+    def go_away(first, last):
+        leave = {"first_day": date(first), "last_day": date(last), "deputy_id": deputy_id}
+        server.call("absences/add", person_id=owner_id, leave=leave)
+
+    def planned():
+        return server.call("team/current")["roster"]["colleagues"][owner_id]["absences"]
+
+    go_away(-6, 0)
+    for _ in range(MANY_FINISHES):
+        details = {"title": LONG_TITLE, "due": date(0)}
+        task_id = server.call("work/add", owner_id=owner_id, details=details)
+        deputy.call("work/finish", seen={"id": task_id, "revision": 1})
+    for day in reversed(range(1, MANY_ABSENCES)):
+        go_away(day, day)
+
+    assert timed(deputy, "search/tasks", status="finished", query={})["total"] == MANY_FINISHES
+    timed(server, "absences/come_back", person_id=owner_id, seen=planned())
+    assert planned() == []
+    assert timed(deputy, "search/tasks", status="finished", query={})["total"] == 0
+
+
+for check in check_whole_team, check_one_busy_owner, check_coming_back:
     with running_server() as started:
         check(started)
