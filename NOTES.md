@@ -1,16 +1,7 @@
 # Notes
 
 ## Open questions
-The brief leaves these open. Each says what the app does for now.
-
-- **Should there be a limit on one person's tasks and notes?** There's none, so a colleague with a script can fill the server. Beyond some 57,000 unread notes, "I've caught up" is refused as too large, until their task is deleted. The alternative is a quota for each person and each task.
-- **Should an owner be told if a manager edits, deletes or reassigns their task?** They aren't, and a task that's gone takes its unread notes with it. The alternative is a line in their news.
-- **May an owner who is away finish their own task?** No, since they aren't its holder. They can press "I'm back" first.
-- **May a manager choose someone else's deputy?** Yes, since someone has to enter a sick day or close a gap. The absence then says which manager last changed it.
-- **Is an overdue task "falling due with nobody present"?** It's judged by today, and not by the day that it was due. It's on the manager's list for as long as nobody holds it.
-- **Do weekends and public holidays count as absences?** No. People are present on every day that they haven't entered.
-- **Are a reassigned task's notes news to its new owner?** Only those written since the new owner last caught up. The rest are on the task's own screen, so a task can arrive with no news at all. The alternative is to count them all as news.
-- **Is there only one manager?** There may be several, and each manages the whole team. An admin is a manager who also gives out roles.
+There are none.
 
 ## Rules that must always hold
 Who holds a task
@@ -53,12 +44,20 @@ Names
 
 ## Other rules that people will notice
 - An absence is made of whole days, and includes its first and its last.
+- Weekends and public holidays aren't absences. People are present on every day that they haven't entered.
 - The whole team shares one "today", which changes at midnight in the team's time zone. That's UTC until a manager sets it.
+- There may be several managers, and each manages the whole team. An admin is a manager who also gives out roles.
+- A manager may choose someone else's deputy, as when they enter a sick day or close a gap. The absence then says which manager last changed it.
+- An owner who is away can't finish their own task, unless they're a manager. They can press "I'm back" first.
+- An overdue task is judged by today, and not by the day that it was due. It's on the managers' list for as long as nobody holds it.
 - A deputy holds all of the owner's open tasks, including those that are due after the owner is back.
 - Someone who has left still passes work to their deputy on the days of an absence. On other days they're a dead end.
 - The confirmation of "I'm back" gives the last day that's being given up. It's refused if any of those absences has changed since it was shown, or another has joined them, and works when it's pressed again. "Remove" and editing affect one absence alone.
 - Delete is refused if a note has been added since the task was shown, and works when it's pressed again. A new note doesn't stop anyone finishing a task.
 - Whatever others have written on someone's tasks, or finished for them, stays at the top of their Today screen until they press "I've caught up". It's held back while they're away.
+- An owner isn't told if a manager edits, deletes or reassigns their task, and a task that's gone takes its unread notes with it.
+- A reassigned task's notes are news to its new owner only if they were written since that person last caught up. The rest are on the task's own screen, so a task can arrive with no news at all.
 - A name that's taken is refused with "Someone already has that name." People can change the capitals in their own name, an invitation can be sent again, and withdrawing one frees its name.
 - People who already share a name keep it, and can do all that anyone can. An admin who is added through the server's settings is never refused for their name.
+- Tasks and notes have no quota. README.md gives the limit on catching up.
 - A search can be up to 200 characters long, and finds the tasks that have all of its words.

@@ -11,6 +11,8 @@ NOTES.md has the rules, and what was decided where SPEC.md is silent.
 
 ## Limits
 - A name that someone else has is refused, whatever its case or extra spaces. Letters that only look alike aren't caught, so "Maya" with a Cyrillic "а", or with an invisible character in it, counts as another name.
+- Tasks and notes have no quota, since colleagues are invited and can be disabled. But beyond some 57,000 unread notes, "I've caught up" is refused as too large, until the tasks that have them are deleted. A finished task in the news counts as two notes.
+- One person can plan up to 366 absences, and a search can have up to 200 characters.
 
 ## Starting it
 
@@ -64,7 +66,7 @@ Each change is checked for these, and isn't saved if it breaks one.
 - The order of each list, when the news says "Welcome back", and the chain that's drawn for a stretch of days.
 - That a mutation saves what was asked for, apart from who finished a task. That includes who last changed an absence, and that catching up clears the news.
 - That "I'm back" is accepted unless that time away has changed since it was shown, and the day that its confirmation gives.
-- Which spellings count as the same name, that a name that's free or already one's own is accepted, and that a refused invitation sends no mail.
+- Which spellings count as the same name, that a name that's free or already one's own is accepted, that an admin from the settings is never refused for theirs, and that a refused invitation sends no mail.
 - That Delete is refused if the task has a note that wasn't shown.
 - That no reply or refusal gives away a task or its notes to an outsider, a deputy whose loan has ended, a deputy who didn't finish it or a former owner.
 - That only managers see email addresses and uncovered tasks, or invite and disable people, and that visitors see nothing.
