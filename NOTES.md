@@ -16,7 +16,7 @@ What people may do
 
 7. Only today's holder or a manager can mark a task finished, and it's recorded in their own name.
 8. Only its owner, today's holder or a manager can reopen a task, or write a note on it. Once it's finished, a holder who is neither its owner nor a manager can do so only if they finished it.
-9. Only its owner or a manager can add, edit or delete a task. Only a manager can give it a new owner.
+9. Only its owner or a manager can add, edit or delete a task, or start, change or stop its schedule. Only a manager can give it a new owner. The one exception is that finishing a task hands its schedule on to the next (rule 23).
 10. A note is in its writer's name, and has the time at which it was written. It's never changed, and it stays for just as long as its task does.
 11. Only the person themselves or a manager can enter or change an absence.
 12. Only a manager can invite or disable someone, or set the team's time zone.
@@ -31,7 +31,7 @@ What people may see
 What people are shown
 
 17. Today lists just someone's own open tasks, and those of each person whose work they hold today.
-18. The managers' list has just the open tasks that fall due with nobody present. So that it misses none, nobody who owns a task is ever removed.
+18. The managers' first list has just the open tasks that fall due with nobody present, and their third has just those that have a later date with nobody present. So that they miss none, nobody who owns a task is ever removed.
 19. An owner who is present is shown every note that others have written on their tasks since they last caught up, even if the server's clock has been set back. Only they can catch up, and only on what was on their screen.
 
 Coming back
@@ -41,6 +41,12 @@ Coming back
 Names
 
 21. No rename or invitation makes two people share a name who didn't before, counting those who are invited or disabled. Case and spaces at the ends are ignored, and a run of spaces counts as one.
+
+Tasks that repeat
+
+22. Each date of a schedule becomes a task just once, in order. None is skipped or doubled unless the owner or a manager changes or ends the schedule.
+23. Finishing a task that repeats makes the next one, with the same owner, title, instructions and schedule, due on the schedule's next date. Nobody has a say in those by finishing it.
+24. A finished task doesn't repeat, and nor does it when it's reopened.
 
 ## Other rules that people will notice
 - An absence is made of whole days, and includes its first and its last.
@@ -61,3 +67,14 @@ Names
 - People who already share a name keep it, and can do all that anyone can. An admin who is added through the server's settings is never refused for their name.
 - Tasks and notes have no quota. README.md gives the limit on catching up.
 - A search can be up to 200 characters long, and finds the tasks that have all of its words.
+- A task can repeat every 1 to 52 weeks, or every 1 to 12 months. Its schedule starts at its due date, and runs through its "Until" date if it has one. An Until before that start is refused.
+- Months keep the start's day of the month. One that's too short uses its last day, which doesn't shift later dates. Weekends and absences move no date.
+- The next task has no notes, and may already be overdue. It's made even if its owner has left. The finisher is told when it's due, or that there's none. Reopening, or undoing a finish, leaves it where it is.
+- A new title or instructions carry on to later tasks, and so does a new owner. A new due date moves that task alone, even past the next date or the Until.
+- Ticking "Move later dates too", or changing how often a task repeats, starts its schedule afresh from the due date that's being saved. Changing only the Until doesn't. An Until that's after the start, but before the next date, makes the open task the last.
+- Deleting the open task ends its schedule, and the confirmation says so. Finished ones stay.
+- A task's "later dates" are those of its schedule that haven't become tasks yet, from today through 366 days after today. Each is held by whoever holds the owner's work on that date. They aren't tasks, so they can't be finished or written on, and aren't counted.
+- A date that passes while an earlier task is still open is no longer a later date, but still becomes a task in its turn.
+- A task's own screen shows up to six of its later dates. "Coming to you" gives those that fall in each coming loan.
+- The third list has one row for each task, soonest first. The count in the menu is of the tasks on the first list or the third, each counted once. Uncovered doesn't say that all is covered while either has a row.
+- The news gives the due date of every finished task, since those of one schedule share a title.
