@@ -36,6 +36,7 @@ pub data TaskCard {
   owner_id: Text,
   today: Chain,
   when_due: Chain,  // For an overdue task, this is today's chain.
+  later_dates: List<Date>,  // Soonest first.
   finished: Finished?,
   latest_note: ShownNote?,
   allowed: List<TaskAction>,
@@ -60,6 +61,7 @@ pub fn TaskCard.new(db: State, viewer: Viewer, found: VisibleTask) -> TaskCard {
     owner_id: found.owner_id,
     today: roster.chain(found.owner_id, viewer.today),
     when_due: roster.chain(found.owner_id, max(task.details.due, viewer.today)),
+    later_dates: task.schedule()?.later_dates(viewer.today) else [],
     finished: finished(viewer, found),
     latest_note: notes.on_task(db, viewer, found).last(),
     allowed: TaskAction.all.filter(action => access.task_refusal(viewer, found, action) is none),

@@ -1,7 +1,9 @@
 // What the scenes share. Each starts on Monday, March 1, 2027, just after 09:00 UTC.
-import calls { ExportCall, Seen }
+import calls { Edit, ExportCall, Seen }
+import time { Date }
 import server/scenarios { TestClient }
 import ../share/roster { Absence, Leave, march }
+import ../share/schedules { Interval, Repeat }
 import ../share/stretches
 import ./absences
 import ./cards { TaskCard, Version }
@@ -45,6 +47,27 @@ pub fn due_on(title: Str, day: Int) -> Details { Details { title, due: march(day
 // Returns the new task's id.
 pub fn Worker.adds(self, title: Str, due: Int) -> Text {
   @client.send(Server.work.add(@id, due_on(title, due)))
+}
+
+pub fn repeating(title: Str, due: Date, interval: Interval, until: Date? = none) -> Details {
+  Details { title, due, repeat: Repeat { interval, until } }
+}
+
+pub fn Worker.plans(self, details: Details) -> Text { @client.send(Server.work.add(@id, details)) }
+
+// It's due on Friday the 5th, and repeats every week.
+pub fn Worker.adds_payroll(self) -> Text { @plans(repeating("Payroll", march(5), :weeks(1))) }
+
+// The call that Save would make, from their screen as it is now.
+pub fn Worker.editing(self, task_id: Str, moves_later_dates: Bool = false, make_edit: fn(edit Details)) -> ExportCall<Details> {
+  shown = @card(task_id).details
+  var typed = copy shown
+  make_edit(edit typed)
+  Server.work.change(task_id, Edit.of(shown, typed), moves_later_dates)
+}
+
+pub fn Worker.edits(self, task_id: Str, moves_later_dates: Bool = false, make_edit: fn(edit Details)) {
+  _ = @client.send(@editing(task_id, moves_later_dates: moves_later_dates, make_edit))
 }
 
 pub fn Worker.card(self, task_id: Str) -> TaskCard { @client.send(Server.cards.one(task_id)) }

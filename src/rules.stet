@@ -183,10 +183,14 @@ fn absences_are_few(before: State, after: State, tx: Tx) -> Bool {
 
 fn owners_edit(before: State, after: State, tx: Tx) -> Bool {
   after.tasks.all_changes(before.tasks, (_, old_row, new_row) => match (old_row, new_row) {
-    (some(was), some(now)) => inside(was).details == inside(now).details or acts_for(tx, was.owner)
+    (some(was), some(now)) => is_unedited(inside(was), inside(now)) or acts_for(tx, was.owner)
     (some(row), none) | (none, some(row)) => acts_for(tx, row.owner)
     (none, none) => true
   })
+}
+
+fn is_unedited(was: Task, now: Task) -> Bool {
+  now.details == was.details and now.progress == was.progress
 }
 
 fn managers_reassign(before: State, after: State, tx: Tx) -> Bool {

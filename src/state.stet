@@ -10,6 +10,7 @@ import server/private_rows { Private }
 import server/saved_state { Tx }
 import server/store
 import ../share/roster { Absence, Colleague, Leave, Roster }
+import ../share/schedules { Progress, Repeat, Schedule }
 import ./roles { Role }
 
 // A form shows the message that follows each `where`.
@@ -60,13 +61,27 @@ pub type Title = Text
 pub type Instructions = Text where it.char_count() <= 4_000, "Keep this to 4,000 characters."
 
 // What an owner says about their task.
-pub data Details { title: Title, due: Date, instructions: Instructions = "" }
+pub data Details {
+  title: Title,
+  due: Date,
+  instructions: Instructions = "",
+  repeat: Repeat? = none,
+}
 
 pub data Finish { person_id: Text, at: Moment, id: Text = "" }
 
 // A task's owner is the owner of its Private row. Its holder isn't saved, but is worked out from
 // the absences, so nothing has to happen at midnight. `revision` goes up with each change.
-pub data Task { details: Details, finish: Finish? = none, revision: Int = 1 }
+pub data Task {
+  details: Details,
+  finish: Finish? = none,
+  revision: Int = 1,
+  progress: Progress? = none,
+} where (details.repeat is none) == (progress is none)
+
+pub fn Task.schedule(self) -> Schedule? {
+  Schedule { repeat: try @details.repeat, progress: try @progress }
+}
 
 // Both of these are by owner.
 pub data TaskIndexes { open: store.Index<Text>, finished: store.Index<Text> }

@@ -116,6 +116,32 @@ test "only its owner or a manager can add, edit or delete a task" {
   expect who_may(db => db.tasks.remove("done")) == "ann maya"
 }
 
+// Ann's Payroll repeats every week from the 4th, and has reached this day.
+fn weekly(reached: Int) -> Task {
+  Task {
+    details: Details {
+      title: "Payroll",
+      due: march(reached),
+      repeat: Repeat { interval: :weeks(1) },
+    },
+    progress: Progress { start: march(4), reached: march(reached) },
+  }
+}
+
+fn who_may_with(saved: Task, make_edit: fn(edit State)) -> Text {
+  var before = sample()
+  before.tasks.put("open", Private("ann", saved))
+  ["ann", "bo", "cy", "di", "maya"].filter(id => is_allowed(before, id, make_edit)).join(" ")
+}
+
+test "only its owner or a manager can start, change or stop a schedule" {
+  expect who_may(db => db.tasks.put("open", Private("ann", weekly(4)))) == "ann maya"
+  expect who_may_with(weekly(4), db => db.tasks.put("open", payroll("ann"))) == "ann maya"
+
+  skipped = Task { ..weekly(4), progress: weekly(11).progress }
+  expect who_may_with(weekly(4), db => db.tasks.put("open", Private("ann", skipped))) == "ann maya"
+}
+
 test "only a manager can give a task a new owner" {
   expect who_may(db => db.tasks.put("open", payroll("cy"))) == "maya"
 }

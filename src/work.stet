@@ -2,6 +2,7 @@
 import calls { Edit, Seen }
 import server/backend { Tx }
 import server/private_rows { Private }
+import ../share/schedules { Progress }
 import ./access
 import ./cards { Version, WholeTask }
 import ./roles
@@ -13,16 +14,17 @@ export mutation add(edit db: State, edit tx: Tx, owner_id: Text, details: Detail
   access.check_acts_for(access.author(db, tx), owner_id)
   check_can_own(db, owner_id)
   id = tx.new_id()
-  db.tasks.insert(id, Private(owner_id, Task { details }))
+  db.tasks.insert(id, Private(owner_id, Task { details, progress: progress_of(details, kept: none) }))
   id
 }
 
-export mutation change(edit db: State, edit tx: Tx, id: Text, edited: Edit<Details>) -> Details {
+export mutation change(edit db: State, edit tx: Tx, id: Text, edited: Edit<Details>, moves_later_dates: Bool = false) -> Details {
   found = access.task_for(db, tx, id, :change)
   details = edited.over(found.task.details)
-  if details != found.task.details {
-    _ = save(edit db, id, found.owner_id, Task { ..found.task, details })
-  }
+  is_afresh = moves_later_dates or details.repeat?.interval != found.task.details.repeat?.interval
+  progress = progress_of(details, kept: if is_afresh { none } else { found.task.progress })
+  changed = Task { ..found.task, details, progress }
+  if changed != found.task { _ = save(edit db, id, found.owner_id, changed) }
 
   details
 }
@@ -72,12 +74,22 @@ fn check_can_own(db: State, owner_id: Str) {
   }
 }
 
+// With nothing `kept`, the schedule starts at the due date.
+fn progress_of(details: Details, kept: Progress?) -> Progress? {
+  repeat = try details.repeat
+  progress = kept else Progress { start: details.due, reached: details.due }
+  if repeat.until is some(until) and until < progress.start {
+    fail calls.invalid("“Until” can't be before the schedule starts, on {progress.start}.")
+  }
+
+  progress
+}
+
 fn save(edit db: State, id: Str, owner_id: Str, task: Task) -> Version {
   claim db.tasks.differs_only_at(old db.tasks, id)
   claim db.tasks.row(id) is some(row)
     and row.owner == owner_id
-    and identical(state.inside(row).details, task.details)
-    and identical(state.inside(row).finish, task.finish)
+    and identical(state.inside(row), Task { ..task, revision: state.inside(row).revision })
 
   revision = task.revision + 1
   db.tasks.put(id, Private(owner_id, Task { ..task, revision }))
