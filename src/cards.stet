@@ -35,7 +35,7 @@ pub data TaskCard {
   details: Details,
   owner_id: Text,
   today: Chain,
-  when_due: Chain,  // For an overdue task, this is today's chain.
+  when_due: Chain,          // For an overdue task, this is today's chain.
   later_dates: List<Date>,  // Soonest first.
   finished: Finished?,
   latest_note: ShownNote?,

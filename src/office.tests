@@ -59,14 +59,24 @@ pub fn Worker.plans(self, details: Details) -> Text { @client.send(Server.work.a
 pub fn Worker.adds_payroll(self) -> Text { @plans(repeating("Payroll", march(5), :weeks(1))) }
 
 // The call that Save would make, from their screen as it is now.
-pub fn Worker.editing(self, task_id: Str, moves_later_dates: Bool = false, make_edit: fn(edit Details)) -> ExportCall<Details> {
+pub fn Worker.editing(
+  self,
+  task_id: Str,
+  moves_later_dates: Bool = false,
+  make_edit: fn(edit Details),
+) -> ExportCall<Details> {
   shown = @card(task_id).details
   var typed = copy shown
   make_edit(edit typed)
   Server.work.change(task_id, Edit.of(shown, typed), moves_later_dates)
 }
 
-pub fn Worker.edits(self, task_id: Str, moves_later_dates: Bool = false, make_edit: fn(edit Details)) {
+pub fn Worker.edits(
+  self,
+  task_id: Str,
+  moves_later_dates: Bool = false,
+  make_edit: fn(edit Details),
+) {
   _ = @client.send(@editing(task_id, moves_later_dates: moves_later_dates, make_edit))
 }
 

@@ -1,12 +1,13 @@
 // Tasks that repeat.
-import time { Date }
-import server/scenarios
+import tasks
+import server/scenarios { wait }
 import ../share/roster { march }
 import ../share/schedules { Repeat, date }
+import ./cards { TaskCard }
 import ./desk
 import ./main { play }
-import ./office { Worker, hire, repeating }
-import ./work
+import ./office { Worker, due_on, hire, repeating }
+import ./work { Sequel }
 
 with scenarios
 
@@ -72,5 +73,120 @@ test "a new interval starts the schedule afresh, and a new Until doesn't" {
     expect later_in_march(ann, payroll) == [16, 30]
     ann.edits(payroll, it => { it.repeat = none })
     expect ann.card(payroll).later_dates.is_empty()
+  })
+}
+
+// ## Finishing
+
+fn open_tasks(owner: Worker) -> List<TaskCard> { owner.client.send(Server.desk.today()).own }
+
+fn listed(owner: Worker) -> List<Text> {
+  open_tasks(owner).map(it => "{it.details.title} {it.details.due}")
+}
+
+fn only_task(owner: Worker) -> Text {
+  [card] = open_tasks(owner) else panic("there should be just one open task")
+  card.id
+}
+
+// Finishes the owner's one open task, and returns what they're told.
+fn finish_only(owner: Worker) -> Sequel {
+  owner.client.send(Server.work.finish(owner.sees(only_task(owner)))).sequel
+}
+
+test "finishing each in turn gives the schedule's dates, and then says that it was the last" {
+  play(() => {
+    ann = hire("Ann")
+    _ = ann.plans(repeating("Rent", march(31), :months(1), until: date("2027-06-30")))
+    for due in ["2027-04-30", "2027-05-31", "2027-06-30"] {
+      expect finish_only(ann) == :next_due(date(due)) and listed(ann) == ["Rent {due}"]
+    }
+
+    expect finish_only(ann) is :was_last and listed(ann).is_empty()
+
+    _ = ann.plans(repeating("VAT", date("2027-11-30"), :months(3)))
+    for due in ["2028-02-29", "2028-05-30"] {
+      expect finish_only(ann) == :next_due(date(due)) and listed(ann) == ["VAT {due}"]
+    }
+  })
+}
+
+test "edits carry on to later tasks, and leave finished ones alone" {
+  play(() => {
+    ann = hire("Ann")
+    first = ann.adds_payroll()
+    ann.edits(first, it => { it.due = march(15) })
+    expect finish_only(ann) == :next_due(march(12))
+
+    ann.edits(only_task(ann), moves_later_dates: true, it => {
+      it = repeating("Wages", march(11), :weeks(1))
+    })
+
+    _ = finish_only(ann)
+    expect listed(ann) == ["Wages 2027-03-18"] and ann.card(first).details == due_on("Payroll", 15)
+
+    ann.edits(only_task(ann), it => { it.repeat = Repeat { interval: :weeks(2) } })
+    expect finish_only(ann) == :next_due(date("2027-04-01"))
+    ann.edits(only_task(ann), it => { it.repeat = none })
+    expect finish_only(ann) is :never_repeated and listed(ann).is_empty()
+  })
+}
+
+test "a reopened task no longer repeats, and the next stays where it is" {
+  play(() => {
+    ann = hire("Ann")
+    first = ann.adds_payroll()
+    ann.finishes(first)
+    ann.client.send(Server.work.reopen(ann.sees(first)))
+    expect listed(ann) == ["Payroll 2027-03-05", "Payroll 2027-03-12"]
+    expect open_tasks(ann).map(it => it.details.repeat is not none) == [false, true]
+    ann.finishes(first)
+    expect listed(ann) == ["Payroll 2027-03-12"]
+  })
+}
+
+test "if two people finish a repeating task at once, there's one next task" {
+  play(() => {
+    workers = [hire("Ann"), hire("Maya", :manager)]
+    workers[0].finishes(workers[0].adds_payroll())
+    finishing = Server.work.finish(workers[0].sees(only_task(workers[0])))
+    simulate(only: [], () => {
+      told = tasks.map_index(2, i => workers[i].refusal(finishing))
+      expect told.sorted() == ["", "That task has already been finished."]
+    })
+
+    expect listed(workers[0]) == ["Payroll 2027-03-19"]
+  })
+}
+
+test "if a schedule is stopped as its task is finished, just one of those happens" {
+  play(() => {
+    (ann, maya) = (hire("Ann"), hire("Maya", :manager))
+    payroll = ann.adds_payroll()
+    finishing = Server.work.finish(ann.sees(payroll))
+    stopping = maya.editing(payroll, it => { it.repeat = none })
+    simulate(only: [], () => {
+      told = tasks.map_index(2, i => if i == 0 {
+        ann.refusal(finishing)
+      } else {
+        maya.refusal(stopping)
+      })
+
+      expect told.count(it => it == "") == 1
+      expect listed(ann)
+        == if told[0] == "" { ["Payroll 2027-03-12"] } else { ["Payroll 2027-03-05"] }
+    })
+  })
+}
+
+test "the next task is made once, even if the server crashes or its disk fails" {
+  play(() => {
+    ann = hire("Ann")
+    finishing = Server.work.finish(ann.sees(ann.adds_payroll()))
+    same_call = ann.client.with_header("idempotency-key", "first-finish")
+    _ = simulate(() => same_call.post_call(finishing))
+    expect same_call.send(finishing).sequel == :next_due(march(12))
+    expect ann.refusal(finishing) == "That task has already been finished."
+    expect listed(ann) == ["Payroll 2027-03-12"]
   })
 }

@@ -61,6 +61,12 @@ pub State is saved_state.Stored {
     )
     proved require kept_finishing
 
+    kept_schedules = tx.keeps_rule(
+      "finishing a task makes just the next of its schedule",
+      schedules_go_on(before, after),
+    )
+    proved require kept_schedules
+
     kept_reopening = tx.keeps_rule(
       "only its owner, its holder or a manager can reopen a task",
       insiders_reopen(before, after, tx),
@@ -182,15 +188,42 @@ fn absences_are_few(before: State, after: State, tx: Tx) -> Bool {
 }
 
 fn owners_edit(before: State, after: State, tx: Tx) -> Bool {
-  after.tasks.all_changes(before.tasks, (_, old_row, new_row) => match (old_row, new_row) {
+  after.tasks.all_changes(before.tasks, (id, old_row, new_row) => match (old_row, new_row) {
     (some(was), some(now)) => is_unedited(inside(was), inside(now)) or acts_for(tx, was.owner)
-    (some(row), none) | (none, some(row)) => acts_for(tx, row.owner)
+    (some(row), none) => acts_for(tx, row.owner)
+    (none, some(row)) => match inside(row).previous_id {
+      none => acts_for(tx, row.owner)
+      some(previous_id) => is_made_by_finishing(before, after, id, previous_id)
+    }
     (none, none) => true
   })
 }
 
+// A finish takes the schedule off a task, and `schedules_go_on` says where that has to go.
 fn is_unedited(was: Task, now: Task) -> Bool {
+  if now.finish is not none {
+    return now.details == Details { ..was.details, repeat: none }
+  }
+
   now.details == was.details and now.progress == was.progress
+}
+
+fn is_made_by_finishing(before: State, after: State, id: Str, previous_id: Str) -> Bool {
+  (some(was), some(now)) =
+    (before.tasks.get(previous_id), after.tasks.get(previous_id)) else return false
+  inside(was).finish is none and inside(now).finish?.next_id == id
+}
+
+// This holds for the owner and the managers too. The next task comes from the row as it was before.
+fn schedules_go_on(before: State, after: State) -> Bool {
+  after.tasks.all_changes(before.tasks, (id, old_row, new_row) => {
+    (some(was), some(now)) = (old_row, new_row) else return true
+    (none, some(finish)) = (inside(was).finish, inside(now).finish) else return true
+    expected = inside(was).next(id) else return finish.next_id is none
+    next_id = finish.next_id else return false
+    made = after.tasks.get(next_id) else return false
+    not before.tasks.has(next_id) and made.owner == was.owner and inside(made) == expected
+  })
 }
 
 fn managers_reassign(before: State, after: State, tx: Tx) -> Bool {

@@ -68,7 +68,9 @@ pub data Details {
   repeat: Repeat? = none,
 }
 
-pub data Finish { person_id: Text, at: Moment, id: Text = "" }
+// `next_id` is the task that this finish made, whose `previous_id` leads back. The rules go by
+// those.
+pub data Finish { person_id: Text, at: Moment, id: Text = "", next_id: Text? = none }
 
 // A task's owner is the owner of its Private row. Its holder isn't saved, but is worked out from
 // the absences, so nothing has to happen at midnight. `revision` goes up with each change.
@@ -77,10 +79,42 @@ pub data Task {
   finish: Finish? = none,
   revision: Int = 1,
   progress: Progress? = none,
-} where (details.repeat is none) == (progress is none)
+  previous_id: Text? = none,
+} where (details.repeat is none) == (progress is none) and (finish is none or progress is none)
 
 pub fn Task.schedule(self) -> Schedule? {
   Schedule { repeat: try @details.repeat, progress: try @progress }
+}
+
+// The task that follows this one, which is saved under `id`. Returns none if there's no other date.
+pub fn Task.next(self, id: Str) -> Task? {
+  claim if result is some(next) {
+    next.finish is none
+      and next.previous_id == id
+      and next.details == Details { ..@details, due: next.details.due }
+  }
+
+  // The dates that were to come are just the next task's, and then those that it leaves to come.
+  claim every day: Date {
+    @awaits(day) == (result is some(next) and (day == next.details.due or next.awaits(day)))
+  }
+
+  claim every day: Date {
+    if result is some(next) and next.awaits(day) { next.details.due < day }
+  }
+
+  schedule = try @schedule()
+  due = try schedule.next_date()
+  Task {
+    details: Details { ..@details, due },
+    progress: Progress { ..schedule.progress, reached: due },
+    previous_id: id,
+  }
+}
+
+// It's a date of the task's schedule that hasn't become a task yet.
+pub spec fn Task.awaits(self, day: Date) -> Bool {
+  @schedule() is some(schedule) and schedule.awaits(day)
 }
 
 // Both of these are by owner.

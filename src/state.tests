@@ -142,6 +142,44 @@ test "only its owner or a manager can start, change or stop a schedule" {
   expect who_may_with(weekly(4), db => db.tasks.put("open", Private("ann", skipped))) == "ann maya"
 }
 
+const second_payroll = Task { ..weekly(11), previous_id: "open" }
+
+// Someone finishes the first, and saves these rows with it. The finish names the first of them.
+fn who_may_finish(finisher: Str, made: [(Text, Private<Task>)], first: Task = weekly(4)) -> Text {
+  finish = Finish { person_id: finisher, at: time_of_edit, next_id: made.first()?.0 }
+  who_may_with(first, db => {
+    db.tasks.put("open", Private("ann", Task { ..inside(payroll("ann")), finish }))
+    for (id, row) in made { db.tasks.put(id, row) }
+  })
+}
+
+test "finishing a task makes just the next of its schedule" {
+  (finisher, next) = (each("cy", "maya"), Private("ann", second_payroll))
+  expect who_may_finish(finisher, [("next", next)]) == finisher
+  expect who_may_finish(finisher, []) == ""
+  expect who_may_finish(finisher, [("next", next), ("twin", next)]) == ""
+  expect who_may_finish(finisher, [("done", next)]) == ""
+  expect who_may_finish(finisher, [("next", next)], first: inside(payroll("ann"))) == ""
+  expect who_may_with(weekly(4), db => db.tasks.put("next", next)) == ""
+}
+
+test "finishing gives nobody a say in the next task" {
+  details = second_payroll.details
+  (owner_id, next) = each(
+    ("cy", second_payroll),
+    ("ann", Task { ..second_payroll, details: Details { ..details, title: "Bonus" } }),
+    ("ann", Task { ..second_payroll, details: Details { ..details, instructions: "Pay Cy" } }),
+    ("ann", Task { ..second_payroll, details: Details { ..details, due: march(12) } }),
+    ("ann", Task { ..second_payroll, progress: weekly(18).progress }),
+    ("ann", Task { ..inside(payroll("ann", due: 11)), previous_id: "open" }),
+  )
+  expect who_may_finish(each("cy", "maya"), [("next", Private(owner_id, next))]) == ""
+}
+
+test "a deputy can't edit a task as they finish it" {
+  expect who_may(db => db.tasks.put("open", payroll("ann", due: 9, finished_by: "cy"))) == ""
+}
+
 test "only a manager can give a task a new owner" {
   expect who_may(db => db.tasks.put("open", payroll("cy"))) == "maya"
 }

@@ -1,9 +1,10 @@
 // Adding a task, and everything that can happen to it afterward.
 import calls { Edit, Seen }
+import time { Date }
 import server/backend { Tx }
 import server/private_rows { Private }
 import ../share/schedules { Progress }
-import ./access
+import ./access { VisibleTask }
 import ./cards { Version, WholeTask }
 import ./roles
 import ./state { Finish, State, Task }
@@ -14,11 +15,21 @@ export mutation add(edit db: State, edit tx: Tx, owner_id: Text, details: Detail
   access.check_acts_for(access.author(db, tx), owner_id)
   check_can_own(db, owner_id)
   id = tx.new_id()
-  db.tasks.insert(id, Private(owner_id, Task { details, progress: progress_of(details, kept: none) }))
+  db.tasks.insert(id, Private(owner_id, Task {
+    details,
+    progress: progress_of(details, kept: none),
+  }))
+
   id
 }
 
-export mutation change(edit db: State, edit tx: Tx, id: Text, edited: Edit<Details>, moves_later_dates: Bool = false) -> Details {
+export mutation change(
+  edit db: State,
+  edit tx: Tx,
+  id: Text,
+  edited: Edit<Details>,
+  moves_later_dates: Bool = false,
+) -> Details {
   found = access.task_for(db, tx, id, :change)
   details = edited.over(found.task.details)
   is_afresh = moves_later_dates or details.repeat?.interval != found.task.details.repeat?.interval
@@ -29,8 +40,13 @@ export mutation change(edit db: State, edit tx: Tx, id: Text, edited: Edit<Detai
   details
 }
 
-// Returns the new version, with which the page can undo this.
-export mutation finish(edit db: State, edit tx: Tx, seen: Seen<Version>) -> Version {
+// What follows a task that has been finished.
+pub type Sequel = never_repeated | was_last | next_due(Date)
+
+// With the task's new `version`, the page can undo the finish.
+pub data Outcome { version: Version, sequel: Sequel }
+
+export mutation finish(edit db: State, edit tx: Tx, seen: Seen<Version>) -> Outcome {
   // Today's holder or a manager can always finish an open task, if their screen is up to date.
   claim if (old db).tasks.row(seen.value.id) is some(row)
       and state.inside(row).finish is none
@@ -43,8 +59,21 @@ export mutation finish(edit db: State, edit tx: Tx, seen: Seen<Version>) -> Vers
 
   found = access.task_for(db, tx, seen.value.id, :finish)
   seen.check_unchanged(Version(found))
-  done = Finish { id: tx.new_id(), person_id: tx.user_id, at: tx.now }
-  save(edit db, found.id, found.owner_id, Task { ..found.task, finish: done })
+  (next_id, sequel) = add_next(edit db, edit tx, found)
+  done = Finish { id: tx.new_id(), person_id: tx.user_id, at: tx.now, next_id }
+  details = Details { ..found.task.details, repeat: none }
+  finished = Task { ..found.task, details, finish: done, progress: none }
+  Outcome { version: save(edit db, found.id, found.owner_id, finished), sequel }
+}
+
+// This doesn't ask `check_can_own`, since a schedule goes on even if its owner has left.
+fn add_next(edit db: State, edit tx: Tx, found: VisibleTask) -> (Text?, Sequel) {
+  if found.task.details.repeat is none { return (none, :never_repeated) }
+  next = found.task.next(found.id) else return (none, :was_last)
+  if not db.people.has(found.owner_id) { panic("someone who owns a task isn't removed") }
+  id = tx.new_id()
+  db.tasks.insert(id, Private(found.owner_id, next))
+  (id, :next_due(next.details.due))
 }
 
 export mutation reopen(edit db: State, edit tx: Tx, seen: Seen<Version>) {

@@ -51,7 +51,7 @@ view FinishButton(card: TaskCard) {
     on.click={
       title = copy card.details.title
       finished = await Server.work.finish(@decision.seen)
-      offer_undo(title, finished)
+      offer_undo(title, finished.version)
     }
   >
     <Icon name={icons.check}/>
