@@ -1,5 +1,6 @@
 // Tasks that repeat.
 import tasks
+import test_tabs { css }
 import server/scenarios { wait }
 import ../share/roster { march }
 import ../share/schedules { Repeat, date }
@@ -188,5 +189,72 @@ test "the next task is made once, even if the server crashes or its disk fails" 
     expect same_call.send(finishing).sequel == :next_due(march(12))
     expect ann.refusal(finishing) == "That task has already been finished."
     expect listed(ann) == ["Payroll 2027-03-12"]
+  })
+}
+
+// ## Through the page
+
+test "an owner adds a task that repeats, once its schedule makes sense" with test_tabs {
+  play(() => {
+    ann = hire("Ann")
+    tab = ann.client.open_tab("/")
+    tab.click("New task")
+    tab.type("Title", "Rent")
+    tab.type("Due", "2027-03-31")
+    expect tab.value("Repeats") == "" and not tab.is_visible("Until")
+    for (choice, unit, count, most) in [
+      ("week", "weeks", 0, 52), ("week", "weeks", 53, 52), ("month", "months", 13, 12),
+    ] {
+      tab.type("Repeats", "By the {choice}")
+      tab.type("Every how many {unit}", "{count}")
+      tab.click("Add task")
+      expect tab.is_visible("Enter from 1 to {most} {unit}.")
+    }
+
+    tab.type("Every how many months", "1")
+    tab.type("Until", "2027-03-30")
+    tab.click("Add task")
+    expect tab.is_visible("“Until” can't be before the schedule starts, on 2027-03-31.")
+    expect listed(ann).is_empty()
+
+    tab.type("Until", "2027-06-30")
+    tab.click("Add task")
+    expect tab.texts(css("#own .repeats")) == ["Repeats every month until Jun 30"]
+    tab.click("Rent")
+    expect tab.texts(css(".repeats")) == ["Repeats every month until Jun 30"]
+  })
+}
+
+test "an owner starts a schedule, moves it, changes it and stops it" with test_tabs {
+  play(() => {
+    ann = hire("Ann")
+    payroll = ann.adds("Payroll", 5)
+    tab = ann.client.open_tab("/tasks/{payroll}")
+    tab.click("Edit")
+    tab.type("Repeats", "By the week")
+    expect not tab.is_visible("Move later dates too")
+    tab.click("Save")
+    expect tab.texts(css(".repeats")) == ["Repeats every week"]
+
+    tab.click("Edit")
+    tab.type("Due", "2027-03-08")
+    tab.click("Save")
+    expect later_in_march(ann, payroll) == [12, 19, 26]
+    tab.click("Edit")
+    tab.click("Move later dates too")
+    tab.click("Save")
+    expect later_in_march(ann, payroll) == [15, 22, 29]
+
+    tab.click("Edit")
+    expect not tab.is_checked("Move later dates too")
+    tab.type("Every how many weeks", "2")
+    tab.click("Save")
+    expect tab.texts(css(".repeats")) == ["Repeats every 2 weeks"]
+
+    tab.click("Edit")
+    tab.type("Every how many weeks", "0")
+    tab.type("Repeats", "Never")
+    tab.click("Save")
+    expect tab.count(css(".repeats")) == 0 and ann.card(payroll).details.repeat is none
   })
 }

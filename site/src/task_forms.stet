@@ -2,6 +2,7 @@
 import editing { Draft }
 import icons { Icon }
 import widgets/toasts
+import ../../share/schedules { Repeat }
 import ../../src/cards { TaskCard }
 import ../../src/team { Team }
 import ../../src/work { Details }
@@ -55,6 +56,14 @@ pub view EditTaskDialog(card: TaskCard, team: Team, on.close) {
       }
     >
       <DetailFields details={edit @draft} owner_id={card.owner_id} team={team}/>
+      if card.details.repeat is not none and @draft.repeat.is_on() {
+        <div>
+          <label><input type="checkbox" name="moves_later_dates"/> "Move later dates too"</label>
+          <small class="muted">
+            "Otherwise a new due date moves this one alone, unless you change how often it repeats."
+          </small>
+        </div>
+      }
       <FormButtons submit="Save" on.cancel={on.close()}/>
     </form>
   </FormDialog>
@@ -73,6 +82,7 @@ view DetailFields(edit details: Draft<Details>, owner_id: Text, team: Team) {
       </p>
     }
   }
+  <RepeatFields repeat={edit @details.repeat}/>
   <label>
     "Instructions"
     <textarea
@@ -81,6 +91,49 @@ view DetailFields(edit details: Draft<Details>, owner_id: Text, team: Team) {
       value={edit @details.instructions}
     ></textarea>
   </label>
+}
+
+view RepeatFields(edit repeat: Draft<Repeat?>) {
+  live unit = if @repeat.is_on() { @repeat.interval.text() } else { "" }
+
+  fn choose(chosen: Str) {
+    match chosen {
+      "weeks" => @repeat.interval.set(:weeks(1))
+      "months" => @repeat.interval.set(:months(1))
+      else => {}
+    }
+
+    @repeat.switch(chosen != "")
+  }
+
+  <label>
+    "Repeats"
+    <select value={@unit} on.change={choose(value)}>
+      <option value="">"Never"</option>
+      <option value="weeks">"By the week"</option>
+      <option value="months">"By the month"</option>
+    </select>
+  </label>
+  if @repeat.is_on() {
+    <div class="pair">
+      if @repeat.interval.weeks.is_on() {
+        <Field
+          label="Every how many weeks"
+          inputmode="numeric"
+          value={edit @repeat.interval.weeks}
+          required
+        />
+      } else {
+        <Field
+          label="Every how many months"
+          inputmode="numeric"
+          value={edit @repeat.interval.months}
+          required
+        />
+      }
+      <Field label="Until" type="date" value={edit @repeat.until}/>
+    </div>
+  }
 }
 
 pub view ReassignDialog(card: TaskCard, team: Team, on.choose: Text, on.close) {

@@ -1,6 +1,8 @@
 // The pieces of a task that several screens draw.
 import avatar { Avatar }
+import icons { Icon }
 import time { Date }
+import ../../share/schedules { Repeat }
 import ../../src/cards { Finished }
 import ../../src/notes { ShownNote }
 import ./dates
@@ -21,6 +23,21 @@ pub view DueBadge(due: Date, today: Date) {
 pub view FinishedBadge(finished: Finished, today: Date) {
   <span class="badge success">
     "Finished by {finished.name} on {dates.day(finished.day, today)}"
+  </span>
+}
+
+pub view RepeatLine(repeat: Repeat, today: Date) {
+  live period = match repeat.interval {
+    :weeks(1) => "week"
+    :weeks(count) => "{count} weeks"
+    :months(1) => "month"
+    :months(count) => "{count} months"
+  }
+
+  <span class="repeats">
+    <Icon name={icons.repeat}/>
+    "Repeats every {@period}"
+    if repeat.until is some(until) { " until {dates.day(until, today)}" }
   </span>
 }
 

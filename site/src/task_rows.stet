@@ -6,7 +6,7 @@ import ../../src/cards { TaskCard, Version }
 import ../../src/team { Team }
 import ../../src/work
 import ./chains { ChainLine }
-import ./task_parts { DueBadge }
+import ./task_parts { DueBadge, RepeatLine }
 
 pub view TaskRows(tasks: List<TaskCard>, team: Team, empty: Str) {
   if tasks.is_empty() {
@@ -26,6 +26,9 @@ view TaskRow(card: TaskCard, team: Team) {
         <a class="task-title" href="/tasks/{card.id}">{card.details.title}</a>
         <DueBadge due={card.details.due} today={team.today}/>
       </div>
+      if card.details.repeat is some(repeat) {
+        <small class="muted"><RepeatLine repeat={repeat} today={team.today}/></small>
+      }
       if card.when_due.holder != card.today.holder {
         <p class="when-due">
           <small class="muted">"When due: "</small>

@@ -12,7 +12,7 @@ import ./chains { ChainLine }
 import ./dates
 import ./layout { Shell }
 import ./task_forms { EditTaskDialog, ReassignDialog }
-import ./task_parts { DueBadge, FinishedBadge, NoteList }
+import ./task_parts { DueBadge, FinishedBadge, NoteList, RepeatLine }
 
 view TaskScreen(id: Text) at "/tasks/{id}" in Shell {
   live card = await Server.cards.one(id)
@@ -54,6 +54,7 @@ view Byline(card: TaskCard, team: Team) {
       <DueBadge due={card.details.due} today={team.today}/>
     }
     <span>"Owned by {team.roster.name_of(card.owner_id)}"</span>
+    if card.details.repeat is some(repeat) { <RepeatLine repeat={repeat} today={team.today}/> }
   </p>
 }
 
