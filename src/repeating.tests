@@ -1,7 +1,7 @@
 // Tasks that repeat.
 import tasks
 import test_tabs { css }
-import server/scenarios { wait }
+import server/scenarios { becomes_true, wait }
 import ../share/roster { march }
 import ../share/schedules { Repeat, date }
 import ./cards { TaskCard }
@@ -242,6 +242,10 @@ test "an owner starts a schedule, moves it, changes it and stops it" with test_t
     expect later_in_march(ann, payroll) == [12, 19, 26]
     tab.click("Edit")
     tab.click("Move later dates too")
+    tab.click("Cancel")
+    tab.click("Edit")
+    expect not tab.is_checked("Move later dates too")
+    tab.click("Move later dates too")
     tab.click("Save")
     expect later_in_march(ann, payroll) == [15, 22, 29]
 
@@ -256,5 +260,125 @@ test "an owner starts a schedule, moves it, changes it and stops it" with test_t
     tab.type("Repeats", "Never")
     tab.click("Save")
     expect tab.count(css(".repeats")) == 0 and ann.card(payroll).details.repeat is none
+  })
+}
+
+test "a deputy finishes each in turn, has no say in them, and the owner hears of both"
+    with test_tabs {
+  play(() => {
+    (ann, bo) = (hire("Ann"), hire("Bo"))
+    first = ann.adds_payroll()
+    ann.edits(first, it => { it.instructions = "Use the blue file" })
+    ann.goes_away(2, 12, bo)
+    wait(48h)
+    bo.notes(first, "Sent early")
+    deputy = bo.client.open_tab("/")
+    deputy.click("Finish Payroll")
+    expect deputy.is_visible("Finished “Payroll”. The next is due Fri, Mar 12.")
+    expect deputy.texts(css(".covering .due")) == ["Due Fri, Mar 12"]
+    deputy.click("Payroll")
+    expect deputy.is_visible("Use the blue file")
+      and deputy.is_visible("Nobody has left a note yet.")
+    deputy.close()
+
+    second = only_task(ann)
+    for refusal in [
+      bo.refusal(bo.editing(second, it => { it.title = "Bonus" })),
+      bo.refusal(bo.editing(second, it => { it.repeat = none })),
+      bo.refusal(bo.editing(second, moves_later_dates: true, _ => {})),
+      bo.refusal(bo.deleting(second)),
+    ] {
+      expect refusal == "Only its owner or a manager can do that."
+    }
+
+    wait(24h * 9)
+    bo.finishes(second)
+    wait(24h)
+    expect listed(ann) == ["Payroll 2027-03-19"]
+    owner = ann.client.open_tab("/")
+    expect owner.texts(css(".news .was-due")) == ["Was due Mar 5", "Was due Mar 12"]
+    expect owner.texts(css(".news .badge"))
+      == ["Finished by Bo on Mar 3", "Finished by Bo on Mar 12"]
+    expect owner.texts(css(".news .note p")) == ["Sent early"]
+    expect owner.texts(css(".news article:first-of-type .note p")) == ["Sent early"]
+  })
+}
+
+test "dates that pass untouched still become tasks, one at a time" with test_tabs {
+  play(() => {
+    ann = hire("Ann")
+    payroll = ann.adds_payroll()
+    wait(24h * 21)
+    expect listed(ann) == ["Payroll 2027-03-05"]
+    tab = ann.client.open_tab("/tasks/{payroll}")
+    expect tab.texts(css("#later-dates li"))
+      == ["Mar 26", "Apr 2", "Apr 9", "Apr 16", "Apr 23", "Apr 30"].map(it => "Fri, {it} Ann")
+
+    tab.visit("/")
+    expect tab.is_visible("Monday, March 22, 2027 · You hold 1 task")
+    for badge in ["10 days overdue", "3 days overdue", "Due Fri, Mar 26"] {
+      tab.click("Finish Payroll")
+      expect tab.texts(css(".due")) == [badge]
+    }
+  })
+}
+
+test "a task's screen gives each later date's holder, and says when it was the last"
+    with test_tabs {
+  play(() => {
+    (ann, bo) = (hire("Ann"), hire("Bo"))
+    payroll = ann.plans(repeating("Payroll", march(5), :weeks(1), until: march(26)))
+    ann.goes_away(8, 19, bo)
+    bo.goes_away(15, 28, none)
+    tab = ann.client.open_tab("/tasks/{payroll}")
+    expect tab.texts(css("#later-dates li"))
+      == ["Fri, Mar 12 Ann → Bo", "Fri, Mar 19 Ann → Bo → Uncovered: dead end", "Fri, Mar 26 Ann"]
+
+    tab.click("Mark finished")
+    expect tab.is_visible("Finished “Payroll”. The next is due Fri, Mar 12.")
+    expect tab.count(css(".repeats")) == 0 and tab.count(css("#later-dates")) == 0
+
+    for _ in 0..2 { _ = finish_only(ann) }
+    tab.visit("/tasks/{only_task(ann)}")
+    expect tab.is_visible("There are none in the year ahead.")
+    tab.click("Mark finished")
+    expect tab.is_visible("Finished “Payroll”. That was the last one.")
+  })
+}
+
+test "Undo leaves the next task, and only that one repeats" with test_tabs {
+  play(() => {
+    ann = hire("Ann")
+    _ = ann.adds_payroll()
+    tab = ann.client.open_tab("/")
+    tab.click("Finish Payroll")
+    tab.click("Undo")
+    expect tab.texts(css(".due")) == ["Due Fri, Mar 5", "Due Fri, Mar 12"]
+    expect tab.count(css(".repeats")) == 1 and tab.count(css("li:last-child .repeats")) == 1
+  })
+}
+
+test "a tick makes one next task, whatever the network does" with test_tabs {
+  play(() => {
+    ann = hire("Ann")
+    _ = ann.plans(repeating("Payroll", march(19), :weeks(1)))
+    tab = ann.client.open_tab("/")
+    tab.set_network(each(:lost_request(1), :lost_reply(1), :repeat(5s)))
+    tab.click("Finish Payroll")
+    expect becomes_true(
+      45s,
+      () => tab.is_visible("Finished “Payroll”. The next is due Fri, Mar 26."),
+    )
+    wait(45s)
+    expect listed(ann) == ["Payroll 2027-03-26"]
+  })
+}
+
+test "a double click finishes one task, and not the next as well" with test_tabs {
+  play(() => {
+    ann = hire("Ann")
+    _ = ann.adds_payroll()
+    ann.client.open_tab("/").double_click("Finish Payroll")
+    expect listed(ann) == ["Payroll 2027-03-12"]
   })
 }

@@ -2,6 +2,7 @@
 import calls
 import time { Date }
 import ../../src/news { News }
+import ./dates
 import ./task_parts { DueBadge, FinishedBadge, NoteList }
 
 pub view NewsPanel(unread: News, today: Date) {
@@ -28,6 +29,7 @@ pub view NewsPanel(unread: News, today: Date) {
         <div class="about">
           <a class="task-title" href="/tasks/{report.id}">{report.details.title}</a>
           if report.finished is some(finished) {
+            <small class="muted was-due">"Was due {dates.day(report.details.due, today)}"</small>
             <FinishedBadge finished={finished} today={today}/>
           } else {
             <DueBadge due={report.details.due} today={today}/>

@@ -5,6 +5,7 @@ import time { Date }
 import ../../share/schedules { Repeat }
 import ../../src/cards { Finished }
 import ../../src/notes { ShownNote }
+import ../../src/work { Sequel }
 import ./dates
 
 pub view DueBadge(due: Date, today: Date) {
@@ -39,6 +40,15 @@ pub view RepeatLine(repeat: Repeat, today: Date) {
     "Repeats every {@period}"
     if repeat.until is some(until) { " until {dates.day(until, today)}" }
   </span>
+}
+
+// What someone is told as they finish a task.
+pub fn finish_message(title: Str, sequel: Sequel, today: Date) -> Text {
+  match sequel {
+    :never_repeated => "Finished “{title}”"
+    :was_last => "Finished “{title}”. That was the last one."
+    :next_due(due) => "Finished “{title}”. The next is due {dates.with_weekday(due, today)}."
+  }
 }
 
 pub view NoteList(notes: List<ShownNote>, today: Date) {

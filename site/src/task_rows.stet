@@ -1,12 +1,13 @@
 // A list of open tasks, each with a button that finishes it.
 import calls { Seen }
 import icons { Icon }
+import time { Date }
 import widgets/toasts
 import ../../src/cards { TaskCard, Version }
 import ../../src/team { Team }
 import ../../src/work
 import ./chains { ChainLine }
-import ./task_parts { DueBadge, RepeatLine }
+import ./task_parts { DueBadge, RepeatLine, finish_message }
 
 pub view TaskRows(tasks: List<TaskCard>, team: Team, empty: Str) {
   if tasks.is_empty() {
@@ -20,7 +21,7 @@ pub view TaskRows(tasks: List<TaskCard>, team: Team, empty: Str) {
 
 view TaskRow(card: TaskCard, team: Team) {
   <li>
-    if card.allowed.has(:finish) { <FinishButton card={card}/> }
+    if card.allowed.has(:finish) { <FinishButton card={card} today={team.today}/> }
     <div class="about">
       <div class="headline">
         <a class="task-title" href="/tasks/{card.id}">{card.details.title}</a>
@@ -44,7 +45,7 @@ view TaskRow(card: TaskCard, team: Team) {
   </li>
 }
 
-view FinishButton(card: TaskCard) {
+view FinishButton(card: TaskCard, today: Date) {
   live decision = calls.deciding_on(card.version)
 
   <button
@@ -53,8 +54,8 @@ view FinishButton(card: TaskCard) {
     data-tip="Mark finished"
     on.click={
       title = copy card.details.title
-      finished = await Server.work.finish(@decision.seen)
-      offer_undo(title, finished.version)
+      outcome = await Server.work.finish(@decision.seen)
+      offer_undo(finish_message(title, outcome.sequel, today), outcome.version)
     }
   >
     <Icon name={icons.check}/>
@@ -62,10 +63,10 @@ view FinishButton(card: TaskCard) {
 }
 
 // This is outside the row's view, which goes as soon as its task is finished.
-action offer_undo(title: Text, finished: Version) {
+action offer_undo(message: Text, finished: Version) {
   overlap if running
 
-  if await toasts.show_with_button("Finished “{title}”", "Undo", kind: :success) {
+  if await toasts.show_with_button(message, "Undo", kind: :success) {
     // allow(unchecked-edit): no refresh can change this, since it's the reply to their own tick.
     await Server.work.reopen(Seen.of(finished))
   }

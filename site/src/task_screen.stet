@@ -3,6 +3,7 @@ import calls
 import icons { Icon }
 import router
 import widgets/dialog
+import widgets/toasts
 import ../../share/stretches
 import ../../src/cards { TaskCard }
 import ../../src/notes
@@ -12,7 +13,7 @@ import ./chains { ChainLine }
 import ./dates
 import ./layout { Shell }
 import ./task_forms { EditTaskDialog, ReassignDialog }
-import ./task_parts { DueBadge, FinishedBadge, NoteList, RepeatLine }
+import ./task_parts { DueBadge, FinishedBadge, NoteList, RepeatLine, finish_message }
 
 view TaskScreen(id: Text) at "/tasks/{id}" in Shell {
   live card = await Server.cards.one(id)
@@ -41,7 +42,12 @@ view TaskScreen(id: Text) at "/tasks/{id}" in Shell {
         if @card.allowed.has(:note) { <NoteForm task_id={id}/> }
       </section>
     </div>
-    if @card.finished is none { <Holders card={@card} team={@team}/> }
+    if @card.finished is none {
+      <div class="stack">
+        <Holders card={@card} team={@team}/>
+        if @card.details.repeat is not none { <LaterDates card={@card} team={@team}/> }
+      </div>
+    }
   </div>
 }
 
@@ -64,10 +70,25 @@ view TaskButtons(card: TaskCard, team: Team) {
   var is_editing = false
   var is_reassigning = false
 
+  fn finish() {
+    sequel = (await Server.work.finish(@decision.seen)).sequel
+    if sequel is not :never_repeated {
+      toasts.show(
+        finish_message(card.details.title, sequel, team.today),
+        kind: :success,
+        duration: 10s,
+      )
+    }
+  }
+
   fn delete() {
     if await dialog.confirm(
       "Delete this task?",
-      detail: "Its notes are deleted too.",
+      detail: if card.details.repeat is none {
+        "Its notes are deleted too."
+      } else {
+        "This ends its schedule, and its notes are deleted too. Finished ones stay."
+      },
       accept: "Delete it",
       is_destructive: true,
     ) {
@@ -90,7 +111,7 @@ view TaskButtons(card: TaskCard, team: Team) {
       <button on.click={await Server.work.reopen(@decision.seen)}>"Reopen"</button>
     }
     if card.allowed.has(:finish) {
-      <button class="primary" on.click={_ = await Server.work.finish(@decision.seen)}>
+      <button class="primary" on.click={await finish()}>
         <Icon name={icons.check}/>
         "Mark finished"
       </button>
@@ -127,6 +148,27 @@ view Holders(card: TaskCard, team: Team) {
     </ol>
     if not card.allowed.has(:finish) {
       <small class="muted">"Only today's holder or a manager can mark it finished."</small>
+    }
+  </aside>
+}
+
+const later_dates_shown = 6
+
+view LaterDates(card: TaskCard, team: Team) {
+  <aside id="later-dates" class="card stack">
+    <h2>"Later dates"</h2>
+    if card.later_dates.is_empty() {
+      <small class="muted">"There are none in the year ahead."</small>
+    } else {
+      <ol class="journey">
+        for day in card.later_dates[..min(later_dates_shown, card.later_dates.size)] key day {
+          chain = team.roster.chain(card.owner_id, day)
+          <li class.uncovered={chain.holder is none}>
+            <b>"{dates.with_weekday(day, team.today)} "</b>
+            <ChainLine chain={chain} roster={team.roster}/>
+          </li>
+        }
+      </ol>
     }
   </aside>
 }
