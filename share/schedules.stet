@@ -31,8 +31,8 @@ pub spec fn Schedule.falls_on(self, day: Date) -> Bool {
 // It's one of its dates, and hasn't become a task yet.
 pub spec fn Schedule.awaits(self, day: Date) -> Bool { @falls_on(day) and @progress.reached < day }
 
-pub spec fn Schedule.has_later_date(self, today: Date, day: Date) -> Bool {
-  @awaits(day) and today <= day and time.days_between(today, day) <= 366
+pub spec fn is_in_year_ahead(today: Date, day: Date) -> Bool {
+  today <= day and time.days_between(today, day) <= 366
 }
 
 // The date of the next task, or none if there are no more.
@@ -47,7 +47,9 @@ pub fn Schedule.next_date(self) -> Date? {
 
 // Soonest first.
 pub fn Schedule.later_dates(self, today: Date) -> List<Date> {
-  claim every day: Date { result.has(day) == @has_later_date(today, day) }
+  claim every day: Date {
+    result.has(day) == (@awaits(day) and is_in_year_ahead(today, day))
+  }
 
   var found = List<Date>(), next = @first_from(max(today, @next_date() else return []))
   while next is some(day) and time.days_between(today, day) <= days_ahead {

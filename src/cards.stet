@@ -4,7 +4,7 @@ import server/backend { Now, User }
 import ../share/roster { Chain }
 import ./access { TaskAction, Viewer, VisibleTask }
 import ./notes { ShownNote }
-import ./state { Details, State }
+import ./state { Details, State, Task }
 
 // What someone was looking at when they pressed a button. If the task has changed since, the press
 // is refused.
@@ -47,9 +47,19 @@ pub spec fn TaskCard.has_true_holders(self, viewer: Viewer) -> Bool {
     and @when_due.holder == viewer.roster.first_present(@owner_id, max(@details.due, viewer.today))
 }
 
+pub spec fn TaskCard.has_later_dates_of(self, task: Task, today: Date) -> Bool {
+  every day: Date { @later_dates.has(day) == task.has_later_date(today, day) }
+}
+
+// It has just the later dates of the saved task.
+pub spec fn TaskCard.looks_ahead_in(self, db: State, today: Date) -> Bool {
+  db.tasks.row(@id) is some(row) and @has_later_dates_of(state.inside(row), today)
+}
+
 pub fn TaskCard.new(db: State, viewer: Viewer, found: VisibleTask) -> TaskCard {
   claim result.id == found.id and result.owner_id == found.owner_id
   claim result.details == found.task.details and result.has_true_holders(viewer)
+  claim result.has_later_dates_of(found.task, viewer.today)
 
   roster = viewer.roster
   task = found.task
@@ -89,6 +99,8 @@ pub fn open_of(db: State, viewer: Viewer, owner_id: Str) -> List<TaskCard> {
   claim every card in result {
     card.is_open_in(db) and card.owner_id == owner_id and card.has_true_holders(viewer)
   }
+
+  claim every card in result { card.looks_ahead_in(db, viewer.today) }
 
   claim every id: Text {
     if db.tasks.row(id) is some(row)

@@ -117,6 +117,10 @@ pub spec fn Task.awaits(self, day: Date) -> Bool {
   @schedule() is some(schedule) and schedule.awaits(day)
 }
 
+pub spec fn Task.has_later_date(self, today: Date, day: Date) -> Bool {
+  @awaits(day) and schedules.is_in_year_ahead(today, day)
+}
+
 // Both of these are by owner.
 pub data TaskIndexes { open: store.Index<Text>, finished: store.Index<Text> }
 

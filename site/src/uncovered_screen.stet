@@ -3,11 +3,11 @@ import icons { Icon }
 import time { Date }
 import widgets/menus
 import ../../share/roster { Chain }
-import ../../src/cards { TaskCard }
 import ../../src/gaps
 import ../../src/team { Team }
 import ./absence_forms { EditAbsenceDialog }
 import ./chains { ChainLine }
+import ./dates
 import ./layout { Shell }
 import ./task_parts { DueBadge }
 
@@ -25,7 +25,9 @@ view UncoveredScreen() at "/uncovered" in Shell {
   </header>
   <section id="when-due">
     <h2>"Falling due with nobody present"</h2>
-    if @found.when_due.is_empty() {
+    if @found.when_due.is_empty() and not @found.later.is_empty() {
+      <p class="muted">"No open task does, but some later dates below have nobody present."</p>
+    } else if @found.when_due.is_empty() {
       <div class="empty">
         <Icon name={icons.shield_check}/><p>"Every task has someone to hold it when it's due."</p>
       </div>
@@ -33,12 +35,15 @@ view UncoveredScreen() at "/uncovered" in Shell {
     <ul class="list">
       for card in @found.when_due {
         <GapRow
-          card={card}
+          id={card.id}
+          title={card.details.title}
           chain={card.when_due}
           day={max(card.details.due, @team.today)}
           team={@team}
           on.choose={@editing_id = value}
-        />
+        >
+          <DueBadge due={card.details.due} today={@team.today}/>
+        </GapRow>
       }
     </ul>
   </section>
@@ -51,12 +56,40 @@ view UncoveredScreen() at "/uncovered" in Shell {
       <ul class="list">
         for card in @found.for_now {
           <GapRow
-            card={card}
+            id={card.id}
+            title={card.details.title}
             chain={card.today}
             day={@team.today}
             team={@team}
             on.choose={@editing_id = value}
-          />
+          >
+            <DueBadge due={card.details.due} today={@team.today}/>
+          </GapRow>
+        }
+      </ul>
+    </section>
+  }
+  if not @found.later.is_empty() {
+    <section id="later">
+      <hgroup>
+        <h2>"Later dates with nobody present"</h2>
+        <p>"These tasks repeat, and will come round on such a date in the year ahead."</p>
+      </hgroup>
+      <ul class="list">
+        for gap in @found.later {
+          <GapRow
+            id={gap.id}
+            title={gap.title}
+            chain={gap.chain}
+            day={gap.day}
+            team={@team}
+            on.choose={@editing_id = value}
+          >
+            <span class="when">
+              <span class="badge">{dates.with_weekday(gap.day, @team.today)}</span>
+              if gap.more_count > 0 { <small class="muted">" and {gap.more_count} more"</small> }
+            </span>
+          </GapRow>
         }
       </ul>
     </section>
@@ -67,22 +100,30 @@ view UncoveredScreen() at "/uncovered" in Shell {
 }
 
 // `on.choose` is given the id of an absence that the manager wants to change.
-view GapRow(card: TaskCard, chain: Chain, day: Date, team: Team, on.choose: Text) {
+view GapRow(
+  id: Text,
+  title: Text,
+  chain: Chain,
+  day: Date,
+  team: Team,
+  on.choose: Text,
+  children: view(),
+) {
   <li class="gap">
     <div class="about">
-      <a class="task-title" href="/tasks/{card.id}">{card.details.title}</a>
+      <a class="task-title" href="/tasks/{id}">{title}</a>
       <ChainLine chain={chain} roster={team.roster}/>
     </div>
-    <DueBadge due={card.details.due} today={team.today}/>
-    <menus.Menu class="small" aria-label="Find cover for {card.details.title}">
+    children()
+    <menus.Menu class="small" aria-label="Find cover for {title}">
       view label() { "Find cover" <Icon name={icons.chevron_down}/> }
-      for id in chain.absent {
-        absence = team.roster.absence_on(id, day) else continue
+      for person_id in chain.absent {
+        absence = team.roster.absence_on(person_id, day) else continue
         <menus.MenuItem on.click={on.choose(absence.id)}>
-          "Change the deputy of {team.roster.name_of(id)}"
+          "Change the deputy of {team.roster.name_of(person_id)}"
         </menus.MenuItem>
       }
-      <menus.MenuLink href="/tasks/{card.id}">"Reschedule or reassign the task"</menus.MenuLink>
+      <menus.MenuLink href="/tasks/{id}">"Reschedule or reassign the task"</menus.MenuLink>
     </menus.Menu>
   </li>
 }
