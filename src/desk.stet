@@ -9,8 +9,14 @@ import ./state { State }
 
 pub data Loan { stretch: Stretch, tasks: List<TaskCard> }
 
-// `covering` has all of each owner's open tasks, and `coming` only those that fall due in the loan.
-pub data Desk { own: List<TaskCard>, covering: List<Loan>, coming: List<Loan> }
+// `days` has those of a task's due date and its later dates that fall in one loan, soonest first.
+// This isn't a whole card, since a task that repeats may be under dozens of loans.
+pub data ComingTask { key id: Text, title: Text, days: List<Date> }
+
+pub data ComingLoan { stretch: Stretch, tasks: List<ComingTask> }
+
+// `covering` has all of each owner's open tasks, and `coming` only those with a date in the loan.
+pub data Desk { own: List<TaskCard>, covering: List<Loan>, coming: List<ComingLoan> }
 
 // `own` has just someone's own open tasks, which the page shows as lent while they're away.
 // `covering` has just the people whose work they hold today, each with just their open tasks.
@@ -73,16 +79,24 @@ fn current_loan(db: State, viewer: Viewer, stretch: Stretch) -> Loan {
 }
 
 // An owner may lend their work hundreds of times, so their tasks are only read once.
-fn coming_loans(db: State, viewer: Viewer, later: [Stretch]) -> List<Loan> {
-  var open = Map<Text, List<TaskCard>>(), loans = List<Loan>()
+fn coming_loans(db: State, viewer: Viewer, later: [Stretch]) -> List<ComingLoan> {
+  var open = Map<Text, List<TaskCard>>(), loans = List<ComingLoan>()
   for stretch in later {
     owner_id = stretch.owner_id
     if not open.has(owner_id) { open[owner_id] = cards.open_of(db, viewer, owner_id) }
-    tasks = open[owner_id].filter(it => stretch.includes(it.details.due))
-    loans.push(Loan { stretch, tasks })
+    tasks = open[owner_id].filter_map(card => coming_task(card, stretch))
+    loans.push(ComingLoan { stretch, tasks: tasks.sorted_by(it => it.days[0]) })
   }
 
   loans
+}
+
+fn coming_task(card: TaskCard, stretch: Stretch) -> ComingTask? {
+  var days = card.later_dates.filter(day => stretch.includes(day))
+  if stretch.includes(card.details.due) { days.push(card.details.due) }
+  if days.is_empty() { return none }
+  days.sort()
+  ComingTask { id: card.id, title: card.details.title, days }
 }
 
 // If the work stays with the same holder, and only comes to them by another way, that's still one

@@ -1,7 +1,8 @@
 import test_tabs { BrowserTab, css }
 import server/scenarios { becomes_true, kill, start, wait }
+import ../share/roster { march }
 import ./main { play }
-import ./office { hire }
+import ./office { hire, repeating }
 
 with scenarios, test_tabs
 
@@ -32,7 +33,7 @@ test "work moves along the chain day by day, even across a restart" {
     expect monday.texts(css("#away-today h3")) == ["Ann through Mar 3"]
     monday.close()
     expect cy.client.send(Server.desk.today()).coming
-        .map(it => it.tasks.map(task => task.details.title).join(" "))
+        .map(it => it.tasks.map(task => task.title).join(" "))
       == ["Payroll", ""]
 
     kill()
@@ -57,6 +58,34 @@ test "a loan lasts for as long as the holder stays the same" {
     tab = cy.client.open_tab("/")
     expect tab.texts(css(".covering header small")) == ["Through Fri, Mar 5", "Through Tue, Mar 2"]
     expect tab.is_visible("Nobody's work is on its way to you.")
+  })
+}
+
+test "a coming loan has each task that has a later date in it, with those dates" {
+  play(() => {
+    (ann, bo, cy) = (hire("Ann"), hire("Bo"), hire("Cy"))
+    _ = ann.adds_payroll()
+    ann.goes_away(8, 26, bo)
+    bo.goes_away(15, 28, cy)
+    first = bo.client.open_tab("/")
+    expect first.texts(css("#coming h3")) == ["Ann Mar 8 – Mar 14"]
+    expect first.texts(css("#coming .entry > small")) == ["Payroll · due Mar 12"]
+
+    second = cy.client.open_tab("/")
+    expect second.texts(css("#coming h3")) == ["Ann Mar 15 – Mar 26", "Bo Mar 15 – Mar 28"]
+    expect second.texts(css("#coming .entry > small"))
+      == ["Payroll · due Mar 19 and Mar 26", "Nothing falls due then."]
+  })
+}
+
+test "a task that falls due in a coming loan, and again in it, is listed once" {
+  play(() => {
+    (ann, bo) = (hire("Ann"), hire("Bo"))
+    ann.edits(ann.adds_payroll(), it => { it.due = march(15) })
+    _ = (ann.adds("Audit", 13), ann.plans(repeating("Rent", march(1), :months(1))))
+    ann.goes_away(8, 19, bo)
+    expect bo.client.open_tab("/").texts(css("#coming .entry > small"))
+      == ["Payroll · due Mar 12, Mar 15, and Mar 19", "Audit · due Mar 13"]
   })
 }
 

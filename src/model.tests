@@ -179,7 +179,7 @@ fn check_desk(model: Model, worker: Worker, person: Int) {
   expect titles(shown.own) == model.open_titles(it => it.owner == person)
   expect titles(shown.covering.flat_map(it => it.tasks))
     == model.open_titles(it => it.owner != person and model.holder(it.owner, model.today) == person)
-  expect titles(shown.coming.flat_map(it => it.tasks))
+  expect shown.coming.flat_map(it => it.tasks).map(it => it.title).sorted()
     == model.open_titles(it => model.is_coming(person, it))
 }
 

@@ -2,7 +2,7 @@
 import locale
 import ../../share/stretches
 import ../../src/cards { TaskCard }
-import ../../src/desk { Desk, Loan }
+import ../../src/desk { ComingLoan, Desk, Loan }
 import ../../src/news
 import ../../src/team { Team }
 import ./away_screen { BackButton }
@@ -83,7 +83,7 @@ view Covering(loan: Loan, team: Team) {
   </section>
 }
 
-view Coming(loans: List<Loan>, team: Team) {
+view Coming(loans: List<ComingLoan>, team: Team) {
   <section id="coming">
     <h2>"Coming to you"</h2>
     if loans.is_empty() { <p class="muted">"Nobody's work is on its way to you."</p> }
@@ -95,10 +95,11 @@ view Coming(loans: List<Loan>, team: Team) {
           <small>"{dates.span(stretch.first_day, stretch.last_day, team.today)}"</small>
         </h3>
         if loan.tasks.is_empty() { <small class="muted">"Nothing falls due then."</small> }
-        for card in loan.tasks {
+        for arrival in loan.tasks {
+          days = arrival.days.map(day => dates.day(day, team.today))
           <small>
-            <a class="task-title" href="/tasks/{card.id}">{card.details.title}</a>
-            <span class="muted">" · due {dates.day(card.details.due, team.today)}"</span>
+            <a class="task-title" href="/tasks/{arrival.id}">{arrival.title}</a>
+            <span class="muted">" · due {locale.list(days)}"</span>
           </small>
         }
       </div>
