@@ -1,9 +1,12 @@
 // Takes generated steps on both the server and a plain model of NOTES.md, and compares what each
 // person is then shown. The model has days as numbers, and uses none of the server's code.
-import calls { Seen }
+import calls { Edit, Seen }
 import random
+import time { Date }
 import extra/data_table { Query }
 import server/scenarios { move_clock, wait }
+import ../share/roster { march }
+import ../share/schedules { Repeat }
 import ./absences
 import ./access { Status }
 import ./cards { TaskCard }
@@ -12,11 +15,11 @@ import ./gaps
 import ./main { play }
 import ./news
 import ./notes
-import ./office { Worker, days, due_on, hire }
+import ./office { Worker, days, hire }
 import ./search
-import ./work
+import ./work { Details }
 
-// People go by their positions here, and a task's title is its position in `Model.tasks`.
+// People go by their positions here, and a task goes by its title and its due date.
 const names: [Str] = ["Ann", "Bo", "Cy", "Maya"]
 const manager = 3
 
@@ -29,6 +32,28 @@ data Job {
   due: Int,
   finish: Deed? = none,
   notes: List<Deed> = [],
+  series: Series? = none,
+}
+
+// It has every date of a schedule, as far as a run can look. The first `used` have become tasks.
+data Series { weeks: Int, until: Int?, dates: List<Int>, used: Int = 1 }
+
+fn Series.new(start: Int, weeks: Int, until: Int?) -> Series {
+  Series { weeks, until, dates: List.filled_by(100, number => start + 7 * weeks * number) }
+}
+
+fn Job.dates_left(self) -> List<Int> {
+  series = @series else return []
+  series.dates[series.used..].filter(day => day <= (series.until else day))
+}
+
+fn date_of(day: Int) -> Date { march(1).plus_days(day - 1) else never }
+fn Job.label(self) -> Text { "{@title} {date_of(@due)}" }
+fn label_of(details: Details) -> Text { "{details.title} {details.due}" }
+
+fn Job.details(self) -> Details {
+  repeat = @series.map(it => Repeat { interval: :weeks(it.weeks), until: it.until.map(date_of) })
+  Details { title: @title, due: date_of(@due), repeat }
 }
 
 // Who did something, and in which step. A note's text is its step.
@@ -75,7 +100,11 @@ fn Model.is_news(self, person: Int, deed: Deed) -> Bool {
 }
 
 fn Model.open_titles(self, belongs: fn(Job) -> Bool) -> List<Text> {
-  @tasks.filter(it => it.finish is none and belongs(it)).map(it => it.title).sorted()
+  @tasks.filter(it => it.finish is none and belongs(it)).map(it => it.label()).sorted()
+}
+
+fn Model.later_dates(self, job: Job) -> List<Int> {
+  job.dates_left().filter(day => @today <= day <= @today + 366)
 }
 
 // ## Taking a step
@@ -91,9 +120,11 @@ type Step =
   | reopen
   | note
   | reassign
+  | change
 
 // Absences and notes come up most, so that chains get long and there's news to lose.
-const steps: List<Step> = Step.all + [:go_away, :go_away, :go_away, :note, :note, :note, :finish]
+const steps: List<Step> =
+  Step.all + [:go_away, :go_away, :go_away, :note, :note, :note, :finish, :finish]
 
 fn take_step(edit model: Model, team: [Worker], edit dice: random.Rng) {
   model.step += 1
@@ -126,7 +157,7 @@ fn take_step(edit model: Model, team: [Worker], edit dice: random.Rng) {
     :finish => {
       is_accepted = worker.refusal(Server.work.finish(seen)) == ""
       expect is_accepted == (may_finish and job.finish is none)
-      if is_accepted { model.tasks[at].finish = deed }
+      if is_accepted { finish_job(edit model, team[manager], at, deed) }
     }
     :reopen => {
       is_accepted = worker.refusal(Server.work.reopen(seen)) == ""
@@ -141,7 +172,40 @@ fn take_step(edit model: Model, team: [Worker], edit dice: random.Rng) {
       team[manager].client.send(Server.work.reassign(seen, worker.id))
       model.tasks[at].owner = person
     }
+    :change => change_job(edit model, team, at, deed, edit dice)
   }
+}
+
+fn finish_job(edit model: Model, overseer: Worker, at: Int, deed: Deed) {
+  var next = copy model.tasks[at]
+  model.tasks[at].finish = deed
+  model.tasks[at].series = none
+  next.due = next.dates_left().first() else return
+  if edit next.series is some(series) { series.used += 1 }
+  open = overseer.client.send(Server.search.tasks(:open, Query {})).rows
+  [made] = open.filter(row => not model.tasks.any(it => it.id == row.id)) else never
+  model.tasks.push(Job { ..next, id: made.id, notes: [] })
+}
+
+// Half of the edits are the owner's, so that enough are accepted.
+fn change_job(edit model: Model, team: [Worker], at: Int, deed: Deed, edit dice: random.Rng) {
+  job = copy model.tasks[at]
+  person = if dice.below(2) == 0 { job.owner } else { deed.person }
+  (due, weeks, moves) = (model.today - 7 + dice.below(12), dice.below(3), dice.below(3) == 0)
+  until = if dice.below(2) == 0 { none } else { some(model.today - 7 + dice.below(21)) }
+  series: Series? = match job.series {
+    _ if weeks == 0 => none
+    some(kept) if kept.weeks == weeks and not moves => Series { ..kept, until }
+    _ => Series(due, weeks, until)
+  }
+
+  changed = Job { ..job, title: "Step {deed.step}", due, series }
+  is_sound = if series is some(it) and until is some(last) { it.dates[0] <= last } else { true }
+  saving = Server.work.change(job.id, Edit.of(job.details(), changed.details()), moves)
+  is_accepted = team[person].refusal(saving) == ""
+  expect is_accepted
+    == ((person == job.owner or person == manager) and job.finish is none and is_sound)
+  if is_accepted { model.tasks[at] = changed }
 }
 
 fn go_away(edit model: Model, team: [Worker], away: Away) {
@@ -172,21 +236,36 @@ fn come_back(edit model: Model, worker: Worker, person: Int) {
 
 // ## Comparing
 
-fn titles(shown: [TaskCard]) -> List<Text> { shown.map(it => Text(it.details.title)).sorted() }
+fn titles(shown: [TaskCard]) -> List<Text> { shown.map(it => label_of(it.details)).sorted() }
 
 fn check_desk(model: Model, worker: Worker, person: Int) {
   shown = worker.client.send(Server.desk.today())
   expect titles(shown.own) == model.open_titles(it => it.owner == person)
   expect titles(shown.covering.flat_map(it => it.tasks))
     == model.open_titles(it => it.owner != person and model.holder(it.owner, model.today) == person)
-  expect shown.coming.flat_map(it => it.tasks).map(it => it.title).sorted()
-    == model.open_titles(it => model.is_coming(person, it))
+  for card in shown.own {
+    job = model.tasks.first_where(it => it.id == card.id) else never
+    expect card.details == job.details() and card.later_dates == model.later_dates(job).map(date_of)
+  }
+
+  var expected = List<(Text, Date)>()
+  for job in model.tasks.filter(it => it.finish is none) {
+    for day in model.later_dates(job) + [job.due] {
+      if model.is_coming(person, job, day) { expected.push((job.id, date_of(day))) }
+    }
+  }
+
+  coming = shown.coming.flat_map(it => it.tasks)
+  expect coming.flat_map(it => it.days.map(day => (it.id, day))).sorted() == expected.sorted()
+  expect shown.coming.all(
+    loan => loan.tasks.all(it => it.days.all(day => loan.stretch.includes(day)))
+  )
 }
 
-// It falls due in a loan that hasn't begun.
-fn Model.is_coming(self, person: Int, job: Job) -> Bool {
-  if job.owner == person or @holder(job.owner, job.due) != person { return false }
-  for day in @today..job.due {
+// That date is in a loan that hasn't begun.
+fn Model.is_coming(self, person: Int, job: Job, due: Int) -> Bool {
+  if job.owner == person or @holder(job.owner, due) != person { return false }
+  for day in @today..due {
     if @holder(job.owner, day) != person { return true }
   }
 
@@ -199,7 +278,8 @@ fn check_search(model: Model, worker: Worker, person: Int) {
     expected = model.tasks.filter(
       it => model.may_see(person, it) and (it.finish is none) == (status is :open)
     )
-    expect shown.rows.map(it => it.title).sorted() == expected.map(it => it.title)
+    expect shown.rows.map(it => "{it.title} {it.due}").sorted()
+      == expected.map(it => it.label()).sorted()
   }
 }
 
@@ -209,23 +289,41 @@ fn check_news(model: Model, worker: Worker, person: Int) {
     if job.owner != person or model.absence_on(person, model.today) is not none { continue }
     written = job.notes.filter(it => model.is_news(person, it)).map(it => "{it.step}")
     if not written.is_empty() or (job.finish is some(deed) and model.is_news(person, deed)) {
-      expected.push((job.title, written))
+      expected.push((job.label(), written))
     }
   }
 
   reports = worker.client.send(Server.news.unread())?.reports else []
-  expect reports.map(it => (Text(it.details.title), it.notes.map(note => note.text))).sorted()
-    == expected
+  expect reports.map(it => (label_of(it.details), it.notes.map(note => note.text))).sorted()
+    == expected.sorted()
 }
 
 fn check_gaps(model: Model, worker: Worker) {
   shown = worker.client.send(Server.gaps.list())
-  when_due = model.open_titles(it => model.holder(it.owner, max(it.due, model.today)) is none)
-  expect titles(shown.when_due) == when_due
-    and worker.client.send(Server.gaps.count()) == when_due.size
+  expect titles(shown.when_due) == model.open_titles(it => model.is_uncovered_when_due(it))
   expect titles(shown.for_now) == model.open_titles(
-    it => model.holder(it.owner, model.today) is none and not when_due.has(it.title)
+    it => model.holder(it.owner, model.today) is none and not model.is_uncovered_when_due(it)
   )
+
+  later = model.tasks.filter_map(job => {
+    gaps = model.later_gaps(job)
+    (date_of(try gaps.first()), job.id, gaps.size - 1)
+  })
+
+  expect shown.later.map(it => (it.day, it.id, it.more_count)).sorted() == later.sorted()
+  expect shown.later.map(it => it.day) == later.map(it => it.0).sorted()
+  expect worker.client.send(Server.gaps.count())
+    == model.open_titles(
+      it => model.is_uncovered_when_due(it) or not model.later_gaps(it).is_empty()
+    ).size
+}
+
+fn Model.is_uncovered_when_due(self, job: Job) -> Bool {
+  @holder(job.owner, max(job.due, @today)) is none
+}
+
+fn Model.later_gaps(self, job: Job) -> List<Int> {
+  @later_dates(job).filter(day => @holder(job.owner, day) is none)
 }
 
 test "the server agrees with a plain model" (seed: Int) with scenarios {
@@ -233,10 +331,22 @@ test "the server agrees with a plain model" (seed: Int) with scenarios {
   play(() => {
     team = names.map(name => hire(name, if name == names[manager] { :manager } else { :colleague }))
     var model = Model {}, dice = random.new(seed)
-    for number in 0..6 {
-      (owner, due) = (dice.below(team.size), 1 + dice.below(6))
-      title: Text = "{number}"
-      model.tasks.push(Job { id: team[owner].adds(title, due), title, owner, due })
+    for number in 0..9 {
+      var job = Job {
+        id: "",
+        title: "{number}",
+        owner: dice.below(team.size),
+        due: 1 + dice.below(6),
+      }
+
+      // Three more tasks repeat. They're overdue, so that their later dates meet the absences.
+      if number >= 6 {
+        job.due -= 7 * (1 + dice.below(2))
+        job.series = Series(job.due, 1, none)
+      }
+
+      job.id = team[job.owner].plans(job.details())
+      model.tasks.push(job)
     }
 
     for _ in 0..24 {
