@@ -1,6 +1,7 @@
 #!/usr/bin/env python3
 """Runs the built server with a large team, and checks the manager's list against a plain model.
 Then it gives all of the work to one person, and checks that the server is still quick.
+Next, it looks ahead for a large team whose tasks repeat every week.
 Last, it brings someone back from as many absences in a row as they can plan."""
 import contextlib, datetime, http.client, json, os, pathlib, random, re, socket, subprocess
 import tempfile, time
@@ -8,6 +9,7 @@ import tempfile, time
 PEOPLE, ABSENCES_EACH, TASKS = 60, 8, 5000
 PASSWORD = "a-long-password"
 TODAY = datetime.date.today()
+WEEKLY_TASKS = 1000
 MANY_ABSENCES, MANY_NOTES, MANY_FINISHES = 366, 500, 500
 LONG_TITLE = "".join(random.Random(1).choices("abcdefghijklmnopqrstuvwxyzé", k=200))
 SLOWEST_SECONDS = 1.5  # The slowest query needs a tenth of this, but the machine may be busy.
@@ -92,10 +94,7 @@ def date(day):
     return str(TODAY + datetime.timedelta(day + 3))
 
 
-def check_whole_team(server):
-    server.call("account/sign_in", email="admin@example.com", password=PASSWORD)
-    people, dice = hire(server, PEOPLE), random.Random(1)
-
+def plan_absences(server, people, dice):
     deputies = {}
     for person in people:
         for month in range(ABSENCES_EACH):
@@ -104,6 +103,13 @@ def check_whole_team(server):
             leave = {"first_day": date(first), "last_day": date(last), "deputy_id": deputy}
             server.call("absences/add", person_id=person, leave=leave)
             deputies.update({(person, day): deputy for day in range(first, last + 1)})
+    return deputies
+
+
+def check_whole_team(server):
+    server.call("account/sign_in", email="admin@example.com", password=PASSWORD)
+    people, dice = hire(server, PEOPLE), random.Random(1)
+    deputies = plan_absences(server, people, dice)
 
     expected = set()
     for number in range(TASKS):
@@ -168,6 +174,33 @@ def check_one_busy_owner(server):
         timed(owner, "search/tasks", expected_status=400, status="open", query={"search": search})
 
 
+def check_weekly_tasks(server):
+    server.call("account/sign_in", email="admin@example.com", password=PASSWORD)
+    people, dice = hire(server, PEOPLE), random.Random(2)
+    deputies = plan_absences(server, people, dice)
+
+    expected = {}
+    for number in range(WEEKLY_TASKS):
+        # Half are two thousand years overdue, which mustn't make looking ahead any slower.
+        owner, due = dice.choice(people), dice.randrange(7) - 7 * dice.choice([0, 104_000])
+        details = {"title": f"Task {number}", "due": date(due), "instructions": "Words. " * 40,
+                   "repeat": {"interval": {"weeks": 1}}}
+        task_id = server.call("work/add", owner_id=owner, details=details)
+        gaps = [day for day in range(ABSENCES_EACH * 30)
+                if day > due and (day - due) % 7 == 0 and is_uncovered(deputies, owner, day)]
+        if gaps:
+            expected[task_id] = (date(gaps[0]), len(gaps) - 1)
+
+    found = timed(server, "gaps/list")
+    assert expected == {gap["id"]: (gap["day"], gap["more_count"]) for gap in found["later"]}
+    counted = expected.keys() | {task["id"] for task in found["when_due"]}
+    assert timed(server, "gaps/count") == len(counted) > 0
+    deputy, _ = signed_in(server, "p0@example.com")
+    assert any(loan["tasks"] for loan in timed(deputy, "desk/today")["coming"])
+    timed(server, "cards/one", id=task_id)
+    timed(server, "work/finish", seen={"id": task_id, "revision": 1})
+
+
 def check_coming_back(server):
     server.call("account/sign_in", email="admin@example.com", password=PASSWORD)
     hire(server, 1)
@@ -195,6 +228,6 @@ def check_coming_back(server):
     assert timed(deputy, "search/tasks", status="finished", query={})["total"] == 0
 
 
-for check in check_whole_team, check_one_busy_owner, check_coming_back:
+for check in check_whole_team, check_one_busy_owner, check_weekly_tasks, check_coming_back:
     with running_server() as started:
         check(started)
