@@ -53,6 +53,14 @@ pub fn Schedule.later_dates(self, today: Date) -> List<Date> {
 
   var found = List<Date>(), next = @first_from(max(today, @next_date() else return []))
   while next is some(day) and time.days_between(today, day) <= days_ahead {
+    invariant if next is some(coming) { @awaits(coming) and today <= coming }
+    invariant every other: Date {
+      found.has(other)
+        == (@awaits(other)
+          and is_in_year_ahead(today, other)
+          and not (next is some(coming) and coming <= other))
+    }
+
     found.push(day)
     next = @first_after(day)
   }

@@ -44,10 +44,20 @@ spec fn are_later_gaps(rows: [LaterGap], db: State, roster: Roster, today: Date)
       if is_later_gap(db, roster, today, id, day)
           and db.tasks.row(id) is some(row)
           and db.people.row(row.owner) is not none {
-        any gap in rows { gap.id == id and gap.day <= day }
+        have_by(rows, id, day)
       }
     }
   }
+}
+
+spec fn have_by(rows: [LaterGap], id: Text, day: Date) -> Bool {
+  any gap in rows { gap.id == id and gap.day <= day }
+}
+
+spec fn is_gap_of(card: TaskCard, viewer: Viewer, day: Date) -> Bool {
+  card.later_dates.has(day)
+    and viewer.today <= day
+    and viewer.roster.first_present(card.owner_id, day) is none
 }
 
 export query list(manager: Staff, db: State, now: Now) -> Gaps {
@@ -76,25 +86,85 @@ fn find(db: State, viewer: Viewer) -> Gaps {
   Gaps {
     when_due: open.filter(card => card.when_due.holder is none),
     for_now: open.filter(card => card.today.holder is none and card.when_due.holder is not none),
-    later: viewer.roster.ids()
-      .flat_map(id => later_gaps_of(viewer, id, open))
-      .sorted_by(gap => gap.day),
+    later: later_gaps(viewer, open),
   }
+}
+
+// Soonest first.
+fn later_gaps(viewer: Viewer, open: [TaskCard]) -> List<LaterGap> {
+  claim every gap in result {
+    any card in open { card.id == gap.id and is_gap_of(card, viewer, gap.day) }
+  }
+
+  claim every card in open {
+    every day: Date {
+      if viewer.roster.ids().has(card.owner_id) and is_gap_of(card, viewer, day) {
+        have_by(result, card.id, day)
+      }
+    }
+  }
+
+  rows = viewer.roster.ids().flat_map(id => later_gaps_of(viewer, id, open))
+  prove every card in open {
+    every day: Date {
+      if viewer.roster.ids().has(card.owner_id) and is_gap_of(card, viewer, day) {
+        have_by(rows, card.id, day)
+      }
+    }
+  }
+
+  rows.sorted_by(gap => gap.day)
 }
 
 // An owner's chain is followed once for each stretch, and not for each date of each task.
 fn later_gaps_of(viewer: Viewer, owner_id: Str, open: [TaskCard]) -> List<LaterGap> {
+  claim every gap in result {
+    any card in open { card.id == gap.id and is_gap_of(card, viewer, gap.day) }
+  }
+
+  claim every card in open {
+    every day: Date {
+      if card.owner_id == owner_id and is_gap_of(card, viewer, day) {
+        have_by(result, card.id, day)
+      }
+    }
+  }
+
   theirs = open.filter(card => not card.later_dates.is_empty() and card.owner_id == owner_id)
   last_day = theirs.flat_map(card => card.later_dates).max() else return []
   uncovered = stretches.between(viewer.roster, owner_id, viewer.today, last_day)
     .filter(it => it.chain.holder is none)
-  theirs.filter_map(card => later_gap(viewer.roster, card, uncovered))
+  prove every card in theirs { has_true_gaps(card, viewer, uncovered) }
+  rows = theirs.filter_map(card => later_gap(viewer, card, uncovered))
+  prove every gap in rows {
+    any card in theirs { card.id == gap.id and is_gap_of(card, viewer, gap.day) }
+  }
+
+  prove every card in theirs {
+    every day: Date {
+      if is_gap_of(card, viewer, day) { have_by(rows, card.id, day) }
+    }
+  }
+
+  rows
 }
 
-fn later_gap(roster: Roster, card: TaskCard, uncovered: [Stretch]) -> LaterGap? {
+spec fn has_true_gaps(card: TaskCard, viewer: Viewer, uncovered: [Stretch]) -> Bool {
+  every day in card.later_dates {
+    (any stretch in uncovered { stretch.includes(day) }) == is_gap_of(card, viewer, day)
+  }
+}
+
+fn later_gap(viewer: Viewer, card: TaskCard, uncovered: [Stretch]) -> LaterGap? {
+  proved require has_true_gaps(card, viewer, uncovered)
+  claim if result is some(gap) { gap.id == card.id and is_gap_of(card, viewer, gap.day) }
+  claim every day: Date {
+    if is_gap_of(card, viewer, day) { result is some(gap) and gap.day <= day }
+  }
+
   days = card.later_dates.filter(day => uncovered.any(it => it.includes(day)))
   day = try days.min()
-  chain = roster.chain(card.owner_id, day)
+  chain = viewer.roster.chain(card.owner_id, day)
   LaterGap { id: card.id, title: card.details.title, day, chain, more_count: days.size - 1 }
 }
 

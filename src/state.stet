@@ -91,6 +91,7 @@ pub fn Task.next(self, id: Str) -> Task? {
   claim if result is some(next) {
     next.finish is none
       and next.previous_id == id
+      and next.progress?.start == @progress?.start
       and next.details == Details { ..@details, due: next.details.due }
   }
 

@@ -30,6 +30,21 @@ export mutation change(
   edited: Edit<Details>,
   moves_later_dates: Bool = false,
 ) -> Details {
+  // Unless it's started afresh, a schedule keeps its start and its place, wherever this task moves.
+  claim if succeeds {
+    (old db).tasks.row(id) is some(before)
+      and db.tasks.row(id) is some(after)
+      and state.inside(after).details == result
+      and state.inside(after).progress == match result.repeat {
+        none => none
+        some(repeat)
+          if not moves_later_dates
+            and state.inside(before).details.repeat?.interval == repeat.interval =>
+              state.inside(before).progress
+        some(_) => Progress { start: result.due, reached: result.due }
+      }
+  }
+
   found = access.task_for(db, tx, id, :change)
   details = edited.over(found.task.details)
   is_afresh = moves_later_dates or details.repeat?.interval != found.task.details.repeat?.interval
@@ -57,6 +72,15 @@ export mutation finish(edit db: State, edit tx: Tx, seen: Seen<Version>) -> Outc
       and state.inside(saved).finish?.person_id == tx.user_id
   }
 
+  // It adds no task but the one that the rules check, and changes no other.
+  claim every id: Text {
+    if succeeds
+        and id != seen.value.id
+        and not identical(db.tasks.row(id), (old db).tasks.row(id)) {
+      db.tasks.row(seen.value.id) is some(saved) and state.inside(saved).finish?.next_id == id
+    }
+  }
+
   found = access.task_for(db, tx, seen.value.id, :finish)
   seen.check_unchanged(Version(found))
   (next_id, sequel) = add_next(edit db, edit tx, found)
@@ -68,6 +92,18 @@ export mutation finish(edit db: State, edit tx: Tx, seen: Seen<Version>) -> Outc
 
 // This doesn't ask `check_can_own`, since a schedule goes on even if its owner has left.
 fn add_next(edit db: State, edit tx: Tx, found: VisibleTask) -> (Text?, Sequel) {
+  claim if found.task.next(found.id) is some(next) {
+    result.0 is some(id)
+      and result.1 == :next_due(next.details.due)
+      and db.tasks.differs_only_at((old db).tasks, id)
+      and (old db).tasks.row(id) is none
+      and db.tasks.row(id) is some(row)
+      and row.owner == found.owner_id
+      and identical(state.inside(row), next)
+  } else {
+    result.0 is none and identical(db.tasks, (old db).tasks)
+  }
+
   if found.task.details.repeat is none { return (none, :never_repeated) }
   next = found.task.next(found.id) else return (none, :was_last)
   if not db.people.has(found.owner_id) { panic("someone who owns a task isn't removed") }
@@ -77,6 +113,13 @@ fn add_next(edit db: State, edit tx: Tx, found: VisibleTask) -> (Text?, Sequel) 
 }
 
 export mutation reopen(edit db: State, edit tx: Tx, seen: Seen<Version>) {
+  // So no date is doubled: the next task stays, and this one doesn't get its schedule back.
+  claim if succeeds {
+    db.tasks.differs_only_at((old db).tasks, seen.value.id)
+      and db.tasks.row(seen.value.id) is some(saved)
+      and state.inside(saved).schedule() is none
+  }
+
   found = access.task_for(db, tx, seen.value.id, :reopen)
   seen.check_unchanged(Version(found))
   _ = save(edit db, found.id, found.owner_id, Task { ..found.task, finish: none })
@@ -84,6 +127,13 @@ export mutation reopen(edit db: State, edit tx: Tx, seen: Seen<Version>) {
 
 // Unlike lending, this is for good.
 export mutation reassign(edit db: State, edit tx: Tx, seen: Seen<Version>, owner_id: Text) {
+  claim if succeeds {
+    (old db).tasks.row(seen.value.id) is some(before)
+      and db.tasks.row(seen.value.id) is some(after)
+      and after.owner == owner_id
+      and state.inside(after).schedule() == state.inside(before).schedule()
+  }
+
   found = access.task_for(db, tx, seen.value.id, :reassign)
   seen.check_unchanged(Version(found))
   check_can_own(db, owner_id)
