@@ -206,12 +206,12 @@ test "an owner adds a task that repeats, once its schedule makes sense" with tes
       ("week", "weeks", 0, 52), ("week", "weeks", 53, 52), ("month", "months", 13, 12),
     ] {
       tab.type("Repeats", "By the {choice}")
-      tab.type("Every how many {unit}", "{count}")
+      tab.type(if choice == "week" { "Weeks apart" } else { "Months apart" }, "{count}")
       tab.click("Add task")
       expect tab.is_visible("Enter from 1 to {most} {unit}.")
     }
 
-    tab.type("Every how many months", "1")
+    tab.type("Months apart", "1")
     tab.type("Until", "2027-03-30")
     tab.click("Add task")
     expect tab.is_visible("“Until” can't be before the schedule starts, on 2027-03-31.")
@@ -251,12 +251,12 @@ test "an owner starts a schedule, moves it, changes it and stops it" with test_t
 
     tab.click("Edit")
     expect not tab.is_checked("Move later dates too")
-    tab.type("Every how many weeks", "2")
+    tab.type("Weeks apart", "2")
     tab.click("Save")
     expect tab.texts(css(".repeats")) == ["Repeats every 2 weeks"]
 
     tab.click("Edit")
-    tab.type("Every how many weeks", "0")
+    tab.type("Weeks apart", "0")
     tab.type("Repeats", "Never")
     tab.click("Save")
     expect tab.count(css(".repeats")) == 0 and ann.card(payroll).details.repeat is none

@@ -118,14 +118,14 @@ view RepeatFields(edit repeat: Draft<Repeat?>) {
     <div class="pair">
       if @repeat.interval.weeks.is_on() {
         <Field
-          label="Every how many weeks"
+          label="Weeks apart"
           inputmode="numeric"
           value={edit @repeat.interval.weeks}
           required
         />
       } else {
         <Field
-          label="Every how many months"
+          label="Months apart"
           inputmode="numeric"
           value={edit @repeat.interval.months}
           required
