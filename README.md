@@ -5,7 +5,9 @@ A team's task list that follows each person's chosen deputies through overlappin
 - **Today** has what you hold, whom you're covering, and what's coming to you. When you return, it welcomes you with the notes from whoever held your work.
 - **Time away** has the team's timeline. As you enter an absence, it shows where the work would go, and any loop or dead end.
 - **Tasks** lists all that you may see, open or finished.
-- **Uncovered** shows managers the tasks that fall due with nobody present, and lets them close each gap.
+- **Uncovered** shows managers the tasks that fall due with nobody present, and lets them close each gap. It looks 366 days ahead for those that repeat.
+
+A task can repeat every so many weeks or months. Finishing it makes the next one.
 
 NOTES.md has the rules, and what was decided where SPEC.md is silent.
 
@@ -31,15 +33,21 @@ Who holds a task
 What the server sends
 - Today has just your own open tasks, and just the people whose work you hold today, each with just their open tasks. Your own are still sent while you're away, and the page shows them as lent.
 - A manager's list has just the open tasks that nobody holds when they're due, or today if they're overdue. The second list has just the others that nobody holds today.
+- Their third list has just the tasks that have a later date with nobody present, each with its first such date.
 - An owner who is present is sent every note that others have written on their tasks since they last caught up. Catching up is refused unless the screen had every one of those.
 - The one function through which a query can read a task gives it to just these people: its owner, a manager, whoever holds the owner's work today or later if it's open, and its finisher if they hold the owner's work today. It's asked for the person who is signed in, and a note can only be read by way of its task.
 
 What people may do
 - No mutation lets anyone but today's holder or a manager finish a task, or finish one in another's name. Either of them can always finish an open task, if their screen is up to date.
-- No mutation breaks the rules on who may add, edit, delete, reassign, reopen or write on a task, change an absence, or set the time zone. The permission check on a saved task refuses someone whom those rules allow only because it's already finished, or already open.
+- No mutation breaks the rules on who may add, edit, delete, reassign, reopen or write on a task, change an absence, or set the time zone. Editing includes starting, changing or stopping a schedule, and the only task that a deputy can add is the one that their finish makes. The permission check on a saved task refuses someone whom those rules allow only because it's already finished, or already open.
 - No mutation lets anyone but its owner or a manager change a finished task or write on it, except its finisher on a day when they hold the owner's work.
 - No mutation saves an absence that overlaps another of the same person's, adds one beyond the 366 that they may have planned, or gives a task to an unknown owner.
 - No mutation edits a note, removes one while its task remains, gives a note or a finish a false time, or catches up for someone else.
+
+Tasks that repeat
+- Whoever finishes a task that repeats, just one next task is made, unless the schedule has no more dates. It has the same owner, title, instructions and schedule, and is due on the earliest of the schedule's dates that hasn't become a task. Every later one is still to come, so none is skipped or doubled. That covers short months and Until.
+- A reopened task doesn't repeat, and reopening changes no other task. Reassigning keeps the schedule as it is.
+- An edit that leaves a task repeating starts its schedule afresh from the saved due date if later dates are moved too, or if how often it repeats has changed. Otherwise the schedule keeps its start and its place.
 
 Coming back
 - Once "I'm back" is accepted, the person has no absence from today through the last day of their unbroken time away. Its past days are kept with their deputy, and no other absence has changed.
@@ -58,11 +66,14 @@ Each change is checked for these, and isn't saved if it breaks one.
 - Nobody is their own deputy, and no absence ends before it starts.
 - A deleted task leaves no notes behind.
 - The id of a new note or finish comes after that of the owner's last catch-up.
-- Someone who owns a task isn't removed. The proof of the manager's lists relies on that.
+- Someone who owns a task isn't removed. The proof of the manager's lists relies on that, and so does making the next task.
+- A finished task has no schedule.
 
 ## What's only tested
 - Working out today's date, and that a person's row keeps step with their account.
 - What's coming to you, the Tasks screen, the count of uncovered tasks, the finished tasks in the news, and that the news has nothing extra. src/model.tests compares these with a plain model, on generated steps.
+- The third list's chain and its count of further dates, and that a task has only one row there. The later dates on a task's screen, and their holders.
+- That a new task's schedule starts at its due date, that one is refused if it's out of range or ends before it starts, that the next task has no notes, and what the finisher is told.
 - The order of each list, when the news says "Welcome back", and the chain that's drawn for a stretch of days.
 - That a mutation saves what was asked for, apart from who finished a task. That includes who last changed an absence, and that catching up clears the news.
 - That "I'm back" is accepted unless that time away has changed since it was shown, and the day that its confirmation gives.
@@ -73,10 +84,10 @@ Each change is checked for these, and isn't saved if it breaks one.
 - Accounts, screens that are out of date, people acting at once, lost replies and crashes.
 - Everything on the page.
 
-The tests time a team of 60 people with 480 absences and 5,000 tasks, one owner with 366 absences and 5,000 tasks, and coming back from 366 absences in a row.
+The tests time the server for a team of 60 people with 480 absences and either 5,000 tasks or 1,000 weekly ones, one owner with 366 absences and 5,000 tasks, and coming back from 366 absences in a row.
 
 ## Reading the code
-Start with share/roster.stet, which follows a chain for both the server and the page. Lemmas are in share/proofs/ and src/proofs/. In src/, state.stet has what's saved, rules.stet how it may change, and access.stet who may see and do what. The screens are in site/src/. Run `stet accept` after changing a saved type.
+Start with share/roster.stet, which follows a chain for both the server and the page. share/schedules.stet has a repeating task's dates. Lemmas are in share/proofs/ and src/proofs/. In src/, state.stet has what's saved, rules.stet how it may change, and access.stet who may see and do what. The screens are in site/src/. Run `stet accept` after changing a saved type.
 
 The page uses Stet's look, data table, dialogs, toasts, tabs, menus, tooltips, combobox, avatars and icons. The timeline isn't a data table, since its bars span columns. Colleagues are picked with a plain select and not the combobox, since a team is short enough to scroll through.
 
@@ -86,6 +97,6 @@ Stet's pages are experimental, and `stet doc KNOWN.pages` lists their known bugs
 For a hosting service, run `stet release --verify --target x86_64-linux-gnu` and then `stet deploy docker`, which adds a Dockerfile and out/backup. Ship everything in out/, and give it these settings. `stet doc DEPLOY BACKUPS` has the rest.
 - HOST=0.0.0.0 serves other machines, and PORT is 8080 by default. HOSTS lists the names that people call it by, separated by commas, such as notes.example.com or a router's nas.lan or nas.fritz.box. The server refuses any other, apart from an address or a local name such as localhost.
 - STET_BEHIND_PROXY=https says that a proxy in front of it handles TLS. With no proxy, as on a local network, set it to `none`. Passwords and cookies then travel unencrypted.
-- DATA is the folder that it saves in, which has to be on a disk that lasts. After the first start, set DATA_THERE=1, so that it won't start empty if that disk is missing. Back it up with `out/backup --from FOLDER --to NEW_FOLDER`, and never with cp.
+- DATA is the folder that it saves in, which has to be on a disk that lasts. After the first start, set DATA_THERE=1, so that it won't start empty if that disk is missing. Back it up with `out/backup --from FOLDER --to NEW_FOLDER`, and never with cp. Once a task has a schedule, a release from before schedules won't start on that data.
 - ADMIN_EMAIL and ADMIN_PASSWORD add an admin. Use an address that's yours, since its mail can reset the password. If no admin can sign in, a new address adds another.
 - SMTP is the mail relay's HOST:PORT, and SMTP_LOGIN is user:password@HOST if it needs a login. MAIL_FROM is the sender's address, and SITE_URL is where a mail's links lead.
