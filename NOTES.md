@@ -1,7 +1,7 @@
 # Notes
 
 ## Open questions
-There are none.
+- Should "Last time" be shown to everyone who can see the task? The ticket wants it for "whoever picks it up", but it's about a finished task, which rule 15 hides from a deputy who didn't finish it, and from someone who was given only the next one. The ticket doesn't change that rule, so those people get no panel and no note in the row. If Ann finishes Payroll and then goes away, her deputy doesn't see how it went. To show them, rule 15 would need an exception, which should also say whether the link opens for them.
 
 ## Rules that must always hold
 Who holds a task
@@ -47,6 +47,8 @@ Tasks that repeat
 22. Each date of a schedule becomes a task just once, in order. None is skipped or doubled unless the owner or a manager changes or ends the schedule.
 23. Finishing a task that repeats makes the next one, with the same owner, title, instructions and schedule, due on the schedule's next date. Nobody has a say in those by finishing it.
 24. A finished task doesn't repeat, and nor does it when it's reopened.
+25. "Last time" is always about the very task whose finish made this one, as that task stands now. It's shown only to someone who may see that task (rule 15).
+26. Showing "Last time" adds nothing to any task's notes or to anyone's news.
 
 ## Other rules that people will notice
 - An absence is made of whole days, and includes its first and its last.
@@ -78,3 +80,7 @@ Tasks that repeat
 - A task's own screen shows up to six of its later dates. "Coming to you" gives those that fall in each coming loan.
 - The third list has one row for each task, soonest first. The count in the menu is of the tasks on the first list or the third, each counted once. Uncovered doesn't say that all is covered while either has a row.
 - The news gives the due date of every finished task, since those of one schedule share a title.
+- A task that was made by finishing another has a "Last time" panel above its notes. That gives the earlier task's due date as a link, who finished it and on what day or "Still open", and its latest note or "No note was left."
+- The panel stays when the task is edited, starts its schedule afresh, stops repeating or is finished. If the earlier task is deleted, or hidden from the viewer, there's no panel, and no older task takes its place.
+- On Today, the row of a task with no note of its own has the panel's note, marked "Last time".
+- If a reopened task is given a new schedule and finished again, it's "Last time" for both of the tasks that it made.
