@@ -116,11 +116,15 @@ pub fn visible(viewer: Viewer, id: Str, row: Private<Task>) -> VisibleTask? {
 }
 
 // Someone who may not see a task can't tell whether it exists.
+pub fn find_task(db: State, viewer: Viewer, id: Str) -> VisibleTask? {
+  visible(viewer, id, try db.tasks.get(id))
+}
+
 pub fn task(db: State, viewer: Viewer, id: Str) -> VisibleTask {
   claim succeeds == (db.tasks.row(id) is some(row) and viewer.may_see(row))
   claim if succeeds { db.tasks.row(id) is some(row) and result.is_from(id, row) }
 
-  if db.tasks.get(id) is some(row) and visible(viewer, id, row) is some(found) { return found }
+  if find_task(db, viewer, id) is some(found) { return found }
   fail calls.not_found("That task has been deleted, or isn't with you now.")
 }
 

@@ -7,6 +7,8 @@ import server/two_worlds { Worlds }
 import ./absences
 import ./account { signed_in }
 import ./cards
+import ./desk
+import ./last_time
 import ./main { play }
 import ./news
 import ./notes
@@ -73,6 +75,7 @@ fn expect_hidden(task_id: Str, owner: Worker, outsider: Worker) {
   missing = client.post_call(Server.cards.one(deleted_id))
   replies = [
     client.post_call(Server.cards.one(task_id)),
+    client.post_call(Server.last_time.one(task_id)),
     client.post_call(Server.notes.list(task_id)),
     client.post_call(Server.notes.add(task_id, "Hello")),
     client.post_call(Server.work.reopen(seen)),
@@ -220,6 +223,33 @@ test "neither a former finisher nor today's deputy can tell what's written on a 
   })
 }
 
+// Bo has the task that Ann's finish made, as her deputy or as its new owner.
+test "whoever has the next task can't tell what became of one that's hidden from them"
+    with scenarios {
+  set_time_limit(5m)
+  is_deputy = each(false, true)
+  two_worlds.run(play, worlds => {
+    (ann, bo, maya) = (hire("Ann"), hire("Bo"), hire("Maya", :manager))
+    first = ann.adds_payroll()
+    ann.notes(first, "Bo gets no bonus")
+    ann.finishes(first)
+    second = ann.client.send(Server.desk.today()).own[0].id
+    if is_deputy {
+      ann.goes_away(1, 12, bo)
+    } else {
+      maya.client.send(Server.work.reassign(maya.sees(second), bo.id))
+    }
+
+    _ = worlds.secretly(
+      owner: ann.client,
+      outsiders: [bo.client],
+      () => ann.client.post_call(ann.deleting(first)),
+    )
+    _ = bo.client.post_call(Server.last_time.one(second))
+    try_other_writes(bo.client)
+  })
+}
+
 test "a former owner, or their deputy, can't tell what a reassigned task says" with scenarios {
   set_time_limit(5m)
   is_deputy = each(false, true)
@@ -311,6 +341,10 @@ fn use_everything(name: Str, user: Worker, manager: Worker) {
   manager.notes(id, "Note for {name}")
   user.finishes(id)
   user.client.send(Server.work.reopen(user.sees(id)))
+
+  payroll = user.adds_payroll()
+  user.notes(payroll, "Last time for {name}")
+  user.finishes(payroll)
 }
 
 // The password stays the same, so that the test can send this again. The session is a new one.

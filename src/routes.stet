@@ -7,6 +7,7 @@ import ./account_mail
 import ./cards
 import ./desk
 import ./gaps
+import ./last_time
 import ./news
 import ./notes
 import ./people
@@ -30,6 +31,7 @@ pub fn add(edit router: backend.Router) {
   cards.add_routes(edit router)
   desk.add_routes(edit router)
   gaps.add_routes(edit router)
+  last_time.add_routes(edit router)
   news.add_routes(edit router)
   notes.add_routes(edit router)
   people.add_routes(edit router)

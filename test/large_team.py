@@ -158,6 +158,7 @@ def check_one_busy_owner(server):
         owner.call("absences/add", person_id=owner_id, leave=leave)
 
     arguments = {"cards/one": {"id": task_id}, "notes/list": {"task_id": task_id},
+                 "last_time/one": {"task_id": task_id},
                  "search/tasks": {"status": "open", "query": {}}}
     for export, is_for_managers in every_query():
         for client in [server] if is_for_managers else [server, owner, deputy]:

@@ -2,10 +2,12 @@
 import calls
 import icons { Icon }
 import router
+import time { Date }
 import widgets/dialog
 import widgets/toasts
 import ../../share/stretches
 import ../../src/cards { TaskCard }
+import ../../src/last_time { LastTime }
 import ../../src/notes
 import ../../src/team { Team }
 import ../../src/work
@@ -17,6 +19,7 @@ import ./task_parts { DueBadge, FinishedBadge, NoteList, RepeatLine, finish_mess
 
 view TaskScreen(id: Text) at "/tasks/{id}" in Shell {
   live card = await Server.cards.one(id)
+  live earlier = await Server.last_time.one(id)
   live written = await Server.notes.list(id)
   live team = await Server.team.current()
 
@@ -35,6 +38,7 @@ view TaskScreen(id: Text) at "/tasks/{id}" in Shell {
           <h2>"Instructions"</h2><p class="written">{@card.details.instructions}</p>
         </section>
       }
+      if @earlier is some(earlier) { <LastTimePanel earlier={earlier} today={@team.today}/> }
       <section>
         <h2>"Notes"</h2>
         if @written.is_empty() { <p class="muted">"Nobody has left a note yet."</p> }
@@ -128,6 +132,25 @@ view TaskButtons(card: TaskCard, team: Team) {
       on.close={@is_reassigning = false}
     />
   }
+}
+
+view LastTimePanel(earlier: LastTime, today: Date) {
+  <section id="last-time" class="card stack">
+    <h2>"Last time"</h2>
+    <div class="row">
+      <a href="/tasks/{earlier.id}">"Due {dates.day(earlier.due, today)}"</a>
+      if earlier.finished is some(finished) {
+        <FinishedBadge finished={finished} today={today}/>
+      } else {
+        <span class="badge warning">"Still open"</span>
+      }
+    </div>
+    if earlier.note is some(note) {
+      <NoteList notes={[note]} today={today}/>
+    } else {
+      <p class="muted">"No note was left."</p>
+    }
+  </section>
 }
 
 view Holders(card: TaskCard, team: Team) {

@@ -1,0 +1,205 @@
+// What's shown of the task before one that was made by finishing it.
+import test_tabs { css }
+import server/scenarios { wait }
+import ../share/roster { march }
+import ./desk
+import ./main { play }
+import ./news
+import ./office { Worker, hire, repeating }
+import ./work
+
+with scenarios, test_tabs
+
+// The owner's open task that's due on that day in March.
+fn open_on(owner: Worker, day: Int) -> Text {
+  open = owner.client.send(Server.desk.today()).own
+  [card] = open.filter(it => it.details.due == march(day)) else panic("just one should be due")
+  card.id
+}
+
+// The lines of the panel on that task's screen. There are none if it has no panel.
+fn panel(worker: Worker, task_id: Str) -> List<Text> {
+  tab = worker.client.open_tab("/tasks/{task_id}")
+  expect tab.is_visible("Notes")
+  lines = tab.texts(css("#last-time a, #last-time .badge, #last-time small, #last-time p"))
+  expect tab.texts(css("#last-time h2")) == if lines.is_empty() { [] } else { ["Last time"] }
+  tab.close()
+  lines
+}
+
+const anns_finish: List<Text> = ["Due Mar 5", "Finished by Ann on Mar 1"]
+
+fn by_ann(note: Str) -> List<Text> { ["Ann · Mon, Mar 1", note] }
+
+test "the next task's panel has the last one's finish and latest note, and links to it" {
+  play(() => {
+    (ann, maya) = (hire("Ann"), hire("Maya", :manager))
+    (first, toner) = (ann.adds_payroll(), ann.adds("Order toner", 5))
+    expect panel(ann, first).is_empty() and panel(ann, toner).is_empty()
+    for text in ["Started", "Two new starters"] { ann.notes(first, text) }
+    ann.finishes(first)
+
+    second = open_on(ann, 12)
+    for worker in [ann, maya] {
+      expect panel(worker, second) == anns_finish + by_ann("Two new starters")
+    }
+
+    tab = ann.client.open_tab("/tasks/{second}")
+    expect tab.texts(css("main section h2")) == ["Last time", "Notes"]
+    expect tab.is_visible("Nobody has left a note yet.")
+    tab.click("Due Mar 5")
+    expect tab.address() == "/tasks/{first}" and tab.count(css("#last-time")) == 0
+    expect tab.texts(css(".note p")) == ["Started", "Two new starters"]
+  })
+}
+
+test "a task's own note doesn't replace last time's in the panel" {
+  play(() => {
+    ann = hire("Ann")
+    first = ann.adds_payroll()
+    ann.notes(first, "Two new starters")
+    ann.finishes(first)
+    second = open_on(ann, 12)
+    ann.notes(second, "Waiting for timesheets")
+    expect panel(ann, second) == anns_finish + by_ann("Two new starters")
+  })
+}
+
+test "a deputy sees how their own finish went, and so does the owner, whose news has it once" {
+  play(() => {
+    (ann, bo) = (hire("Ann"), hire("Bo"))
+    first = ann.adds_payroll()
+    ann.goes_away(2, 12, bo)
+    wait(48h)
+    bo.notes(first, "Bank file sent")
+    bo.finishes(first)
+
+    second = open_on(ann, 12)
+    for (worker, days_later) in [(bo, 1), (ann, 9)] {
+      wait(24h * days_later)
+      expect panel(worker, second)
+        == ["Due Mar 5", "Finished by Bo on Mar 3", "Bo · Wed, Mar 3", "Bank file sent"]
+    }
+
+    [report] = (ann.client.send(Server.news.unread()) else never).reports else never
+    expect report.id == first and report.notes.map(it => it.text) == ["Bank file sent"]
+  })
+}
+
+test "an older note isn't carried forward, and a finished task keeps its panel" {
+  play(() => {
+    ann = hire("Ann")
+    first = ann.adds_payroll()
+    ann.notes(first, "First")
+    ann.finishes(first)
+    second = open_on(ann, 12)
+    ann.finishes(second)
+    expect panel(ann, open_on(ann, 19))
+      == ["Due Mar 12", "Finished by Ann on Mar 1", "No note was left."]
+    expect panel(ann, second) == anns_finish + by_ann("First")
+  })
+}
+
+test "the panel follows the earlier task as it's reopened, moved and finished again" {
+  play(() => {
+    (ann, maya) = (hire("Ann"), hire("Maya", :manager))
+    first = ann.adds_payroll()
+    tab = ann.client.open_tab("/")
+    tab.click("Finish Payroll")
+    tab.click("Undo")
+    tab.close()
+    second = open_on(ann, 12)
+    expect panel(ann, second) == ["Due Mar 5", "Still open", "No note was left."]
+
+    ann.edits(first, it => { it.due = march(8) })
+    ann.notes(first, "Redo overtime")
+    wait(24h)
+    maya.finishes(first)
+    expect panel(ann, second)
+      == ["Due Mar 8", "Finished by Maya on Mar 2"] + by_ann("Redo overtime")
+  })
+}
+
+test "no older task takes the place of one that's deleted" {
+  play(() => {
+    ann = hire("Ann")
+    first = ann.adds_payroll()
+    ann.notes(first, "First")
+    ann.finishes(first)
+    second = open_on(ann, 12)
+    ann.notes(second, "Second")
+    ann.finishes(second)
+    ann.client.send(ann.deleting(second))
+    expect panel(ann, open_on(ann, 19)).is_empty()
+  })
+}
+
+test "two schedules with one title are kept apart, and edits leave the panel as it was" {
+  play(() => {
+    ann = hire("Ann")
+    (staff, others) = (ann.adds_payroll(), ann.plans(repeating("Payroll", march(4), :weeks(1))))
+    ann.notes(staff, "Staff")
+    ann.notes(others, "Contractors")
+    for id in [staff, others] { ann.finishes(id) }
+    second = open_on(ann, 12)
+    expect panel(ann, second) == anns_finish + by_ann("Staff")
+    expect panel(ann, open_on(ann, 11))
+      == ["Due Mar 4", "Finished by Ann on Mar 1"] + by_ann("Contractors")
+
+    ann.edits(second, moves_later_dates: true, it => { it.due = march(15) })
+    ann.edits(second, it => {
+      it.title = "Wages"
+      it.repeat = none
+    })
+
+    expect panel(ann, second) == anns_finish + by_ann("Staff")
+  })
+}
+
+// ## Who is shown it
+
+test "a deputy is shown the earlier task only while they may see it" {
+  play(() => {
+    (ann, bo, cy) = (hire("Ann"), hire("Bo"), hire("Cy"))
+    first = ann.adds_payroll()
+    ann.notes(first, "Two new starters")
+    for (day, deputy) in [(1, bo), (2, cy), (3, bo)] { ann.goes_away(day, day, deputy) }
+    bo.finishes(first)
+    second = open_on(ann, 12)
+    shown = ["Due Mar 5", "Finished by Bo on Mar 1"] + by_ann("Two new starters")
+    expect panel(bo, second) == shown and panel(cy, second).is_empty()
+
+    wait(24h)
+    expect panel(bo, second).is_empty() and panel(cy, second).is_empty()
+
+    wait(24h)
+    expect panel(bo, second) == shown
+  })
+}
+
+test "a deputy isn't shown what the owner finished, until it's reopened" {
+  play(() => {
+    (ann, bo) = (hire("Ann"), hire("Bo"))
+    first = ann.adds_payroll()
+    ann.notes(first, "Two new starters")
+    ann.finishes(first)
+    ann.goes_away(1, 12, bo)
+    second = open_on(ann, 12)
+    expect panel(bo, second).is_empty()
+    ann.client.send(Server.work.reopen(ann.sees(first)))
+    expect panel(bo, second) == ["Due Mar 5", "Still open"] + by_ann("Two new starters")
+  })
+}
+
+test "a new owner isn't shown the former owner's task, though a manager is" {
+  play(() => {
+    (ann, bo, maya) = (hire("Ann"), hire("Bo"), hire("Maya", :manager))
+    first = ann.adds_payroll()
+    ann.notes(first, "Two new starters")
+    ann.finishes(first)
+    second = open_on(ann, 12)
+    maya.client.send(Server.work.reassign(maya.sees(second), bo.id))
+    expect panel(bo, second).is_empty()
+    expect panel(maya, second) == anns_finish + by_ann("Two new starters")
+  })
+}
