@@ -5,6 +5,8 @@ import ../share/roster { Roster }
 import ../share/stretches { Stretch }
 import ./access { Viewer }
 import ./cards { TaskCard }
+import ./last_time
+import ./notes { ShownNote }
 import ./state { State }
 
 pub data Loan { stretch: Stretch, tasks: List<TaskCard> }
@@ -16,7 +18,14 @@ pub data ComingTask { key id: Text, title: Text, days: List<Date> }
 pub data ComingLoan { stretch: Stretch, tasks: List<ComingTask> }
 
 // `covering` has all of each owner's open tasks, and `coming` only those with a date in the loan.
-pub data Desk { own: List<TaskCard>, covering: List<Loan>, coming: List<ComingLoan> }
+// `last_notes` is by task, for those in `own` and `covering` that have no note of their own. It
+// isn't on the cards, since the other lists that are made of those don't show it.
+pub data Desk {
+  own: List<TaskCard>,
+  covering: List<Loan>,
+  coming: List<ComingLoan>,
+  last_notes: Map<Text, ShownNote>,
+}
 
 // `own` has just someone's own open tasks, which the page shows as lent while they're away.
 // `covering` has just the people whose work they hold today, each with just their open tasks.
@@ -66,7 +75,12 @@ export query today(user: User, db: State, now: Now) -> Desk {
   }
 
   coming = coming_loans(db, viewer, loans.filter(it => not it.includes(viewer.today)))
-  Desk { own, covering, coming }
+  bare_ids = without_notes(own) + covering.flat_map(loan => without_notes(loan.tasks))
+  Desk { own, covering, coming, last_notes: last_time.notes_for(db, viewer, bare_ids) }
+}
+
+fn without_notes(shown: [TaskCard]) -> List<Text> {
+  shown.filter_map(card => if card.latest_note is none { some(card.id) } else { none })
 }
 
 fn current_loan(db: State, viewer: Viewer, stretch: Stretch) -> Loan {

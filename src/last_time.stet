@@ -10,7 +10,7 @@ import ./state { State }
 pub data LastTime { id: Text, due: Date, finished: Finished?, note: ShownNote? }
 
 // An earlier task that the viewer may not see gives none, just as one that's deleted does.
-pub fn before(db: State, viewer: Viewer, found: VisibleTask) -> LastTime? {
+fn before(db: State, viewer: Viewer, found: VisibleTask) -> LastTime? {
   earlier = try access.find_task(db, viewer, try found.task.previous_id)
   LastTime {
     id: earlier.id,
@@ -18,6 +18,17 @@ pub fn before(db: State, viewer: Viewer, found: VisibleTask) -> LastTime? {
     finished: cards.finished(viewer, earlier),
     note: notes.on_task(db, viewer, earlier).last(),
   }
+}
+
+// Last time's note for each of these tasks that has one, by the later task's id.
+pub fn notes_for(db: State, viewer: Viewer, task_ids: [Text]) -> Map<Text, ShownNote> {
+  var shown = Map<Text, ShownNote>()
+  for id in task_ids {
+    found = access.find_task(db, viewer, id) else continue
+    shown[id] = before(db, viewer, found)?.note else continue
+  }
+
+  shown
 }
 
 export query one(user: User, db: State, now: Now, task_id: Text) -> LastTime? {

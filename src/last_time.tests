@@ -1,6 +1,6 @@
 // What's shown of the task before one that was made by finishing it.
 import test_tabs { css }
-import server/scenarios { wait }
+import server/scenarios { move_clock, wait }
 import ../share/roster { march }
 import ./desk
 import ./main { play }
@@ -23,6 +23,15 @@ fn panel(worker: Worker, task_id: Str) -> List<Text> {
   expect tab.is_visible("Notes")
   lines = tab.texts(css("#last-time a, #last-time .badge, #last-time small, #last-time p"))
   expect tab.texts(css("#last-time h2")) == if lines.is_empty() { [] } else { ["Last time"] }
+  tab.close()
+  lines
+}
+
+// The notes in the rows of their Today screen, from the top.
+fn row_notes(worker: Worker) -> List<Text> {
+  tab = worker.client.open_tab("/")
+  expect tab.count(css(".task-rows li")) > 0
+  lines = tab.texts(css(".latest-note"))
   tab.close()
   lines
 }
@@ -53,14 +62,16 @@ test "the next task's panel has the last one's finish and latest note, and links
   })
 }
 
-test "a task's own note doesn't replace last time's in the panel" {
+test "a task's own note replaces last time's in its row, but not in the panel" {
   play(() => {
     ann = hire("Ann")
     first = ann.adds_payroll()
     ann.notes(first, "Two new starters")
     ann.finishes(first)
     second = open_on(ann, 12)
+    expect row_notes(ann) == ["Last time · Ann: Two new starters"]
     ann.notes(second, "Waiting for timesheets")
+    expect row_notes(ann) == ["Ann: Waiting for timesheets"]
     expect panel(ann, second) == anns_finish + by_ann("Two new starters")
   })
 }
@@ -77,6 +88,7 @@ test "a deputy sees how their own finish went, and so does the owner, whose news
     second = open_on(ann, 12)
     for (worker, days_later) in [(bo, 1), (ann, 9)] {
       wait(24h * days_later)
+      expect row_notes(worker) == ["Last time · Bo: Bank file sent"]
       expect panel(worker, second)
         == ["Due Mar 5", "Finished by Bo on Mar 3", "Bo · Wed, Mar 3", "Bank file sent"]
     }
@@ -96,6 +108,7 @@ test "an older note isn't carried forward, and a finished task keeps its panel" 
     ann.finishes(second)
     expect panel(ann, open_on(ann, 19))
       == ["Due Mar 12", "Finished by Ann on Mar 1", "No note was left."]
+    expect row_notes(ann).is_empty()
     expect panel(ann, second) == anns_finish + by_ann("First")
   })
 }
@@ -113,6 +126,7 @@ test "the panel follows the earlier task as it's reopened, moved and finished ag
 
     ann.edits(first, it => { it.due = march(8) })
     ann.notes(first, "Redo overtime")
+    expect row_notes(ann) == ["Ann: Redo overtime", "Last time · Ann: Redo overtime"]
     wait(24h)
     maya.finishes(first)
     expect panel(ann, second)
@@ -130,7 +144,7 @@ test "no older task takes the place of one that's deleted" {
     ann.notes(second, "Second")
     ann.finishes(second)
     ann.client.send(ann.deleting(second))
-    expect panel(ann, open_on(ann, 19)).is_empty()
+    expect panel(ann, open_on(ann, 19)).is_empty() and row_notes(ann).is_empty()
   })
 }
 
@@ -145,6 +159,7 @@ test "two schedules with one title are kept apart, and edits leave the panel as 
     expect panel(ann, second) == anns_finish + by_ann("Staff")
     expect panel(ann, open_on(ann, 11))
       == ["Due Mar 4", "Finished by Ann on Mar 1"] + by_ann("Contractors")
+    expect row_notes(ann) == ["Last time · Ann: Contractors", "Last time · Ann: Staff"]
 
     ann.edits(second, moves_later_dates: true, it => { it.due = march(15) })
     ann.edits(second, it => {
@@ -153,6 +168,28 @@ test "two schedules with one title are kept apart, and edits leave the panel as 
     })
 
     expect panel(ann, second) == anns_finish + by_ann("Staff")
+  })
+}
+
+test "open screens follow a note that's added to the earlier task, and its deletion" {
+  play(() => {
+    (ann, maya) = (hire("Ann"), hire("Maya", :manager))
+    first = ann.adds_payroll()
+    ann.notes(first, "Sent")
+    ann.finishes(first)
+    (today, task) = (ann.client.open_tab("/"), ann.client.open_tab("/tasks/{open_on(ann, 12)}"))
+
+    // It's the latest even though the clock has been set back.
+    move_clock(-2h)
+    maya.notes(first, "It bounced")
+    wait(5s)
+    expect today.texts(css(".latest-note")) == ["Last time · Maya: It bounced"]
+    expect task.texts(css("#last-time p")) == ["It bounced"]
+
+    maya.client.send(maya.deleting(first))
+    wait(5s)
+    expect today.count(css(".latest-note")) == 0
+    expect task.count(css("#last-time")) == 0 and task.is_visible("Nobody has left a note yet.")
   })
 }
 
@@ -171,9 +208,10 @@ test "a deputy is shown the earlier task only while they may see it" {
 
     wait(24h)
     expect panel(bo, second).is_empty() and panel(cy, second).is_empty()
+    expect row_notes(cy).is_empty()
 
     wait(24h)
-    expect panel(bo, second) == shown
+    expect panel(bo, second) == shown and row_notes(bo) == ["Last time · Ann: Two new starters"]
   })
 }
 
@@ -185,7 +223,7 @@ test "a deputy isn't shown what the owner finished, until it's reopened" {
     ann.finishes(first)
     ann.goes_away(1, 12, bo)
     second = open_on(ann, 12)
-    expect panel(bo, second).is_empty()
+    expect panel(bo, second).is_empty() and row_notes(bo).is_empty()
     ann.client.send(Server.work.reopen(ann.sees(first)))
     expect panel(bo, second) == ["Due Mar 5", "Still open"] + by_ann("Two new starters")
   })
@@ -199,7 +237,7 @@ test "a new owner isn't shown the former owner's task, though a manager is" {
     ann.finishes(first)
     second = open_on(ann, 12)
     maya.client.send(Server.work.reassign(maya.sees(second), bo.id))
-    expect panel(bo, second).is_empty()
+    expect panel(bo, second).is_empty() and row_notes(bo).is_empty()
     expect panel(maya, second) == anns_finish + by_ann("Two new starters")
   })
 }

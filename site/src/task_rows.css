@@ -5,6 +5,7 @@ li + li { border-top: 1px solid var(--border) }
 .headline { display: flex; align-items: start; justify-content: space-between; gap: 0.75rem }
 .about p { margin: 0 }
 .latest-note { overflow: hidden; text-overflow: ellipsis; white-space: nowrap }
+.latest-note b { font-weight: 600 }
 .latest-note :global(svg) { display: inline; margin-right: 0.35rem; vertical-align: -0.2em }
 
 .tick { position: relative; flex: none; display: grid; place-content: center; width: 1.375rem; height: 1.375rem; min-height: 0; padding: 0; border: 1.5px solid var(--input); border-radius: 50%; color: transparent }

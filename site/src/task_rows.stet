@@ -4,22 +4,23 @@ import icons { Icon }
 import time { Date }
 import widgets/toasts
 import ../../src/cards { TaskCard, Version }
+import ../../src/notes { ShownNote }
 import ../../src/team { Team }
 import ../../src/work
 import ./chains { ChainLine }
 import ./task_parts { DueBadge, RepeatLine, finish_message }
 
-pub view TaskRows(tasks: List<TaskCard>, team: Team, empty: Str) {
+pub view TaskRows(tasks: List<TaskCard>, last_notes: Map<Text, ShownNote>, team: Team, empty: Str) {
   if tasks.is_empty() {
     <p class="empty">{empty}</p>
   } else {
     <ul class="card task-rows">
-      for card in tasks { <TaskRow card={card} team={team}/> }
+      for card in tasks { <TaskRow card={card} last_note={last_notes.get(card.id)} team={team}/> }
     </ul>
   }
 }
 
-view TaskRow(card: TaskCard, team: Team) {
+view TaskRow(card: TaskCard, last_note: ShownNote?, team: Team) {
   <li>
     if card.allowed.has(:finish) { <FinishButton card={card} today={team.today}/> }
     <div class="about">
@@ -39,6 +40,10 @@ view TaskRow(card: TaskCard, team: Team) {
       if card.latest_note is some(note) {
         <small class="muted latest-note">
           <Icon name={icons.message_square}/>"{note.author}: {note.text}"
+        </small>
+      } else if last_note is some(note) {
+        <small class="muted latest-note">
+          <Icon name={icons.history}/><b>"Last time"</b>" · {note.author}: {note.text}"
         </small>
       }
     </div>

@@ -4,6 +4,7 @@ import ../../share/stretches
 import ../../src/cards { TaskCard }
 import ../../src/desk { ComingLoan, Desk, Loan }
 import ../../src/news
+import ../../src/notes { ShownNote }
 import ../../src/team { Team }
 import ./away_screen { BackButton }
 import ./chains { ChainLine }
@@ -30,8 +31,8 @@ view TodayScreen() at "/" in Shell {
   if @unread is some(unread) { <NewsPanel unread={unread} today={@team.today}/> }
   <div class="with-aside">
     <div class="stack sections">
-      <OwnTasks tasks={@desk.own} team={@team}/>
-      for loan in @desk.covering key loan.stretch.owner_id { <Covering loan={loan} team={@team}/> }
+      <OwnTasks tasks={@desk.own} last_notes={@desk.last_notes} team={@team}/>
+      for loan in @desk.covering key loan.stretch.owner_id { <Covering loan={loan} last_notes={@desk.last_notes} team={@team}/> }
     </div>
     <div class="stack sections">
       <Coming loans={@desk.coming} team={@team}/>
@@ -51,7 +52,7 @@ fn summary(desk: Desk, team: Team) -> Text {
   "You hold {held}, and are covering for {locale.list(owners)}"
 }
 
-view OwnTasks(tasks: List<TaskCard>, team: Team) {
+view OwnTasks(tasks: List<TaskCard>, last_notes: Map<Text, ShownNote>, team: Team) {
   <section id="own">
     if team.roster.absence_on(team.me, team.today) is not none {
       <header>
@@ -64,11 +65,11 @@ view OwnTasks(tasks: List<TaskCard>, team: Team) {
     } else {
       <h2>"Your own tasks"</h2>
     }
-    <TaskRows tasks={tasks} team={team} empty="You have no open tasks."/>
+    <TaskRows tasks={tasks} last_notes={last_notes} team={team} empty="You have no open tasks."/>
   </section>
 }
 
-view Covering(loan: Loan, team: Team) {
+view Covering(loan: Loan, last_notes: Map<Text, ShownNote>, team: Team) {
   live owner = team.roster.name_of(loan.stretch.owner_id)
 
   <section class="covering">
@@ -79,7 +80,7 @@ view Covering(loan: Loan, team: Team) {
       </hgroup>
       <small class="muted">"Through {dates.with_weekday(loan.stretch.last_day, team.today)}"</small>
     </header>
-    <TaskRows tasks={loan.tasks} team={team} empty="{@owner} has no open tasks."/>
+    <TaskRows tasks={loan.tasks} last_notes={last_notes} team={team} empty="{@owner} has no open tasks."/>
   </section>
 }
 
