@@ -12,6 +12,7 @@ import ./access { Status }
 import ./cards { TaskCard }
 import ./desk
 import ./gaps
+import ./last_time
 import ./main { play }
 import ./news
 import ./notes
@@ -33,6 +34,7 @@ data Job {
   finish: Deed? = none,
   notes: List<Deed> = [],
   series: Series? = none,
+  made_by: Text? = none,  // The id of the task whose finish made this one.
 }
 
 // It has every date of a schedule, as far as a run can look. The first `used` have become tasks.
@@ -56,8 +58,8 @@ fn Job.details(self) -> Details {
   Details { title: @title, due: date_of(@due), repeat }
 }
 
-// Who did something, and in which step. A note's text is its step.
-data Deed { person: Int, step: Int }
+// Who did something, in which step and on what day. A note's text is its step.
+data Deed { person: Int, step: Int, day: Int }
 
 type Model {
   today: Int = 1,
@@ -95,6 +97,10 @@ fn Model.may_see(self, person: Int, job: Job) -> Bool {
   false
 }
 
+fn Model.last_time(self, person: Int, job: Job) -> Job? {
+  @tasks.first_where(it => it.id == job.made_by and @may_see(person, it))
+}
+
 fn Model.is_news(self, person: Int, deed: Deed) -> Bool {
   deed.person != person and deed.step > @caught_up_in[person]
 }
@@ -121,6 +127,7 @@ type Step =
   | note
   | reassign
   | change
+  | delete
 
 // Absences and notes come up most, so that chains get long and there's news to lose.
 const steps: List<Step> =
@@ -129,7 +136,8 @@ const steps: List<Step> =
 fn take_step(edit model: Model, team: [Worker], edit dice: random.Rng) {
   model.step += 1
   (person, at) = (dice.below(team.size), dice.below(model.tasks.size))
-  (worker, job, deed) = (team[person], copy model.tasks[at], Deed { person, step: model.step })
+  (worker, job) = (team[person], copy model.tasks[at])
+  deed = Deed { person, step: model.step, day: model.today }
   seen = team[manager].sees(job.id)
   may_finish = person == manager or model.holder(job.owner, model.today) == person
   may_write = (may_finish or person == job.owner) and model.may_see(person, job)
@@ -173,6 +181,11 @@ fn take_step(edit model: Model, team: [Worker], edit dice: random.Rng) {
       model.tasks[at].owner = person
     }
     :change => change_job(edit model, team, at, deed, edit dice)
+    :delete => if model.tasks.size > 1 {
+      is_accepted = worker.refusal(team[manager].deleting(job.id)) == ""
+      expect is_accepted == (person == job.owner or person == manager)
+      if is_accepted { model.tasks.remove(at) }
+    }
   }
 }
 
@@ -184,7 +197,7 @@ fn finish_job(edit model: Model, overseer: Worker, at: Int, deed: Deed) {
   if edit next.series is some(series) { series.used += 1 }
   open = overseer.client.send(Server.search.tasks(:open, Query {})).rows
   [made] = open.filter(row => not model.tasks.any(it => it.id == row.id)) else never
-  model.tasks.push(Job { ..next, id: made.id, notes: [] })
+  model.tasks.push(Job { ..next, id: made.id, notes: [], made_by: model.tasks[at].id })
 }
 
 // Half of the edits are the owner's, so that enough are accepted.
@@ -248,6 +261,14 @@ fn check_desk(model: Model, worker: Worker, person: Int) {
     expect card.details == job.details() and card.later_dates == model.later_dates(job).map(date_of)
   }
 
+  last_notes = model.tasks.filter_map(job => {
+    is_listed = job.owner == person or model.holder(job.owner, model.today) == person
+    if not is_listed or job.finish is not none or not job.notes.is_empty() { return none }
+    (job.id, "{(try model.last_time(person, job)?.notes.last()).step}")
+  })
+
+  expect shown.last_notes.map((id, note) => (id, note.text)).sorted() == last_notes.sorted()
+
   var expected = List<(Text, Date)>()
   for job in model.tasks.filter(it => it.finish is none) {
     for day in model.later_dates(job) + [job.due] {
@@ -270,6 +291,19 @@ fn Model.is_coming(self, person: Int, job: Job, due: Int) -> Bool {
   }
 
   false
+}
+
+// The scenes cover a task that wasn't made by finishing another.
+fn check_last_times(model: Model, worker: Worker, person: Int) {
+  for job in model.tasks.filter(it => it.made_by is not none and model.may_see(person, it)) {
+    shown = worker.client.send(Server.last_time.one(job.id))
+    earlier = model.last_time(person, job)
+    expect shown.map(it => (it.id, it.due)) == earlier.map(it => (it.id, date_of(it.due)))
+    expect shown?.finished.map(it => (it.name, it.day))
+      == earlier?.finish.map(it => (Text(names[it.person]), date_of(it.day)))
+    expect shown?.note.map(it => (it.author, it.day, it.text))
+      == earlier?.notes.last().map(it => (Text(names[it.person]), date_of(it.day), "{it.step}"))
+  }
 }
 
 fn check_search(model: Model, worker: Worker, person: Int) {
@@ -349,11 +383,20 @@ test "the server agrees with a plain model" (seed: Int) with scenarios {
       model.tasks.push(job)
     }
 
+    // One of those has been round once already, so that every run has a last time.
+    model.step += 1
+    deed = Deed { person: model.tasks[8].owner, step: model.step, day: model.today }
+    team[deed.person].notes(model.tasks[8].id, "{deed.step}")
+    model.tasks[8].notes.push(deed)
+    team[deed.person].finishes(model.tasks[8].id)
+    finish_job(edit model, team[manager], 8, deed)
+
     for _ in 0..24 {
       take_step(edit model, team, edit dice)
       check_gaps(model, team[manager])
       for person, worker in team {
         check_desk(model, worker, person)
+        check_last_times(model, worker, person)
         check_search(model, worker, person)
         check_news(model, worker, person)
       }
