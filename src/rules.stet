@@ -67,6 +67,12 @@ pub State is saved_state.Stored {
     )
     proved require kept_schedules
 
+    kept_origins = tx.keeps_rule(
+      "a task stays tied to the one whose finish made it",
+      origins_stay(before, after),
+    )
+    proved require kept_origins
+
     kept_reopening = tx.keeps_rule(
       "only its owner, its holder or a manager can reopen a task",
       insiders_reopen(before, after, tx),
@@ -223,6 +229,14 @@ fn schedules_go_on(before: State, after: State) -> Bool {
     next_id = finish.next_id else return false
     made = after.tasks.get(next_id) else return false
     not before.tasks.has(next_id) and made.owner == was.owner and inside(made) == expected
+  })
+}
+
+// `owners_edit` and `schedules_go_on` see that a new task names the right one.
+fn origins_stay(before: State, after: State) -> Bool {
+  after.tasks.all_changes(before.tasks, (_, old_row, new_row) => {
+    (some(was), some(now)) = (old_row, new_row) else return true
+    inside(was).previous_id == inside(now).previous_id
   })
 }
 

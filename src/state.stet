@@ -69,7 +69,7 @@ pub data Details {
 }
 
 // `next_id` is the task that this finish made, whose `previous_id` leads back. The rules go by
-// those.
+// those, and "Last time" by `previous_id`, which lasts through a reopening.
 pub data Finish { person_id: Text, at: Moment, id: Text = "", next_id: Text? = none }
 
 // A task's owner is the owner of its Private row. Its holder isn't saved, but is worked out from

@@ -176,6 +176,17 @@ test "finishing gives nobody a say in the next task" {
   expect who_may_finish(each("cy", "maya"), [("next", Private(owner_id, next))]) == ""
 }
 
+test "a task stays tied to the one whose finish made it" {
+  (was, now) = each(("done", "bos"), ("done", ""), ("", "done"), ("done", "done"))
+  edited = Task { ..made_by(now), revision: 2 }
+  expect who_may_with(made_by(was), db => db.tasks.put("open", Private("ann", edited))).is_empty()
+    == (was != now)
+}
+
+fn made_by(id: Str) -> Task {
+  Task { ..weekly(11), previous_id: if id == "" { none } else { id } }
+}
+
 test "a deputy can't edit a task as they finish it" {
   expect who_may(db => db.tasks.put("open", payroll("ann", due: 9, finished_by: "cy"))) == ""
 }
