@@ -229,6 +229,7 @@ def check_coming_back(server):
     assert timed(deputy, "search/tasks", status="finished", query={})["total"] == 0
 
 
-for check in check_whole_team, check_one_busy_owner, check_weekly_tasks, check_coming_back:
-    with running_server() as started:
-        check(started)
+if __name__ == "__main__":
+    for check in check_whole_team, check_one_busy_owner, check_weekly_tasks, check_coming_back:
+        with running_server() as started:
+            check(started)
