@@ -117,6 +117,9 @@ pub fn visible(viewer: Viewer, id: Str, row: Private<Task>) -> VisibleTask? {
 
 // Someone who may not see a task can't tell whether it exists.
 pub fn find_task(db: State, viewer: Viewer, id: Str) -> VisibleTask? {
+  claim (result is not none) == (db.tasks.row(id) is some(row) and viewer.may_see(row))
+  claim if result is some(found) { db.tasks.row(id) is some(row) and found.is_from(id, row) }
+
   visible(viewer, id, try db.tasks.get(id))
 }
 
@@ -183,6 +186,8 @@ pub fn notes(db: State, found: VisibleTask) -> List<(Text, Note)> {
     }
   }
 
+  claim every i in 0..result.size { result[i].0 <= result[result.size - 1].0 }
+
   reader = private_rows.read_as(found.id)
   rows = db.notes.all().under(found.id).to_list()
   prove every (key, row) in rows {
@@ -193,6 +198,14 @@ pub fn notes(db: State, found: VisibleTask) -> List<(Text, Note)> {
     if db.notes.row((found.id, id)) is not none {
       any (key, _) in rows { key.1 == id }
     }
+  }
+
+  prove every j in 0..rows.size {
+    every i in 0..j { rows[i].0 < rows[j].0 }
+  }
+
+  prove every j in 0..rows.size {
+    every i in 0..j { rows[i].0.1 < rows[j].0.1 }
   }
 
   rows.filter_map(((key, row)) => (key.1, copy try row.read(reader)))

@@ -48,6 +48,9 @@ spec fn are_open_of(shown: [TaskCard], db: State, owner_id: Str) -> Bool {
 
 export query today(user: User, db: State, now: Now) -> Desk {
   claim succeeds and result.is_right(db, db.roster_from(db.today(now)), user.id, db.today(now))
+  claim succeeds and every id, note in result.last_notes {
+    last_time.is_last_note(note, db, access.viewer(db, user, now), id)
+  }
 
   viewer = access.viewer(db, user, now)
   loans = joined(viewer.loans)

@@ -23,6 +23,13 @@ pub spec fn ShownNote.is_on(self, db: State, task_id: Text) -> Bool {
     and @text == note.text
 }
 
+// No note on the task comes after it, by the order of the store's ids. None means that it has none.
+pub spec fn is_latest(shown: ShownNote?, db: State, task_id: Text) -> Bool {
+  (if shown is some(note) { note.is_on(db, task_id) }) and every id: Text {
+    if db.note_on(task_id, id) is not none { shown is some(note) and id <= note.id }
+  }
+}
+
 // The oldest is first.
 pub fn on_task(db: State, viewer: Viewer, task: VisibleTask) -> List<ShownNote> {
   claim every shown in result { shown.is_on(db, task.id) }
@@ -31,6 +38,8 @@ pub fn on_task(db: State, viewer: Viewer, task: VisibleTask) -> List<ShownNote> 
       any shown in result { shown.id == id }
     }
   }
+
+  claim is_latest(result.last(), db, task.id)
 
   access.notes(db, task).map(((id, note)) => ShownNote {
     id,

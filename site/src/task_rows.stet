@@ -15,7 +15,9 @@ pub view TaskRows(tasks: List<TaskCard>, last_notes: Map<Text, ShownNote>, team:
     <p class="empty">{empty}</p>
   } else {
     <ul class="card task-rows">
-      for card in tasks { <TaskRow card={card} last_note={last_notes.get(card.id)} team={team}/> }
+      for card in tasks {
+        <TaskRow card={card} last_note={last_notes.get(card.id)} team={team}/>
+      }
     </ul>
   }
 }

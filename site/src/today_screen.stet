@@ -32,7 +32,9 @@ view TodayScreen() at "/" in Shell {
   <div class="with-aside">
     <div class="stack sections">
       <OwnTasks tasks={@desk.own} last_notes={@desk.last_notes} team={@team}/>
-      for loan in @desk.covering key loan.stretch.owner_id { <Covering loan={loan} last_notes={@desk.last_notes} team={@team}/> }
+      for loan in @desk.covering key loan.stretch.owner_id {
+        <Covering loan={loan} last_notes={@desk.last_notes} team={@team}/>
+      }
     </div>
     <div class="stack sections">
       <Coming loans={@desk.coming} team={@team}/>
@@ -80,7 +82,12 @@ view Covering(loan: Loan, last_notes: Map<Text, ShownNote>, team: Team) {
       </hgroup>
       <small class="muted">"Through {dates.with_weekday(loan.stretch.last_day, team.today)}"</small>
     </header>
-    <TaskRows tasks={loan.tasks} last_notes={last_notes} team={team} empty="{@owner} has no open tasks."/>
+    <TaskRows
+      tasks={loan.tasks}
+      last_notes={last_notes}
+      team={team}
+      empty="{@owner} has no open tasks."
+    />
   </section>
 }
 
