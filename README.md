@@ -7,7 +7,7 @@ A team's task list that follows each person's chosen deputies through overlappin
 - **Tasks** lists all that you may see, open or finished.
 - **Uncovered** shows managers the tasks that fall due with nobody present, and lets them close each gap. It looks 366 days ahead for those that repeat.
 
-A task can repeat every so many weeks or months. Finishing it makes the next one.
+A task can repeat every so many weeks or months. Finishing it makes the next one, which shows how things went "Last time" to whoever may see that earlier task.
 
 NOTES.md has the rules, and what was decided where SPEC.md is silent.
 
@@ -49,6 +49,12 @@ Tasks that repeat
 - A reopened task doesn't repeat, and reopening changes no other task. Reassigning keeps the schedule as it is.
 - An edit that leaves a task repeating starts its schedule afresh from the saved due date if later dates are moved too, or if how often it repeats has changed. Otherwise the schedule keeps its start and its place.
 
+Last time
+- No mutation changes which task's finish made another, and a new task can name only the one whose finish is making it.
+- Anyone who can see a task is sent its "Last time" if, and only if, that earlier task is still saved and they may see it too. It has that task's due date, its finisher and the time or that it's open, and its latest note or that it has none, all as they're saved now.
+- Any "Last time" note that Today is sent for a task is the latest note of that same earlier task, and goes only to someone who may see that one.
+- Showing it changes nothing that's saved, since it's read by queries, which the compiler doesn't let write.
+
 Coming back
 - Once "I'm back" is accepted, the person has no absence from today through the last day of their unbroken time away. Its past days are kept with their deputy, and no other absence has changed.
 
@@ -59,7 +65,7 @@ Names
 - They rely on Stet's store, and on its sign-in for who is calling and in what role. They say nothing of a call that panics.
 - They take today's date as given, and go by a person's saved row for whether they've joined or left.
 - They end at the server's reply. They don't cover a list's order, or that nothing is in it twice.
-- "Since they last caught up" goes by the order of the store's ids. For someone whose last catch-up was saved with no id, by an earlier release, it goes by the clock.
+- "Since they last caught up" and "latest note" go by the order of the store's ids. For someone whose last catch-up was saved with no id, by an earlier release, the first goes by the clock.
 
 ## What's checked as it runs
 Each change is checked for these, and isn't saved if it breaks one.
@@ -74,6 +80,7 @@ Each change is checked for these, and isn't saved if it breaks one.
 - What's coming to you, the Tasks screen, the count of uncovered tasks, the finished tasks in the news, and that the news has nothing extra. src/model.tests compares these with a plain model, on generated steps.
 - The third list's chain and its count of further dates, and that a task has only one row there. The later dates on a task's screen, and their holders.
 - That a new task's schedule starts at its due date, that one is refused if it's out of range or ends before it starts, that the next task has no notes, and what the finisher is told.
+- That each row on Today gets last time's note when it has none of its own, and only then. The days that "Last time" gives, and the name of its note's writer.
 - The order of each list, when the news says "Welcome back", and the chain that's drawn for a stretch of days.
 - That a mutation saves what was asked for, apart from who finished a task. That includes who last changed an absence, and that catching up clears the news.
 - That "I'm back" is accepted unless that time away has changed since it was shown, and the day that its confirmation gives.
@@ -84,7 +91,7 @@ Each change is checked for these, and isn't saved if it breaks one.
 - Accounts, screens that are out of date, people acting at once, lost replies and crashes.
 - Everything on the page.
 
-The tests time the server for a team of 60 people with 480 absences and either 5,000 tasks or 1,000 weekly ones, one owner with 366 absences and 5,000 tasks, and coming back from 366 absences in a row.
+The tests time the server for a team of 60 people with 480 absences and either 5,000 tasks or 1,000 weekly ones, one owner with 366 absences and 5,000 tasks, and coming back from 366 absences in a row. They also time Today once those weekly tasks have been round, with one deputy holding them all.
 
 ## Reading the code
 Start with share/roster.stet, which follows a chain for both the server and the page. share/schedules.stet has a repeating task's dates. Lemmas are in share/proofs/ and src/proofs/. In src/, state.stet has what's saved, rules.stet how it may change, and access.stet who may see and do what. The screens are in site/src/. Run `stet accept` after changing a saved type.
