@@ -28,44 +28,51 @@ Open http://127.0.0.1:8081 and sign in. On the People screen, set the team's tim
 ## What's proved
 Who holds a task
 - On today or any later date, the holder is the first present person along the deputy chain. Work is uncovered only at a loop or a dead end, and following a chain always ends.
-- Chains go by just the people and absences that are saved. So work never lands on someone who is away, has left or hasn't joined, and an owner who is present holds their own.
+- Work never lands on someone who is away, has left or hasn't joined. An owner who is present holds their own.
+
+Who can read a task
+- Its owner and the managers can. While it's open, so can whoever holds the owner's work today or is due to later. Once it's finished, so can its finisher, on a day when they hold the owner's work.
+- No query can read its wording or its notes without passing that check. That no count or refusal gives a hidden task away is only tested.
 
 What the server sends
-- Today has just your own open tasks, and just the people whose work you hold today, each with just their open tasks. Your own are still sent while you're away, and the page shows them as lent.
-- A manager's list has just the open tasks that nobody holds when they're due, or today if they're overdue. The second list has just the others that nobody holds today.
-- Their third list has just the tasks that have a later date with nobody present, each with its first such date.
-- An owner who is present is sent every note that others have written on their tasks since they last caught up. Catching up is refused unless the screen had every one of those.
-- The one function through which a query can read a task gives it to just these people: its owner, a manager, whoever holds the owner's work today or later if it's open, and its finisher if they hold the owner's work today. It's asked for the person who is signed in, and a note can only be read by way of its task.
+- Today has just your own open tasks, even while you're away, and the open tasks of just the people whose work you hold today.
+- Uncovered's first list has just the open tasks that nobody holds when they're due, or today if they're overdue. Its second has just the other open tasks that nobody holds today.
+- Its third has just the repeating tasks that will come round with nobody present, from today through 366 days after, each with its first such date. A date that has passed behind a task that's still open is on no list until it becomes a task.
+- An owner who is present is sent every note that others have written on their tasks since they last caught up. Catching up is refused unless the screen had every one of those. A task that has been deleted or reassigned takes its unread notes with it.
 
 What people may do
-- No mutation lets anyone but today's holder or a manager finish a task, or finish one in another's name. Either of them can always finish an open task, if their screen is up to date.
-- No mutation breaks the rules on who may add, edit, delete, reassign, reopen or write on a task, change an absence, or set the time zone. Editing includes starting, changing or stopping a schedule, and the only task that a deputy can add is the one that their finish makes. The permission check on a saved task refuses someone whom those rules allow only because it's already finished, or already open.
-- No mutation lets anyone but its owner or a manager change a finished task or write on it, except its finisher on a day when they hold the owner's work.
-- No mutation saves an absence that overlaps another of the same person's, adds one beyond the 366 that they may have planned, or gives a task to an unknown owner.
-- No mutation edits a note, removes one while its task remains, gives a note or a finish a false time, or catches up for someone else.
+- Only today's holder or a manager can finish a task, and only in their own name. Either can always finish an open one, if their screen is up to date.
+- Only its owner or a manager can add, edit or delete a task, or start, change or stop its schedule. The one exception is the next task that a finish makes.
+- Only its owner, today's holder or a manager can reopen a task or write on it. Once it's finished, a deputy can do so only if they finished it.
+- Only a manager can reassign a task, set the time zone, or enter or change someone else's absence.
+- Someone whom these rules allow is never refused permission on a saved task, except to reopen one that's open, or to finish, edit or reassign one that's finished.
+- Nobody can have two absences on one day, and no task can be given to an unknown owner.
+- Every new absence has to pass the limit of 366 planned. Counting them is only tested.
+- A note is in its writer's name, is never edited, and stays for as long as its task does. Notes and finishes have their true time, and nobody can catch up for someone else.
 
 Tasks that repeat
-- Whoever finishes a task that repeats, just one next task is made, unless the schedule has no more dates. It has the same owner, title, instructions and schedule, and is due on the earliest of the schedule's dates that hasn't become a task. Every later one is still to come, so none is skipped or doubled. That covers short months and Until.
+- Finishing one makes just one next task, unless the schedule has no more dates. It has the same owner, title, instructions and schedule, and is due on the schedule's next date, allowing for short months and Until. So finishing never skips or doubles a date, though starting or changing a schedule can.
 - A reopened task doesn't repeat, and reopening changes no other task. Reassigning keeps the schedule as it is.
-- An edit that leaves a task repeating starts its schedule afresh from the saved due date if later dates are moved too, or if how often it repeats has changed. Otherwise the schedule keeps its start and its place.
+- Ticking "Move later dates too", or changing how often a task repeats, starts its schedule afresh from the due date that's saved. Any other edit that leaves it repeating keeps the schedule's start and its place.
 
 Last time
-- No mutation changes which task's finish made another, and a new task can name only the one whose finish is making it.
-- Anyone who can see a task is sent its "Last time" if, and only if, that earlier task is still saved and they may see it too. It has that task's due date, its finisher and the time or that it's open, and its latest note or that it has none, all as they're saved now.
-- Any "Last time" note that Today is sent for a task is the latest note of that same earlier task, and goes only to someone who may see that one.
-- Showing it changes nothing that's saved, since it's read by queries, which the compiler doesn't let write.
+- It's always about the very task whose finish made this one. It gives that task's due date, who finished it or that it's open, and its latest note, all as they are now.
+- You're sent it if, and only if, that earlier task still exists and you can read it. So a deputy gets none for a round that someone else finished, and a new owner usually gets none either.
+- Any "Last time" note on Today is that same latest note, and goes only to someone who can read that earlier task.
+- Showing it changes nothing that's saved.
 
 Coming back
 - Once "I'm back" is accepted, the person has no absence from today through the last day of their unbroken time away. Its past days are kept with their deputy, and no other absence has changed.
 
 Names
-- No rename or invitation gives someone a name that anyone else has, unless it was already theirs.
+- No rename or invitation gives someone a name that anyone else has, unless it was already theirs. Which spellings count as the same name is only tested.
 
 ### Where the proofs stop
 - They rely on Stet's store, and on its sign-in for who is calling and in what role. They say nothing of a call that panics.
 - They take today's date as given, and go by a person's saved row for whether they've joined or left.
-- They end at the server's reply. They don't cover a list's order, or that nothing is in it twice.
-- "Since they last caught up" and "latest note" go by the order of the store's ids. For someone whose last catch-up was saved with no id, by an earlier release, the first goes by the clock.
+- They end at the server's reply. They don't cover a list's order, that nothing is in it twice, or what else a row shows besides the task itself.
+- They know people by their accounts. That the right name is shown for a holder, a finisher or a note's writer is only tested.
+- "Since they last caught up" and "latest note" go by the order of the ids that the store gives out, and not by the clock. The exception is someone who last caught up under an early release, until they next do.
 
 ## What's checked as it runs
 Each change is checked for these, and isn't saved if it breaks one.
@@ -80,11 +87,12 @@ Each change is checked for these, and isn't saved if it breaks one.
 - What's coming to you, the Tasks screen, the count of uncovered tasks, the finished tasks in the news, and that the news has nothing extra. src/model.tests compares these with a plain model, on generated steps.
 - The third list's chain and its count of further dates, and that a task has only one row there. The later dates on a task's screen, and their holders.
 - That a new task's schedule starts at its due date, that one is refused if it's out of range or ends before it starts, that the next task has no notes, and what the finisher is told.
-- That each row on Today gets last time's note when it has none of its own, and only then. The days that "Last time" gives, and the name of its note's writer.
+- That each row on Today gets last time's note when it has none of its own, and only then, and the days that "Last time" gives.
+- The notes on a task's own screen, and its own latest note in its row.
 - The order of each list, when the news says "Welcome back", and the chain that's drawn for a stretch of days.
 - That a mutation saves what was asked for, apart from who finished a task. That includes who last changed an absence, and that catching up clears the news.
 - That "I'm back" is accepted unless that time away has changed since it was shown, and the day that its confirmation gives.
-- Which spellings count as the same name, that a name that's free or already one's own is accepted, that an admin from the settings is never refused for theirs, and that a refused invitation sends no mail.
+- That a name that's free or already one's own is accepted, that an admin from the settings is never refused for theirs, and that a refused invitation sends no mail.
 - That Delete is refused if the task has a note that wasn't shown.
 - That no reply or refusal gives away a task or its notes to an outsider, a deputy whose loan has ended, a deputy who didn't finish it or a former owner.
 - That only managers see email addresses and uncovered tasks, or invite and disable people, and that visitors see nothing.
