@@ -29,3 +29,31 @@ These are as you've already settled them:
 
 ### Looks
 "Finished by …" doesn't wrap. With a name of 40 characters it makes a task's screen wider than a phone, and with one of 77 it's drawn over the notes in the news on a desktop.
+
+## 8 January 2027, a second look, at 4dbb83f
+I found two minor bugs, and no loss of saved data, wrong holder, leak or panic. The false warning above is still there.
+
+### What I tried
+- **Upgrades:** data from the first release, carried through the one with schedules to this one, with tabs left open and a note half typed. Then going back to each.
+- **Accounts:** invitations that are repeated, disabled or expired, a manager inviting an invited admin again, a change of role or a disabling under open screens, a restart with the first admin disabled or demoted, and a second person signing in on one browser.
+- **The page, in scenes:** outages of an hour or two, replies lost for two minutes and then a second press, two people editing one absence, midnight in Kathmandu, a table's last page emptying, odd names, and searches in several scripts.
+- **The page, in Chromium:** half-typed and impossible dates, typing on a slow network, and ten tabs at once, also over plain HTTP as on a local network. I compared 60 weeks of the timeline, the later dates of 24 monthly tasks and Uncovered's third list with a model of my own, and they all agreed.
+- **Size:** 60 people after a year of 1,020 weekly tasks, which is 53,000 finished ones with a note each. No query took over 0.2 s. With all 60 away in one loop, Uncovered's 1,020 rows took 4 s to draw.
+- **Not tried:** backups, and a real mail relay. `stet release` passes, but this machine lacks the tools for `--verify` and `stet deploy docker`.
+
+### Bugs
+**1. For someone who has left, "They're back" says that the work goes back to its owner, and leaves it with nobody.**
+- **Input:** Ann owns "Payroll", and is away from 1 to 9 March with Bo as deputy. Maya disables her, and Bo still holds it, as NOTES.md says he should. On Time away, Maya presses "They're back" on Ann's absence, and then "End it". While an absence is under way, that button takes the place of "Remove".
+- **Right answer:** the confirmation says that the work will be uncovered, or the button isn't offered. Work never lands on someone who has left (rule 3).
+- **What it did:** it said "The work that's lent goes back to its owner today." Payroll then left Bo's Today, and nobody held it, though Uncovered did count it. Maya can't simply enter the absence again, since "Who is away" doesn't offer Ann.
+
+**2. A Turkish name that's taken is accepted in other capitals.**
+- **Input:** Ann's name is "Ayşe Yıldız". On his account screen, Bo renames himself "AYŞE YILDIZ". Inviting that name does the same, and so does "ipek" beside "İpek".
+- **Right answer:** "Someone already has that name." README.md says that it's refused "whatever its case", and so does rule 21. "STRAUSS" is refused beside "Strauß", and "ZOË" beside "Zoë".
+- **What it did:** it said "Your name has been saved."
+
+### For the owner to decide
+1. **"Mark finished" doesn't send a note that's typed below it.** Bo types "Bank file sent" on Ann's task, presses "Mark finished" without "Add note", and goes to Today. The text stays in its box until he leaves, but nothing warns him. Ann comes back to the finish with no note.
+2. **A click outside a form's dialog throws away what was typed.** I added to a task's instructions and clicked beside the dialog. It closed with no question, and opened again without my text.
+3. **A search doesn't look in instructions.** A word that's only there finds no task. NOTES.md says that a search "finds the tasks that have all of its words", but it goes by the title, the owner and the holder alone.
+4. **A deputy can open an owner's tasks to any colleague, weeks ahead.** Ann will be away on 20 March with Bo as deputy. On the 1st Bo enters that day as his own absence, with Cy as deputy, and Cy can at once read the notes on her open tasks. Rule 15 allows that, and her timeline shows the new chain, but she isn't told.
