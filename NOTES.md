@@ -1,7 +1,7 @@
 # Notes
 
 ## Open questions
-- Should "Last time" be shown to everyone who can see the task? The ticket wants it for "whoever picks it up", but it's about a finished task, which rule 15 hides from a deputy who didn't finish it, and from someone who was given only the next one. The ticket doesn't change that rule, so those people get no panel and no note in the row. If Ann finishes Payroll and then goes away, her deputy doesn't see how it went. To show them, rule 15 would need an exception, which should also say whether the link opens for them.
+None.
 
 ## Rules that must always hold
 Who holds a task
@@ -59,6 +59,7 @@ Tasks that repeat
 - An owner who is away can't finish their own task, unless they're a manager. They can press "I'm back" first.
 - An overdue task is judged by today, and not by the day that it was due. It's on the managers' list for as long as nobody holds it.
 - A deputy holds all of the owner's open tasks, including those that are due after the owner is back.
+- A deputy's own choice of deputy opens the owner's work to that person at once, however far off those days are (rule 15).
 - Someone who has left still passes work to their deputy on the days of an absence. On other days they're a dead end.
 - The confirmation of "I'm back" gives the last day that's being given up. It's refused if any of those absences has changed since it was shown, or another has joined them, and works when it's pressed again. "Remove" and editing affect one absence alone.
 - Delete is refused if a note has been added since the task was shown, and works when it's pressed again. A new note doesn't stop anyone finishing a task.
@@ -68,7 +69,7 @@ Tasks that repeat
 - A name that's taken is refused with "Someone already has that name." People can change the capitals in their own name, an invitation can be sent again, and withdrawing one frees its name.
 - People who already share a name keep it, and can do all that anyone can. An admin who is added through the server's settings is never refused for their name.
 - Tasks and notes have no quota. README.md gives the limit on catching up.
-- A search can be up to 200 characters long, and finds the tasks that have all of its words.
+- A search can be up to 200 characters long, and finds the tasks that have all of its words. It goes by a task's title, owner and holder alone, and not by its instructions or notes. For a finished task, the holder is whoever finished it.
 - A task can repeat every 1 to 52 weeks, or every 1 to 12 months. Its schedule starts at its due date, and runs through its "Until" date if it has one. An Until before that start is refused.
 - Months keep the start's day of the month. One that's too short uses its last day, which doesn't shift later dates. Weekends and absences move no date.
 - The next task has no notes, and may already be overdue. It's made even if its owner has left. The finisher is told when it's due, or that there's none. Reopening, or undoing a finish, leaves it where it is.
@@ -81,6 +82,6 @@ Tasks that repeat
 - The third list has one row for each task, soonest first. The count in the menu is of the tasks on the first list or the third, each counted once. Uncovered doesn't say that all is covered while either has a row.
 - The news gives the due date of every finished task, since those of one schedule share a title.
 - A task that was made by finishing another has a "Last time" panel above its notes. That gives the earlier task's due date as a link, who finished it and on what day or "Still open", and its latest note or "No note was left."
-- The panel stays when the task is edited, starts its schedule afresh, stops repeating or is finished. If the earlier task is deleted, or hidden from the viewer, there's no panel, and no older task takes its place.
+- The panel stays when the task is edited, starts its schedule afresh, stops repeating or is finished. If the earlier task is deleted, or hidden from the viewer, there's no panel, and no older task takes its place. So what every deputy should know goes in the instructions.
 - On Today, the row of a task with no note of its own has the panel's note, marked "Last time".
-- If a reopened task is given a new schedule and finished again, it's "Last time" for both of the tasks that it made.
+- A reopened task may be given a schedule of its own. If it's then finished again, it's "Last time" for both of the tasks that it made.
