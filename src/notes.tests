@@ -1,7 +1,8 @@
 import test_tabs { css }
-import server/scenarios { wait }
+import server/scenarios { becomes_true, wait }
+import ./desk
 import ./main { play }
-import ./office { hire }
+import ./office { Worker, hire }
 import ./work
 
 with scenarios
@@ -51,5 +52,77 @@ test "a note that's written while Delete is being confirmed isn't lost" with tes
     tab.click("Delete")
     tab.click("Delete it")
     expect ann.card(payroll) fails e and e.kind is :not_found
+  })
+}
+
+// ## Finishing with a note in the box
+
+fn notes_on(reader: Worker, task_id: Str) -> List<Text> {
+  reader.client.send(Server.notes.list(task_id)).map(it => "{it.author}: {it.text}")
+}
+
+fn open_tasks(owner: Worker) -> List<Text> {
+  owner.client.send(Server.desk.today()).own.map(it => "{it.details.title} {it.details.due}")
+}
+
+test "Mark finished adds the deputy's note, and the owner comes back to it" with test_tabs {
+  play(() => {
+    (ann, bo) = (hire("Ann"), hire("Bo"))
+    payroll = ann.adds_payroll()
+    ann.goes_away(1, 2, bo)
+    tab = bo.client.open_tab("/tasks/{payroll}")
+    tab.type("Your note", "Bank file sent")
+    tab.click("Mark finished")
+    expect tab.is_visible("Finished by Bo on Mar 1")
+    expect notes_on(ann, payroll) == ["Bo: Bank file sent"] and tab.value("Your note") == ""
+    tab.reload()
+    expect tab.texts(css(".note p")) == ["Bank file sent"] and tab.value("Your note") == ""
+    tab.close()
+    expect notes_on(ann, ann.client.send(Server.desk.today()).own[0].id).is_empty()
+
+    wait(48h)
+    back = ann.client.open_tab("/")
+    expect back.texts(css(".news .badge")) == ["Finished by Bo on Mar 1"]
+    expect back.texts(css(".news .note p")) == ["Bank file sent"]
+    expect back.texts(css("#own .due")) == ["Due Fri, Mar 12"]
+    expect back.texts(css("#own .latest-note")) == ["Last time · Bo: Bank file sent"]
+  })
+}
+
+test "a note that's too long stops the finish, and a blank one adds nothing" with test_tabs {
+  play(() => {
+    ann = hire("Ann")
+    payroll = ann.adds_payroll()
+    tab = ann.client.open_tab("/tasks/{payroll}")
+    tab.paste("Your note", "a".repeat(2_001))
+    tab.click("Mark finished")
+    expect tab.is_visible("Write a note of up to 2,000 characters.")
+    expect open_tasks(ann) == ["Payroll 2027-03-05"] and notes_on(ann, payroll).is_empty()
+    expect tab.value("Your note") == "a".repeat(2_001)
+
+    tab.type("Your note", "   ")
+    tab.click("Mark finished")
+    expect open_tasks(ann) == ["Payroll 2027-03-12"] and notes_on(ann, payroll).is_empty()
+    expect tab.value("Your note") == ""
+  })
+}
+
+test "a finish that's refused keeps the text, and pressing again adds it once" with test_tabs {
+  play(() => {
+    (ann, bo, maya) = (hire("Ann"), hire("Bo"), hire("Maya", :manager))
+    payroll = ann.adds_payroll()
+    ann.goes_away(1, 2, bo)
+    tab = bo.client.open_tab("/tasks/{payroll}")
+    tab.type("Your note", "Bank file sent")
+    maya.edits(payroll, it => { it.title = "Wages" })
+    expect tab.texts(css("h1")) == ["Payroll"]
+    tab.click("Mark finished")
+    expect tab.has_text(css("body"), "changed since you saw it")
+    expect open_tasks(ann) == ["Wages 2027-03-05"] and tab.value("Your note") == "Bank file sent"
+
+    expect becomes_true(5s, () => tab.texts(css("h1")) == ["Wages"])
+    tab.click("Mark finished")
+    expect open_tasks(ann) == ["Wages 2027-03-12"]
+    expect notes_on(ann, payroll) == ["Bo: Bank file sent"]
   })
 }
