@@ -1,4 +1,4 @@
-import test_tabs { css }
+import test_tabs { BrowserTab, css }
 import server/scenarios { becomes_true, wait }
 import ./desk
 import ./main { play }
@@ -124,5 +124,118 @@ test "a finish that's refused keeps the text, and pressing again adds it once" w
     tab.click("Mark finished")
     expect open_tasks(ann) == ["Wages 2027-03-12"]
     expect notes_on(ann, payroll) == ["Bo: Bank file sent"]
+  })
+}
+
+type Entry = nothing | words | spaces | longest | too_long
+type Press = add_note | finish_or_reopen | finish_while_behind | reload
+type Fault = no_fault | lost_request | lost_reply | repeat
+data Turn { entry: Entry, press: Press, fault: Fault }
+type Turns = List<Turn> where 1 <= it.size <= 6
+
+fn Entry.text(self, number: Int) -> Text {
+  match self {
+    :nothing => ""
+    :words => "Note {number}"
+    :spaces => "   "
+    :longest => "{number}".repeat(2_000)
+    :too_long => "{number}".repeat(2_001)
+  }
+}
+
+fn press_through(tab: BrowserTab, button: Str, fault: Fault) {
+  match fault {
+    :no_fault => {}
+    :lost_request => tab.set_network(:lost_request(1), optional: true)
+    :lost_reply => tab.set_network(:lost_reply(1), optional: true)
+    :repeat => tab.set_network(:repeat(5s), optional: true)
+  }
+
+  tab.click(button)
+  wait(11s)
+  tab.set_network(:ok)
+}
+
+test "what's typed on a task's screen is in the box or saved once, and a finish saves it" (
+  turns: Turns,
+) with test_tabs {
+  set_time_limit(2m)
+  play(() => {
+    (ann, bo) = (hire("Ann"), hire("Bo"))
+    payroll = ann.adds_payroll()
+    ann.goes_away(1, 2, bo)
+    tab = bo.client.open_tab("/tasks/{payroll}")
+    var typed = "", saved = List<Text>(), is_finished = false
+    for number, turn in turns {
+      if turn.entry is not :nothing {
+        typed = turn.entry.text(number)
+        tab.press_in("Your note", "ctrl+a")
+        tab.paste("Your note", typed)
+      }
+
+      var is_sent = false
+      match turn.press {
+        :add_note => {
+          press_through(tab, "Add note", turn.fault)
+          is_sent = not typed.is_blank() and typed.size <= 2_000
+        }
+        :finish_or_reopen | :finish_while_behind if is_finished => {
+          press_through(tab, "Reopen", turn.fault)
+          is_finished = false
+        }
+        :finish_or_reopen => {
+          press_through(tab, "Mark finished", turn.fault)
+          is_sent = typed.size <= 2_000
+          is_finished = is_sent
+        }
+        :finish_while_behind if typed.size <= 2_000 => {
+          ann.edits(payroll, it => { it.title = "Payroll {number}" })
+          press_through(tab, "Mark finished", turn.fault)
+        }
+        :finish_while_behind => {}
+        :reload => tab.reload()
+      }
+
+      if is_sent {
+        if not typed.is_blank() { saved.push("Bo: {typed}") }
+        typed = ""
+      }
+
+      expect notes_on(ann, payroll) == saved and tab.value("Your note") == typed
+      expect (ann.card(payroll).finished is not none) == is_finished
+    }
+  })
+}
+
+type Mishap = owner_returns | manager_finishes | manager_reassigns | manager_deletes | outage
+
+// Most of these take the task's screen away, and the page then quotes the text.
+test "whatever stops a finish, its note isn't saved and can still be read" with test_tabs {
+  (mishap, delay) = (each(Mishap.all), each(0s, 1s))
+  play(() => {
+    (ann, bo, maya) = (hire("Ann"), hire("Bo"), hire("Maya", :manager))
+    payroll = ann.adds_payroll()
+    ann.goes_away(1, 2, bo)
+    tab = bo.client.open_tab("/tasks/{payroll}")
+    tab.type("Your note", "Bank file sent")
+    if delay > 0s {
+      tab.set_network(if mishap is :outage { :lost_request(99) } else { :late_request(delay) })
+      tab.click("Mark finished")
+    }
+
+    match mishap {
+      :owner_returns => ann.client.send(ann.coming_back())
+      :manager_finishes => maya.finishes(payroll)
+      :manager_reassigns => maya.client.send(Server.work.reassign(maya.sees(payroll), maya.id))
+      :manager_deletes => maya.client.send(maya.deleting(payroll))
+      :outage => tab.set_network(:offline)
+    }
+
+    if delay == 0s { tab.click("Mark finished") }
+    wait(1m)
+    tab.set_network(:ok)
+    wait(1m)
+    expect tab.screen().contains("Bank file sent")
+    expect mishap is :manager_deletes or notes_on(maya, payroll).is_empty()
   })
 }
