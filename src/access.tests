@@ -80,6 +80,7 @@ fn expect_hidden(task_id: Str, owner: Worker, outsider: Worker) {
     client.post_call(Server.notes.add(task_id, "Hello")),
     client.post_call(Server.work.reopen(seen)),
     client.post_call(Server.work.finish(seen)),
+    client.post_call(Server.work.finish(seen, "Hello")),
     client.post_call(Server.work.change(task_id, Edit.of(details, due_on("Mine", 3)))),
     client.post_call(Server.work.reassign(seen, outsider.id)),
     client.post_call(owner.deleting(task_id)),

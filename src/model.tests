@@ -163,8 +163,10 @@ fn take_step(edit model: Model, team: [Worker], edit dice: random.Rng) {
       model.caught_up_in[person] = model.step
     }
     :finish => {
-      is_accepted = worker.refusal(Server.work.finish(seen)) == ""
+      typed = if dice.below(2) == 0 { none } else { some("{model.step}") }
+      is_accepted = worker.refusal(Server.work.finish(seen, typed)) == ""
       expect is_accepted == (may_finish and job.finish is none)
+      if is_accepted and typed is not none { model.tasks[at].notes.push(deed) }
       if is_accepted { finish_job(edit model, team[manager], at, deed) }
     }
     :reopen => {

@@ -57,7 +57,10 @@ export query list(user: User, db: State, now: Now, task_id: Text) -> List<ShownN
 }
 
 export mutation add(edit db: State, edit tx: Tx, task_id: Text, text: NoteText) {
-  _ = access.task_for(db, tx, task_id, :note)
+  write(edit db, edit tx, access.task_for(db, tx, task_id, :note), text)
+}
+
+pub fn write(edit db: State, edit tx: Tx, task: VisibleTask, text: NoteText) {
   note = Note { author_id: tx.user_id, at: tx.now, text }
-  db.notes.insert((task_id, tx.new_id()), Private(task_id, note))
+  db.notes.insert((task.id, tx.new_id()), Private(task.id, note))
 }

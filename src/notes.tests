@@ -127,6 +127,35 @@ test "a finish that's refused keeps the text, and pressing again adds it once" w
   })
 }
 
+test "Mark finished waits for a note that's on its way, and doesn't add it again" with test_tabs {
+  play(() => {
+    ann = hire("Ann")
+    payroll = ann.adds_payroll()
+    tab = ann.client.open_tab("/tasks/{payroll}")
+    tab.type("Your note", "Bank file sent")
+    tab.set_network(:late_request(1s))
+    tab.click("Add note")
+    expect tab.is_disabled("Mark finished")
+    expect becomes_true(5s, () => tab.is_enabled("Mark finished"))
+    tab.click("Mark finished")
+    expect open_tasks(ann) == ["Payroll 2027-03-12"]
+    expect notes_on(ann, payroll) == ["Ann: Bank file sent"]
+  })
+}
+
+test "a change that has stopped a finish doesn't stop Reopen too" with test_tabs {
+  play(() => {
+    ann = hire("Ann")
+    payroll = ann.adds("Payroll", 5)
+    tab = ann.client.open_tab("/tasks/{payroll}")
+    ann.edits(payroll, it => { it.title = "Wages" })
+    press_through(tab, "Mark finished", :no_fault)
+    press_through(tab, "Mark finished", :lost_reply)
+    tab.click("Reopen")
+    expect open_tasks(ann) == ["Wages 2027-03-05"]
+  })
+}
+
 type Entry = nothing | words | spaces | longest | too_long
 type Press = add_note | finish_or_reopen | finish_while_behind | reload
 type Fault = no_fault | lost_request | lost_reply | repeat

@@ -6,6 +6,7 @@ import server/private_rows { Private }
 import ../share/schedules { Progress }
 import ./access { VisibleTask }
 import ./cards { Version, WholeTask }
+import ./notes { NoteText }
 import ./roles
 import ./state { Finish, State, Task }
 
@@ -61,7 +62,13 @@ pub type Sequel = never_repeated | was_last | next_due(Date)
 // With the task's new `version`, the page can undo the finish.
 pub data Outcome { version: Version, sequel: Sequel }
 
-export mutation finish(edit db: State, edit tx: Tx, seen: Seen<Version>) -> Outcome {
+// The note goes in the same change as the finish, so neither is ever saved without the other.
+export mutation finish(
+  edit db: State,
+  edit tx: Tx,
+  seen: Seen<Version>,
+  note: NoteText? = none,
+) -> Outcome {
   // Today's holder or a manager can always finish an open task, if their screen is up to date.
   claim if (old db).tasks.row(seen.value.id) is some(row)
       and state.inside(row).finish is none
@@ -83,6 +90,7 @@ export mutation finish(edit db: State, edit tx: Tx, seen: Seen<Version>) -> Outc
 
   found = access.task_for(db, tx, seen.value.id, :finish)
   seen.check_unchanged(Version(found))
+  if note is some(text) { notes.write(edit db, edit tx, found, text) }
   (next_id, sequel) = add_next(edit db, edit tx, found)
   done = Finish { id: tx.new_id(), person_id: tx.user_id, at: tx.now, next_id }
   details = Details { ..found.task.details, repeat: none }

@@ -138,6 +138,20 @@ test "if two people finish a task at once, the second is told" {
   })
 }
 
+test "of several finishes at once, only the one that's accepted leaves its note" {
+  play(() => {
+    workers = [hire("Ann"), hire("Maya", :manager), hire("Mo", :manager)]
+    payroll = workers[0].adds_payroll()
+    seen = workers[0].sees(payroll)
+    simulate(only: [], () => {
+      told = tasks.map_index(3, i => workers[i].refusal(Server.work.finish(seen, "From {i}")))
+      expect told.count(it => it == "") == 1
+      expect workers[0].client.send(Server.notes.list(payroll)).map(it => it.text)
+        == ["From {told.find("") else never}"]
+    })
+  })
+}
+
 test "a task is added once, even if the server crashes or its disk fails" {
   play(() => {
     ann = hire("Ann")

@@ -1,14 +1,14 @@
 // One task, with its notes and the way that it will go until it's due.
-import calls
+import calls { Seen }
 import icons { Icon }
 import router
 import time { Date }
 import widgets/dialog
 import widgets/toasts
 import ../../share/stretches
-import ../../src/cards { TaskCard }
+import ../../src/cards { TaskCard, Version }
 import ../../src/last_time { LastTime }
-import ../../src/notes
+import ../../src/notes { NoteText }
 import ../../src/team { Team }
 import ../../src/work
 import ./chains { ChainLine }
@@ -22,6 +22,7 @@ view TaskScreen(id: Text) at "/tasks/{id}" in Shell {
   live earlier = await Server.last_time.one(id)
   live written = await Server.notes.list(id)
   live team = await Server.team.current()
+  live decision = calls.deciding_on(@card.version)
 
   <title>{@card.details.title}</title>
   <header>
@@ -29,7 +30,7 @@ view TaskScreen(id: Text) at "/tasks/{id}" in Shell {
       <h1 class="written">{@card.details.title}</h1>
       <Byline card={@card} team={@team}/>
     </hgroup>
-    <TaskButtons card={@card} team={@team}/>
+    <TaskButtons card={@card} seen={@decision.seen} team={@team}/>
   </header>
   <div class="with-aside">
     <div class="stack sections">
@@ -43,7 +44,9 @@ view TaskScreen(id: Text) at "/tasks/{id}" in Shell {
         <h2>"Notes"</h2>
         if @written.is_empty() { <p class="muted">"Nobody has left a note yet."</p> }
         <NoteList notes={@written} today={@team.today}/>
-        if @card.allowed.has(:note) { <NoteForm task_id={id}/> }
+        if @card.allowed.has(:note) {
+          <NoteForm card={@card} seen={@decision.seen} today={@team.today}/>
+        }
       </section>
     </div>
     if @card.finished is none {
@@ -68,22 +71,10 @@ view Byline(card: TaskCard, team: Team) {
   </p>
 }
 
-view TaskButtons(card: TaskCard, team: Team) {
-  live decision = calls.deciding_on(card.version)
+view TaskButtons(card: TaskCard, seen: Seen<Version>, team: Team) {
   live deletion = calls.deciding_on(card.whole)
   var is_editing = false
   var is_reassigning = false
-
-  fn finish() {
-    sequel = (await Server.work.finish(@decision.seen)).sequel
-    if sequel is not :never_repeated {
-      toasts.show(
-        finish_message(card.details.title, sequel, team.today),
-        kind: :success,
-        duration: 10s,
-      )
-    }
-  }
 
   fn delete() {
     if await dialog.confirm(
@@ -112,10 +103,17 @@ view TaskButtons(card: TaskCard, team: Team) {
       <button class="ghost" on.click={@is_editing = true}>"Edit"</button>
     }
     if card.allowed.has(:reopen) {
-      <button on.click={await Server.work.reopen(@decision.seen)}>"Reopen"</button>
+      <button on.click={await Server.work.reopen(seen)}>"Reopen"</button>
     }
     if card.allowed.has(:finish) {
-      <button class="primary" on.click={await finish()}>
+      // While the form is sending a note, it would drop this press without a word.
+      <button
+        class="primary"
+        form="note-form"
+        name="finishes"
+        value="true"
+        disabled={not Server.notes.add.pending.is_empty()}
+      >
         <Icon name={icons.check}/>
         "Mark finished"
       </button>
@@ -128,7 +126,7 @@ view TaskButtons(card: TaskCard, team: Team) {
     <ReassignDialog
       card={card}
       team={team}
-      on.choose={await Server.work.reassign(@decision.seen, value)}
+      on.choose={await Server.work.reassign(seen, value)}
       on.close={@is_reassigning = false}
     />
   }
@@ -196,10 +194,22 @@ view LaterDates(card: TaskCard, team: Team) {
   </aside>
 }
 
-view NoteForm(task_id: Text) {
+// "Mark finished" sends this form too. Whoever may finish a task may write on it, so it's there.
+view NoteForm(card: TaskCard, seen: Seen<Version>, today: Date) {
+  fn is_finishing(finishes: Bool) -> Bool { finishes }
+
+  fn finish(text: NoteText?) {
+    sequel = (await Server.work.finish(seen, text)).sequel
+    if sequel is not :never_repeated {
+      toasts.show(finish_message(card.details.title, sequel, today), kind: :success, duration: 10s)
+    }
+  }
+
   <form
+    id="note-form"
+    key={card.id}
     on.submit={
-      await Server.notes.add(task_id, form)
+      if is_finishing(form) { await finish(form) } else { await Server.notes.add(card.id, form) }
       form.reset()
     }
   >
@@ -209,9 +219,8 @@ view NoteForm(task_id: Text) {
         rows="3"
         aria-label="Your note"
         placeholder="Where does this stand? Whoever holds it next will read this."
-        required
       ></textarea>
     </div>
-    <div><button>"Add note"</button></div>
+    <div><button name="finishes" value="false">"Add note"</button></div>
   </form>
 }
