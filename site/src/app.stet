@@ -2,6 +2,7 @@
 // import that file here.
 import calls { CallError }
 import site
+import widgets/dialog
 import ./account_screen
 import ./away_screen
 import ./layout { Lobby }
@@ -12,6 +13,10 @@ import ./task_screen
 import ./tasks_screen
 import ./today_screen
 import ./uncovered_screen
+
+// A stray click outside either of these would close it, and throw away what was typed.
+claim never uses dialog.Dialog
+claim never uses dialog.Sheet
 
 // The page's settings, which an ordinary app leaves as they are.
 const config = site.Config {}
