@@ -73,6 +73,7 @@ What people type, and what they're told
 - A reassigned task's notes are news to its new owner only if they were written since that person last caught up. The rest are on the task's own screen, so a task can arrive with no news at all.
 - A name that's taken is refused with "Someone already has that name." People can change the capitals in their own name, an invitation can be sent again, and withdrawing one frees its name.
 - People who already share a name keep it, and can do all that anyone can. An admin who is added through the server's settings is never refused for their name.
+- A click outside a form's dialog leaves it open, with what was typed. "Cancel" and Escape close it without saving.
 - Tasks and notes have no quota. README.md gives the limit on catching up.
 - A search can be up to 200 characters long, and finds the tasks that have all of its words. It goes by a task's title, owner and holder alone, and not by its instructions or notes. For a finished task, the holder is whoever finished it.
 - A task can repeat every 1 to 52 weeks, or every 1 to 12 months. Its schedule starts at its due date, and runs through its "Until" date if it has one. An Until before that start is refused.

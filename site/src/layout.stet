@@ -82,12 +82,13 @@ view NavLink(section: Str, children: view(), ...a) {
   </a>
 }
 
-// A dialog with a heading, for a form.
+// A dialog with a heading, for a form. It's an AlertDialog only so that a click outside does
+// nothing.
 pub view FormDialog(title: Str, on.close, children: view()) {
-  <dialog.Dialog class="form-dialog" aria-label={title} on.close={on.close()}>
+  <dialog.AlertDialog role="dialog" class="form-dialog" aria-label={title} on.close={on.close()}>
     <h2>{title}</h2>
     children()
-  </dialog.Dialog>
+  </dialog.AlertDialog>
 }
 
 pub view FormButtons(submit: Str, on.cancel) {
