@@ -53,6 +53,7 @@ Tasks that repeat
 What people type, and what they're told
 
 27. A task that's finished from its own screen has the note that was typed there, just once. The note and the finish are saved together, or not at all.
+28. The page never doubts a change that it has confirmed, so leaving then brings no question, warning or wait. A change that's still unconfirmed does warn.
 
 ## Other rules that people will notice
 - An absence is made of whole days, and includes its first and its last.
@@ -68,6 +69,8 @@ What people type, and what they're told
 - The confirmation of "I'm back" gives the last day that's being given up. It's refused if any of those absences has changed since it was shown, or another has joined them, and works when it's pressed again. "Remove" and editing affect one absence alone.
 - Delete is refused if a note has been added since the task was shown, and works when it's pressed again. A new note doesn't stop anyone finishing a task.
 - "Mark finished" adds what's in the note box, and empties it. A blank box adds nothing. If the note or the finish is refused, the text stays, or is quoted in a notice if the task's screen has gone. The button can't be pressed while "Add note" is still sending.
+- A tick on Today offers "Undo" for ten seconds, even if they go to another screen.
+- If someone leaves before a change is confirmed, their next page says that it may not have been saved. Where the server can then say that it wasn't, the page says so.
 - Whatever others have written on someone's tasks, or finished for them, stays at the top of their Today screen until they press "I've caught up". It's held back while they're away.
 - An owner isn't told if a manager edits, deletes or reassigns their task, and a task that's gone takes its unread notes with it.
 - A reassigned task's notes are news to its new owner only if they were written since that person last caught up. The rest are on the task's own screen, so a task can arrive with no news at all.

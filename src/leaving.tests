@@ -57,6 +57,8 @@ test "Undo works after five seconds, and a tick that got no reply still warns" {
     next = ann.client.open_tab("/")
     next.set_network(:ok)
     expect is_in_doubt(next)
+    wait(15s)
+    expect next.screen().contains("Your last change wasn't saved before you left.")
   })
 }
 

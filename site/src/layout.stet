@@ -8,6 +8,7 @@ import widgets/tooltips
 import ../../src/account
 import ../../src/gaps
 import ./sign_in { SignInAgain }
+import ./undo
 
 // Goes around every screen.
 pub view Layout(children: view()) {
@@ -19,6 +20,7 @@ pub view Layout(children: view()) {
     children()
     <dialog.ConfirmDialog/>
     <toasts.ToastList/>
+    <undo.Offers/>
     <tooltips.Tooltips/>
   </div>
 

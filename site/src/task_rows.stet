@@ -1,14 +1,14 @@
 // A list of open tasks, each with a button that finishes it.
-import calls { Seen }
+import calls
 import icons { Icon }
 import time { Date }
-import widgets/toasts
-import ../../src/cards { TaskCard, Version }
+import ../../src/cards { TaskCard }
 import ../../src/notes { ShownNote }
 import ../../src/team { Team }
 import ../../src/work
 import ./chains { ChainLine }
 import ./task_parts { DueBadge, RepeatLine, finish_message }
+import ./undo
 
 pub view TaskRows(tasks: List<TaskCard>, last_notes: Map<Text, ShownNote>, team: Team, empty: Str) {
   if tasks.is_empty() {
@@ -62,19 +62,9 @@ view FinishButton(card: TaskCard, today: Date) {
     on.click={
       title = copy card.details.title
       outcome = await Server.work.finish(@decision.seen)
-      offer_undo(finish_message(title, outcome.sequel, today), outcome.version)
+      undo.offer(finish_message(title, outcome.sequel, today), outcome.version)
     }
   >
     <Icon name={icons.check}/>
   </button>
-}
-
-// This is outside the row's view, which goes as soon as its task is finished.
-action offer_undo(message: Text, finished: Version) {
-  overlap if running
-
-  if await toasts.show_with_button(message, "Undo", kind: :success) {
-    // allow(unchecked-edit): no refresh can change this, since it's the reply to their own tick.
-    await Server.work.reopen(Seen.of(finished))
-  }
 }
