@@ -1,6 +1,6 @@
 import json { Json }
 import tasks
-import test_tabs { css }
+import test_tabs { css, in_row }
 import server/scenarios { stored_rows, wait }
 import ../share/roster { march }
 import ./account { signed_in }
@@ -443,5 +443,35 @@ test "an absence that's entered just as someone comes back is never given up uns
       told = tasks.map_index(2, i => sent[i].0.refusal(sent[i].1))
       expect recorded(ann) == if told[0] == "" { [(6, 9)] } else { [(1, 2), (3, 5), (6, 9)] }
     })
+  })
+}
+
+// ## Someone who has left
+
+const goes_back = "The work that's lent goes back to its owner today."
+const goes_uncovered = "Ann has left, so the work that this passes on will be uncovered."
+
+test "ending the time away of someone who has left says that their work will be uncovered"
+    with test_tabs {
+  play(() => {
+    (ann, bo, cy, maya) = (hire("Ann"), hire("Bo"), hire("Cy"), hire("Maya", :manager))
+    _ = ann.adds_payroll()
+    for worker in [ann, cy] { worker.goes_away(1, 9, bo) }
+    maya.client.send(Server.people.set_disabled(ann.id, true))
+    tab = maya.client.open_tab("/away")
+    expect tab.texts(in_row("Ann, Mar 1 – Mar 9", css("button"))) == ["Change", "End time away"]
+    expect tab.texts(in_row("Cy, Mar 1 – Mar 9", css("button"))) == ["Change", "They're back"]
+
+    expect bo.client.open_tab("/").texts(css(".task-title")) == ["Payroll"]
+    tab.click("End time away")
+    expect tab.is_visible("This gives up every day through Tue, Mar 9. {goes_uncovered}")
+    tab.click("End it")
+    expect recorded(ann).is_empty() and bo.client.open_tab("/").count(css(".task-title")) == 0
+
+    wait(1s)
+    tab.click("They're back")
+    expect tab.is_visible("This gives up every day through Tue, Mar 9. {goes_back}")
+    tab.visit("/uncovered")
+    expect tab.texts(css("#when-due .task-title")) == ["Payroll"]
   })
 }
