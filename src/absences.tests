@@ -475,3 +475,39 @@ test "ending the time away of someone who has left says that their work will be 
     expect tab.texts(css("#when-due .task-title")) == ["Payroll"]
   })
 }
+
+type Timing = before_opening | behind_the_screen | while_asked | long_before_the_answer
+
+test "time away is ended only under a confirmation that's true of who then holds the work"
+    with test_tabs {
+  (has_left, timing) = (each(true, false), each(Timing.all))
+  play(() => {
+    (ann, bo, maya, admin) = (hire("Ann"), hire("Bo"), hire("Maya", :manager), signed_in("admin"))
+    payroll = ann.adds_payroll()
+    ann.goes_away(1, 9, bo)
+    if not has_left { admin.send(Server.people.set_disabled(ann.id, true)) }
+    changing = Server.people.set_disabled(ann.id, has_left)
+    ending = css(".absence button:last-child")
+
+    if timing is :before_opening { admin.send(changing) }
+    tab = maya.client.open_tab("/away")
+    if timing is :behind_the_screen { admin.send(changing) }
+    tab.click(ending)
+    if timing is :while_asked | :long_before_the_answer { admin.send(changing) }
+    if timing is :long_before_the_answer { wait(15m) }
+
+    // A press that's refused works the second time.
+    var told = tab.texts(css("dialog p")).join(" ")
+    tab.click("End it")
+    if timing is not :before_opening and not recorded(ann).is_empty() {
+      tab.click(ending)
+      told = tab.texts(css("dialog p")).join(" ")
+      tab.click("End it")
+    }
+
+    holder = maya.card(payroll).today.holder
+    expect recorded(ann).is_empty()
+    expect told.ends_with(goes_back) == (holder == ann.id)
+    expect told.ends_with(goes_uncovered) == (holder is none)
+  })
+}
