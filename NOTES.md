@@ -36,7 +36,7 @@ What people are shown
 
 Coming back
 
-20. After "I'm back" or "They're back", the person has no absence from today through the last day of that unbroken time away. Its days that are past stay recorded, and no other absence changes.
+20. After "I'm back", "They're back" or "End time away", the person has no absence from today through the last day of that unbroken time away. Its days that are past stay recorded, and no other absence changes.
 
 Names
 
@@ -54,6 +54,7 @@ What people type, and what they're told
 
 27. A task that's finished from its own screen has the note that was typed there, just once. The note and the finish are saved together, or not at all.
 28. The page never doubts a change that it has confirmed, so leaving then brings no question, warning or wait. A change that's still unconfirmed does warn.
+29. The page never promises work to someone who has left.
 
 ## Other rules that people will notice
 - An absence is made of whole days, and includes its first and its last.
@@ -66,7 +67,8 @@ What people type, and what they're told
 - A deputy holds all of the owner's open tasks, including those that are due after the owner is back.
 - A deputy's own choice of deputy opens the owner's work to that person at once, however far off those days are (rule 15).
 - Someone who has left still passes work to their deputy on the days of an absence. On other days they're a dead end.
-- The confirmation of "I'm back" gives the last day that's being given up. It's refused if any of those absences has changed since it was shown, or another has joined them, and works when it's pressed again. "Remove" and editing affect one absence alone.
+- The confirmation of "I'm back" gives the last day that's being given up. It's refused if any of those absences has changed since it was shown, or another has joined them, or the person has been disabled or enabled, and works when it's pressed again. "Remove" and editing affect one absence alone.
+- For someone who has left, that button reads "End time away", and its confirmation says that the work which the time away passes on will be uncovered.
 - Delete is refused if a note has been added since the task was shown, and works when it's pressed again. A new note doesn't stop anyone finishing a task.
 - "Mark finished" adds what's in the note box, and empties it. A blank box adds nothing. If the note or the finish is refused, the text stays, or is quoted in a notice if the task's screen has gone. The button can't be pressed while "Add note" is still sending.
 - A tick on Today offers "Undo" for ten seconds, even if they go to another screen.

@@ -246,3 +246,14 @@ pub fn absences_in_a_row(roster: Roster, person_id: Str, day: Date) -> List<Abse
   last_day = away_through(roster, person_id, day) else return []
   roster.absences_of(person_id).filter(it => day <= it.leave.last_day <= last_day)
 }
+
+// All that the decision to end someone's time away depends on. If they've left, their work won't go
+// back to them.
+pub data TimeAway { absences: List<Absence>, has_left: Bool }
+
+pub fn TimeAway.new(roster: Roster, person_id: Str, day: Date) -> TimeAway {
+  TimeAway {
+    absences: absences_in_a_row(roster, person_id, day),
+    has_left: not roster.is_active(person_id),
+  }
+}

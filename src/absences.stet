@@ -5,7 +5,7 @@ import calls { Edit, Seen }
 import time { Date }
 import server/backend { Tx }
 import ../share/roster { Absence, Leave, Roster }
-import ../share/stretches
+import ../share/stretches { TimeAway }
 import ./access { Viewer }
 import ./roles
 import ./state { SavedAbsence, State }
@@ -44,7 +44,7 @@ export mutation end(edit db: State, edit tx: Tx, seen: Seen<Absence>) {
 }
 
 // Ends today's absence, and removes each that follows on without a free day.
-export mutation come_back(edit db: State, edit tx: Tx, person_id: Text, seen: Seen<List<Absence>>) {
+export mutation come_back(edit db: State, edit tx: Tx, person_id: Text, seen: Seen<TimeAway>) {
   claim if succeeds { has_come_back(old db, db, person_id, (old db).today(tx.now)) }
 
   // The proofs of the rules can't see into the loop, so they go by these.
@@ -57,8 +57,9 @@ export mutation come_back(edit db: State, edit tx: Tx, person_id: Text, seen: Se
 
   viewer = access.author(db, tx)
   access.check_acts_for(viewer, person_id)
-  time_away = stretches.absences_in_a_row(viewer.roster, person_id, viewer.today)
-  seen.check_unchanged(time_away)
+  current = TimeAway(viewer.roster, person_id, viewer.today)
+  seen.check_unchanged(current)
+  time_away = current.absences
   if time_away.is_empty() { fail calls.invalid("That person isn't away today.") }
   proof roster_has_time_away(db, viewer.roster, person_id, viewer.today, time_away)
   for done, absence in time_away {

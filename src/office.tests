@@ -4,7 +4,7 @@ import time { Date }
 import server/scenarios { TestClient }
 import ../share/roster { Absence, Leave, march }
 import ../share/schedules { Interval, Repeat }
-import ../share/stretches
+import ../share/stretches { TimeAway }
 import ./absences
 import ./cards { TaskCard, Version }
 import ./notes
@@ -36,10 +36,7 @@ pub fn Worker.absences(self) -> List<Absence> {
 // The call that "I'm back" or "They're back" would make, from their screen as it is now.
 pub fn Worker.coming_back(self) -> ExportCall<()> {
   shown = @client.send(Server.team.current())
-  Server.absences.come_back(
-    @id,
-    Seen.of(stretches.absences_in_a_row(shown.roster, @id, shown.today)),
-  )
+  Server.absences.come_back(@id, Seen.of(TimeAway(shown.roster, @id, shown.today)))
 }
 
 pub fn due_on(title: Str, day: Int) -> Details { Details { title, due: march(day) } }

@@ -224,7 +224,7 @@ def check_coming_back(server):
         go_away(day, day)
 
     assert timed(deputy, "search/tasks", status="finished", query={})["total"] == MANY_FINISHES
-    timed(server, "absences/come_back", person_id=owner_id, seen=planned())
+    timed(server, "absences/come_back", person_id=owner_id, seen={"absences": planned(), "has_left": False})
     assert planned() == []
     assert timed(deputy, "search/tasks", status="finished", query={})["total"] == 0
 

@@ -3,7 +3,7 @@ import calls
 import icons { Icon }
 import widgets/dialog
 import ../../share/roster { Absence }
-import ../../share/stretches
+import ../../share/stretches { TimeAway }
 import ../../src/absences
 import ../../src/team { Team }
 import ./absence_forms { EditAbsenceDialog, NewAbsenceDialog }
@@ -108,15 +108,22 @@ view RemoveButton(absence: Absence, ...button) {
 
 // Ends the time away of someone who is away today, however many absences that is.
 pub view BackButton(person_id: Text, team: Team, ...button) {
-  live decision = calls.deciding_on(stretches.absences_in_a_row(team.roster, person_id, team.today))
+  live time_away = TimeAway(team.roster, person_id, team.today)
+  live decision = calls.deciding_on(@time_away)
 
   fn come_back() {
     last_day = stretches.away_through(team.roster, person_id, team.today)
       else panic("this is only drawn for someone who is away")
     through = dates.with_weekday(last_day, team.today)
+    outcome = if @time_away.has_left {
+      "{team.roster.name_of(person_id)} has left, so the work that this passes on will be uncovered."
+    } else {
+      "The work that's lent goes back to its owner today."
+    }
+
     if await dialog.confirm(
       "End this time away now?",
-      detail: "This gives up every day through {through}. The work that's lent goes back to its owner today.",
+      detail: "This gives up every day through {through}. {outcome}",
       accept: "End it",
     ) {
       await Server.absences.come_back(person_id, @decision.seen)
@@ -124,6 +131,12 @@ pub view BackButton(person_id: Text, team: Team, ...button) {
   }
 
   <button on.click={await come_back()} ...>
-    if person_id == team.me { "I'm back" } else { "They're back" }
+    if @time_away.has_left {
+      "End time away"
+    } else if person_id == team.me {
+      "I'm back"
+    } else {
+      "They're back"
+    }
   </button>
 }
