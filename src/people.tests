@@ -137,6 +137,19 @@ test "nobody can take a name that someone else has, or be invited by it" with sc
   })
 }
 
+test "a Turkish name that's taken is refused in other capitals" with scenarios {
+  play(() => {
+    (ann, bo, cy, maya) = (hire("Ann"), hire("Bo"), hire("Cy"), hire("Maya", :manager))
+    expect renames(ann, "Ayşe Yıldız") == "" and renames(cy, "İpek") == ""
+    for name in ["AYŞE YILDIZ", "Ayşe Yildiz", "ipek", "IPEK"] {
+      expect renames(bo, name) == taken
+      expect maya.refusal(Server.people.invite(name, "new@example.com", :colleague)) == taken
+    }
+
+    expect renames(bo, "Ayse Yıldız") == "" and renames(ann, "AYŞE YILDIZ") == ""
+  })
+}
+
 test "an invitation can't be sent again under a taken name, and its first link still works"
     with scenarios {
   play(() => {
