@@ -88,6 +88,34 @@ test "names are compared without regard to case or extra spaces, but letter for 
   expect name_key(different) != name_key("Zoë Park")
 }
 
+// The text in capitals and in small letters, by Unicode's default rules and by Turkish ones.
+fn other_cases(text: Str) -> List<Text> {
+  [
+    unicode.upper(text),
+    unicode.lower(text),
+    unicode.upper(text.replace("i", "İ")),
+    unicode.lower(text.replace("İ", "i").replace("I", "ı")),
+  ]
+}
+
+test "any letter that has a case makes the same name in every case, with or without an accent" {
+  accent = each("", "\u{301}", "\u{307}", "\u{323}")
+  for code in 0..0x20000 {
+    letter = Char.of(code) else continue
+    if not unicode.is_upper(letter) and not unicode.is_lower(letter) { continue }
+    name = "{letter}{accent}"
+    for other in other_cases(name) + other_cases(unicode.nfd(name)) {
+      expect (name, name_key(other)) == (name, name_key(name))
+    }
+  }
+}
+
+test "i, I, ı and İ are one letter, and other accents still count" {
+  expect Set.of(["i", "I", "ı", "İ", "I\u{307}"].map(it => name_key("L{it}v"))).size == 1
+  apart = ["Liv", "Lív", "Lïv", "Lîv", "Lịv", "Llv", "Liz", "Liż", "L\u{307}iv", "Liiv"]
+  expect Set.of(apart.map(it => name_key(it))).size == apart.size
+}
+
 test "only a manager can change someone else's absences" {
   expect who_may(db => db.absences.put(each("anns", "new"), away("ann", 6, 9, "di"))) == "ann maya"
   expect who_may(db => db.absences.remove("anns")) == "ann maya"
