@@ -40,7 +40,7 @@ Coming back
 
 Names
 
-21. No rename or invitation makes two people share a name who didn't before, counting those who are invited or disabled. Case and spaces at the ends are ignored, and a run of spaces counts as one.
+21. No rename or invitation makes two people share a name who didn't before, counting those who are invited or disabled. Case and spaces at the ends are ignored, and a run of spaces counts as one. The letters i, I, ı and İ are one letter, but other accents count.
 
 Tasks that repeat
 

@@ -206,52 +206,54 @@ test "an admin from the server's settings is never refused for their name" with 
   })
 }
 
-// Saves another "Ann", as an earlier release could. The rules now allow that only for a new admin.
-fn add_an_ann() {
+// Saves someone whose name may be taken, as an earlier release could. The rules now allow that only
+// for a new admin.
+fn add_namesake(name: Str) {
   with saved_state.Store = database.open(state.store_options) {
     members.add_admin_from_env_with(
       "ADMIN_EMAIL",
       "ADMIN_PASSWORD",
       database,
       Role.admin.rank(),
-      (draft, ann) => {
-        draft.state.people.insert(ann.id, Person { name: "Ann", has_joined: true })
+      (draft, added) => {
+        draft.state.people.insert(added.id, Person { name, has_joined: true })
       },
     )
   }
 }
 
 test "people who already share a name keep it, and can do all that they could" with scenarios {
+  (one, other, capitals) = each(("Ann", "Ann", "ANN"), ("İpek", "ipek", "IPEK"))
   settings: [Str] = ["ADMIN_EMAIL=admin@example.com", "ADMIN_PASSWORD=a-password"]
   scenarios.run(
     main.main,
     settings: settings,
-    other_programs: _ => {
-      add_an_ann()
+    other_programs: program => {
+      add_namesake(if program == "add-first" { one } else { other })
       0
     },
     () => {
       kill()
       for name in ["first", "second"] {
         variables: Text = "ADMIN_EMAIL={name}@example.com ADMIN_PASSWORD=a-password"
-        expect run_command(variables, program: "add-an-ann").exit_code == 0
+        expect run_command(variables, program: "add-{name}").exit_code == 0
       }
 
       start([])
       admin = signed_in("admin")
-      anns = ["first", "second"].map(name => {
+      namesakes = ["first", "second"].map(name => {
         id = id_of(admin, name)
         admin.send(Server.people.set_role(id, :colleague))
         for is_disabled in [true, false] { admin.send(Server.people.set_disabled(id, is_disabled)) }
         Worker { client: signed_in(name), id }
       })
 
-      for ann in anns {
-        ann.client.send(Server.news.catch_up(Seen.of(news.Contents {})))
+      for worker in namesakes {
+        worker.client.send(Server.news.catch_up(Seen.of(news.Contents {})))
       }
 
-      expect renames(anns[0], "Ann") == "" and renames(anns[0], "ANN") == ""
-      expect renames(anns[0], "Ann B") == "" and renames(anns[0], "Ann") == taken
+      expect renames(namesakes[0], other) == "" and renames(namesakes[0], capitals) == ""
+      expect renames(namesakes[0], "{one} B") == "" and renames(namesakes[0], one) == taken
     },
   )
 }

@@ -18,8 +18,20 @@ pub type UserName = Text
   where not it.is_blank() and it.char_count() <= 100, "Enter a name of up to 100 characters."
 
 // Two names are the same if they differ only in case, or in how many spaces they have between or
-// around their words.
-pub fn name_key(name: Str) -> Text { unicode.name_key(unicode.words(name).join(" ")) }
+// around their words. Turkish pairs i with İ and ı with I, so those four are one letter.
+pub fn name_key(name: Str) -> Text {
+  // Once it's taken apart, İ is an i and a dot above, which may come after other accents.
+  parts = unicode.nfd(unicode.name_key(unicode.words(name).join(" "))).replace("ı", "i")
+  var key = "", letter = ' '
+  for part in parts.chars {
+    if unicode.mark_category(part) is none { letter = part }
+    if letter != 'i' or part != dot_above { key.push_char(part) }
+  }
+
+  key
+}
+
+const dot_above: Char = '\u{307}'
 
 // `has_joined` turns true when they accept their invitation, and `has_left` while they're disabled.
 // `caught_up_at` is when they last said that they'd read the news about their tasks, and

@@ -104,7 +104,11 @@ test "any letter that has a case makes the same name in every case, with or with
     letter = Char.of(code) else continue
     if not unicode.is_upper(letter) and not unicode.is_lower(letter) { continue }
     name = "{letter}{accent}"
-    for other in other_cases(name) + other_cases(unicode.nfd(name)) {
+    parts = unicode.nfd(name)
+
+    // The capital of Greek's iota below is a letter of its own, which would take a later accent.
+    whole = if parts.contains("\u{345}") { parts } else { name }
+    for other in other_cases(whole) + other_cases(parts) {
       expect (name, name_key(other)) == (name, name_key(name))
     }
   }
