@@ -60,7 +60,18 @@ export mutation add(edit db: State, edit tx: Tx, task_id: Text, text: NoteText) 
   write(edit db, edit tx, access.task_for(db, tx, task_id, :note), text)
 }
 
+// The task has gained this note, and the notes are otherwise as they were.
+pub spec fn is_added_once(before: State, after: State, task_id: Text, note: Note) -> Bool {
+  any id: Text {
+    before.notes.row((task_id, id)) is none
+      and after.note_on(task_id, id) == note
+      and after.notes.differs_only_at(before.notes, (task_id, id))
+  }
+}
+
 pub fn write(edit db: State, edit tx: Tx, task: VisibleTask, text: NoteText) {
+  claim is_added_once(old db, db, task.id, Note { author_id: tx.user_id, at: tx.now, text })
+
   note = Note { author_id: tx.user_id, at: tx.now, text }
   db.notes.insert((task.id, tx.new_id()), Private(task.id, note))
 }

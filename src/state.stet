@@ -20,18 +20,21 @@ pub type UserName = Text
 // Two names are the same if they differ only in case, or in how many spaces they have between or
 // around their words. Turkish pairs i with İ and ı with I, so those four are one letter.
 pub fn name_key(name: Str) -> Text {
-  // Once it's taken apart, İ is an i and a dot above, which may come after other accents.
-  parts = unicode.nfd(unicode.name_key(unicode.words(name).join(" "))).replace("ı", "i")
-  var key = "", letter = ' '
-  for part in parts.chars {
-    if unicode.mark_category(part) is none { letter = part }
-    if letter != 'i' or part != dot_above { key.push_char(part) }
-  }
-
-  key
+  with_plain_i(unicode.name_key(unicode.words(name).join(" ")))
 }
 
 const dot_above: Char = '\u{307}'
+
+// In small letters, İ is an i and a dot above, which may come after other accents.
+fn with_plain_i(lower_case: Str) -> Text {
+  var plain = "", letter = ' '
+  for part in unicode.nfd(lower_case).replace("ı", "i").chars {
+    if unicode.mark_category(part) is none { letter = part }
+    if letter != 'i' or part != dot_above { plain.push_char(part) }
+  }
+
+  plain
+}
 
 // `has_joined` turns true when they accept their invitation, and `has_left` while they're disabled.
 // `caught_up_at` is when they last said that they'd read the news about their tasks, and
@@ -193,7 +196,9 @@ pub fn State.has_namesake(self, id: Str, name: Str) -> Bool {
   }
 
   key = name_key(name)
-  @people.all().to_list().any(((other_id, other)) => other_id != id and name_key(other.name) == key)
+  rows = @people.all().to_list()
+  prove every (other_id, other) in rows { identical(@people.row(other_id), some(other)) }
+  rows.any(((other_id, other)) => other_id != id and name_key(other.name) == key)
 }
 
 pub fn State.zone(self) -> Zone {

@@ -8,7 +8,7 @@ import ./access { VisibleTask }
 import ./cards { Version, WholeTask }
 import ./notes { NoteText }
 import ./roles
-import ./state { Finish, State, Task }
+import ./state { Finish, Note, State, Task }
 
 pub type Details = state.Details
 
@@ -85,6 +85,19 @@ export mutation finish(
         and id != seen.value.id
         and not identical(db.tasks.row(id), (old db).tasks.row(id)) {
       db.tasks.row(seen.value.id) is some(saved) and state.inside(saved).finish?.next_id == id
+    }
+  }
+
+  // The note that came with it is on the finished task, just once, and no other note has changed.
+  claim if succeeds {
+    if note is some(text) {
+      notes.is_added_once(old db, db, seen.value.id, Note {
+        author_id: tx.user_id,
+        at: tx.now,
+        text,
+      })
+    } else {
+      identical(db.notes, (old db).notes)
     }
   }
 
