@@ -143,6 +143,26 @@ test "Mark finished waits for a note that's on its way, and doesn't add it again
   })
 }
 
+test "a note that Add note never heard back about is on the finished task once" with test_tabs {
+  play(() => {
+    ann = hire("Ann")
+    payroll = ann.adds_payroll()
+    tab = ann.client.open_tab("/tasks/{payroll}")
+    tab.type("Your note", "Bank file sent")
+    tab.set_network(each(:lost_request(99), :lost_reply(99)))
+    tab.click("Add note")
+    wait(2m)
+    tab.set_network(:ok)
+    expect tab.value("Your note") == "Bank file sent"
+
+    // If the note was saved, the page stops the first press to say so.
+    tab.click("Mark finished")
+    if tab.screen().contains("Your earlier try was saved") { tab.click("Mark finished") }
+    expect open_tasks(ann) == ["Payroll 2027-03-12"] and tab.value("Your note") == ""
+    expect notes_on(ann, payroll) == ["Ann: Bank file sent"]
+  })
+}
+
 test "a change that has stopped a finish doesn't stop Reopen too" with test_tabs {
   play(() => {
     ann = hire("Ann")
