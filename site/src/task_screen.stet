@@ -8,7 +8,7 @@ import widgets/toasts
 import ../../share/stretches
 import ../../src/cards { TaskCard, Version }
 import ../../src/last_time { LastTime }
-import ../../src/notes { NoteText }
+import ../../src/notes { NoteText, ShownNote }
 import ../../src/team { Team }
 import ../../src/work
 import ./chains { ChainLine }
@@ -45,7 +45,7 @@ view TaskScreen(id: Text) at "/tasks/{id}" in Shell {
         if @written.is_empty() { <p class="muted">"Nobody has left a note yet."</p> }
         <NoteList notes={@written} today={@team.today}/>
         if @card.allowed.has(:note) {
-          <NoteForm card={@card} seen={@decision.seen} today={@team.today}/>
+          <NoteForm card={@card} written={@written} seen={@decision.seen} today={@team.today}/>
         }
       </section>
     </div>
@@ -195,11 +195,21 @@ view LaterDates(card: TaskCard, team: Team) {
 }
 
 // "Mark finished" sends this form too. Whoever may finish a task may write on it, so it's there.
-view NoteForm(card: TaskCard, seen: Seen<Version>, today: Date) {
+view NoteForm(card: TaskCard, written: List<ShownNote>, seen: Seen<Version>, today: Date) {
+  // If "Add note" gets no answer, its text stays in the box, though it may have been saved.
+  var unconfirmed: Text? = none
+
+  // `form` gives this the value of whichever button was pressed.
   fn is_finishing(finishes: Bool) -> Bool { finishes }
 
+  fn add(text: NoteText) {
+    @unconfirmed = text
+    await Server.notes.add(card.id, text)
+  }
+
   fn finish(text: NoteText?) {
-    sequel = (await Server.work.finish(seen, text)).sequel
+    is_saved = text == @unconfirmed and written.any(it => it.text == text)
+    sequel = (await Server.work.finish(seen, if is_saved { none } else { text })).sequel
     if sequel is not :never_repeated {
       toasts.show(finish_message(card.details.title, sequel, today), kind: :success, duration: 10s)
     }
@@ -209,7 +219,8 @@ view NoteForm(card: TaskCard, seen: Seen<Version>, today: Date) {
     id="note-form"
     key={card.id}
     on.submit={
-      if is_finishing(form) { await finish(form) } else { await Server.notes.add(card.id, form) }
+      if is_finishing(form) { await finish(form) } else { await add(form) }
+      @unconfirmed = none
       form.reset()
     }
   >
