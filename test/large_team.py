@@ -126,6 +126,9 @@ def check_whole_team(server):
     timed(server, "team/current")
     timed(server, "people/invite", expected_status=400, name=f"person  {PEOPLE - 1}",
           email="other@example.com", role="colleague")
+    timed(server, "people/invite", name="İ" * 100, email="other@example.com", role="colleague")
+    timed(server, "people/invite", expected_status=400, name="ı" * 100, email="third@example.com",
+          role="colleague")
 
 
 def signed_in(server, email):
@@ -199,7 +202,10 @@ def check_weekly_tasks(server):
     deputy, _ = signed_in(server, "p0@example.com")
     assert any(loan["tasks"] for loan in timed(deputy, "desk/today")["coming"])
     timed(server, "cards/one", id=task_id)
-    timed(server, "work/finish", seen={"id": task_id, "revision": 1})
+    seen, longest_note = {"id": task_id, "revision": 1}, "𝔸" * 2000
+    timed(server, "work/finish", expected_status=400, seen=seen, note=longest_note + "a")
+    timed(server, "work/finish", seen=seen, note=longest_note)
+    assert [note["text"] for note in server.call("notes/list", task_id=task_id)] == [longest_note]
 
 
 def check_coming_back(server):
