@@ -340,7 +340,7 @@ fn use_everything(name: Str, user: Worker, manager: Worker) {
   id = manager.adds("Task for {name}", 11)
   manager.client.send(Server.work.reassign(manager.sees(id), user.id))
   manager.notes(id, "Note for {name}")
-  user.finishes(id)
+  _ = user.client.send(Server.work.finish(user.sees(id), "Finishing note for {name}"))
   user.client.send(Server.work.reopen(user.sees(id)))
 
   payroll = user.adds_payroll()
