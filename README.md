@@ -48,6 +48,7 @@ What people may do
 - Someone whom these rules allow is never refused permission on a saved task, except to reopen one that's open, or to finish, edit or reassign one that's finished.
 - Nobody can have two absences on one day, and no task can be given to an unknown owner.
 - Every new absence has to pass the limit of 366 planned. Counting them is only tested.
+- A finish that's sent with a note adds just that note, once, to the task that's finished. One that's sent without adds none. That "Mark finished" sends what's in the box, and that a refused finish saves no note, are only tested.
 - A note is in its writer's name, is never edited, and stays for as long as its task does. Notes and finishes have their true time, and nobody can catch up for someone else.
 
 Tasks that repeat
@@ -91,20 +92,21 @@ Each change is checked for these, and isn't saved if it breaks one.
 - The notes on a task's own screen, and its own latest note in its row.
 - The order of each list, when the news says "Welcome back", and the chain that's drawn for a stretch of days.
 - That a mutation saves what was asked for, apart from who finished a task. That includes who last changed an absence, and that catching up clears the news.
-- That "I'm back" is accepted unless that time away has changed since it was shown, and the day that its confirmation gives.
+- That "I'm back" is accepted unless that time away has changed since it was shown, or the person has been disabled or enabled. The day that its confirmation gives, and what that says of where the work goes.
+- That every letter makes the same name in each of its cases, Turkish ones included, and that other accents count.
 - That a name that's free or already one's own is accepted, that an admin from the settings is never refused for theirs, and that a refused invitation sends no mail.
 - That Delete is refused if the task has a note that wasn't shown.
 - That no reply or refusal gives away a task or its notes to an outsider, a deputy whose loan has ended, a deputy who didn't finish it or a former owner.
 - That only managers see email addresses and uncovered tasks, or invite and disable people, and that visitors see nothing.
 - Accounts, screens that are out of date, people acting at once, lost replies and crashes.
-- Everything on the page.
+- Everything on the page. src/notes.tests follows typed text through generated presses and lost replies, src/leaving.tests leaves the page after each of 18 changes, and src/dialogs.tests clicks beside each form's dialog. The compiler also checks that no screen uses one of Stet's dialogs that such a click would close.
 
 The tests time the server for a team of 60 people with 480 absences and either 5,000 tasks or 1,000 weekly ones, one owner with 366 absences and 5,000 tasks, and coming back from 366 absences in a row. They also time Today once those weekly tasks have been round, with one deputy holding them all.
 
 ## Reading the code
 Start with share/roster.stet, which follows a chain for both the server and the page. share/schedules.stet has a repeating task's dates. Lemmas are in share/proofs/ and src/proofs/. In src/, state.stet has what's saved, rules.stet how it may change, and access.stet who may see and do what. The screens are in site/src/. Run `stet accept` after changing a saved type.
 
-The page uses Stet's look, data table, dialogs, toasts, tabs, menus, tooltips, combobox, avatars and icons. The timeline isn't a data table, since its bars span columns. Colleagues are picked with a plain select and not the combobox, since a team is short enough to scroll through.
+The page uses Stet's look, data table, dialogs, toasts, tabs, menus, tooltips, combobox, avatars and icons. A form's dialog is an AlertDialog with an ordinary dialog's role, since a click outside would close a Dialog. The timeline isn't a data table, since its bars span columns. Colleagues are picked with a plain select and not the combobox, since a team is short enough to scroll through.
 
 ## Putting it online
 Stet's pages are experimental, and `stet doc KNOWN.pages` lists their known bugs.
