@@ -15,6 +15,7 @@ NOTES.md has the rules, and what was decided where SPEC.md is silent.
 - A name that someone else has is refused, whatever its case or extra spaces. So that this holds in Turkish too, i, I, ı and İ count as one letter. Letters that only look alike aren't caught, so "Maya" with a Cyrillic "а", or with an invisible character in it, counts as another name.
 - Tasks and notes have no quota, since colleagues are invited and can be disabled. But beyond some 57,000 unread notes, "I've caught up" is refused as too large, until the tasks that have them are deleted. A finished task in the news counts as two notes.
 - One person can plan up to 366 absences, and a search can have up to 200 characters.
+- If "Add note" fails, and the task already has a note with the very same text, "Mark finished" takes that for the typed note and adds none.
 
 ## Starting it
 
