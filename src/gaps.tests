@@ -64,6 +64,26 @@ test "when someone leaves, their own work and what they'd have held are uncovere
   })
 }
 
+test "a deputy who has left passes work on during their absence, and is a dead end after it" {
+  play(() => {
+    (ann, bo, cy, maya) = (hire("Ann"), hire("Bo"), hire("Cy"), hire("Maya", :manager))
+    payroll = ann.adds_payroll()
+    ann.goes_away(1, 5, bo)
+    bo.goes_away(1, 2, cy)
+    maya.client.send(Server.people.set_disabled(bo.id, true))
+    expect ann.client.open_tab("/tasks/{payroll}").texts(css("aside:not(#later-dates) li")) == [
+      "Mar 1 – Mar 2 Ann → Bo (has left) → Cy",
+      "Mar 3 – Mar 5 Ann → Bo (has left) → Uncovered: dead end",
+    ]
+    expect cy.client.open_tab("/").texts(css(".covering h2"))
+      == ["Covering for Ann", "Covering for Bo"]
+
+    tab = maya.client.open_tab("/uncovered")
+    expect tab.texts(css("#when-due h2")) == ["Falling due with nobody present"]
+    expect tab.texts(css("#when-due .task-title")) == ["Payroll"]
+  })
+}
+
 test "a colleague can't see the uncovered tasks, or how many there are" {
   play(() => {
     ann = hire("Ann").client

@@ -134,6 +134,26 @@ test "the panel follows the earlier task as it's reopened, moved and finished ag
   })
 }
 
+test "a task that's reopened and given a new schedule is last time for both that it made" {
+  play(() => {
+    ann = hire("Ann")
+    first = ann.adds_payroll()
+    tab = ann.client.open_tab("/tasks/{first}")
+    tab.click("Mark finished")
+    tab.click("Reopen")
+    tab.click("Edit")
+    tab.type("Repeats", "By the month")
+    tab.click("Save")
+    tab.type("Your note", "Redone")
+    tab.click("Mark finished")
+
+    tab.click("Today")
+    expect tab.texts(css(".due")) == ["Due Fri, Mar 12", "Due Mon, Apr 5"]
+    expect tab.texts(css(".repeats")) == ["Repeats every week", "Repeats every month"]
+    expect tab.texts(css(".latest-note")) == ["Last time · Ann: Redone", "Last time · Ann: Redone"]
+  })
+}
+
 test "no older task takes the place of one that's deleted" {
   play(() => {
     ann = hire("Ann")

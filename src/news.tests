@@ -92,6 +92,26 @@ test "catching up doesn't hide an older note on a task that has only just become
   })
 }
 
+test "a reassigned task's notes are news only if they're from after the last catch-up" {
+  play(() => {
+    (ann, bo, maya) = (hire("Ann"), hire("Bo"), hire("Maya", :manager))
+    payroll = ann.adds_payroll()
+    bo.goes_away(1, 1, none)
+    wait(24h)
+    ann.notes(payroll, "Ask Finance")
+    tab = bo.client.open_tab("/")
+    tab.click("I've caught up")
+    maya.client.send(Server.work.reassign(maya.sees(payroll), bo.id))
+    tab.reload()
+    expect tab.count(css(".news")) == 0 and tab.texts(css(".latest-note")) == ["Ann: Ask Finance"]
+
+    maya.notes(payroll, "Yours now")
+    tab.reload()
+    expect tab.texts(css(".news h2")) == ["News about your tasks"]
+    expect tab.texts(css(".news .note p")) == ["Yours now"]
+  })
+}
+
 test "the news isn't lost or stuck when the server's clock is set back" {
   play(() => {
     (ann, bo) = (hire("Ann"), hire("Bo"))

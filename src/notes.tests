@@ -89,6 +89,35 @@ test "Mark finished adds the deputy's note, and the owner comes back to it" with
   })
 }
 
+test "Add note asks for a note if the box is empty, and doesn't finish the task" with test_tabs {
+  play(() => {
+    ann = hire("Ann")
+    payroll = ann.adds_payroll()
+    tab = ann.client.open_tab("/tasks/{payroll}")
+    tab.click("Add note")
+    expect tab.is_visible("Write a note of up to 2,000 characters.")
+    expect open_tasks(ann) == ["Payroll 2027-03-05"] and notes_on(ann, payroll).is_empty()
+  })
+}
+
+test "what's typed stays with its own task, through a visit to the one before" with test_tabs {
+  play(() => {
+    ann = hire("Ann")
+    first = ann.adds_payroll()
+    ann.finishes(first)
+    second = ann.client.send(Server.desk.today()).own[0].id
+    tab = ann.client.open_tab("/tasks/{second}")
+    tab.type("Your note", "For the 12th")
+    tab.click("Due Mar 5")
+    expect tab.address() == "/tasks/{first}" and tab.value("Your note") == ""
+    tab.back()
+    expect tab.value("Your note") == "For the 12th"
+    tab.click("Mark finished")
+    expect open_tasks(ann) == ["Payroll 2027-03-19"]
+    expect notes_on(ann, second) == ["Ann: For the 12th"] and notes_on(ann, first).is_empty()
+  })
+}
+
 test "a note that's too long stops the finish, and a blank one adds nothing" with test_tabs {
   play(() => {
     ann = hire("Ann")

@@ -358,6 +358,21 @@ test "Undo leaves the next task, and only that one repeats" with test_tabs {
   })
 }
 
+test "Undo says so if the finished task has been deleted, and leaves the next" with test_tabs {
+  play(() => {
+    (ann, maya) = (hire("Ann"), hire("Maya", :manager))
+    payroll = ann.adds_payroll()
+    tab = ann.client.open_tab("/")
+    tab.click("Finish Payroll")
+    maya.client.send(maya.deleting(payroll))
+    wait(2s)
+    tab.click("Undo")
+    expect tab.has_text(css("body"), "That task has been deleted, or isn't with you now.")
+    expect tab.texts(css("#own .task-title")) == ["Payroll"]
+    expect tab.texts(css("#own .due")) == ["Due Fri, Mar 12"]
+  })
+}
+
 test "a tick makes one next task, whatever the network does" with test_tabs {
   play(() => {
     ann = hire("Ann")

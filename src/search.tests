@@ -1,7 +1,7 @@
 import test_tabs { css }
 import server/scenarios { wait }
 import ./main { play }
-import ./office { hire }
+import ./office { Worker, hire }
 
 with scenarios, test_tabs
 
@@ -35,6 +35,27 @@ test "finished tasks are listed by themselves, latest first" {
     tab.click("Finished")
     expect tab.texts(css("tbody td")).join("|")
       == "Audit|Ann|Maya|Tue, Mar 2|Payroll|Ann|Ann|Mon, Mar 1"
+  })
+}
+
+// The titles that the search finds.
+fn found_by(worker: Worker, status: Status, search: Str) -> List<Text> {
+  worker.client.send(Server.search.tasks(status, Query { search })).rows.map(it => it.title)
+}
+
+test "a search goes by the title, owner and holder, and not by instructions or notes" {
+  play(() => {
+    (ann, bo, maya) = (hire("Ann"), hire("Bo"), hire("Maya", :manager))
+    (payroll, _) = (ann.adds_payroll(), bo.adds("Backups", 9))
+    ann.edits(payroll, it => { it.instructions = "Use the blue file" })
+    ann.notes(payroll, "Ask Finance")
+    ann.goes_away(1, 2, none)
+    for search in ["blue", "finance", "maya"] { expect found_by(maya, :open, search).is_empty() }
+    for search in ["uncovered", "ann pay"] { expect found_by(maya, :open, search) == ["Payroll"] }
+
+    maya.finishes(payroll)
+    expect found_by(maya, :finished, "maya") == ["Payroll"]
+    expect found_by(maya, :finished, "uncovered").is_empty()
   })
 }
 

@@ -3,6 +3,7 @@ import server/scenarios { anonymous, wait }
 import ../share/roster { march }
 import ./main { play }
 import ./office { hire }
+import ./account
 
 with scenarios
 
@@ -66,5 +67,16 @@ test "the timeline counts everyone whose work reaches a holder" with test_tabs {
     ann.goes_away(3, 3, bo)
     bo.goes_away(2, 4, cy)
     expect cy.client.open_tab("/away").texts(css(".day b")) == ["+1", "+2", "+1"]
+  })
+}
+
+test "a bar on the timeline says as much as it has room for" with test_tabs {
+  play(() => {
+    (ann, bo) = (hire("Ann"), hire("Bo"))
+    _ = bo.client.send(Server.account.rename(Edit.of("Bo", "Boris Lind")))
+    for (first, last) in [(2, 2), (4, 6), (8, 11)] { ann.goes_away(first, last, bo) }
+    for (first, last) in [(15, 15), (17, 19)] { ann.goes_away(first, last, none) }
+    expect ann.client.open_tab("/away").texts(css(".bar"))
+      == ["Bo", "Boris", "Boris Lind", "!", "Uncovered"]
   })
 }
