@@ -192,6 +192,29 @@ test "a note that Add note never heard back about is on the finished task once" 
   })
 }
 
+// README.md gives the first of these as a limit.
+test "a finish repeats an older note's text, unless Add note has just failed with it"
+    with test_tabs {
+  (has_failed, copies) = each((true, 1), (false, 2))
+  play(() => {
+    ann = hire("Ann")
+    payroll = ann.adds_payroll()
+    tab = ann.client.open_tab("/tasks/{payroll}")
+    tab.type("Your note", "Sent")
+    tab.click("Add note")
+    tab.type("Your note", "Sent")
+    if has_failed {
+      tab.set_network(:lost_request(99))
+      tab.click("Add note")
+      wait(2m)
+      tab.set_network(:ok)
+    }
+
+    tab.click("Mark finished")
+    expect open_tasks(ann) == ["Payroll 2027-03-12"] and notes_on(ann, payroll).size == copies
+  })
+}
+
 test "a change that has stopped a finish doesn't stop Reopen too" with test_tabs {
   play(() => {
     ann = hire("Ann")

@@ -1,21 +1,20 @@
 // One task, with its notes and the way that it will go until it's due.
 import calls { Seen }
-import icons { Icon }
 import router
 import time { Date }
 import widgets/dialog
-import widgets/toasts
 import ../../share/stretches
 import ../../src/cards { TaskCard, Version }
 import ../../src/last_time { LastTime }
-import ../../src/notes { NoteText, ShownNote }
+import ../../src/notes
 import ../../src/team { Team }
 import ../../src/work
 import ./chains { ChainLine }
 import ./dates
 import ./layout { Shell }
+import ./note_or_finish { MarkFinishedButton, NoteOrFinishForm }
 import ./task_forms { EditTaskDialog, ReassignDialog }
-import ./task_parts { DueBadge, FinishedBadge, NoteList, RepeatLine, finish_message }
+import ./task_parts { DueBadge, FinishedBadge, NoteList, RepeatLine }
 
 view TaskScreen(id: Text) at "/tasks/{id}" in Shell {
   live card = await Server.cards.one(id)
@@ -45,7 +44,12 @@ view TaskScreen(id: Text) at "/tasks/{id}" in Shell {
         if @written.is_empty() { <p class="muted">"Nobody has left a note yet."</p> }
         <NoteList notes={@written} today={@team.today}/>
         if @card.allowed.has(:note) {
-          <NoteForm card={@card} written={@written} seen={@decision.seen} today={@team.today}/>
+          <NoteOrFinishForm
+            card={@card}
+            written={@written}
+            seen={@decision.seen}
+            today={@team.today}
+          />
         }
       </section>
     </div>
@@ -105,19 +109,7 @@ view TaskButtons(card: TaskCard, seen: Seen<Version>, team: Team) {
     if card.allowed.has(:reopen) {
       <button on.click={await Server.work.reopen(seen)}>"Reopen"</button>
     }
-    if card.allowed.has(:finish) {
-      // While the form is sending a note, it would drop this press without a word.
-      <button
-        class="primary"
-        form="note-form"
-        name="finishes"
-        value="true"
-        disabled={not Server.notes.add.pending.is_empty()}
-      >
-        <Icon name={icons.check}/>
-        "Mark finished"
-      </button>
-    }
+    if card.allowed.has(:finish) { <MarkFinishedButton/> }
   </div>
   if @is_editing {
     <EditTaskDialog card={card} team={team} on.close={@is_editing = false}/>
@@ -192,46 +184,4 @@ view LaterDates(card: TaskCard, team: Team) {
       </ol>
     }
   </aside>
-}
-
-// "Mark finished" sends this form too. Whoever may finish a task may write on it, so it's there.
-view NoteForm(card: TaskCard, written: List<ShownNote>, seen: Seen<Version>, today: Date) {
-  // If "Add note" gets no answer, its text stays in the box, though it may have been saved.
-  var unconfirmed: Text? = none
-
-  // `form` gives this the value of whichever button was pressed.
-  fn is_finishing(finishes: Bool) -> Bool { finishes }
-
-  fn add(text: NoteText) {
-    @unconfirmed = text
-    await Server.notes.add(card.id, text)
-  }
-
-  fn finish(text: NoteText?) {
-    is_saved = text == @unconfirmed and written.any(it => it.text == text)
-    sequel = (await Server.work.finish(seen, if is_saved { none } else { text })).sequel
-    if sequel is not :never_repeated {
-      toasts.show(finish_message(card.details.title, sequel, today), kind: :success, duration: 10s)
-    }
-  }
-
-  <form
-    id="note-form"
-    key={card.id}
-    on.submit={
-      if is_finishing(form) { await finish(form) } else { await add(form) }
-      @unconfirmed = none
-      form.reset()
-    }
-  >
-    <div>
-      <textarea
-        name="text"
-        rows="3"
-        aria-label="Your note"
-        placeholder="Where does this stand? Whoever holds it next will read this."
-      ></textarea>
-    </div>
-    <div><button name="finishes" value="false">"Add note"</button></div>
-  </form>
 }
