@@ -71,7 +71,7 @@ fn listed(worker: Worker, status: Status) -> List<Text> {
 fn expect_hidden(task_id: Str, owner: Worker, outsider: Worker) {
   deleted_id = owner.adds("Deleted", 1)
   owner.client.send(owner.deleting(deleted_id))
-  (client, seen, details) = (outsider.client, owner.sees(task_id), owner.card(task_id).details)
+  (client, seen, details) = (outsider.client, owner.seen(task_id), owner.card(task_id).details)
   missing = client.post_call(Server.cards.one(deleted_id))
   replies = [
     client.post_call(Server.cards.one(task_id)),
@@ -110,10 +110,10 @@ test "a deputy's finish is hidden from the next deputy, and is news to its owner
     wait(48h)
     bo.finishes(payroll)
     expect_hidden(payroll, owner: ann, outsider: cy)
-    bo.client.send(Server.work.reopen(bo.sees(payroll)))
+    bo.client.send(Server.work.reopen(bo.seen(payroll)))
     expect listed(cy, :open) == ["Payroll"]
     bo.finishes(payroll)
-    bo.notes(payroll, "Sent")
+    bo.adds_note(payroll, "Sent")
 
     wait(72h)
     for deputy in [bo, cy] {
@@ -140,7 +140,7 @@ test "a deputy sees what they finished themselves, but only during a loan"
     expect listed(bo, :finished) == ["Payroll"]
 
     wait(24h * 5)
-    maya.notes(payroll, "Bo got this wrong")
+    maya.adds_note(payroll, "Bo got this wrong")
     expect listed(bo, :finished).is_empty()
     expect_hidden(payroll, owner: ann, outsider: bo)
 
@@ -189,7 +189,7 @@ test "a deputy whose loan has ended can't tell what a task or its notes say" wit
     ann.goes_away(1, 1, bo)
 
     // Neither writing on this task nor finishing another lets him keep it.
-    bo.notes(task_id, "Half done")
+    bo.adds_note(task_id, "Half done")
     bo.finishes(finished_id)
     lent = ann.absences()[0]
     match loss {
@@ -232,13 +232,13 @@ test "whoever has the next task can't tell what became of one that's hidden from
   two_worlds.run(play, worlds => {
     (ann, bo, maya) = (hire("Ann"), hire("Bo"), hire("Maya", :manager))
     first = ann.adds_payroll()
-    ann.notes(first, "Bo gets no bonus")
+    ann.adds_note(first, "Bo gets no bonus")
     ann.finishes(first)
     second = ann.client.send(Server.desk.today()).own[0].id
     if is_deputy {
       ann.goes_away(1, 12, bo)
     } else {
-      maya.client.send(Server.work.reassign(maya.sees(second), bo.id))
+      maya.client.send(Server.work.reassign(maya.seen(second), bo.id))
     }
 
     _ = worlds.secretly(
@@ -257,10 +257,10 @@ test "a former owner, or their deputy, can't tell what a reassigned task says" w
   two_worlds.run(play, worlds => {
     (ann, bo, cy, maya) = (hire("Ann"), hire("Bo"), hire("Cy"), hire("Maya", :manager))
     task_id = bo.adds("Payroll", 3)
-    bo.notes(task_id, "Half done")
-    maya.notes(task_id, "This was news for Bo")
+    bo.adds_note(task_id, "Half done")
+    maya.adds_note(task_id, "This was news for Bo")
     bo.goes_away(2, 9, cy)
-    maya.client.send(Server.work.reassign(maya.sees(task_id), ann.id))
+    maya.client.send(Server.work.reassign(maya.seen(task_id), ann.id))
     change_in_secret(edit worlds, task_id, owner: ann, outsider: if is_deputy { cy } else { bo })
   })
 }
@@ -274,7 +274,7 @@ fn change_in_secret(edit worlds: Worlds, task_id: Str, owner: Worker, outsider: 
     () => rewrite(owner, task_id, due_on("Layoff", 9), "Cut"),
   )
 
-  (client, seen) = (outsider.client, owner.sees(task_id))
+  (client, seen) = (outsider.client, owner.seen(task_id))
   _ = client.post_call(Server.work.change(task_id, Edit.of(due_on("Merger", 3), due_on("Mine", 3))))
   _ = client.post_call(Server.work.finish(seen))
   _ = client.post_call(Server.work.reopen(seen))
@@ -338,13 +338,13 @@ fn use_everything(name: Str, user: Worker, manager: Worker) {
   user.client.send(user.coming_back())
 
   id = manager.adds("Task for {name}", 11)
-  manager.client.send(Server.work.reassign(manager.sees(id), user.id))
-  manager.notes(id, "Note for {name}")
-  _ = user.client.send(Server.work.finish(user.sees(id), "Finishing note for {name}"))
-  user.client.send(Server.work.reopen(user.sees(id)))
+  manager.client.send(Server.work.reassign(manager.seen(id), user.id))
+  manager.adds_note(id, "Note for {name}")
+  _ = user.client.send(Server.work.finish(user.seen(id), "Finishing note for {name}"))
+  user.client.send(Server.work.reopen(user.seen(id)))
 
   payroll = user.adds_payroll()
-  user.notes(payroll, "Last time for {name}")
+  user.adds_note(payroll, "Last time for {name}")
   user.finishes(payroll)
 }
 

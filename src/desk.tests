@@ -82,7 +82,7 @@ test "a task that falls due in a coming loan, and again in it, is listed once" {
   play(() => {
     (ann, bo) = (hire("Ann"), hire("Bo"))
     ann.edits(ann.adds_payroll(), it => { it.due = march(15) })
-    _ = (ann.adds("Audit", 13), ann.plans(repeating("Rent", march(1), :months(1))))
+    _ = (ann.adds("Audit", 13), ann.adds_task(repeating("Rent", march(1), :months(1))))
     ann.goes_away(8, 19, bo)
     expect bo.client.open_tab("/").texts(css("#coming .entry > small"))
       == ["Payroll · due Mar 12, Mar 15, and Mar 19", "Audit · due Mar 13"]

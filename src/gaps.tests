@@ -134,8 +134,8 @@ test "the manager sees a later date that nobody will hold, and closes that gap" 
 test "the third list looks 366 days ahead, soonest first" {
   play(() => {
     (ann, maya) = (hire("Ann"), hire("Maya", :manager))
-    audit = ann.plans(repeating("Audit", march(2), :months(12)))
-    permit = ann.plans(repeating("Permit", march(1), :months(12)))
+    audit = ann.adds_task(repeating("Audit", march(2), :months(12)))
+    permit = ann.adds_task(repeating("Permit", march(1), :months(12)))
     leave = Leave { first_day: date("2028-03-01"), last_day: date("2028-03-02"), deputy_id: none }
     ann.client.send(Server.absences.add(ann.id, leave))
     expect lists(maya) == ["", "", "Permit 2028-03-01 +0"]
@@ -163,7 +163,7 @@ test "a schedule outlasts an owner who has left, and goes with the task to a new
     maya.finishes(first)
     [second] = maya.client.send(Server.gaps.list()).when_due else never
     expect second.owner_id == ann.id and second.details.due == march(12)
-    maya.client.send(Server.work.reassign(maya.sees(second.id), bo.id))
+    maya.client.send(Server.work.reassign(maya.seen(second.id), bo.id))
     expect lists(maya) == ["", "", ""]
 
     bo.finishes(second.id)

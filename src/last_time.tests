@@ -45,7 +45,7 @@ test "the next task's panel has the last one's finish and latest note, and links
     (ann, maya) = (hire("Ann"), hire("Maya", :manager))
     (first, toner) = (ann.adds_payroll(), ann.adds("Order toner", 5))
     expect panel(ann, first).is_empty() and panel(ann, toner).is_empty()
-    for text in ["Started", "Two new starters"] { ann.notes(first, text) }
+    for text in ["Started", "Two new starters"] { ann.adds_note(first, text) }
     ann.finishes(first)
 
     second = open_on(ann, 12)
@@ -66,11 +66,11 @@ test "a task's own note replaces last time's in its row, but not in the panel" {
   play(() => {
     ann = hire("Ann")
     first = ann.adds_payroll()
-    ann.notes(first, "Two new starters")
+    ann.adds_note(first, "Two new starters")
     ann.finishes(first)
     second = open_on(ann, 12)
     expect row_notes(ann) == ["Last time · Ann: Two new starters"]
-    ann.notes(second, "Waiting for timesheets")
+    ann.adds_note(second, "Waiting for timesheets")
     expect row_notes(ann) == ["Ann: Waiting for timesheets"]
     expect panel(ann, second) == anns_finish + by_ann("Two new starters")
   })
@@ -82,7 +82,7 @@ test "a deputy sees how their own finish went, and so does the owner, whose news
     first = ann.adds_payroll()
     ann.goes_away(2, 12, bo)
     wait(48h)
-    bo.notes(first, "Bank file sent")
+    bo.adds_note(first, "Bank file sent")
     bo.finishes(first)
 
     second = open_on(ann, 12)
@@ -102,7 +102,7 @@ test "an older note isn't carried forward, and a finished task keeps its panel" 
   play(() => {
     ann = hire("Ann")
     first = ann.adds_payroll()
-    ann.notes(first, "First")
+    ann.adds_note(first, "First")
     ann.finishes(first)
     second = open_on(ann, 12)
     ann.finishes(second)
@@ -125,7 +125,7 @@ test "the panel follows the earlier task as it's reopened, moved and finished ag
     expect panel(ann, second) == ["Due Mar 5", "Still open", "No note was left."]
 
     ann.edits(first, it => { it.due = march(8) })
-    ann.notes(first, "Redo overtime")
+    ann.adds_note(first, "Redo overtime")
     expect row_notes(ann) == ["Ann: Redo overtime", "Last time · Ann: Redo overtime"]
     wait(24h)
     maya.finishes(first)
@@ -158,10 +158,10 @@ test "no older task takes the place of one that's deleted" {
   play(() => {
     ann = hire("Ann")
     first = ann.adds_payroll()
-    ann.notes(first, "First")
+    ann.adds_note(first, "First")
     ann.finishes(first)
     second = open_on(ann, 12)
-    ann.notes(second, "Second")
+    ann.adds_note(second, "Second")
     ann.finishes(second)
     ann.client.send(ann.deleting(second))
     expect panel(ann, open_on(ann, 19)).is_empty() and row_notes(ann).is_empty()
@@ -171,9 +171,9 @@ test "no older task takes the place of one that's deleted" {
 test "two schedules with one title are kept apart, and edits leave the panel as it was" {
   play(() => {
     ann = hire("Ann")
-    (staff, others) = (ann.adds_payroll(), ann.plans(repeating("Payroll", march(4), :weeks(1))))
-    ann.notes(staff, "Staff")
-    ann.notes(others, "Contractors")
+    (staff, others) = (ann.adds_payroll(), ann.adds_task(repeating("Payroll", march(4), :weeks(1))))
+    ann.adds_note(staff, "Staff")
+    ann.adds_note(others, "Contractors")
     for id in [staff, others] { ann.finishes(id) }
     second = open_on(ann, 12)
     expect panel(ann, second) == anns_finish + by_ann("Staff")
@@ -195,13 +195,13 @@ test "open screens follow a note that's added to the earlier task, and its delet
   play(() => {
     (ann, maya) = (hire("Ann"), hire("Maya", :manager))
     first = ann.adds_payroll()
-    ann.notes(first, "Sent")
+    ann.adds_note(first, "Sent")
     ann.finishes(first)
     (today, task) = (ann.client.open_tab("/"), ann.client.open_tab("/tasks/{open_on(ann, 12)}"))
 
     // It's the latest even though the clock has been set back.
     move_clock(-2h)
-    maya.notes(first, "It bounced")
+    maya.adds_note(first, "It bounced")
     wait(5s)
     expect today.texts(css(".latest-note")) == ["Last time · Maya: It bounced"]
     expect task.texts(css("#last-time p")) == ["It bounced"]
@@ -219,7 +219,7 @@ test "a deputy is shown the earlier task only while they may see it" {
   play(() => {
     (ann, bo, cy) = (hire("Ann"), hire("Bo"), hire("Cy"))
     first = ann.adds_payroll()
-    ann.notes(first, "Two new starters")
+    ann.adds_note(first, "Two new starters")
     for (day, deputy) in [(1, bo), (2, cy), (3, bo)] { ann.goes_away(day, day, deputy) }
     bo.finishes(first)
     second = open_on(ann, 12)
@@ -239,12 +239,12 @@ test "a deputy isn't shown what the owner finished, until it's reopened" {
   play(() => {
     (ann, bo) = (hire("Ann"), hire("Bo"))
     first = ann.adds_payroll()
-    ann.notes(first, "Two new starters")
+    ann.adds_note(first, "Two new starters")
     ann.finishes(first)
     ann.goes_away(1, 12, bo)
     second = open_on(ann, 12)
     expect panel(bo, second).is_empty() and row_notes(bo).is_empty()
-    ann.client.send(Server.work.reopen(ann.sees(first)))
+    ann.client.send(Server.work.reopen(ann.seen(first)))
     expect panel(bo, second) == ["Due Mar 5", "Still open"] + by_ann("Two new starters")
   })
 }
@@ -253,10 +253,10 @@ test "a new owner isn't shown the former owner's task, though a manager is" {
   play(() => {
     (ann, bo, maya) = (hire("Ann"), hire("Bo"), hire("Maya", :manager))
     first = ann.adds_payroll()
-    ann.notes(first, "Two new starters")
+    ann.adds_note(first, "Two new starters")
     ann.finishes(first)
     second = open_on(ann, 12)
-    maya.client.send(Server.work.reassign(maya.sees(second), bo.id))
+    maya.client.send(Server.work.reassign(maya.seen(second), bo.id))
     expect panel(bo, second).is_empty() and row_notes(bo).is_empty()
     expect panel(maya, second) == anns_finish + by_ann("Two new starters")
   })

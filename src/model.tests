@@ -138,7 +138,7 @@ fn take_step(edit model: Model, team: [Worker], edit dice: random.Rng) {
   (person, at) = (dice.below(team.size), dice.below(model.tasks.size))
   (worker, job) = (team[person], copy model.tasks[at])
   deed = Deed { person, step: model.step, day: model.today }
-  seen = team[manager].sees(job.id)
+  seen = team[manager].seen(job.id)
   may_finish = person == manager or model.holder(job.owner, model.today) == person
   may_write = (may_finish or person == job.owner) and model.may_see(person, job)
   match steps[dice.below(steps.size)] {
@@ -381,14 +381,14 @@ test "the server agrees with a plain model" (seed: Int) with scenarios {
         job.series = Series(job.due, 1, none)
       }
 
-      job.id = team[job.owner].plans(job.details())
+      job.id = team[job.owner].adds_task(job.details())
       model.tasks.push(job)
     }
 
     // One of those has been round once already, so that every run has a last time.
     model.step += 1
     deed = Deed { person: model.tasks[8].owner, step: model.step, day: model.today }
-    team[deed.person].notes(model.tasks[8].id, "{deed.step}")
+    team[deed.person].adds_note(model.tasks[8].id, "{deed.step}")
     model.tasks[8].notes.push(deed)
     team[deed.person].finishes(model.tasks[8].id)
     finish_job(edit model, team[manager], 8, deed)

@@ -15,10 +15,10 @@ test "an owner returns to their unfinished work, with notes from each holder" {
     ann.finishes(ann.adds("Her own doing", 1))
     ann.goes_away(1, 2, bo)
     bo.goes_away(2, 2, cy)
-    ann.notes(audit, "Her own note")
-    bo.notes(audit, "I've asked for the files")
+    ann.adds_note(audit, "Her own note")
+    bo.adds_note(audit, "I've asked for the files")
     wait(24h)
-    cy.notes(audit, "They've come")
+    cy.adds_note(audit, "They've come")
     cy.finishes(payroll)
     expect ann.client.send(Server.news.unread()) is none
 
@@ -43,7 +43,7 @@ test "someone who comes back early finds the notes too, even on their first day"
   play(() => {
     (ann, bo) = (hire("Ann"), hire("Bo"))
     ann.goes_away(1, 9, bo)
-    bo.notes(ann.adds("Payroll", 5), "Half done")
+    bo.adds_note(ann.adds("Payroll", 5), "Half done")
     (later, heading) = each((1h, "News about your tasks"), (24h, "Welcome back"))
     wait(later)
     tab = ann.client.open_tab("/")
@@ -58,16 +58,16 @@ test "catching up doesn't hide a note that wasn't on the screen, or repeat one t
   play(() => {
     (ann, maya) = (hire("Ann"), hire("Maya", :manager))
     payroll = ann.adds("Payroll", 5)
-    maya.notes(payroll, "First")
+    maya.adds_note(payroll, "First")
     stale = ann.client.send(Server.news.unread()) else never
     wait(1s)
-    maya.notes(payroll, "Second")
+    maya.adds_note(payroll, "Second")
     expect ann.refusal(Server.news.catch_up(Seen.of(stale.contents))).contains("changed")
 
     wait(1s)
     tab = ann.client.open_tab("/")
     tab.click("I've caught up")
-    maya.notes(payroll, "Third")
+    maya.adds_note(payroll, "Third")
     tab.reload()
     expect tab.texts(css(".note p")) == ["Third"]
   })
@@ -77,14 +77,14 @@ test "catching up doesn't hide an older note on a task that has only just become
   play(() => {
     (ann, maya) = (hire("Ann"), hire("Maya", :manager))
     audit = maya.adds("Audit", 9)
-    maya.notes(audit, "Older")
+    maya.adds_note(audit, "Older")
     wait(1s)
-    maya.notes(ann.adds("Payroll", 5), "Newer")
+    maya.adds_note(ann.adds("Payroll", 5), "Newer")
     tab = ann.client.open_tab("/")
     expect tab.texts(css(".note p")) == ["Newer"]
     tab.set_network(:late_request(2s))
     tab.click("I've caught up")
-    maya.client.send(Server.work.reassign(maya.sees(audit), ann.id))
+    maya.client.send(Server.work.reassign(maya.seen(audit), ann.id))
     wait(5s)
     tab.set_network(:ok)
     tab.reload()
@@ -98,14 +98,14 @@ test "a reassigned task's notes are news only if they're from after the last cat
     payroll = ann.adds_payroll()
     bo.goes_away(1, 1, none)
     wait(24h)
-    ann.notes(payroll, "Ask Finance")
+    ann.adds_note(payroll, "Ask Finance")
     tab = bo.client.open_tab("/")
     tab.click("I've caught up")
-    maya.client.send(Server.work.reassign(maya.sees(payroll), bo.id))
+    maya.client.send(Server.work.reassign(maya.seen(payroll), bo.id))
     tab.reload()
     expect tab.count(css(".news")) == 0 and tab.texts(css(".latest-note")) == ["Ann: Ask Finance"]
 
-    maya.notes(payroll, "Yours now")
+    maya.adds_note(payroll, "Yours now")
     tab.reload()
     expect tab.texts(css(".news h2")) == ["News about your tasks"]
     expect tab.texts(css(".news .note p")) == ["Yours now"]
@@ -122,11 +122,11 @@ test "the news isn't lost or stuck when the server's clock is set back" {
     move_clock(-72h)
     start([])
     ann.goes_away(1, 1, bo)
-    bo.notes(payroll, "Half done")
+    bo.adds_note(payroll, "Half done")
     bo.finishes(audit)
     wait(24h)
     move_clock(1h)
-    hire("Maya", :manager).notes(payroll, "Thanks")
+    hire("Maya", :manager).adds_note(payroll, "Thanks")
     move_clock(-1h)
 
     tab = ann.client.open_tab("/")
@@ -166,7 +166,7 @@ test "the welcome and the days in it go by the team's time zone" {
     payroll = ann.adds("Payroll", 5)
     ann.goes_away(2, 2, maya)
     wait(7h)  // It's March 2 in Tokyo, and still March 1 in UTC.
-    maya.notes(payroll, "Sent")
+    maya.adds_note(payroll, "Sent")
     maya.finishes(payroll)
 
     wait(24h)

@@ -13,9 +13,9 @@ test "a later deputy can read a task's notes, but can't write one until they hol
     payroll = ann.adds("Payroll", 9)
     ann.goes_away(1, 2, bo)
     ann.goes_away(3, 9, cy)
-    ann.notes(payroll, "Ask Finance")
-    bo.notes(payroll, "I've asked")
-    ann.notes(ann.adds("Audit", 9), "This is on another task")
+    ann.adds_note(payroll, "Ask Finance")
+    bo.adds_note(payroll, "I've asked")
+    ann.adds_note(ann.adds("Audit", 9), "This is on another task")
     expect cy.client.send(Server.notes.list(payroll)).map(it => "{it.author}: {it.text}")
       == ["Ann: Ask Finance", "Bo: I've asked"]
     expect cy.refusal(Server.notes.add(payroll, "Hello"))
@@ -28,8 +28,8 @@ test "notes go with a task to its new owner, and are deleted with it" {
   play(() => {
     (ann, bo, maya) = (hire("Ann"), hire("Bo"), hire("Maya", :manager))
     payroll = ann.adds("Payroll", 9)
-    ann.notes(payroll, "Ask Finance")
-    maya.client.send(Server.work.reassign(maya.sees(payroll), bo.id))
+    ann.adds_note(payroll, "Ask Finance")
+    maya.client.send(Server.work.reassign(maya.seen(payroll), bo.id))
     expect bo.client.send(Server.notes.list(payroll)).size == 1
     expect ann.client.send(Server.notes.list(payroll)) fails e and e.kind is :not_found
     bo.client.send(bo.deleting(payroll))
@@ -44,7 +44,7 @@ test "a note that's written while Delete is being confirmed isn't lost" with tes
     ann.goes_away(1, 2, bo)
     tab = ann.client.open_tab("/tasks/{payroll}")
     tab.click("Delete")
-    bo.notes(payroll, "Keep this, the bank needs it")
+    bo.adds_note(payroll, "Keep this, the bank needs it")
     wait(each(0s, 5s))
     tab.click("Delete it")
     expect tab.texts(css(".note p")) == ["Keep this, the bank needs it"]
@@ -327,7 +327,7 @@ test "whatever stops a finish, its note isn't saved and can still be read" with 
     match mishap {
       :owner_returns => ann.client.send(ann.coming_back())
       :manager_finishes => maya.finishes(payroll)
-      :manager_reassigns => maya.client.send(Server.work.reassign(maya.sees(payroll), maya.id))
+      :manager_reassigns => maya.client.send(Server.work.reassign(maya.seen(payroll), maya.id))
       :manager_deletes => maya.client.send(maya.deleting(payroll))
       :outage => tab.set_network(:offline)
     }

@@ -1,4 +1,7 @@
 // What the scenes share. Each starts on Monday, March 1, 2027, just after 09:00 UTC.
+//
+// Of a Worker's methods, a verb such as `finishes` makes a change, one such as `deleting` returns
+// the call that would make it, and the rest only read.
 import calls { Edit, ExportCall, Seen }
 import time { Date }
 import server/scenarios { TestClient }
@@ -50,10 +53,12 @@ pub fn repeating(title: Str, due: Date, interval: Interval, until: Date? = none)
   Details { title, due, repeat: Repeat { interval, until } }
 }
 
-pub fn Worker.plans(self, details: Details) -> Text { @client.send(Server.work.add(@id, details)) }
+pub fn Worker.adds_task(self, details: Details) -> Text {
+  @client.send(Server.work.add(@id, details))
+}
 
 // It's due on Friday the 5th, and repeats every week.
-pub fn Worker.adds_payroll(self) -> Text { @plans(repeating("Payroll", march(5), :weeks(1))) }
+pub fn Worker.adds_payroll(self) -> Text { @adds_task(repeating("Payroll", march(5), :weeks(1))) }
 
 // The call that Save would make, from their screen as it is now.
 pub fn Worker.editing(
@@ -78,15 +83,17 @@ pub fn Worker.edits(
 }
 
 pub fn Worker.card(self, task_id: Str) -> TaskCard { @client.send(Server.cards.one(task_id)) }
-pub fn Worker.sees(self, task_id: Str) -> Seen<Version> { Seen.of(@card(task_id).version) }
-pub fn Worker.finishes(self, task_id: Str) { _ = @client.send(Server.work.finish(@sees(task_id))) }
+pub fn Worker.seen(self, task_id: Str) -> Seen<Version> { Seen.of(@card(task_id).version) }
+pub fn Worker.finishes(self, task_id: Str) { _ = @client.send(Server.work.finish(@seen(task_id))) }
 
 // The call that Delete would make, from their screen as it is now.
 pub fn Worker.deleting(self, task_id: Str) -> ExportCall<()> {
   Server.work.delete(Seen.of(@card(task_id).whole))
 }
 
-pub fn Worker.notes(self, task_id: Str, text: Str) { @client.send(Server.notes.add(task_id, text)) }
+pub fn Worker.adds_note(self, task_id: Str, text: Str) {
+  @client.send(Server.notes.add(task_id, text))
+}
 
 // Returns what the person is told, or "" if the call is accepted.
 pub fn Worker.refusal<T: Owned>(self, call: ExportCall<T>) -> Text {

@@ -47,7 +47,7 @@ test "a new due date moves that task alone, unless later dates are moved too" {
     ann.edits(payroll, it => { it.due = march(15) })
     expect later_in_march(ann, payroll) == [12, 19, 26]
 
-    stale = ann.sees(payroll)
+    stale = ann.seen(payroll)
     ann.edits(payroll, moves_later_dates: true, _ => {})
     expect later_in_march(ann, payroll) == [22, 29]
     expect ann.refusal(Server.work.finish(stale)).contains("changed since you saw it")
@@ -92,20 +92,20 @@ fn only_task(owner: Worker) -> Text {
 
 // Finishes the owner's one open task, and returns what they're told.
 fn finish_only(owner: Worker) -> Sequel {
-  owner.client.send(Server.work.finish(owner.sees(only_task(owner)))).sequel
+  owner.client.send(Server.work.finish(owner.seen(only_task(owner)))).sequel
 }
 
 test "finishing each in turn gives the schedule's dates, and then says that it was the last" {
   play(() => {
     ann = hire("Ann")
-    _ = ann.plans(repeating("Rent", march(31), :months(1), until: date("2027-06-30")))
+    _ = ann.adds_task(repeating("Rent", march(31), :months(1), until: date("2027-06-30")))
     for due in ["2027-04-30", "2027-05-31", "2027-06-30"] {
       expect finish_only(ann) == :next_due(date(due)) and listed(ann) == ["Rent {due}"]
     }
 
     expect finish_only(ann) is :was_last and listed(ann).is_empty()
 
-    _ = ann.plans(repeating("VAT", date("2027-11-30"), :months(3)))
+    _ = ann.adds_task(repeating("VAT", date("2027-11-30"), :months(3)))
     for due in ["2028-02-29", "2028-05-30"] {
       expect finish_only(ann) == :next_due(date(due)) and listed(ann) == ["VAT {due}"]
     }
@@ -138,7 +138,7 @@ test "a reopened task no longer repeats, and the next stays where it is" {
     ann = hire("Ann")
     first = ann.adds_payroll()
     ann.finishes(first)
-    ann.client.send(Server.work.reopen(ann.sees(first)))
+    ann.client.send(Server.work.reopen(ann.seen(first)))
     expect listed(ann) == ["Payroll 2027-03-05", "Payroll 2027-03-12"]
     expect open_tasks(ann).map(it => it.details.repeat is not none) == [false, true]
     ann.finishes(first)
@@ -150,7 +150,7 @@ test "if two people finish a repeating task at once, there's one next task" {
   play(() => {
     workers = [hire("Ann"), hire("Maya", :manager)]
     workers[0].finishes(workers[0].adds_payroll())
-    finishing = Server.work.finish(workers[0].sees(only_task(workers[0])))
+    finishing = Server.work.finish(workers[0].seen(only_task(workers[0])))
     simulate(only: [], () => {
       told = tasks.map_index(2, i => workers[i].refusal(finishing))
       expect told.sorted() == ["", "That task has already been finished."]
@@ -164,7 +164,7 @@ test "if a schedule is stopped as its task is finished, just one of those happen
   play(() => {
     (ann, maya) = (hire("Ann"), hire("Maya", :manager))
     payroll = ann.adds_payroll()
-    finishing = Server.work.finish(ann.sees(payroll))
+    finishing = Server.work.finish(ann.seen(payroll))
     stopping = maya.editing(payroll, it => { it.repeat = none })
     simulate(only: [], () => {
       told = tasks.map_index(2, i => if i == 0 {
@@ -183,7 +183,7 @@ test "if a schedule is stopped as its task is finished, just one of those happen
 test "the next task is made once, even if the server crashes or its disk fails" {
   play(() => {
     ann = hire("Ann")
-    finishing = Server.work.finish(ann.sees(ann.adds_payroll()))
+    finishing = Server.work.finish(ann.seen(ann.adds_payroll()))
     same_call = ann.client.with_header("idempotency-key", "first-finish")
     _ = simulate(() => same_call.post_call(finishing))
     expect same_call.send(finishing).sequel == :next_due(march(12))
@@ -271,7 +271,7 @@ test "a deputy finishes each in turn, has no say in them, and the owner hears of
     ann.edits(first, it => { it.instructions = "Use the blue file" })
     ann.goes_away(2, 12, bo)
     wait(48h)
-    bo.notes(first, "Sent early")
+    bo.adds_note(first, "Sent early")
     deputy = bo.client.open_tab("/")
     deputy.click("Finish Payroll")
     expect deputy.is_visible("Finished “Payroll”. The next is due Fri, Mar 12.")
@@ -327,7 +327,7 @@ test "a task's screen gives each later date's holder, and says when it was the l
     with test_tabs {
   play(() => {
     (ann, bo) = (hire("Ann"), hire("Bo"))
-    payroll = ann.plans(repeating("Payroll", march(5), :weeks(1), until: march(26)))
+    payroll = ann.adds_task(repeating("Payroll", march(5), :weeks(1), until: march(26)))
     ann.goes_away(8, 19, bo)
     bo.goes_away(15, 28, none)
     tab = ann.client.open_tab("/tasks/{payroll}")
@@ -376,7 +376,7 @@ test "Undo says so if the finished task has been deleted, and leaves the next" w
 test "a tick makes one next task, whatever the network does" with test_tabs {
   play(() => {
     ann = hire("Ann")
-    _ = ann.plans(repeating("Payroll", march(19), :weeks(1)))
+    _ = ann.adds_task(repeating("Payroll", march(19), :weeks(1)))
     tab = ann.client.open_tab("/")
     tab.set_network(each(:lost_request(1), :lost_reply(1), :repeat(5s)))
     tab.click("Finish Payroll")

@@ -48,7 +48,7 @@ test "a search goes by the title, owner and holder, and not by instructions or n
     (ann, bo, maya) = (hire("Ann"), hire("Bo"), hire("Maya", :manager))
     (payroll, _) = (ann.adds_payroll(), bo.adds("Backups", 9))
     ann.edits(payroll, it => { it.instructions = "Use the blue file" })
-    ann.notes(payroll, "Ask Finance")
+    ann.adds_note(payroll, "Ask Finance")
     ann.goes_away(1, 2, none)
     for search in ["blue", "finance", "maya"] { expect found_by(maya, :open, search).is_empty() }
     for search in ["uncovered", "ann pay"] { expect found_by(maya, :open, search) == ["Payroll"] }

@@ -18,7 +18,7 @@ test "only today's holder or a manager can finish a task" {
     (payroll, audit) = (ann.adds("Payroll", 9), ann.adds("Audit", 9))
     ann.goes_away(1, 9, bo)
     bo.goes_away(1, 2, cy)
-    finishing = Server.work.finish(ann.sees(payroll))
+    finishing = Server.work.finish(ann.seen(payroll))
     expect ann.refusal(finishing) == not_holder and bo.refusal(finishing) == not_holder
     expect di.refusal(finishing) == not_theirs
 
@@ -35,10 +35,10 @@ test "a deputy loses the work at midnight, along with what they finished" {
     ann.goes_away(1, 1, bo)
     wait(14h + 55m)
     bo.finishes(audit)
-    finishing = Server.work.finish(bo.sees(payroll))
+    finishing = Server.work.finish(bo.seen(payroll))
     wait(5m)
     expect bo.refusal(finishing) == not_theirs and ann.refusal(finishing) == ""
-    expect bo.refusal(Server.work.reopen(ann.sees(audit))) == not_theirs
+    expect bo.refusal(Server.work.reopen(ann.seen(audit))) == not_theirs
   })
 }
 
@@ -52,7 +52,7 @@ test "a holder can't edit, delete or give away what's lent, or add to it" {
     expect bo.refusal(bo.deleting(payroll)) == "Only its owner or a manager can do that."
     expect bo.refusal(Server.work.add(ann.id, due_on("More", 3)))
       == "Only a manager can do that for someone else."
-    giving = Server.work.reassign(ann.sees(payroll), bo.id)
+    giving = Server.work.reassign(ann.seen(payroll), bo.id)
     for worker in [ann, bo] {
       expect worker.refusal(giving) == "Only a manager can give a task a new owner."
     }
@@ -63,9 +63,9 @@ test "a task that has changed can't be finished or deleted from a screen that's 
   play(() => {
     ann = hire("Ann")
     payroll = ann.adds("Payroll", 2)
-    (stale, deleting) = (ann.sees(payroll), ann.deleting(payroll))
+    (stale, deleting) = (ann.seen(payroll), ann.deleting(payroll))
     ann.finishes(payroll)
-    ann.client.send(Server.work.reopen(ann.sees(payroll)))
+    ann.client.send(Server.work.reopen(ann.seen(payroll)))
     expect ann.refusal(Server.work.finish(stale)).contains("changed since you saw it")
     expect ann.refusal(deleting).contains("changed since you saw it")
   })
@@ -75,7 +75,7 @@ test "an edit makes every decision from an earlier screen out of date" {
   play(() => {
     (ann, maya) = (hire("Ann"), hire("Maya", :manager))
     payroll = ann.adds("Payroll", 2)
-    stale = maya.sees(payroll)
+    stale = maya.seen(payroll)
     _ = ann.client.send(
       Server.work.change(payroll, Edit.of(due_on("Payroll", 2), due_on("Bonuses", 2)))
     )
@@ -90,7 +90,7 @@ type Deed = note | rename | finish_or_reopen | reassign
 
 // Returns whether it was accepted.
 fn tries(manager: Worker, deed: Deed, id: Str) -> Bool {
-  (card, seen) = (manager.card(id), manager.sees(id))
+  (card, seen) = (manager.card(id), manager.seen(id))
   renaming = Edit.of(card.details, due_on("{card.details.title}!", 2))
   told = match deed {
     :note => manager.refusal(Server.notes.add(id, "Half done"))
@@ -120,7 +120,7 @@ test "work can't be given to someone who has left" {
   play(() => {
     (ann, maya) = (hire("Ann"), hire("Maya", :manager))
     maya.client.send(Server.people.set_disabled(ann.id, true))
-    giving = Server.work.reassign(maya.sees(maya.adds("Payroll", 2)), ann.id)
+    giving = Server.work.reassign(maya.seen(maya.adds("Payroll", 2)), ann.id)
     expect maya.refusal(giving) == "That person isn't on the team."
     expect maya.refusal(Server.work.add(ann.id, due_on("More", 3)))
       == "That person isn't on the team."
@@ -130,7 +130,7 @@ test "work can't be given to someone who has left" {
 test "if two people finish a task at once, the second is told" {
   play(() => {
     workers = [hire("Ann"), hire("Maya", :manager)]
-    finishing = Server.work.finish(workers[0].sees(workers[0].adds("Payroll", 2)))
+    finishing = Server.work.finish(workers[0].seen(workers[0].adds("Payroll", 2)))
     simulate(only: [], () => {
       told = tasks.map_index(2, i => workers[i].refusal(finishing))
       expect told.sorted() == ["", "That task has already been finished."]
@@ -142,7 +142,7 @@ test "of several finishes at once, only the one that's accepted leaves its note"
   play(() => {
     workers = [hire("Ann"), hire("Maya", :manager), hire("Mo", :manager)]
     payroll = workers[0].adds_payroll()
-    seen = workers[0].sees(payroll)
+    seen = workers[0].seen(payroll)
     simulate(only: [], () => {
       told = tasks.map_index(3, i => workers[i].refusal(Server.work.finish(seen, "From {i}")))
       expect told.count(it => it == "") == 1
