@@ -1,20 +1,17 @@
 import calls { Edit, Seen }
 import test_tabs { css }
-import extra/data_table { Query }
 import server/access_test { Customer }
 import server/scenarios { Reply, TestClient, anonymous, wait }
 import server/two_worlds { Worlds }
 import ./absences
 import ./account { signed_in }
 import ./cards
-import ./desk
 import ./last_time
 import ./main { play }
 import ./news
 import ./notes
 import ./office { Worker, days, due_on, hire }
 import ./people { invited }
-import ./search
 import ./team
 import ./work { Details }
 
@@ -60,13 +57,6 @@ test "a deputy who is away throughout sees nothing, unless they come back" with 
   })
 }
 
-// The titles on their Tasks screen, which counts no others.
-fn listed(worker: Worker, status: Status) -> List<Text> {
-  found = worker.client.send(Server.search.tasks(status, Query {}))
-  expect found.total == found.rows.size
-  found.rows.map(it => it.title)
-}
-
 // Whatever the outsider asks of the task, they get the reply that a deleted task would give.
 fn expect_hidden(task_id: Str, owner: Worker, outsider: Worker) {
   deleted_id = owner.adds("Deleted", 1)
@@ -95,7 +85,7 @@ test "what was finished before a loan isn't lent" with scenarios {
     ann.finishes(grievance)
     ann.goes_away(2, 5, bo)
     wait(each(0h, 24h))
-    expect listed(bo, :open) == ["Payroll"] and listed(bo, :finished).is_empty()
+    expect bo.search_results(:open) == ["Payroll"] and bo.search_results(:finished).is_empty()
     expect_hidden(grievance, owner: ann, outsider: bo)
     expect ann.card(grievance).finished?.name == "Ann"
   })
@@ -111,13 +101,13 @@ test "a deputy's finish is hidden from the next deputy, and is news to its owner
     bo.finishes(payroll)
     expect_hidden(payroll, owner: ann, outsider: cy)
     bo.client.send(Server.work.reopen(bo.seen(payroll)))
-    expect listed(cy, :open) == ["Payroll"]
+    expect cy.search_results(:open) == ["Payroll"]
     bo.finishes(payroll)
     bo.adds_note(payroll, "Sent")
 
     wait(72h)
     for deputy in [bo, cy] {
-      expect listed(deputy, :finished).is_empty()
+      expect deputy.search_results(:finished).is_empty()
       expect_hidden(payroll, owner: ann, outsider: deputy)
     }
 
@@ -137,11 +127,11 @@ test "a deputy sees what they finished themselves, but only during a loan"
     wait(48h)
     bo.finishes(payroll)
     maya.finishes(rent)
-    expect listed(bo, :finished) == ["Payroll"]
+    expect bo.search_results(:finished) == ["Payroll"]
 
     wait(24h * 5)
     maya.adds_note(payroll, "Bo got this wrong")
-    expect listed(bo, :finished).is_empty()
+    expect bo.search_results(:finished).is_empty()
     expect_hidden(payroll, owner: ann, outsider: bo)
 
     wait(24h * 7)
@@ -234,7 +224,7 @@ test "whoever has the next task can't tell what became of one that's hidden from
     first = ann.adds_payroll()
     ann.adds_note(first, "Bo gets no bonus")
     ann.finishes(first)
-    second = ann.client.send(Server.desk.today()).own[0].id
+    second = ann.only_task()
     if is_deputy {
       ann.goes_away(1, 12, bo)
     } else {

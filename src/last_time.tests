@@ -2,20 +2,12 @@
 import test_tabs { css }
 import server/scenarios { move_clock, wait }
 import ../share/roster { march }
-import ./desk
 import ./main { play }
 import ./news
 import ./office { Worker, hire, repeating }
 import ./work
 
 with scenarios, test_tabs
-
-// The owner's open task that's due on that day in March.
-fn open_on(owner: Worker, day: Int) -> Text {
-  open = owner.client.send(Server.desk.today()).own
-  [card] = open.filter(it => it.details.due == march(day)) else panic("just one should be due")
-  card.id
-}
 
 // The lines of the panel on that task's screen. There are none if it has no panel.
 fn panel(worker: Worker, task_id: Str) -> List<Text> {
@@ -48,7 +40,7 @@ test "the next task's panel has the last one's finish and latest note, and links
     for text in ["Started", "Two new starters"] { ann.adds_note(first, text) }
     ann.finishes(first)
 
-    second = open_on(ann, 12)
+    second = ann.only_task(due: 12)
     for worker in [ann, maya] {
       expect panel(worker, second) == anns_finish + by_ann("Two new starters")
     }
@@ -68,7 +60,7 @@ test "a task's own note replaces last time's in its row, but not in the panel" {
     first = ann.adds_payroll()
     ann.adds_note(first, "Two new starters")
     ann.finishes(first)
-    second = open_on(ann, 12)
+    second = ann.only_task(due: 12)
     expect row_notes(ann) == ["Last time · Ann: Two new starters"]
     ann.adds_note(second, "Waiting for timesheets")
     expect row_notes(ann) == ["Ann: Waiting for timesheets"]
@@ -85,7 +77,7 @@ test "a deputy sees how their own finish went, and so does the owner, whose news
     bo.adds_note(first, "Bank file sent")
     bo.finishes(first)
 
-    second = open_on(ann, 12)
+    second = ann.only_task(due: 12)
     for (worker, days_later) in [(bo, 1), (ann, 9)] {
       wait(24h * days_later)
       expect row_notes(worker) == ["Last time · Bo: Bank file sent"]
@@ -104,9 +96,9 @@ test "an older note isn't carried forward, and a finished task keeps its panel" 
     first = ann.adds_payroll()
     ann.adds_note(first, "First")
     ann.finishes(first)
-    second = open_on(ann, 12)
+    second = ann.only_task(due: 12)
     ann.finishes(second)
-    expect panel(ann, open_on(ann, 19))
+    expect panel(ann, ann.only_task(due: 19))
       == ["Due Mar 12", "Finished by Ann on Mar 1", "No note was left."]
     expect row_notes(ann).is_empty()
     expect panel(ann, second) == anns_finish + by_ann("First")
@@ -121,7 +113,7 @@ test "the panel follows the earlier task as it's reopened, moved and finished ag
     tab.click("Finish Payroll")
     tab.click("Undo")
     tab.close()
-    second = open_on(ann, 12)
+    second = ann.only_task(due: 12)
     expect panel(ann, second) == ["Due Mar 5", "Still open", "No note was left."]
 
     ann.edits(first, it => { it.due = march(8) })
@@ -160,11 +152,11 @@ test "no older task takes the place of one that's deleted" {
     first = ann.adds_payroll()
     ann.adds_note(first, "First")
     ann.finishes(first)
-    second = open_on(ann, 12)
+    second = ann.only_task(due: 12)
     ann.adds_note(second, "Second")
     ann.finishes(second)
     ann.client.send(ann.deleting(second))
-    expect panel(ann, open_on(ann, 19)).is_empty() and row_notes(ann).is_empty()
+    expect panel(ann, ann.only_task(due: 19)).is_empty() and row_notes(ann).is_empty()
   })
 }
 
@@ -175,9 +167,9 @@ test "two schedules with one title are kept apart, and edits leave the panel as 
     ann.adds_note(staff, "Staff")
     ann.adds_note(others, "Contractors")
     for id in [staff, others] { ann.finishes(id) }
-    second = open_on(ann, 12)
+    second = ann.only_task(due: 12)
     expect panel(ann, second) == anns_finish + by_ann("Staff")
-    expect panel(ann, open_on(ann, 11))
+    expect panel(ann, ann.only_task(due: 11))
       == ["Due Mar 4", "Finished by Ann on Mar 1"] + by_ann("Contractors")
     expect row_notes(ann) == ["Last time · Ann: Contractors", "Last time · Ann: Staff"]
 
@@ -197,7 +189,8 @@ test "open screens follow a note that's added to the earlier task, and its delet
     first = ann.adds_payroll()
     ann.adds_note(first, "Sent")
     ann.finishes(first)
-    (today, task) = (ann.client.open_tab("/"), ann.client.open_tab("/tasks/{open_on(ann, 12)}"))
+    (today, task) =
+      (ann.client.open_tab("/"), ann.client.open_tab("/tasks/{ann.only_task(due: 12)}"))
 
     // It's the latest even though the clock has been set back.
     move_clock(-2h)
@@ -222,7 +215,7 @@ test "a deputy is shown the earlier task only while they may see it" {
     ann.adds_note(first, "Two new starters")
     for (day, deputy) in [(1, bo), (2, cy), (3, bo)] { ann.goes_away(day, day, deputy) }
     bo.finishes(first)
-    second = open_on(ann, 12)
+    second = ann.only_task(due: 12)
     shown = ["Due Mar 5", "Finished by Bo on Mar 1"] + by_ann("Two new starters")
     expect panel(bo, second) == shown and panel(cy, second).is_empty()
 
@@ -242,7 +235,7 @@ test "a deputy isn't shown what the owner finished, until it's reopened" {
     ann.adds_note(first, "Two new starters")
     ann.finishes(first)
     ann.goes_away(1, 12, bo)
-    second = open_on(ann, 12)
+    second = ann.only_task(due: 12)
     expect panel(bo, second).is_empty() and row_notes(bo).is_empty()
     ann.client.send(Server.work.reopen(ann.seen(first)))
     expect panel(bo, second) == ["Due Mar 5", "Still open"] + by_ann("Two new starters")
@@ -255,7 +248,7 @@ test "a new owner isn't shown the former owner's task, though a manager is" {
     first = ann.adds_payroll()
     ann.adds_note(first, "Two new starters")
     ann.finishes(first)
-    second = open_on(ann, 12)
+    second = ann.only_task(due: 12)
     maya.client.send(Server.work.reassign(maya.seen(second), bo.id))
     expect panel(bo, second).is_empty() and row_notes(bo).is_empty()
     expect panel(maya, second) == anns_finish + by_ann("Two new starters")

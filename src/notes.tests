@@ -1,6 +1,5 @@
 import test_tabs { BrowserTab, css }
 import server/scenarios { becomes_true, wait }
-import ./desk
 import ./main { play }
 import ./office { Worker, hire }
 import ./work
@@ -16,11 +15,10 @@ test "a later deputy can read a task's notes, but can't write one until they hol
     ann.adds_note(payroll, "Ask Finance")
     bo.adds_note(payroll, "I've asked")
     ann.adds_note(ann.adds("Audit", 9), "This is on another task")
-    expect cy.client.send(Server.notes.list(payroll)).map(it => "{it.author}: {it.text}")
-      == ["Ann: Ask Finance", "Bo: I've asked"]
+    expect cy.notes_on(payroll) == ["Ann: Ask Finance", "Bo: I've asked"]
     expect cy.refusal(Server.notes.add(payroll, "Hello"))
       == "Only its owner, today's holder or a manager can do that."
-    expect di.client.send(Server.notes.list(payroll)) fails e and e.kind is :not_found
+    expect di.notes_on(payroll) fails e and e.kind is :not_found
   })
 }
 
@@ -30,10 +28,10 @@ test "notes go with a task to its new owner, and are deleted with it" {
     payroll = ann.adds("Payroll", 9)
     ann.adds_note(payroll, "Ask Finance")
     maya.client.send(Server.work.reassign(maya.seen(payroll), bo.id))
-    expect bo.client.send(Server.notes.list(payroll)).size == 1
-    expect ann.client.send(Server.notes.list(payroll)) fails e and e.kind is :not_found
+    expect bo.notes_on(payroll) == ["Ann: Ask Finance"]
+    expect ann.notes_on(payroll) fails e and e.kind is :not_found
     bo.client.send(bo.deleting(payroll))
-    expect bo.client.send(Server.notes.list(payroll)) fails e and e.kind is :not_found
+    expect bo.notes_on(payroll) fails e and e.kind is :not_found
   })
 }
 
@@ -57,14 +55,6 @@ test "a note that's written while Delete is being confirmed isn't lost" with tes
 
 // ## Finishing with a note in the box
 
-fn notes_on(reader: Worker, task_id: Str) -> List<Text> {
-  reader.client.send(Server.notes.list(task_id)).map(it => "{it.author}: {it.text}")
-}
-
-fn open_tasks(owner: Worker) -> List<Text> {
-  owner.client.send(Server.desk.today()).own.map(it => "{it.details.title} {it.details.due}")
-}
-
 test "Mark finished adds the deputy's note, and the owner comes back to it" with test_tabs {
   play(() => {
     (ann, bo) = (hire("Ann"), hire("Bo"))
@@ -74,11 +64,11 @@ test "Mark finished adds the deputy's note, and the owner comes back to it" with
     tab.type("Your note", "Bank file sent")
     tab.click("Mark finished")
     expect tab.is_visible("Finished by Bo on Mar 1")
-    expect notes_on(ann, payroll) == ["Bo: Bank file sent"] and tab.value("Your note") == ""
+    expect ann.notes_on(payroll) == ["Bo: Bank file sent"] and tab.value("Your note") == ""
     tab.reload()
     expect tab.texts(css(".note p")) == ["Bank file sent"] and tab.value("Your note") == ""
     tab.close()
-    expect notes_on(ann, ann.client.send(Server.desk.today()).own[0].id).is_empty()
+    expect ann.notes_on(ann.only_task()).is_empty()
 
     wait(48h)
     back = ann.client.open_tab("/")
@@ -96,7 +86,7 @@ test "Add note asks for a note if the box is empty, and doesn't finish the task"
     tab = ann.client.open_tab("/tasks/{payroll}")
     tab.click("Add note")
     expect tab.is_visible("Write a note of up to 2,000 characters.")
-    expect open_tasks(ann) == ["Payroll 2027-03-05"] and notes_on(ann, payroll).is_empty()
+    expect ann.open_tasks() == ["Payroll 2027-03-05"] and ann.notes_on(payroll).is_empty()
   })
 }
 
@@ -105,7 +95,7 @@ test "what's typed stays with its own task, through a visit to the one before" w
     ann = hire("Ann")
     first = ann.adds_payroll()
     ann.finishes(first)
-    second = ann.client.send(Server.desk.today()).own[0].id
+    second = ann.only_task()
     tab = ann.client.open_tab("/tasks/{second}")
     tab.type("Your note", "For the 12th")
     tab.click("Due Mar 5")
@@ -113,8 +103,8 @@ test "what's typed stays with its own task, through a visit to the one before" w
     tab.back()
     expect tab.value("Your note") == "For the 12th"
     tab.click("Mark finished")
-    expect open_tasks(ann) == ["Payroll 2027-03-19"]
-    expect notes_on(ann, second) == ["Ann: For the 12th"] and notes_on(ann, first).is_empty()
+    expect ann.open_tasks() == ["Payroll 2027-03-19"]
+    expect ann.notes_on(second) == ["Ann: For the 12th"] and ann.notes_on(first).is_empty()
   })
 }
 
@@ -126,12 +116,12 @@ test "a note that's too long stops the finish, and a blank one adds nothing" wit
     tab.paste("Your note", "a".repeat(2_001))
     tab.click("Mark finished")
     expect tab.is_visible("Write a note of up to 2,000 characters.")
-    expect open_tasks(ann) == ["Payroll 2027-03-05"] and notes_on(ann, payroll).is_empty()
+    expect ann.open_tasks() == ["Payroll 2027-03-05"] and ann.notes_on(payroll).is_empty()
     expect tab.value("Your note") == "a".repeat(2_001)
 
     tab.type("Your note", "   ")
     tab.click("Mark finished")
-    expect open_tasks(ann) == ["Payroll 2027-03-12"] and notes_on(ann, payroll).is_empty()
+    expect ann.open_tasks() == ["Payroll 2027-03-12"] and ann.notes_on(payroll).is_empty()
     expect tab.value("Your note") == ""
   })
 }
@@ -147,12 +137,12 @@ test "a finish that's refused keeps the text, and pressing again adds it once" w
     expect tab.texts(css("h1")) == ["Payroll"]
     tab.click("Mark finished")
     expect tab.has_text(css("body"), "changed since you saw it")
-    expect open_tasks(ann) == ["Wages 2027-03-05"] and tab.value("Your note") == "Bank file sent"
+    expect ann.open_tasks() == ["Wages 2027-03-05"] and tab.value("Your note") == "Bank file sent"
 
     expect becomes_true(5s, () => tab.texts(css("h1")) == ["Wages"])
     tab.click("Mark finished")
-    expect open_tasks(ann) == ["Wages 2027-03-12"]
-    expect notes_on(ann, payroll) == ["Bo: Bank file sent"]
+    expect ann.open_tasks() == ["Wages 2027-03-12"]
+    expect ann.notes_on(payroll) == ["Bo: Bank file sent"]
   })
 }
 
@@ -167,8 +157,8 @@ test "Mark finished waits for a note that's on its way, and doesn't add it again
     expect tab.is_disabled("Mark finished")
     expect becomes_true(5s, () => tab.is_enabled("Mark finished"))
     tab.click("Mark finished")
-    expect open_tasks(ann) == ["Payroll 2027-03-12"]
-    expect notes_on(ann, payroll) == ["Ann: Bank file sent"]
+    expect ann.open_tasks() == ["Payroll 2027-03-12"]
+    expect ann.notes_on(payroll) == ["Ann: Bank file sent"]
   })
 }
 
@@ -187,8 +177,8 @@ test "a note that Add note never heard back about is on the finished task once" 
     // If the note was saved, the page stops the first press to say so.
     tab.click("Mark finished")
     if tab.screen().contains("Your earlier try was saved") { tab.click("Mark finished") }
-    expect open_tasks(ann) == ["Payroll 2027-03-12"] and tab.value("Your note") == ""
-    expect notes_on(ann, payroll) == ["Ann: Bank file sent"]
+    expect ann.open_tasks() == ["Payroll 2027-03-12"] and tab.value("Your note") == ""
+    expect ann.notes_on(payroll) == ["Ann: Bank file sent"]
   })
 }
 
@@ -211,7 +201,7 @@ test "a finish repeats an older note's text, unless Add note has just failed wit
     }
 
     tab.click("Mark finished")
-    expect open_tasks(ann) == ["Payroll 2027-03-12"] and notes_on(ann, payroll).size == copies
+    expect ann.open_tasks() == ["Payroll 2027-03-12"] and ann.notes_on(payroll).size == copies
   })
 }
 
@@ -224,7 +214,7 @@ test "a change that has stopped a finish doesn't stop Reopen too" with test_tabs
     press_through(tab, "Mark finished", :no_fault)
     press_through(tab, "Mark finished", :lost_reply)
     tab.click("Reopen")
-    expect open_tasks(ann) == ["Wages 2027-03-05"]
+    expect ann.open_tasks() == ["Wages 2027-03-05"]
   })
 }
 
@@ -302,7 +292,7 @@ test "what's typed on a task's screen is in the box or saved once, and a finish 
         typed = ""
       }
 
-      expect notes_on(ann, payroll) == saved and tab.value("Your note") == typed
+      expect ann.notes_on(payroll) == saved and tab.value("Your note") == typed
       expect (ann.card(payroll).finished is not none) == is_finished
     }
   })
@@ -337,6 +327,6 @@ test "whatever stops a finish, its note isn't saved and can still be read" with 
     tab.set_network(:ok)
     wait(1m)
     expect tab.screen().contains("Bank file sent")
-    expect mishap is :manager_deletes or notes_on(maya, payroll).is_empty()
+    expect mishap is :manager_deletes or maya.notes_on(payroll).is_empty()
   })
 }

@@ -4,15 +4,19 @@
 // the call that would make it, and the rest only read.
 import calls { Edit, ExportCall, Seen }
 import time { Date }
+import extra/data_table { Query }
 import server/scenarios { TestClient }
 import ../share/roster { Absence, Leave, march }
 import ../share/schedules { Interval, Repeat }
 import ../share/stretches { TimeAway }
 import ./absences
+import ./access { Status }
 import ./cards { TaskCard, Version }
+import ./desk
 import ./notes
 import ./people { invited }
 import ./roles { Role }
+import ./search
 import ./team
 import ./work { Details }
 
@@ -22,6 +26,14 @@ pub fn hire(name: Str, role: Role = :colleague) -> Worker {
   (client, id) = invited(name, role)
   Worker { client, id }
 }
+
+// Sends the call, and returns what the person is told, or "" if it's accepted.
+pub fn Worker.refusal<T: Owned>(self, call: ExportCall<T>) -> Text {
+  _ = @client.send(call) catch error { return copy error.message }
+  ""
+}
+
+// ## Time away
 
 // The days are in March.
 pub fn days(first: Int, last: Int, deputy: Worker?) -> Leave {
@@ -41,6 +53,8 @@ pub fn Worker.coming_back(self) -> ExportCall<()> {
   shown = @client.send(Server.team.current())
   Server.absences.come_back(@id, Seen.of(TimeAway(shown.roster, @id, shown.today)))
 }
+
+// ## Changing tasks
 
 pub fn due_on(title: Str, day: Int) -> Details { Details { title, due: march(day) } }
 
@@ -82,8 +96,6 @@ pub fn Worker.edits(
   _ = @client.send(@editing(task_id, moves_later_dates: moves_later_dates, make_edit))
 }
 
-pub fn Worker.card(self, task_id: Str) -> TaskCard { @client.send(Server.cards.one(task_id)) }
-pub fn Worker.seen(self, task_id: Str) -> Seen<Version> { Seen.of(@card(task_id).version) }
 pub fn Worker.finishes(self, task_id: Str) { _ = @client.send(Server.work.finish(@seen(task_id))) }
 
 // The call that Delete would make, from their screen as it is now.
@@ -95,8 +107,34 @@ pub fn Worker.adds_note(self, task_id: Str, text: Str) {
   @client.send(Server.notes.add(task_id, text))
 }
 
-// Returns what the person is told, or "" if the call is accepted.
-pub fn Worker.refusal<T: Owned>(self, call: ExportCall<T>) -> Text {
-  _ = @client.send(call) catch error { return copy error.message }
-  ""
+// ## Reading tasks
+
+pub fn Worker.card(self, task_id: Str) -> TaskCard { @client.send(Server.cards.one(task_id)) }
+pub fn Worker.seen(self, task_id: Str) -> Seen<Version> { Seen.of(@card(task_id).version) }
+
+// Their own open tasks, soonest due first.
+pub fn Worker.open_cards(self) -> List<TaskCard> { @client.send(Server.desk.today()).own }
+
+// The same, as in "Payroll 2027-03-05".
+pub fn Worker.open_tasks(self) -> List<Text> {
+  @open_cards().map(it => "{it.details.title} {it.details.due}")
+}
+
+// The id of their only open task, or of the only one that's due on that day in March.
+pub fn Worker.only_task(self, due: Int? = none) -> Text {
+  matching = @open_cards().filter(it => due is none or it.details.due == due.map(day => march(day)))
+  [card] = matching else panic("there should be just one such task")
+  card.id
+}
+
+// The titles on their Tasks screen, which counts no others.
+pub fn Worker.search_results(self, status: Status, search: Str = "") -> List<Text> {
+  found = @client.send(Server.search.tasks(status, Query { search }))
+  expect found.total == found.rows.size
+  found.rows.map(it => it.title)
+}
+
+// The oldest is first, as in "Ann: Ask Finance".
+pub fn Worker.notes_on(self, task_id: Str) -> List<Text> {
+  @client.send(Server.notes.list(task_id)).map(it => "{it.author}: {it.text}")
 }

@@ -4,8 +4,6 @@ import test_tabs { css }
 import server/scenarios { becomes_true, wait }
 import ../share/roster { march }
 import ../share/schedules { Repeat, date }
-import ./cards { TaskCard }
-import ./desk
 import ./main { play }
 import ./office { Worker, due_on, hire, repeating }
 import ./work { Sequel }
@@ -36,7 +34,7 @@ test "a schedule that's out of range, or ends before it starts, is refused" {
     rent = repeating("Rent", march(31), :months(1), until: march(30))
     expect ann.refusal(Server.work.add(ann.id, rent))
       == "“Until” can't be before the schedule starts, on 2027-03-31."
-    expect ann.client.send(Server.desk.today()).own.size == if status == 200 { 1 } else { 0 }
+    expect ann.open_tasks().size == if status == 200 { 1 } else { 0 }
   })
 }
 
@@ -79,20 +77,9 @@ test "a new interval starts the schedule afresh, and a new Until doesn't" {
 
 // ## Finishing
 
-fn open_tasks(owner: Worker) -> List<TaskCard> { owner.client.send(Server.desk.today()).own }
-
-fn listed(owner: Worker) -> List<Text> {
-  open_tasks(owner).map(it => "{it.details.title} {it.details.due}")
-}
-
-fn only_task(owner: Worker) -> Text {
-  [card] = open_tasks(owner) else panic("there should be just one open task")
-  card.id
-}
-
 // Finishes the owner's one open task, and returns what they're told.
 fn finish_only(owner: Worker) -> Sequel {
-  owner.client.send(Server.work.finish(owner.seen(only_task(owner)))).sequel
+  owner.client.send(Server.work.finish(owner.seen(owner.only_task()))).sequel
 }
 
 test "finishing each in turn gives the schedule's dates, and then says that it was the last" {
@@ -100,14 +87,14 @@ test "finishing each in turn gives the schedule's dates, and then says that it w
     ann = hire("Ann")
     _ = ann.adds_task(repeating("Rent", march(31), :months(1), until: date("2027-06-30")))
     for due in ["2027-04-30", "2027-05-31", "2027-06-30"] {
-      expect finish_only(ann) == :next_due(date(due)) and listed(ann) == ["Rent {due}"]
+      expect finish_only(ann) == :next_due(date(due)) and ann.open_tasks() == ["Rent {due}"]
     }
 
-    expect finish_only(ann) is :was_last and listed(ann).is_empty()
+    expect finish_only(ann) is :was_last and ann.open_tasks().is_empty()
 
     _ = ann.adds_task(repeating("VAT", date("2027-11-30"), :months(3)))
     for due in ["2028-02-29", "2028-05-30"] {
-      expect finish_only(ann) == :next_due(date(due)) and listed(ann) == ["VAT {due}"]
+      expect finish_only(ann) == :next_due(date(due)) and ann.open_tasks() == ["VAT {due}"]
     }
   })
 }
@@ -119,17 +106,18 @@ test "edits carry on to later tasks, and leave finished ones alone" {
     ann.edits(first, it => { it.due = march(15) })
     expect finish_only(ann) == :next_due(march(12))
 
-    ann.edits(only_task(ann), moves_later_dates: true, it => {
+    ann.edits(ann.only_task(), moves_later_dates: true, it => {
       it = repeating("Wages", march(11), :weeks(1))
     })
 
     _ = finish_only(ann)
-    expect listed(ann) == ["Wages 2027-03-18"] and ann.card(first).details == due_on("Payroll", 15)
+    expect ann.open_tasks() == ["Wages 2027-03-18"]
+      and ann.card(first).details == due_on("Payroll", 15)
 
-    ann.edits(only_task(ann), it => { it.repeat = Repeat { interval: :weeks(2) } })
+    ann.edits(ann.only_task(), it => { it.repeat = Repeat { interval: :weeks(2) } })
     expect finish_only(ann) == :next_due(date("2027-04-01"))
-    ann.edits(only_task(ann), it => { it.repeat = none })
-    expect finish_only(ann) is :never_repeated and listed(ann).is_empty()
+    ann.edits(ann.only_task(), it => { it.repeat = none })
+    expect finish_only(ann) is :never_repeated and ann.open_tasks().is_empty()
   })
 }
 
@@ -139,10 +127,10 @@ test "a reopened task no longer repeats, and the next stays where it is" {
     first = ann.adds_payroll()
     ann.finishes(first)
     ann.client.send(Server.work.reopen(ann.seen(first)))
-    expect listed(ann) == ["Payroll 2027-03-05", "Payroll 2027-03-12"]
-    expect open_tasks(ann).map(it => it.details.repeat is not none) == [false, true]
+    expect ann.open_tasks() == ["Payroll 2027-03-05", "Payroll 2027-03-12"]
+    expect ann.open_cards().map(it => it.details.repeat is not none) == [false, true]
     ann.finishes(first)
-    expect listed(ann) == ["Payroll 2027-03-12"]
+    expect ann.open_tasks() == ["Payroll 2027-03-12"]
   })
 }
 
@@ -150,13 +138,13 @@ test "if two people finish a repeating task at once, there's one next task" {
   play(() => {
     workers = [hire("Ann"), hire("Maya", :manager)]
     workers[0].finishes(workers[0].adds_payroll())
-    finishing = Server.work.finish(workers[0].seen(only_task(workers[0])))
+    finishing = Server.work.finish(workers[0].seen(workers[0].only_task()))
     simulate(only: [], () => {
       told = tasks.map_index(2, i => workers[i].refusal(finishing))
       expect told.sorted() == ["", "That task has already been finished."]
     })
 
-    expect listed(workers[0]) == ["Payroll 2027-03-19"]
+    expect workers[0].open_tasks() == ["Payroll 2027-03-19"]
   })
 }
 
@@ -174,7 +162,7 @@ test "if a schedule is stopped as its task is finished, just one of those happen
       })
 
       expect told.count(it => it == "") == 1
-      expect listed(ann)
+      expect ann.open_tasks()
         == if told[0] == "" { ["Payroll 2027-03-12"] } else { ["Payroll 2027-03-05"] }
     })
   })
@@ -188,7 +176,7 @@ test "the next task is made once, even if the server crashes or its disk fails" 
     _ = simulate(() => same_call.post_call(finishing))
     expect same_call.send(finishing).sequel == :next_due(march(12))
     expect ann.refusal(finishing) == "That task has already been finished."
-    expect listed(ann) == ["Payroll 2027-03-12"]
+    expect ann.open_tasks() == ["Payroll 2027-03-12"]
   })
 }
 
@@ -215,7 +203,7 @@ test "an owner adds a task that repeats, once its schedule makes sense" with tes
     tab.type("Until", "2027-03-30")
     tab.click("Add task")
     expect tab.is_visible("“Until” can't be before the schedule starts, on 2027-03-31.")
-    expect listed(ann).is_empty()
+    expect ann.open_tasks().is_empty()
 
     tab.type("Until", "2027-06-30")
     tab.click("Add task")
@@ -281,7 +269,7 @@ test "a deputy finishes each in turn, has no say in them, and the owner hears of
       and deputy.is_visible("Nobody has left a note yet.")
     deputy.close()
 
-    second = only_task(ann)
+    second = ann.only_task()
     for refusal in [
       bo.refusal(bo.editing(second, it => { it.title = "Bonus" })),
       bo.refusal(bo.editing(second, it => { it.repeat = none })),
@@ -294,7 +282,7 @@ test "a deputy finishes each in turn, has no say in them, and the owner hears of
     wait(24h * 9)
     bo.finishes(second)
     wait(24h)
-    expect listed(ann) == ["Payroll 2027-03-19"]
+    expect ann.open_tasks() == ["Payroll 2027-03-19"]
     owner = ann.client.open_tab("/")
     expect owner.texts(css(".news .was-due")) == ["Was due Mar 5", "Was due Mar 12"]
     expect owner.texts(css(".news .badge"))
@@ -309,7 +297,7 @@ test "dates that pass untouched still become tasks, one at a time" with test_tab
     ann = hire("Ann")
     payroll = ann.adds_payroll()
     wait(24h * 21)
-    expect listed(ann) == ["Payroll 2027-03-05"]
+    expect ann.open_tasks() == ["Payroll 2027-03-05"]
     tab = ann.client.open_tab("/tasks/{payroll}")
     expect tab.texts(css("#later-dates li"))
       == ["Mar 26", "Apr 2", "Apr 9", "Apr 16", "Apr 23", "Apr 30"].map(it => "Fri, {it} Ann")
@@ -339,7 +327,7 @@ test "a task's screen gives each later date's holder, and says when it was the l
     expect tab.count(css(".repeats")) == 0 and tab.count(css("#later-dates")) == 0
 
     for _ in 0..2 { _ = finish_only(ann) }
-    tab.visit("/tasks/{only_task(ann)}")
+    tab.visit("/tasks/{ann.only_task()}")
     expect tab.is_visible("There are none in the year ahead.")
     tab.click("Mark finished")
     expect tab.is_visible("Finished “Payroll”. That was the last one.")
@@ -385,7 +373,7 @@ test "a tick makes one next task, whatever the network does" with test_tabs {
       () => tab.is_visible("Finished “Payroll”. The next is due Fri, Mar 26."),
     )
     wait(45s)
-    expect listed(ann) == ["Payroll 2027-03-26"]
+    expect ann.open_tasks() == ["Payroll 2027-03-26"]
   })
 }
 
@@ -394,6 +382,6 @@ test "a double click finishes one task, and not the next as well" with test_tabs
     ann = hire("Ann")
     _ = ann.adds_payroll()
     ann.client.open_tab("/").double_click("Finish Payroll")
-    expect listed(ann) == ["Payroll 2027-03-12"]
+    expect ann.open_tasks() == ["Payroll 2027-03-12"]
   })
 }

@@ -38,11 +38,6 @@ test "finished tasks are listed by themselves, latest first" {
   })
 }
 
-// The titles that the search finds.
-fn found_by(worker: Worker, status: Status, search: Str) -> List<Text> {
-  worker.client.send(Server.search.tasks(status, Query { search })).rows.map(it => it.title)
-}
-
 test "a search goes by the title, owner and holder, and not by instructions or notes" {
   play(() => {
     (ann, bo, maya) = (hire("Ann"), hire("Bo"), hire("Maya", :manager))
@@ -50,12 +45,17 @@ test "a search goes by the title, owner and holder, and not by instructions or n
     ann.edits(payroll, it => { it.instructions = "Use the blue file" })
     ann.adds_note(payroll, "Ask Finance")
     ann.goes_away(1, 2, none)
-    for search in ["blue", "finance", "maya"] { expect found_by(maya, :open, search).is_empty() }
-    for search in ["uncovered", "ann pay"] { expect found_by(maya, :open, search) == ["Payroll"] }
+    for search in ["blue", "finance", "maya"] {
+      expect maya.search_results(:open, search: search).is_empty()
+    }
+
+    for search in ["uncovered", "ann pay"] {
+      expect maya.search_results(:open, search: search) == ["Payroll"]
+    }
 
     maya.finishes(payroll)
-    expect found_by(maya, :finished, "maya") == ["Payroll"]
-    expect found_by(maya, :finished, "uncovered").is_empty()
+    expect maya.search_results(:finished, search: "maya") == ["Payroll"]
+    expect maya.search_results(:finished, search: "uncovered").is_empty()
   })
 }
 
@@ -64,9 +64,7 @@ test "a search needs each of its words, whatever their case and accents" {
     ann = hire("Ann")
     _ = (ann.adds("Café audit", 2), ann.adds("CAFE rota", 3), ann.adds("Tax audit", 4))
     found = ["cafe", "AUDIT café", "ann róta", "tax rota"].map(
-      search => ann.client.send(Server.search.tasks(:open, Query { search })).rows
-        .map(it => it.title)
-        .join(", ")
+      search => ann.search_results(:open, search: search).join(", ")
     )
     expect found == ["Café audit, CAFE rota", "Café audit", "CAFE rota", ""]
   })

@@ -1,7 +1,6 @@
 import tasks
 import test_tabs { css }
 import server/scenarios { wait }
-import ./desk
 import ./main { play }
 import ./notes
 import ./office { Worker, due_on, hire }
@@ -140,14 +139,15 @@ test "if two people finish a task at once, the second is told" {
 
 test "of several finishes at once, only the one that's accepted leaves its note" {
   play(() => {
-    workers = [hire("Ann"), hire("Maya", :manager), hire("Mo", :manager)]
+    names = ["Ann", "Maya", "Mo"]
+    workers = names.map(name => hire(name, if name == "Ann" { :colleague } else { :manager }))
     payroll = workers[0].adds_payroll()
     seen = workers[0].seen(payroll)
     simulate(only: [], () => {
       told = tasks.map_index(3, i => workers[i].refusal(Server.work.finish(seen, "From {i}")))
       expect told.count(it => it == "") == 1
-      expect workers[0].client.send(Server.notes.list(payroll)).map(it => it.text)
-        == ["From {told.find("") else never}"]
+      accepted = told.find("") else never
+      expect workers[0].notes_on(payroll) == ["{names[accepted]}: From {accepted}"]
     })
   })
 }
@@ -159,7 +159,7 @@ test "a task is added once, even if the server crashes or its disk fails" {
     adding = Server.work.add(ann.id, due_on("Payroll", 2))
     _ = simulate(() => same_call.post_call(adding))
     _ = same_call.send(adding)
-    expect ann.client.send(Server.desk.today()).own.size == 1
+    expect ann.open_tasks().size == 1
   })
 }
 
@@ -239,7 +239,7 @@ test "a manager adds a task for one colleague, and gives it to another" with tes
     expect tab.texts(css(".on-that-day")) == ["On that day: Ann → Bo"]
     tab.click("Add task")
 
-    tab.visit("/tasks/{ann.client.send(Server.desk.today()).own[0].id}")
+    tab.visit("/tasks/{ann.only_task()}")
     tab.click("Reassign")
     tab.type("New owner", "Bo")
     tab.click("Give it to them")
