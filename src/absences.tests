@@ -3,11 +3,10 @@ import tasks
 import test_tabs { css, in_row }
 import server/scenarios { stored_rows, wait }
 import ../share/roster { march }
-import ./account { signed_in }
 import ./desk
 import ./gaps
 import ./main { play }
-import ./office { Worker, days, hire }
+import ./office { Worker, changing_absence, days, first_admin, hire }
 import ./people
 import ./team
 
@@ -24,10 +23,11 @@ test "absences may touch, but can't share a day" {
 
     bo.goes_away(5, 9, none)
     ann.goes_away(10, 12, none)
-    id = ann.absences()[0].id
-    expect ann.refusal(Server.absences.change(id, Edit.of(days(5, 9, bo), days(5, 10, bo))))
+    first = ann.absences()[0]
+    expect first.leave == days(5, 9, bo)
+    expect ann.refusal(changing_absence(first, days(5, 10, bo)))
       == "That overlaps the absence from 2027-03-10 to 2027-03-12."
-    expect ann.refusal(Server.absences.change(id, Edit.of(days(5, 9, bo), days(4, 9, bo)))) == ""
+    expect ann.refusal(changing_absence(first, days(4, 9, bo))) == ""
   })
 }
 
@@ -47,10 +47,10 @@ test "of several overlapping absences that are sent at once, one is saved" {
 
 test "a deputy has to be someone else who is on the team" {
   play(() => {
-    (ann, bo, admin) = (hire("Ann"), hire("Bo"), signed_in("admin"))
-    admin.send(Server.people.set_disabled(bo.id, true))
-    admin.send(Server.people.invite("Cy", "cy@example.com", :colleague))
-    invitee = admin.send(Server.people.list()).first_where(it => it.is_invited) else never
+    (ann, bo, admin) = (hire("Ann"), hire("Bo"), first_admin())
+    admin.disables(bo)
+    admin.client.send(Server.people.invite("Cy", "cy@example.com", :colleague))
+    invitee = admin.client.send(Server.people.list()).first_where(it => it.is_invited) else never
     expect ann.refusal(Server.absences.add(ann.id, days(2, 3, ann)))
       == "Nobody can be their own deputy."
     for deputy_id in [bo.id, invitee.id, Text("nobody")] {
@@ -68,10 +68,9 @@ test "only a manager can enter, change or end someone else's absence" {
     maya.client.send(Server.absences.add(ann.id, days(1, 3, none)))
     sick = ann.absences()[0]
     expect sick.entered_by == maya.id
-    expect bo.refusal(Server.absences.change(sick.id, Edit.of(sick.leave, days(1, 3, bo))))
-      == refused
+    expect bo.refusal(changing_absence(sick, days(1, 3, bo))) == refused
     expect bo.refusal(Server.absences.end(Seen.of(sick))) == refused
-    maya.client.send(Server.absences.end(Seen.of(sick)))
+    maya.removes_absence(sick)
     expect ann.absences().is_empty()
   })
 }
@@ -82,7 +81,7 @@ test "an absence says who last changed it" {
     ann.goes_away(1, 3, none)
     for (editor, leave) in [(maya, days(1, 3, maya)), (ann, days(1, 4, maya))] {
       saved = ann.absences()[0]
-      _ = editor.client.send(Server.absences.change(saved.id, Edit.of(saved.leave, leave)))
+      editor.changes_absence(saved, leave)
       expect ann.absences().map(it => (it.leave, it.entered_by)) == [(leave, editor.id)]
     }
   })
@@ -105,10 +104,9 @@ test "an absence can't be changed from a screen that's behind, or once it's over
     ann = hire("Ann")
     ann.goes_away(1, 1, none)
     stale = ann.absences()[0]
-    _ = ann.client.send(Server.absences.change(stale.id, Edit.of(stale.leave, days(1, 2, none))))
+    ann.changes_absence(stale, days(1, 2, none))
     expect ann.refusal(Server.absences.end(Seen.of(stale))).contains("changed")
-    expect ann.refusal(Server.absences.change(stale.id, Edit.of(stale.leave, days(1, 9, none))))
-      .contains("changed")
+    expect ann.refusal(changing_absence(stale, days(1, 9, none))).contains("changed")
 
     latest = ann.absences()[0]
     wait(48h)
@@ -137,7 +135,7 @@ test "someone can plan an absence for each day of a year, but no more" {
 
     // Those that she has can still be changed, and one that's over no longer counts.
     first = ann.absences()[0]
-    expect ann.refusal(Server.absences.change(first.id, Edit.of(first.leave, days(1, 1, bo)))) == ""
+    expect ann.refusal(changing_absence(first, days(1, 1, bo))) == ""
     wait(24h)
     expect ann.refusal(one_more) == ""
   })
@@ -255,7 +253,7 @@ test "someone whose deputy has left is asked to choose another" with test_tabs {
   play(() => {
     (ann, bo) = (hire("Ann"), hire("Bo"))
     ann.goes_away(2, 2, bo)
-    signed_in("admin").send(Server.people.set_disabled(bo.id, true))
+    first_admin().disables(bo)
     tab = ann.client.open_tab("/away")
     tab.click("Change Mar 2")
     tab.click("Save")
@@ -401,11 +399,11 @@ test "coming back is refused just if that time away has changed since it was sho
     wait(72h)
     (stale, shown) = (ann.coming_back(), ann.absences())
     match meanwhile {
-      :new_deputy => changes(ann, shown[1], days(6, 9, bo))
-      :shorten => changes(ann, shown[2], days(10, 11, none))
-      :remove => ann.client.send(Server.absences.end(Seen.of(shown[1])))
+      :new_deputy => ann.changes_absence(shown[1], days(6, 9, bo))
+      :shorten => ann.changes_absence(shown[2], days(10, 11, none))
+      :remove => ann.removes_absence(shown[1])
       :fill_free_day => ann.goes_away(13, 13, none)
-      :change_later => changes(ann, shown[3], days(14, 20, bo))
+      :change_later => ann.changes_absence(shown[3], days(14, 20, bo))
       :colleague_leaves => bo.goes_away(13, 13, none)
     }
 
@@ -416,10 +414,6 @@ test "coming back is refused just if that time away has changed since it was sho
       expect ann.refusal(stale).contains("changed since you saw it") and recorded(ann) == before
     }
   })
-}
-
-fn changes(worker: Worker, absence: Absence, leave: Leave) {
-  _ = worker.client.send(Server.absences.change(absence.id, Edit.of(absence.leave, leave)))
 }
 
 test "only a manager can bring someone else back, and only if they're away" {
@@ -457,7 +451,7 @@ test "ending the time away of someone who has left says that their work will be 
     (ann, bo, cy, maya) = (hire("Ann"), hire("Bo"), hire("Cy"), hire("Maya", :manager))
     _ = ann.adds_payroll()
     for worker in [ann, cy] { worker.goes_away(1, 9, bo) }
-    maya.client.send(Server.people.set_disabled(ann.id, true))
+    maya.disables(ann)
     tab = maya.client.open_tab("/away")
     expect tab.texts(in_row("Ann, Mar 1 – Mar 9", css("button"))) == ["Change", "End time away"]
     expect tab.texts(in_row("Cy, Mar 1 – Mar 9", css("button"))) == ["Change", "They're back"]
@@ -482,18 +476,18 @@ test "time away is ended only under a confirmation that's true of who then holds
     with test_tabs {
   (has_left, timing) = (each(true, false), each(Timing.all))
   play(() => {
-    (ann, bo, maya, admin) = (hire("Ann"), hire("Bo"), hire("Maya", :manager), signed_in("admin"))
+    (ann, bo, maya, admin) = (hire("Ann"), hire("Bo"), hire("Maya", :manager), first_admin())
     payroll = ann.adds_payroll()
     ann.goes_away(1, 9, bo)
-    if not has_left { admin.send(Server.people.set_disabled(ann.id, true)) }
+    if not has_left { admin.disables(ann) }
     changing = Server.people.set_disabled(ann.id, has_left)
     ending = css(".absence button:last-child")
 
-    if timing is :before_opening { admin.send(changing) }
+    if timing is :before_opening { admin.client.send(changing) }
     tab = maya.client.open_tab("/away")
-    if timing is :behind_the_screen { admin.send(changing) }
+    if timing is :behind_the_screen { admin.client.send(changing) }
     tab.click(ending)
-    if timing is :while_asked | :long_before_the_answer { admin.send(changing) }
+    if timing is :while_asked | :long_before_the_answer { admin.client.send(changing) }
     if timing is :long_before_the_answer { wait(15m) }
 
     // A press that's refused works the second time.

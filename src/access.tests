@@ -52,7 +52,7 @@ test "a deputy who is away throughout sees nothing, unless they come back" with 
     ann.goes_away(1, 5, bo)
     bo.goes_away(1, 5, none)
     expect bo.card(payroll) fails e and e.kind is :not_found
-    bo.client.send(bo.coming_back())
+    bo.comes_back()
     expect bo.card(payroll).today.holder == bo.id
   })
 }
@@ -60,7 +60,7 @@ test "a deputy who is away throughout sees nothing, unless they come back" with 
 // Whatever the outsider asks of the task, they get the reply that a deleted task would give.
 fn expect_hidden(task_id: Str, owner: Worker, outsider: Worker) {
   deleted_id = owner.adds("Deleted", 1)
-  owner.client.send(owner.deleting(deleted_id))
+  owner.deletes(deleted_id)
   (client, seen, details) = (outsider.client, owner.seen(task_id), owner.card(task_id).details)
   missing = client.post_call(Server.cards.one(deleted_id))
   replies = [
@@ -100,7 +100,7 @@ test "a deputy's finish is hidden from the next deputy, and is news to its owner
     wait(48h)
     bo.finishes(payroll)
     expect_hidden(payroll, owner: ann, outsider: cy)
-    bo.client.send(Server.work.reopen(bo.seen(payroll)))
+    bo.reopens(payroll)
     expect cy.search_results(:open) == ["Payroll"]
     bo.finishes(payroll)
     bo.adds_note(payroll, "Sent")
@@ -184,10 +184,8 @@ test "a deputy whose loan has ended can't tell what a task or its notes say" wit
     lent = ann.absences()[0]
     match loss {
       :midnight => wait(15h)
-      :early_return => ann.client.send(ann.coming_back())
-      :new_deputy => {
-        _ = ann.client.send(Server.absences.change(lent.id, Edit.of(lent.leave, days(1, 1, cy))))
-      }
+      :early_return => ann.comes_back()
+      :new_deputy => ann.changes_absence(lent, days(1, 1, cy))
       :own_absence => bo.goes_away(1, 1, cy)
     }
 
@@ -225,11 +223,7 @@ test "whoever has the next task can't tell what became of one that's hidden from
     ann.adds_note(first, "Bo gets no bonus")
     ann.finishes(first)
     second = ann.only_task()
-    if is_deputy {
-      ann.goes_away(1, 12, bo)
-    } else {
-      maya.client.send(Server.work.reassign(maya.seen(second), bo.id))
-    }
+    if is_deputy { ann.goes_away(1, 12, bo) } else { maya.reassigns(second, to: bo) }
 
     _ = worlds.secretly(
       owner: ann.client,
@@ -250,7 +244,7 @@ test "a former owner, or their deputy, can't tell what a reassigned task says" w
     bo.adds_note(task_id, "Half done")
     maya.adds_note(task_id, "This was news for Bo")
     bo.goes_away(2, 9, cy)
-    maya.client.send(Server.work.reassign(maya.seen(task_id), ann.id))
+    maya.reassigns(task_id, to: ann)
     change_in_secret(edit worlds, task_id, owner: ann, outsider: if is_deputy { cy } else { bo })
   })
 }
@@ -274,7 +268,7 @@ fn change_in_secret(edit worlds: Worlds, task_id: Str, owner: Worker, outsider: 
 }
 
 fn rewrite(owner: Worker, task_id: Str, details: Details, note: Str) -> Reply {
-  _ = owner.client.send(Server.work.change(task_id, Edit.of(owner.card(task_id).details, details)))
+  owner.edits(task_id, it => { it = details })
   owner.client.post_call(Server.notes.add(task_id, note))
 }
 
@@ -287,7 +281,7 @@ fn try_other_writes(outsider: TestClient) {
   shown = outsider.send(Server.team.current()) catch _ { return }
   day_off = Server.absences.add(shown.me, days(shown.today.day, shown.today.day, none))
   colleague = Worker { client: outsider, id: shown.me }
-  if colleague.refusal(day_off) == "" { outsider.send(colleague.coming_back()) }
+  if colleague.refusal(day_off) == "" { colleague.comes_back() }
 }
 
 // List what a lower role may use after `except`, so that a route that's added later is refused too.
@@ -322,16 +316,16 @@ fn use_everything(name: Str, user: Worker, manager: Worker) {
   user.goes_away(10, 12, manager)
   user.goes_away(20, 22, none)
   (kept, dropped) = (user.absences()[0], user.absences()[1])
-  _ = user.client.send(Server.absences.change(kept.id, Edit.of(kept.leave, days(10, 13, manager))))
-  user.client.send(Server.absences.end(Seen.of(dropped)))
+  user.changes_absence(kept, days(10, 13, manager))
+  user.removes_absence(dropped)
   user.goes_away(1, 2, none)
-  user.client.send(user.coming_back())
+  user.comes_back()
 
   id = manager.adds("Task for {name}", 11)
-  manager.client.send(Server.work.reassign(manager.seen(id), user.id))
+  manager.reassigns(id, to: user)
   manager.adds_note(id, "Note for {name}")
   _ = user.client.send(Server.work.finish(user.seen(id), "Finishing note for {name}"))
-  user.client.send(Server.work.reopen(user.seen(id)))
+  user.reopens(id)
 
   payroll = user.adds_payroll()
   user.adds_note(payroll, "Last time for {name}")

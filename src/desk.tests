@@ -132,7 +132,7 @@ test "a tick that arrives after the owner has come back is refused, and says why
     tab = bo.client.open_tab("/")
     tab.set_network(:late_request(2s))
     tab.click("Finish Payroll")
-    ann.client.send(ann.coming_back())
+    ann.comes_back()
     expect becomes_true(5s, () => tab.has_text(css("body"), "isn't with you now"))
     expect ann.card(payroll).finished is none
   })

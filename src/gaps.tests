@@ -5,8 +5,6 @@ import ../share/schedules { date }
 import ./absences
 import ./main { play }
 import ./office { Worker, hire, repeating }
-import ./people
-import ./work
 
 with scenarios, test_tabs
 
@@ -56,10 +54,10 @@ test "when someone leaves, their own work and what they'd have held are uncovere
     (ann, bo, maya) = (hire("Ann"), hire("Bo"), hire("Maya", :manager))
     _ = (ann.adds("Payroll", 2), bo.adds("Backups", 9))
     ann.goes_away(2, 2, bo)
-    maya.client.send(Server.people.set_disabled(bo.id, true))
+    maya.disables(bo)
     expect maya.client.open_tab("/uncovered").texts(css(".chain"))
       == ["Ann → Bo (has left) → Uncovered: dead end", "Bo (has left) → Uncovered: dead end"]
-    maya.client.send(Server.people.set_disabled(bo.id, false))
+    maya.enables(bo)
     expect maya.client.send(Server.gaps.count()) == 0
   })
 }
@@ -70,7 +68,7 @@ test "a deputy who has left passes work on during their absence, and is a dead e
     payroll = ann.adds_payroll()
     ann.goes_away(1, 5, bo)
     bo.goes_away(1, 2, cy)
-    maya.client.send(Server.people.set_disabled(bo.id, true))
+    maya.disables(bo)
     expect ann.client.open_tab("/tasks/{payroll}").texts(css("aside:not(#later-dates) li")) == [
       "Mar 1 – Mar 2 Ann → Bo (has left) → Cy",
       "Mar 3 – Mar 5 Ann → Bo (has left) → Uncovered: dead end",
@@ -156,14 +154,14 @@ test "a schedule outlasts an owner who has left, and goes with the task to a new
   play(() => {
     (ann, bo, maya) = (hire("Ann"), hire("Bo"), hire("Maya", :manager))
     first = ann.adds_payroll()
-    maya.client.send(Server.people.set_disabled(ann.id, true))
+    maya.disables(ann)
     expect lists(maya) == ["Payroll 2027-03-05", "", "Payroll 2027-03-12 +50"]
     expect maya.client.send(Server.gaps.count()) == 1
 
     maya.finishes(first)
     [second] = maya.client.send(Server.gaps.list()).when_due else never
     expect second.owner_id == ann.id and second.details.due == march(12)
-    maya.client.send(Server.work.reassign(maya.seen(second.id), bo.id))
+    maya.reassigns(second.id, to: bo)
     expect lists(maya) == ["", "", ""]
 
     bo.finishes(second.id)

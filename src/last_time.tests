@@ -5,7 +5,6 @@ import ../share/roster { march }
 import ./main { play }
 import ./news
 import ./office { Worker, hire, repeating }
-import ./work
 
 with scenarios, test_tabs
 
@@ -155,7 +154,7 @@ test "no older task takes the place of one that's deleted" {
     second = ann.only_task(due: 12)
     ann.adds_note(second, "Second")
     ann.finishes(second)
-    ann.client.send(ann.deleting(second))
+    ann.deletes(second)
     expect panel(ann, ann.only_task(due: 19)).is_empty() and row_notes(ann).is_empty()
   })
 }
@@ -199,7 +198,7 @@ test "open screens follow a note that's added to the earlier task, and its delet
     expect today.texts(css(".latest-note")) == ["Last time · Maya: It bounced"]
     expect task.texts(css("#last-time p")) == ["It bounced"]
 
-    maya.client.send(maya.deleting(first))
+    maya.deletes(first)
     wait(5s)
     expect today.count(css(".latest-note")) == 0
     expect task.count(css("#last-time")) == 0 and task.is_visible("Nobody has left a note yet.")
@@ -237,7 +236,7 @@ test "a deputy isn't shown what the owner finished, until it's reopened" {
     ann.goes_away(1, 12, bo)
     second = ann.only_task(due: 12)
     expect panel(bo, second).is_empty() and row_notes(bo).is_empty()
-    ann.client.send(Server.work.reopen(ann.seen(first)))
+    ann.reopens(first)
     expect panel(bo, second) == ["Due Mar 5", "Still open"] + by_ann("Two new starters")
   })
 }
@@ -249,7 +248,7 @@ test "a new owner isn't shown the former owner's task, though a manager is" {
     ann.adds_note(first, "Two new starters")
     ann.finishes(first)
     second = ann.only_task(due: 12)
-    maya.client.send(Server.work.reassign(maya.seen(second), bo.id))
+    maya.reassigns(second, to: bo)
     expect panel(bo, second).is_empty() and row_notes(bo).is_empty()
     expect panel(maya, second) == anns_finish + by_ann("Two new starters")
   })

@@ -2,10 +2,8 @@
 import test_server { NetworkMode }
 import test_tabs { BrowserTab, css }
 import server/scenarios { wait }
-import ./account { signed_in }
 import ./main { play }
-import ./notes
-import ./office { Worker, hire }
+import ./office { Worker, first_admin, hire }
 
 with scenarios, test_tabs
 
@@ -88,7 +86,7 @@ table Change     | steps: [Str] {
 fn make(change: Change, last_network: NetworkMode) -> (Worker, BrowserTab) {
   (ann, maya) = (hire("Ann"), hire("Maya", :manager))
   (_, audit) = (maya.adds_payroll(), maya.adds("Audit", 9))
-  signed_in("admin").send(Server.notes.add(audit, "This is news"))
+  first_admin().adds_note(audit, "This is news")
   ann.goes_away(1, 2, none)
   maya.goes_away(8, 9, none)
   tab = maya.client.open_tab("/")

@@ -179,7 +179,7 @@ fn take_step(edit model: Model, team: [Worker], edit dice: random.Rng) {
       if may_write { model.tasks[at].notes.push(deed) }
     }
     :reassign => if job.finish is none {
-      team[manager].client.send(Server.work.reassign(seen, worker.id))
+      team[manager].reassigns(job.id, to: worker)
       model.tasks[at].owner = person
     }
     :change => change_job(edit model, team, at, deed, edit dice)
@@ -235,7 +235,7 @@ fn go_away(edit model: Model, team: [Worker], away: Away) {
 // Ends the first that they entered of the absences that aren't over.
 fn remove_absence(edit model: Model, worker: Worker, person: Int) {
   at = model.absences.find_where(it => it.person == person and it.last >= model.today) else return
-  worker.client.send(Server.absences.end(Seen.of(worker.absences()[0])))
+  worker.removes_absence(worker.absences()[0])
   model.absences.remove(at)
 }
 

@@ -4,7 +4,6 @@ import server/scenarios { kill, move_clock, start, wait }
 import ./main { play }
 import ./office { hire }
 import ./team
-import ./work
 
 with scenarios, test_tabs
 
@@ -84,7 +83,7 @@ test "catching up doesn't hide an older note on a task that has only just become
     expect tab.texts(css(".note p")) == ["Newer"]
     tab.set_network(:late_request(2s))
     tab.click("I've caught up")
-    maya.client.send(Server.work.reassign(maya.seen(audit), ann.id))
+    maya.reassigns(audit, to: ann)
     wait(5s)
     tab.set_network(:ok)
     tab.reload()
@@ -101,7 +100,7 @@ test "a reassigned task's notes are news only if they're from after the last cat
     ann.adds_note(payroll, "Ask Finance")
     tab = bo.client.open_tab("/")
     tab.click("I've caught up")
-    maya.client.send(Server.work.reassign(maya.seen(payroll), bo.id))
+    maya.reassigns(payroll, to: bo)
     tab.reload()
     expect tab.count(css(".news")) == 0 and tab.texts(css(".latest-note")) == ["Ann: Ask Finance"]
 

@@ -2,7 +2,6 @@ import test_tabs { BrowserTab, css }
 import server/scenarios { becomes_true, wait }
 import ./main { play }
 import ./office { Worker, hire }
-import ./work
 
 with scenarios
 
@@ -27,10 +26,10 @@ test "notes go with a task to its new owner, and are deleted with it" {
     (ann, bo, maya) = (hire("Ann"), hire("Bo"), hire("Maya", :manager))
     payroll = ann.adds("Payroll", 9)
     ann.adds_note(payroll, "Ask Finance")
-    maya.client.send(Server.work.reassign(maya.seen(payroll), bo.id))
+    maya.reassigns(payroll, to: bo)
     expect bo.notes_on(payroll) == ["Ann: Ask Finance"]
     expect ann.notes_on(payroll) fails e and e.kind is :not_found
-    bo.client.send(bo.deleting(payroll))
+    bo.deletes(payroll)
     expect bo.notes_on(payroll) fails e and e.kind is :not_found
   })
 }
@@ -315,10 +314,10 @@ test "whatever stops a finish, its note isn't saved and can still be read" with 
     }
 
     match mishap {
-      :owner_returns => ann.client.send(ann.coming_back())
+      :owner_returns => ann.comes_back()
       :manager_finishes => maya.finishes(payroll)
-      :manager_reassigns => maya.client.send(Server.work.reassign(maya.seen(payroll), maya.id))
-      :manager_deletes => maya.client.send(maya.deleting(payroll))
+      :manager_reassigns => maya.reassigns(payroll, to: maya)
+      :manager_deletes => maya.deletes(payroll)
       :outage => tab.set_network(:offline)
     }
 

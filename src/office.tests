@@ -11,6 +11,7 @@ import ../share/schedules { Interval, Repeat }
 import ../share/stretches { TimeAway }
 import ./absences
 import ./access { Status }
+import ./account { signed_in }
 import ./cards { TaskCard, Version }
 import ./desk
 import ./notes
@@ -25,6 +26,20 @@ pub data Worker { client: TestClient, id: Text }
 pub fn hire(name: Str, role: Role = :colleague) -> Worker {
   (client, id) = invited(name, role)
   Worker { client, id }
+}
+
+// The admin whom the server's settings add.
+pub fn first_admin() -> Worker {
+  client = signed_in("admin")
+  Worker { id: client.send(Server.account.me()).id, client }
+}
+
+pub fn Worker.disables(self, other: Worker) {
+  @client.send(Server.people.set_disabled(other.id, true))
+}
+
+pub fn Worker.enables(self, other: Worker) {
+  @client.send(Server.people.set_disabled(other.id, false))
 }
 
 // Sends the call, and returns what the person is told, or "" if it's accepted.
@@ -48,11 +63,25 @@ pub fn Worker.absences(self) -> List<Absence> {
   @client.send(Server.team.current()).roster.absences_of(@id)
 }
 
+pub fn changing_absence(shown: Absence, leave: Leave) -> ExportCall<Leave> {
+  Server.absences.change(shown.id, Edit.of(shown.leave, leave))
+}
+
+pub fn Worker.changes_absence(self, shown: Absence, leave: Leave) {
+  _ = @client.send(changing_absence(shown, leave))
+}
+
+pub fn Worker.removes_absence(self, shown: Absence) {
+  @client.send(Server.absences.end(Seen.of(shown)))
+}
+
 // The call that "I'm back" or "They're back" would make, from their screen as it is now.
 pub fn Worker.coming_back(self) -> ExportCall<()> {
   shown = @client.send(Server.team.current())
   Server.absences.come_back(@id, Seen.of(TimeAway(shown.roster, @id, shown.today)))
 }
+
+pub fn Worker.comes_back(self) { @client.send(@coming_back()) }
 
 // ## Changing tasks
 
@@ -98,10 +127,21 @@ pub fn Worker.edits(
 
 pub fn Worker.finishes(self, task_id: Str) { _ = @client.send(Server.work.finish(@seen(task_id))) }
 
+pub fn Worker.reopens(self, task_id: Str) { @client.send(Server.work.reopen(@seen(task_id))) }
+
+// The call that Reassign would make, from their screen as it is now.
+pub fn Worker.reassigning(self, task_id: Str, to: Worker) -> ExportCall<()> {
+  Server.work.reassign(@seen(task_id), to.id)
+}
+
+pub fn Worker.reassigns(self, task_id: Str, to: Worker) { @client.send(@reassigning(task_id, to)) }
+
 // The call that Delete would make, from their screen as it is now.
 pub fn Worker.deleting(self, task_id: Str) -> ExportCall<()> {
   Server.work.delete(Seen.of(@card(task_id).whole))
 }
+
+pub fn Worker.deletes(self, task_id: Str) { @client.send(@deleting(task_id)) }
 
 pub fn Worker.adds_note(self, task_id: Str, text: Str) {
   @client.send(Server.notes.add(task_id, text))

@@ -119,7 +119,7 @@ test "nobody can take a name that someone else has, or be invited by it" with sc
     expect renames(bo, "Maya") == taken and renames(bo, " maya ") == taken
     expect renames(bo, "BO") == ""
 
-    maya.client.send(Server.people.set_disabled(cy.id, true))
+    maya.disables(cy)
     (since, accounts) = (checkpoint(), maya.client.send(Server.people.list()))
     expect maya.refusal(Server.people.invite("cy", "new@example.com", :colleague)) == taken
     wait(10m)

@@ -126,7 +126,7 @@ test "a reopened task no longer repeats, and the next stays where it is" {
     ann = hire("Ann")
     first = ann.adds_payroll()
     ann.finishes(first)
-    ann.client.send(Server.work.reopen(ann.seen(first)))
+    ann.reopens(first)
     expect ann.open_tasks() == ["Payroll 2027-03-05", "Payroll 2027-03-12"]
     expect ann.open_cards().map(it => it.details.repeat is not none) == [false, true]
     ann.finishes(first)
@@ -352,7 +352,7 @@ test "Undo says so if the finished task has been deleted, and leaves the next" w
     payroll = ann.adds_payroll()
     tab = ann.client.open_tab("/")
     tab.click("Finish Payroll")
-    maya.client.send(maya.deleting(payroll))
+    maya.deletes(payroll)
     wait(2s)
     tab.click("Undo")
     expect tab.has_text(css("body"), "That task has been deleted, or isn't with you now.")

@@ -4,7 +4,6 @@ import server/scenarios { wait }
 import ./main { play }
 import ./notes
 import ./office { Worker, due_on, hire }
-import ./people
 
 with scenarios
 
@@ -51,7 +50,7 @@ test "a holder can't edit, delete or give away what's lent, or add to it" {
     expect bo.refusal(bo.deleting(payroll)) == "Only its owner or a manager can do that."
     expect bo.refusal(Server.work.add(ann.id, due_on("More", 3)))
       == "Only a manager can do that for someone else."
-    giving = Server.work.reassign(ann.seen(payroll), bo.id)
+    giving = ann.reassigning(payroll, to: bo)
     for worker in [ann, bo] {
       expect worker.refusal(giving) == "Only a manager can give a task a new owner."
     }
@@ -64,7 +63,7 @@ test "a task that has changed can't be finished or deleted from a screen that's 
     payroll = ann.adds("Payroll", 2)
     (stale, deleting) = (ann.seen(payroll), ann.deleting(payroll))
     ann.finishes(payroll)
-    ann.client.send(Server.work.reopen(ann.seen(payroll)))
+    ann.reopens(payroll)
     expect ann.refusal(Server.work.finish(stale)).contains("changed since you saw it")
     expect ann.refusal(deleting).contains("changed since you saw it")
   })
@@ -75,9 +74,7 @@ test "an edit makes every decision from an earlier screen out of date" {
     (ann, maya) = (hire("Ann"), hire("Maya", :manager))
     payroll = ann.adds("Payroll", 2)
     stale = maya.seen(payroll)
-    _ = ann.client.send(
-      Server.work.change(payroll, Edit.of(due_on("Payroll", 2), due_on("Bonuses", 2)))
-    )
+    ann.edits(payroll, it => { it.title = "Bonuses" })
     expect maya.refusal(Server.work.finish(stale)).contains("changed since you saw it")
     expect maya.refusal(Server.work.reassign(stale, maya.id)).contains("changed since you saw it")
     ann.finishes(payroll)
@@ -118,8 +115,8 @@ test "a task is deleted just if nothing has happened to it since it was shown" {
 test "work can't be given to someone who has left" {
   play(() => {
     (ann, maya) = (hire("Ann"), hire("Maya", :manager))
-    maya.client.send(Server.people.set_disabled(ann.id, true))
-    giving = Server.work.reassign(maya.seen(maya.adds("Payroll", 2)), ann.id)
+    maya.disables(ann)
+    giving = maya.reassigning(maya.adds("Payroll", 2), to: ann)
     expect maya.refusal(giving) == "That person isn't on the team."
     expect maya.refusal(Server.work.add(ann.id, due_on("More", 3)))
       == "That person isn't on the team."
