@@ -4,8 +4,9 @@ import error
 import server/backend { Password, Session, User }
 import ../share/joining { anyone_may_join }
 import ./account_mail
+import ./names
 import ./roles { Role }
-import ./state { database, name_key, Person, State }
+import ./state { database, Person, State }
 
 pub type UserName = state.UserName
 
@@ -29,18 +30,10 @@ export query me(user: User, db: State) -> Me {
 // A new server has nobody who could send an invitation, so its sign-in form says what to do.
 export query has_accounts(db: State) -> Bool by anyone { db.people.size() > 0 }
 
-// Anyone may keep the name that they have, even if they share it.
-pub fn check_name(db: State, id: Str, name: Str) {
-  if db.people.get(id) is some(person) and name_key(person.name) == name_key(name) { return }
-  if db.has_namesake(id, name) {
-    fail calls.invalid("Someone already has that name.", field: "name")
-  }
-}
-
 export mutation rename(user: User, edit db: State, name: Edit<UserName>) -> UserName {
   var person = own_row(db, user)
   person.name = name.over(person.name)
-  check_name(db, user.id, person.name)
+  names.check_free(db, user.id, person.name)
   db.people.put(user.id, person)
   person.name
 }
@@ -61,7 +54,10 @@ export mutation join(
   if not anyone_may_join { fail calls.forbidden("You need an invitation to join.") }
   account_mail.check_can_send()
   backend.sign_up_with_code(edit session, email, password, code, database, (draft, user) => {
-    error.check(not draft.state.has_namesake(user.id, name), "Someone already has that name.")
+    error.check(
+      not names.has_namesake(draft.state, user.id, name),
+      "Someone already has that name.",
+    )
     draft.state.people.insert(user.id, Person { name, has_joined: true })
   })
 }

@@ -1,6 +1,7 @@
 import calls { Edit }
 import test_tabs { css }
 import server/scenarios { kill, move_clock, start, wait }
+import ../share/roster { march }
 import ./main { play }
 import ./office { hire }
 import ./team
@@ -175,4 +176,10 @@ test "the welcome and the days in it go by the team's time zone" {
     tab.click("I've caught up")
     expect tab.count(css(".news")) == 0
   })
+}
+
+test "someone who last caught up under an earlier release goes by the time" {
+  noon = march(3).start_of_day() + 12h
+  ann = Person { name: "Ann", has_joined: true, caught_up_at: noon }
+  expect ann.caught_up_before("", noon) and not ann.caught_up_before("9", noon - 1s)
 }

@@ -10,6 +10,7 @@ import server/members
 import server/password_reset
 import ./account { UserName }
 import ./account_mail
+import ./names
 import ./roles { Role }
 import ./state { database, Person, State }
 
@@ -72,7 +73,7 @@ Invitation is backend.Change {
     if @role is not :colleague { roles.check_at_least(staff.role, :admin) }
     member = password_reset.invite(edit tx, @email, members.as_staff(staff), database)
     members.set_role(edit tx, member.id, @role.rank(), members.as_staff(staff), database)
-    account.check_name(db, member.id, @name)
+    names.check_free(db, member.id, @name)
     db.people.put(member.id, Person { name: @name, has_joined: false })
   }
 }

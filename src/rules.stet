@@ -19,7 +19,7 @@ pub State is saved_state.Stored {
 
     kept_names = tx.keeps_rule(
       "nobody is given a name that someone else has",
-      names_stay_apart(before, after, tx),
+      names.stay_apart(before, after, tx),
     )
     proved require kept_names
 
@@ -152,18 +152,6 @@ pub fn inside<T>(row: Private<T>) -> read T {
 
 fn people_change_themselves(before: State, after: State, tx: Tx) -> Bool {
   after.people.all_changes(before.people, (id, _, _) => acts_for(tx, id))
-}
-
-// This isn't an invariant, since people who already share a name keep it.
-fn names_stay_apart(before: State, after: State, tx: Tx) -> Bool {
-  after.people.all_changes(before.people, (id, old_person, new_person) => {
-    person = new_person else return true
-    is_kept = old_person is some(was) and name_key(was.name) == name_key(person.name)
-
-    // Only an admin who comes from the server's settings is added by a change of their own.
-    is_from_settings = old_person is none and id == tx.user_id and tx.role == Role.admin.rank()
-    is_kept or is_from_settings or not after.has_namesake(id, person.name)
-  })
 }
 
 fn people_catch_up_themselves(before: State, after: State, tx: Tx) -> Bool {

@@ -3,7 +3,6 @@ part rules
 
 import time { Date }
 import tzdata
-import unicode
 import zone { Zone }
 import server/members
 import server/private_rows { Private }
@@ -11,30 +10,12 @@ import server/saved_state { Tx }
 import server/store
 import ../share/roster { Absence, Colleague, Leave, Roster }
 import ../share/schedules { Progress, Repeat, Schedule }
+import ./names
 import ./roles { Role }
 
 // A form shows the message that follows each `where`.
 pub type UserName = Text
   where not it.is_blank() and it.char_count() <= 100, "Enter a name of up to 100 characters."
-
-// Two names are the same if they differ only in case, or in how many spaces they have between or
-// around their words. Turkish pairs i with İ and ı with I, so those four are one letter.
-pub fn name_key(name: Str) -> Text {
-  with_plain_i(unicode.name_key(unicode.words(name).join(" ")))
-}
-
-const dot_above: Char = '\u{307}'
-
-// In small letters, İ is an i and a dot above, which may come after other accents.
-fn with_plain_i(lower_case: Str) -> Text {
-  var plain = "", letter = ' '
-  for part in unicode.nfd(lower_case).replace("ı", "i").chars {
-    if unicode.mark_category(part) is none { letter = part }
-    if letter != 'i' or part != dot_above { plain.push_char(part) }
-  }
-
-  plain
-}
 
 // `has_joined` turns true when they accept their invitation, and `has_left` while they're disabled.
 // `caught_up_at` is when they last said that they'd read the news about their tasks, and
@@ -185,20 +166,6 @@ pub const store_options: saved_state.Options = saved_state.Options {
 pub spec fn State.note_on(self, task_id: Text, note_id: Text) -> Note? {
   row = try @notes.row((task_id, note_id))
   if row.owner == task_id { inside(row) } else { none }
-}
-
-// Whether anyone but `id` has this name. People who are invited or disabled count too.
-pub fn State.has_namesake(self, id: Str, name: Str) -> Bool {
-  claim result == any other_id: Text {
-    other_id != id
-      and @people.row(other_id) is some(other)
-      and name_key(other.name) == name_key(name)
-  }
-
-  key = name_key(name)
-  rows = @people.all().to_list()
-  prove every (other_id, other) in rows { identical(@people.row(other_id), some(other)) }
-  rows.any(((other_id, other)) => other_id != id and name_key(other.name) == key)
 }
 
 pub fn State.zone(self) -> Zone {

@@ -81,45 +81,6 @@ test "an admin is let off that rule only as the server's settings add them" {
   expect (tx.broken_rule is none) == expected
 }
 
-test "names are compared without regard to case or extra spaces, but letter for letter" {
-  same = each("ZOË PARK", " zoë   park ", "Zoë\u{a0}Park\t", "Zoe\u{308} Park")
-  expect name_key(same) == name_key("Zoë Park")
-  different = each("Zoe Park", "ZoëPark", "Zoë P\u{430}rk")
-  expect name_key(different) != name_key("Zoë Park")
-}
-
-// The text in capitals and in small letters, by Unicode's default rules and by Turkish ones.
-fn other_cases(text: Str) -> List<Text> {
-  [
-    unicode.upper(text),
-    unicode.lower(text),
-    unicode.upper(text.replace("i", "İ")),
-    unicode.lower(text.replace("İ", "i").replace("I", "ı")),
-  ]
-}
-
-test "any letter that has a case makes the same name in every case, with or without an accent" {
-  accent = each("", "\u{301}", "\u{307}", "\u{323}")
-  for code in 0..0x20000 {
-    letter = Char.of(code) else continue
-    if not unicode.is_upper(letter) and not unicode.is_lower(letter) { continue }
-    name = "{letter}{accent}"
-    parts = unicode.nfd(name)
-
-    // The capital of Greek's iota below is a letter of its own, which would take a later accent.
-    whole = if parts.contains("\u{345}") { parts } else { name }
-    for other in other_cases(whole) + other_cases(parts) {
-      expect (name, name_key(other)) == (name, name_key(name))
-    }
-  }
-}
-
-test "i, I, ı and İ are one letter, and other accents still count" {
-  expect Set.of(["i", "I", "ı", "İ", "I\u{307}"].map(it => name_key("L{it}v"))).size == 1
-  apart = ["Liv", "Lív", "Lïv", "Lîv", "Lịv", "Llv", "Liz", "Liż", "L\u{307}iv", "Liiv"]
-  expect Set.of(apart.map(it => name_key(it))).size == apart.size
-}
-
 test "only a manager can change someone else's absences" {
   expect who_may(db => db.absences.put(each("anns", "new"), away("ann", 6, 9, "di"))) == "ann maya"
   expect who_may(db => db.absences.remove("anns")) == "ann maya"
@@ -304,9 +265,4 @@ test "no note or finish is caught up on before it's made" {
   finished = Private("ann", Task { details: Details { title: "Payroll", due: march(4) }, finish })
   expect is_allowed(before, "cy", db => db.notes.put(("open", id), note_by("cy"))) == expected
   expect is_allowed(before, "cy", db => db.tasks.put("open", finished)) == expected
-}
-
-test "someone who last caught up under an earlier release goes by the time" {
-  ann = Person { name: "Ann", has_joined: true, caught_up_at: time_of_edit }
-  expect ann.caught_up_before("", time_of_edit) and not ann.caught_up_before("9", time_of_edit - 1s)
 }
