@@ -81,21 +81,6 @@ spec fn has_come_back(before: State, after: State, person_id: Text, today: Date)
   }
 }
 
-// So they aren't away on any day that was left of it.
-pub proof fn no_day_is_left(before: State, after: State, person_id: Text, today: Date, day: Date) {
-  require has_come_back(before, after, person_id, today),
-    is_away_until(before, person_id, today, day)
-  claim not is_away(after, person_id, day)
-
-  prove every id: Text {
-    if before.absences.row(id) is some(row)
-        and row.person_id == person_id
-        and row.leave.includes(day) {
-      is_in_time_away(before, person_id, today, id)
-    }
-  }
-}
-
 // It has just those days of `leave` that are before today, with the same deputy.
 spec fn is_past_of(kept: SavedAbsence?, person_id: Text, leave: Leave, today: Date) -> Bool {
   row = kept else return today <= leave.first_day

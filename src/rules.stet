@@ -131,23 +131,11 @@ pub State is saved_state.Stored {
 
 fn acts_for(tx: Tx, person_id: Str) -> Bool { person_id == tx.user_id or roles.is_manager(tx.role) }
 
-// This is opaque so that the proof of each mutation doesn't get lost in how a chain is followed.
-pub spec fn State.is_held_by(self, owner_id: Str, holder_id: Str, now: Moment) -> Bool {
-  opaque
-
-  @roster_from(@today(now)).holder(owner_id, @today(now)) == holder_id
-}
-
 fn holds_today(db: State, tx: Tx, owner_id: Str) -> Bool {
   claim result == db.is_held_by(owner_id, tx.user_id, tx.now)
 
   today = db.today(tx.now)
   db.roster_from(today).holder(owner_id, today) == tx.user_id
-}
-
-// Only the rules and claims can use this, as the claim in main.stet makes sure.
-pub fn inside<T>(row: Private<T>) -> read T {
-  row.read(private_rows.read_as(row.owner)) else panic("a row's owner can read it")
 }
 
 fn people_change_themselves(before: State, after: State, tx: Tx) -> Bool {

@@ -1,5 +1,6 @@
-// What the server saves. rules.stet says how it may change.
-part rules
+// What the server saves. rules.stet says how it may change, and saved_roster.stet reads the team's
+// roster from it.
+part rules, saved_roster, proofs/saved_roster
 
 import time { Date }
 import tzdata
@@ -162,6 +163,11 @@ pub const store_options: saved_state.Options = saved_state.Options {
   },
 }
 
+// Only the rules and claims can use this, as the claim in main.stet makes sure.
+pub fn inside<T>(row: Private<T>) -> read T {
+  row.read(private_rows.read_as(row.owner)) else panic("a row's owner can read it")
+}
+
 // The rules only let a note be saved under the task that owns its row.
 pub spec fn State.note_on(self, task_id: Text, note_id: Text) -> Note? {
   row = try @notes.row((task_id, note_id))
@@ -173,102 +179,6 @@ pub fn State.zone(self) -> Zone {
 }
 
 pub fn State.today(self, now: Moment) -> Date { @zone().to_local(now).date }
-
-// The roster for `day` and every later one.
-pub fn State.roster_from(self, day: Date) -> Roster {
-  claim @has_roster(day, result)
-
-  people = @people.all().to_list()
-  everyone = people.map(((id, person)) => @colleague_from(day, id, person))
-  prove every i, colleague in everyone { @has_colleague(day, people[i].0, people[i].1, colleague) }
-  Roster { colleagues: Map.of(everyone, it => (it.id, it)) }
-}
-
-// It has everyone who is saved, and nobody else.
-pub spec fn State.has_roster(self, day: Date, roster: Roster) -> Bool {
-  every id: Text {
-    if @people.row(id) is some(person) {
-      roster.colleagues.get(id) is some(colleague) and @has_colleague(day, id, person, colleague)
-    } else {
-      not roster.colleagues.has(id)
-    }
-  }
-}
-
-spec fn State.has_colleague(
-  self,
-  day: Date,
-  id: Str,
-  person: Person,
-  colleague: Colleague,
-) -> Bool {
-  // If an absence were left out, work could land on someone who is away.
-  has_all_absences = every key: Text {
-    if @absences.row(key) is some(row) and row.person_id == id and row.leave.last_day >= day {
-      any absence in colleague.absences { absence.id == key and absence.leave == row.leave }
-    }
-  }
-
-  // If one were added, work could be kept from someone who is here.
-  has_no_others = every absence in colleague.absences {
-    @absences.row(absence.id) is some(row)
-      and row.person_id == id
-      and absence.person_id == id
-      and absence.leave == row.leave
-  }
-
-  colleague.id == id
-    and colleague.name == person.name
-    and colleague.is_active == (person.has_joined and not person.has_left)
-    and has_all_absences
-    and has_no_others
-}
-
-fn State.colleague_from(self, day: Date, id: Str, person: Person) -> Colleague {
-  claim @has_colleague(day, id, person, result)
-
-  theirs = @absences.all_with_key(it => it.person, id).to_list()
-  shown = theirs.map(((key, row)) => row.shown(key))
-  prove every key: Text {
-    if @absences.row(key) is some(row) and row.person_id == id {
-      any absence in shown { absence.id == key and absence.leave == row.leave }
-    }
-  }
-
-  absences = shown.filter(it => it.leave.last_day >= day)
-  Colleague { id, name: person.name, is_active: person.is_active(), absences }
-}
-
-// By the saved rows alone, they're on the team and have no absence on that day.
-pub spec fn State.is_at_work(self, id: Text, day: Date) -> Bool {
-  @people.row(id) is some(person)
-    and person.has_joined
-    and not person.has_left
-    and every key: Text {
-      if @absences.row(key) is some(row) and row.person_id == id {
-        day < row.leave.first_day or row.leave.last_day < day
-      }
-    }
-}
-
-// Work never lands on someone who is away or has left, and is never kept from an owner who is here.
-pub proof fn holders_are_at_work(
-  db: State,
-  today: Date,
-  roster: Roster,
-  owner_id: Text,
-  day: Date,
-) {
-  require db.has_roster(today, roster), day >= today
-  claim if roster.holder(owner_id, day) is some(id) { db.is_at_work(id, day) }
-  claim if db.is_at_work(owner_id, day) { roster.holder(owner_id, day) == owner_id }
-}
-
-// So a chain passes by just those who aren't at work.
-pub proof fn present_means_at_work(db: State, today: Date, roster: Roster, id: Text, day: Date) {
-  require db.has_roster(today, roster), day >= today
-  claim roster.is_present(id, day) == db.is_at_work(id, day)
-}
 
 // Nearly every call follows everyone's chains, at a cost that grows with the square of one person's
 // absences. This is enough for a different deputy on each day of a year.
