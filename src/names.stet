@@ -16,8 +16,8 @@ pub fn check_free(db: State, id: Str, name: Str) {
 
 // The rule that rules.stet has every change keep. It isn't an invariant, since people who already
 // share a name keep it.
-pub fn stay_apart(before: State, after: State, tx: Tx) -> Bool {
-  after.people.all_changes(before.people, (id, old_person, new_person) => {
+pub fn stay_apart(before: State, after: State, edit tx: Tx) {
+  holds = after.people.all_changes(before.people, (id, old_person, new_person) => {
     person = new_person else return true
     is_kept = old_person is some(was) and name_key(was.name) == name_key(person.name)
 
@@ -25,6 +25,9 @@ pub fn stay_apart(before: State, after: State, tx: Tx) -> Bool {
     is_from_settings = old_person is none and id == tx.user_id and tx.role == Role.admin.rank()
     is_kept or is_from_settings or not has_namesake(after, id, person.name)
   })
+
+  kept = tx.keeps_rule("nobody is given a name that someone else has", holds)
+  proved require kept
 }
 
 // Whether anyone but `id` has this name. People who are invited or disabled count too.

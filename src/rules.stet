@@ -1,5 +1,7 @@
 // The rules that run after every change, whichever mutation made it. If one is broken, nothing is
-// saved. A `proved require` shows that each mutation refuses first, with a message of its own.
+// saved. Each is a function that works out whether it `holds`, and ends with the sentence that the
+// log would show. A `proved require` shows that each mutation refuses first, with a message of its
+// own.
 part of state
 
 pub State is saved_state.Stored {
@@ -11,93 +13,39 @@ pub State is saved_state.Stored {
     // A new table won't compile until it's listed here, so give it a rule too.
     State { people: _, time_zone: _, absences: _, tasks: _, notes: _ } = after
 
-    kept_people = tx.keeps_rule(
-      "only a manager can change someone else",
-      people_change_themselves(before, after, tx),
-    )
-    proved require kept_people
+    // This one is written out here, since `rules` needs a `proved require` of its own to pass the
+    // others on to the mutations.
+    holds = after.time_zone == before.time_zone or roles.is_manager(tx.role)
+    kept = tx.keeps_rule("only a manager can set the time zone", holds)
+    proved require kept
 
-    kept_names = tx.keeps_rule(
-      "nobody is given a name that someone else has",
-      names.stay_apart(before, after, tx),
-    )
-    proved require kept_names
+    // People
+    people_change_themselves(before, after, edit tx)
+    names.stay_apart(before, after, edit tx)
 
-    kept_news = tx.keeps_rule(
-      "only the person themselves can catch up, and only until now",
-      people_catch_up_themselves(before, after, tx),
-    )
-    proved require kept_news
+    // Absences
+    absences_are_own(before, after, edit tx)
+    absences_are_few(before, after, edit tx)
 
-    kept_zone =
-      tx.keeps_rule("only a manager can set the time zone", managers_set_zone(before, after, tx))
-    proved require kept_zone
+    // Who may change a task
+    owners_edit(before, after, edit tx)
+    managers_reassign(before, after, edit tx)
+    holders_finish(before, after, edit tx)
+    finished_work_isnt_lent(before, after, edit tx)
 
-    kept_absences = tx.keeps_rule(
-      "only a manager can change someone else's absences",
-      absences_are_own(before, after, tx),
-    )
-    proved require kept_absences
+    // Tasks that repeat
+    schedules_go_on(before, after, edit tx)
+    origins_stay(before, after, edit tx)
 
-    kept_limit =
-      tx.keeps_rule("nobody plans too many absences", absences_are_few(before, after, tx))
-    proved require kept_limit
-
-    kept_edits = tx.keeps_rule(
-      "only its owner or a manager can add, edit or delete a task",
-      owners_edit(before, after, tx),
-    )
-    proved require kept_edits
-
-    kept_owners = tx.keeps_rule(
-      "only a manager can give a task a new owner",
-      managers_reassign(before, after, tx),
-    )
-    proved require kept_owners
-
-    kept_finishing = tx.keeps_rule(
-      "only today's holder or a manager can finish a task",
-      holders_finish(before, after, tx),
-    )
-    proved require kept_finishing
-
-    kept_schedules = tx.keeps_rule(
-      "finishing a task makes just the next of its schedule",
-      schedules_go_on(before, after),
-    )
-    proved require kept_schedules
-
-    kept_origins = tx.keeps_rule(
-      "a task stays tied to the one whose finish made it",
-      origins_stay(before, after),
-    )
-    proved require kept_origins
-
-    kept_reopening = tx.keeps_rule(
-      "only its owner, its holder or a manager can reopen a task",
-      insiders_reopen(before, after, tx),
-    )
-    proved require kept_reopening
-
-    kept_writers = tx.keeps_rule(
-      "only its owner, its holder or a manager can write on a task",
-      insiders_write(before, after, tx),
-    )
-    proved require kept_writers
-
-    kept_finished = tx.keeps_rule(
-      "a deputy can only change a finished task, or write on it, if it's their own finish",
-      finished_work_isnt_lent(before, after, tx),
-    )
-    proved require kept_finished
-
-    kept_notes =
-      tx.keeps_rule("a note stays as it is for as long as its task does", notes_stay(before, after))
-    proved require kept_notes
-
-    tx.guard_rule("no note or finish is caught up on before it's made", news_is_new(before, after))
+    // Notes and news
+    insiders_write(before, after, edit tx)
+    notes_stay(before, after, edit tx)
+    people_catch_up_themselves(before, after, edit tx)
+    news_is_new(before, after, edit tx)
   }
 
+  // These are about how the rows agree with one another, so a new release tests its data by them
+  // too.
   fn invariants(before: State, after: State, edit checks: saved_state.Checks) {
     are_apart = after.absences.all_changes(before.absences, (id, _, changed) => {
       absence = changed else return true
@@ -129,6 +77,8 @@ pub State is saved_state.Stored {
   }
 }
 
+// ## What the rules share
+
 fn acts_for(tx: Tx, person_id: Str) -> Bool { person_id == tx.user_id or roles.is_manager(tx.role) }
 
 fn holds_today(db: State, tx: Tx, owner_id: Str) -> Bool {
@@ -138,39 +88,49 @@ fn holds_today(db: State, tx: Tx, owner_id: Str) -> Bool {
   db.roster_from(today).holder(owner_id, today) == tx.user_id
 }
 
-fn people_change_themselves(before: State, after: State, tx: Tx) -> Bool {
-  after.people.all_changes(before.people, (id, _, _) => acts_for(tx, id))
-}
-
-fn people_catch_up_themselves(before: State, after: State, tx: Tx) -> Bool {
-  after.people.all_changes(before.people, (id, old_person, new_person) => {
-    person = new_person else return true
-    (at, mark) = (person.caught_up_at, person.caught_up_id)
-    has_never = at == Moment.epoch() and mark is none
-    is_same = old_person is some(was) and was.caught_up_at == at and was.caught_up_id == mark
-    has_never or is_same or (id == tx.user_id and at == tx.now)
+// Tests the id, the old row and the new row of each task that was edited, and not added or deleted.
+fn all_task_edits(
+  before: State,
+  after: State,
+  is_allowed: fn(Text, Private<Task>, Private<Task>) -> Bool,
+) -> Bool {
+  after.tasks.all_changes(before.tasks, (id, old_row, new_row) => {
+    (some(was), some(now)) = (old_row, new_row) else return true
+    is_allowed(id, was, now)
   })
 }
 
-fn managers_set_zone(before: State, after: State, tx: Tx) -> Bool {
-  after.time_zone == before.time_zone or roles.is_manager(tx.role)
+// ## People
+
+fn people_change_themselves(before: State, after: State, edit tx: Tx) {
+  holds = after.people.all_changes(before.people, (id, _, _) => acts_for(tx, id))
+  kept = tx.keeps_rule("only a manager can change someone else", holds)
+  proved require kept
 }
 
-fn absences_are_own(before: State, after: State, tx: Tx) -> Bool {
-  after.absences.all_old_rows(before.absences, row => acts_for(tx, row.person_id))
+// ## Absences
+
+fn absences_are_own(before: State, after: State, edit tx: Tx) {
+  holds = after.absences.all_old_rows(before.absences, row => acts_for(tx, row.person_id))
     and after.absences.all_new_values(before.absences, row => row.person_id, id => acts_for(tx, id))
+  kept = tx.keeps_rule("only a manager can change someone else's absences", holds)
+  proved require kept
 }
 
-fn absences_are_few(before: State, after: State, tx: Tx) -> Bool {
-  after.absences.all_new_values(
+fn absences_are_few(before: State, after: State, edit tx: Tx) {
+  holds = after.absences.all_new_values(
     before.absences,
     row => row.person_id,
     id => not after.has_too_many_absences(id, before.today(tx.now)),
   )
+  kept = tx.keeps_rule("nobody plans too many absences", holds)
+  proved require kept
 }
 
-fn owners_edit(before: State, after: State, tx: Tx) -> Bool {
-  after.tasks.all_changes(before.tasks, (id, old_row, new_row) => match (old_row, new_row) {
+// ## Who may change a task
+
+fn owners_edit(before: State, after: State, edit tx: Tx) {
+  holds = after.tasks.all_changes(before.tasks, (id, old_row, new_row) => match (old_row, new_row) {
     (some(was), some(now)) => is_unedited(inside(was), inside(now)) or acts_for(tx, was.owner)
     (some(row), none) => acts_for(tx, row.owner)
     (none, some(row)) => match inside(row).previous_id {
@@ -179,6 +139,9 @@ fn owners_edit(before: State, after: State, tx: Tx) -> Bool {
     }
     (none, none) => true
   })
+
+  kept = tx.keeps_rule("only its owner or a manager can add, edit or delete a task", holds)
+  proved require kept
 }
 
 // A finish takes the schedule off a task, and `schedules_go_on` says where that has to go.
@@ -196,36 +159,18 @@ fn is_made_by_finishing(before: State, after: State, id: Str, previous_id: Str) 
   inside(was).finish is none and inside(now).finish?.next_id == id
 }
 
-// This holds for the owner and the managers too. The next task comes from the row as it was before.
-fn schedules_go_on(before: State, after: State) -> Bool {
-  after.tasks.all_changes(before.tasks, (id, old_row, new_row) => {
-    (some(was), some(now)) = (old_row, new_row) else return true
-    (none, some(finish)) = (inside(was).finish, inside(now).finish) else return true
-    expected = inside(was).next(id) else return finish.next_id is none
-    next_id = finish.next_id else return false
-    made = after.tasks.get(next_id) else return false
-    not before.tasks.has(next_id) and made.owner == was.owner and inside(made) == expected
-  })
-}
-
-// `owners_edit` and `schedules_go_on` see that a new task names the right one.
-fn origins_stay(before: State, after: State) -> Bool {
-  after.tasks.all_changes(before.tasks, (_, old_row, new_row) => {
-    (some(was), some(now)) = (old_row, new_row) else return true
-    inside(was).previous_id == inside(now).previous_id
-  })
-}
-
-fn managers_reassign(before: State, after: State, tx: Tx) -> Bool {
-  after.tasks.all_changes(before.tasks, (_, old_row, new_row) => {
-    (some(was), some(now)) = (old_row, new_row) else return true
+fn managers_reassign(before: State, after: State, edit tx: Tx) {
+  holds = all_task_edits(before, after, (_, was, now) => {
     was.owner == now.owner or roles.is_manager(tx.role)
   })
+
+  kept = tx.keeps_rule("only a manager can give a task a new owner", holds)
+  proved require kept
 }
 
 // The holder is taken from before the change, so a change can't make its own author the holder.
-fn holders_finish(before: State, after: State, tx: Tx) -> Bool {
-  after.tasks.all_changes(before.tasks, (_, old_row, new_row) => {
+fn holders_finish(before: State, after: State, edit tx: Tx) {
+  holds = after.tasks.all_changes(before.tasks, (_, old_row, new_row) => {
     now = new_row else return true
     finish = inside(now).finish else return true
     was = old_row else return false
@@ -234,33 +179,24 @@ fn holders_finish(before: State, after: State, tx: Tx) -> Bool {
       and finish.at == tx.now
       and (roles.is_manager(tx.role) or holds_today(before, tx, was.owner))
   })
+
+  kept = tx.keeps_rule("only today's holder or a manager can finish a task", holds)
+  proved require kept
 }
 
-fn insiders_reopen(before: State, after: State, tx: Tx) -> Bool {
-  after.tasks.all_changes(before.tasks, (_, old_row, new_row) => {
-    (some(was), some(now)) = (old_row, new_row) else return true
-    is_reopened = inside(was).finish is not none and inside(now).finish is none
-    not is_reopened or acts_for(tx, was.owner) or holds_today(before, tx, was.owner)
-  })
-}
-
-fn insiders_write(before: State, after: State, tx: Tx) -> Bool {
-  after.notes.all_changes(before.notes, (key, _, new_row) => {
-    note = new_row else return true
-    task = before.tasks.get(note.owner) else return false
-    note.owner == key.0
-      and inside(note).author_id == tx.user_id
-      and inside(note).at == tx.now
-      and (acts_for(tx, task.owner) or holds_today(before, tx, task.owner))
-  })
-}
-
-fn finished_work_isnt_lent(before: State, after: State, tx: Tx) -> Bool {
-  after.tasks.all_old_rows(before.tasks, row => not is_closed_to(before, tx, row))
+// Reopening changes a finished task, so this is also the rule on who may do that.
+fn finished_work_isnt_lent(before: State, after: State, edit tx: Tx) {
+  holds = after.tasks.all_old_rows(before.tasks, row => not is_closed_to(before, tx, row))
     and after.notes.all_changes(before.notes, (key, _, _) => {
       row = before.tasks.get(key.0) else return true
       not is_closed_to(before, tx, row)
     })
+
+  kept = tx.keeps_rule(
+    "a deputy can only change a finished task, or write on it, if it's their own finish",
+    holds,
+  )
+  proved require kept
 }
 
 fn is_closed_to(db: State, tx: Tx, row: Private<Task>) -> Bool {
@@ -269,23 +205,83 @@ fn is_closed_to(db: State, tx: Tx, row: Private<Task>) -> Bool {
   finish.person_id != tx.user_id or not holds_today(db, tx, row.owner)
 }
 
-fn notes_stay(before: State, after: State) -> Bool {
-  after.notes.all_changes(before.notes, (key, old_row, new_row) => {
-    old_row is none or (new_row is none and not after.tasks.has(key.0))
+// ## Tasks that repeat
+
+// This holds for the owner and the managers too. The next task comes from the row as it was before.
+fn schedules_go_on(before: State, after: State, edit tx: Tx) {
+  holds = all_task_edits(before, after, (id, was, now) => {
+    (none, some(finish)) = (inside(was).finish, inside(now).finish) else return true
+    expected = inside(was).next(id) else return finish.next_id is none
+    next_id = finish.next_id else return false
+    made = after.tasks.get(next_id) else return false
+    not before.tasks.has(next_id) and made.owner == was.owner and inside(made) == expected
   })
+
+  kept = tx.keeps_rule("finishing a task makes just the next of its schedule", holds)
+  proved require kept
 }
 
-fn news_is_new(before: State, after: State) -> Bool {
+// `owners_edit` and `schedules_go_on` see that a new task names the right one.
+fn origins_stay(before: State, after: State, edit tx: Tx) {
+  holds = all_task_edits(before, after, (_, was, now) => {
+    inside(was).previous_id == inside(now).previous_id
+  })
+
+  kept = tx.keeps_rule("a task stays tied to the one whose finish made it", holds)
+  proved require kept
+}
+
+// ## Notes and news
+
+fn insiders_write(before: State, after: State, edit tx: Tx) {
+  holds = after.notes.all_changes(before.notes, (key, _, new_row) => {
+    note = new_row else return true
+    task = before.tasks.get(note.owner) else return false
+    note.owner == key.0
+      and inside(note).author_id == tx.user_id
+      and inside(note).at == tx.now
+      and (acts_for(tx, task.owner) or holds_today(before, tx, task.owner))
+  })
+
+  kept = tx.keeps_rule("only its owner, its holder or a manager can write on a task", holds)
+  proved require kept
+}
+
+fn notes_stay(before: State, after: State, edit tx: Tx) {
+  holds = after.notes.all_changes(before.notes, (key, old_row, new_row) => {
+    old_row is none or (new_row is none and not after.tasks.has(key.0))
+  })
+
+  kept = tx.keeps_rule("a note stays as it is for as long as its task does", holds)
+  proved require kept
+}
+
+fn people_catch_up_themselves(before: State, after: State, edit tx: Tx) {
+  holds = after.people.all_changes(before.people, (id, old_person, new_person) => {
+    person = new_person else return true
+    (at, mark) = (person.caught_up_at, person.caught_up_id)
+    has_never = at == Moment.epoch() and mark is none
+    is_same = old_person is some(was) and was.caught_up_at == at and was.caught_up_id == mark
+    has_never or is_same or (id == tx.user_id and at == tx.now)
+  })
+
+  kept = tx.keeps_rule("only the person themselves can catch up, and only until now", holds)
+  proved require kept
+}
+
+// This rests on the order of the store's ids, so it's checked on each change and isn't proved.
+fn news_is_new(before: State, after: State, edit tx: Tx) {
   are_notes_new = after.notes.all_changes(before.notes, (key, _, new_row) => {
     (some(_), some(task)) = (new_row, after.tasks.get(key.0)) else return true
     is_after_catching_up(after, task.owner, key.1)
   })
 
-  are_notes_new and after.tasks.all_changes(before.tasks, (_, old_row, new_row) => {
-    (some(was), some(now)) = (old_row, new_row) else return true
+  holds = are_notes_new and all_task_edits(before, after, (_, was, now) => {
     finish = inside(now).finish else return true
     inside(was).finish == finish or is_after_catching_up(after, now.owner, finish.id)
   })
+
+  tx.guard_rule("no note or finish is caught up on before it's made", holds)
 }
 
 fn is_after_catching_up(db: State, owner_id: Str, id: Str) -> Bool {
