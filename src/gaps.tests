@@ -129,7 +129,7 @@ test "the manager sees a later date that nobody will hold, and closes that gap" 
   })
 }
 
-test "the third list looks 366 days ahead, soonest first" {
+test "the list of later dates looks 366 days ahead, soonest first" {
   play(() => {
     (ann, maya) = (hire("Ann"), hire("Maya", :manager))
     audit = ann.adds_task(repeating("Audit", march(2), :months(12)))
