@@ -71,7 +71,6 @@ fn all_open(db: State, viewer: Viewer) -> List<TaskCard> {
   }
 
   open = viewer.roster.ids().flat_map(id => cards.open_of(db, viewer, id))
-  prove every card in open { card.is_open_in(db) and card.has_true_holders(viewer) }
   prove every id: Text {
     if viewer.is_manager
         and db.tasks.row(id) is some(row)

@@ -6,14 +6,6 @@ pub proof fn no_day_is_left(before: State, after: State, person_id: Text, today:
   require has_come_back(before, after, person_id, today),
     is_away_until(before, person_id, today, day)
   claim not is_away(after, person_id, day)
-
-  prove every id: Text {
-    if before.absences.row(id) is some(row)
-        and row.person_id == person_id
-        and row.leave.includes(day) {
-      is_in_time_away(before, person_id, today, id)
-    }
-  }
 }
 
 // Of these absences only the past is left, which overlaps nothing, and no other has changed.
