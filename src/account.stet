@@ -1,9 +1,6 @@
-// Joining, signing in, and a user's own account.
+// Signing in, and a user's own account.
 import calls { Edit }
-import error
 import server/backend { Password, Session, User }
-import ../share/joining { anyone_may_join }
-import ./account_mail
 import ./names
 import ./roles { Role }
 import ./state { database, Person, State }
@@ -38,12 +35,9 @@ export mutation rename(user: User, edit db: State, name: Edit<UserName>) -> User
   person.name
 }
 
-// The page calls this twice: the first call mails a code, and the second brings it. Without that, a
-// stranger could take someone's address, and be given their records by staff who go by it. The
-// function that's passed last runs in the transaction that adds the user. It can refuse them or
-// save rows.
+// People join only by invitation. The page never calls this, and anyone who does is told so.
 export mutation join(
-  edit session: Session,
+  edit _session: Session,
   name: UserName,
   email: Text,
   password: Password,
@@ -51,15 +45,9 @@ export mutation join(
 ) by anyone {
   safe to repeat
 
-  if not anyone_may_join { fail calls.forbidden("You need an invitation to join.") }
-  account_mail.check_can_send()
-  backend.sign_up_with_code(edit session, email, password, code, database, (draft, user) => {
-    error.check(
-      not names.has_namesake(draft.state, user.id, name),
-      "Someone already has that name.",
-    )
-    draft.state.people.insert(user.id, Person { name, has_joined: true })
-  })
+  // These are the request's fields, so under other names a call would get 400 and not this.
+  _ = (name, email, password, code)
+  fail calls.forbidden("You need an invitation to join.")
 }
 
 export mutation sign_in(edit session: Session, email: Text, password: Password) by anyone {
