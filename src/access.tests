@@ -28,8 +28,7 @@ test "each route keeps users apart" with scenarios {
 }
 
 // The test above lets a `:shared` route send anything. This one plays a scene twice, changing only
-// a secret, and fails if any route then sends an outsider something different. Copy it for each
-// thing that your app hides, such as a private title or a bid.
+// a secret, and fails if any route then sends an outsider something different.
 test "only a manager can tell what a colleague's email address is" with scenarios {
   set_time_limit(5m)
   two_worlds.run(play, worlds => {
@@ -284,7 +283,7 @@ fn try_other_writes(outsider: TestClient) {
   if colleague.refusal(day_off) == "" { colleague.comes_back() }
 }
 
-// List what a lower role may use after `except`, so that a route that's added later is refused too.
+// What a manager may use follows `except`, so a route that's added later has to be refused too.
 const only_for_admins = """
   /_calls/people/* except /_calls/people/list /_calls/people/invite /_calls/people/withdraw
   /_calls/people/set_disabled

@@ -18,7 +18,7 @@ import ./uncovered_screen
 claim never uses dialog.Dialog
 claim never uses dialog.Sheet
 
-// The page's settings, which an ordinary app leaves as they are.
+// The page uses Stet's default settings.
 const config = site.Config {}
 
 // This takes a screen's place if there's no such address, or if a query that the screen awaits is
