@@ -44,7 +44,10 @@ fn for_owner(viewer: Viewer, owner_id: Str, open: [TaskCard]) -> List<LaterGap> 
 
 fn for_task(viewer: Viewer, card: TaskCard, uncovered: [Stretch]) -> LaterGap? {
   proved require span_just_its_uncovered_dates(uncovered, viewer, card)
-  claim if result is some(gap) { gap.id == card.id and recurs_uncovered(viewer, card, gap.day) }
+  claim if result is some(gap) {
+    gap.id == card.id and recurs_uncovered(viewer, card, gap.day)
+  }
+
   claim every day: Date {
     if recurs_uncovered(viewer, card, day) { result is some(gap) and gap.day <= day }
   }
@@ -60,7 +63,9 @@ fn for_task(viewer: Viewer, card: TaskCard, uncovered: [Stretch]) -> LaterGap? {
 // Each row gives an uncovered later date, and no task has one that's missed or that comes sooner
 // than its row's.
 pub spec fn are_right(rows: [LaterGap], db: State, roster: Roster, today: Date) -> Bool {
-  (every gap in rows { saved_task_recurs_uncovered(db, roster, today, gap.id, gap.day) })
+  (every gap in rows {
+    saved_task_recurs_uncovered(db, roster, today, gap.id, gap.day)
+  })
     and every id: Text {
       every day: Date {
         if saved_task_recurs_uncovered(db, roster, today, id, day)
@@ -94,7 +99,9 @@ spec fn warn_on_or_before(rows: [LaterGap], id: Text, day: Date) -> Bool {
 
 spec fn raise_no_false_alarm(rows: [LaterGap], viewer: Viewer, open: [TaskCard]) -> Bool {
   every gap in rows {
-    any card in open { card.id == gap.id and recurs_uncovered(viewer, card, gap.day) }
+    any card in open {
+      card.id == gap.id and recurs_uncovered(viewer, card, gap.day)
+    }
   }
 }
 
@@ -110,7 +117,11 @@ spec fn recurs_uncovered(viewer: Viewer, card: TaskCard, day: Date) -> Bool {
     and viewer.roster.first_present(card.owner_id, day) is none
 }
 
-spec fn span_just_its_uncovered_dates(uncovered: [Stretch], viewer: Viewer, card: TaskCard) -> Bool {
+spec fn span_just_its_uncovered_dates(
+  uncovered: [Stretch],
+  viewer: Viewer,
+  card: TaskCard,
+) -> Bool {
   every day in card.later_dates {
     (any stretch in uncovered { stretch.includes(day) }) == recurs_uncovered(viewer, card, day)
   }

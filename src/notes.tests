@@ -1,7 +1,7 @@
 import test_tabs { BrowserTab, css }
 import server/scenarios { becomes_true, wait }
 import ./main { play }
-import ./office { Worker, hire }
+import ./office { hire }
 
 with scenarios
 

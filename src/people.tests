@@ -1,7 +1,5 @@
-import calls { Edit, Seen }
-import tasks
-import test_tabs { open_tab }
-import server/scenarios { TestClient, anonymous, checkpoint, kill, run_command, start, wait }
+import test_tabs
+import server/scenarios { TestClient, anonymous, checkpoint, wait }
 import ./account { mailed_code, signed_in }
 import ./main { play }
 import ./people

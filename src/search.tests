@@ -1,7 +1,7 @@
 import test_tabs { css }
 import server/scenarios { wait }
 import ./main { play }
-import ./office { Worker, hire }
+import ./office { hire }
 
 with scenarios, test_tabs
 
